@@ -1,0 +1,104 @@
+// A survey as the bytes of a file: a signature, the contents, and a checksum of the contents.
+import bytes { Bytes }
+import crc
+import ./survey { ByteCount, Folder, Heading, Item, Survey }
+
+const signature = "spacewent survey\n"
+const checksum_size = 4
+
+data Contents { heading: Heading, folders: List<Folder>, rows: List<Row> }
+
+Contents is Bytes { is_saved = true }
+
+// An item, written as its difference from the one before. Files with neighboring inodes tend to
+// have been made together, and a small number takes one byte. The steps wrap, so any number fits.
+data Row {
+  device_step: Int,
+  inode_step: Int,
+  is_folder: Bool,
+  born_step: Int?,
+  modified_change: u32,
+  bytes: ByteCount,
+  folder_step: Int,
+  other_folders: List<Size>,
+}
+
+// What the next row's steps start from.
+data Previous {
+  device: Int = 0,
+  inode: Int = 0,
+  born: Int = 0,
+  modified_stamp: u32 = 0,
+  folder: Size = 0,
+}
+
+fn Previous.advance_to(edit self, item: Item) {
+  self = Previous {
+    device: item.device,
+    inode: item.inode,
+    born: item.born else @born,
+    modified_stamp: item.modified_stamp,
+    folder: item.folder,
+  }
+}
+
+fn row_for(item: Item, previous: Previous) -> Row {
+  Row {
+    device_step: item.device -% previous.device,
+    inode_step: item.inode -% previous.inode,
+    is_folder: item.kind is :folder,
+    born_step: item.born.map(born => born -% previous.born),
+    modified_change: item.modified_stamp ^ previous.modified_stamp,
+    bytes: item.bytes,
+    folder_step: item.folder - previous.folder,
+    other_folders: item.other_folders,
+  }
+}
+
+fn item_for(row: Row, previous: Previous) -> Item? {
+  Item {
+    device: previous.device +% row.device_step,
+    inode: previous.inode +% row.inode_step,
+    kind: if row.is_folder { :folder } else { :file },
+    born: row.born_step.map(step => previous.born +% step),
+    modified_stamp: previous.modified_stamp ^ row.modified_change,
+    bytes: row.bytes,
+    folder: try Size.of(try row.folder_step.checked_add(previous.folder)),
+    other_folders: row.other_folders,
+  }
+}
+
+pub fn encode(saved: Survey) -> List<u8> {
+  var rows = List<Row>(), previous = Previous {}
+  for item in saved.items {
+    rows.push(row_for(item, previous))
+    previous.advance_to(item)
+  }
+
+  body = bytes.encode(Contents { heading: saved.heading, folders: saved.folders, rows })
+  concat([signature, body, crc.crc32(0, body).le_bytes()])
+}
+
+pub table Unreadable | message: Str {
+  not_a_survey       | "it isn't a survey"
+  damaged            | "the survey is damaged"
+  unknown_layout     | "the survey was saved by another version of this program"
+}
+
+pub fn decode(file: [u8]) -> Survey {
+  rest = file.strip_prefix(signature) else fail Unreadable.not_a_survey
+  if rest.size < checksum_size { fail Unreadable.damaged }
+  body = rest[..rest.size - checksum_size]
+  if rest.le32(body.size) != crc.crc32(0, body) { fail Unreadable.damaged }
+  contents = bytes.try_decode<Contents>(body) else fail Unreadable.unknown_layout
+
+  var items = List<Item>(), previous = Previous {}
+  items.reserve(contents.rows.size)
+  for row in contents.rows {
+    item = item_for(row, previous) else fail Unreadable.damaged
+    previous.advance_to(item)
+    items.push(item)
+  }
+
+  Survey(contents.heading, contents.folders, items) catch _ { fail Unreadable.damaged }
+}
