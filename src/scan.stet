@@ -1,0 +1,154 @@
+// Walks a tree on disk to make a survey. It follows no link, and stays on one file system.
+import file_details
+import file_trees { WalkAction, WalkEntry }
+import io
+import system { Disk, FileTime, FsError, OpenFile }
+import unix { FileIdentity, FileInfo, Metadata }
+import ./survey { ByteCount, Folder, Heading, Invalid, Item, Obstacle, Survey }
+
+const bytes_per_block = 512
+
+type Scan {
+  top: Path,
+  top_device: Int,
+  top_mount: Int?,
+  folders: List<Folder> = [Folder { parent: 0, name: "" }],
+  sightings: List<Item> = [],
+  trail: List<Size> = [0],  // for each depth, the folder that was found last
+}
+
+// Fails only if the top can't be read. A failure below it is recorded as a folder's obstacle.
+pub fn take_survey(top: Path) -> Survey {
+  top_folder = io.Folder.open_to_read(top)
+  metadata = file_details.metadata_of(top_folder)
+  identity = identity_of(top_folder.handle)
+  heading = heading_for(top)
+
+  var scan = Scan { top, top_device: metadata.device, top_mount: identity?.mount }
+  scan.add_item(0, metadata, identity)
+  file_trees.walk_in(top_folder, entry => scan.visit(entry))
+  Survey.from_sightings(heading, take scan.folders, take scan.sightings)
+}
+
+fn heading_for(top: Path) -> Heading {
+  space = match FileInfo.disk_space(top) {
+    :ok(space) => space
+    :failed(reason) => fail io.error(top, reason)
+  }
+
+  Heading {
+    top: io.real_path(top),
+    taken: Clock.now(),
+    disk_used_bytes: space.total.checked_sub(space.free) else fail Invalid.too_large,
+    disk_available_bytes: space.available,
+  }
+}
+
+fn Scan.visit(edit self, entry: WalkEntry) -> WalkAction {
+  match entry.event {
+    :found(:folder) => return @visit_folder(entry)
+    :found(_) => @visit_file(entry)
+    :failed(reason) => @record_failure(entry, reason)
+    :leaving(_) => {}
+  }
+
+  :skip
+}
+
+fn Scan.visit_file(edit self, entry: WalkEntry) {
+  folder = @trail[entry.depth - 1]
+  found = file_trees.metadata_of(entry) catch e { return @block(folder, obstacle_for(e.reason)) }
+  metadata = found else return  // It was deleted after the listing.
+  if metadata.kind is :folder { return @block(folder, :changed) }
+
+  @add_item(folder, metadata, if metadata.kind is :file { open_for_identity(entry) } else { none })
+}
+
+fn Scan.visit_folder(edit self, entry: WalkEntry) -> WalkAction {
+  metadata = file_trees.metadata_of(entry) else panic("the walk has a found folder's metadata")
+  folder = @add_folder(entry)
+
+  // The device is tested first so that another file system isn't even opened. A bind mount has the
+  // same device, and only its mount differs.
+  if metadata.device == @top_device {
+    identity = open_for_identity(entry) else @identity_of_closed_folder(entry, metadata)
+    if identity is none or @top_mount is none or identity?.mount == @top_mount {
+      @add_item(folder, metadata, identity)
+      return :enter
+    }
+  }
+
+  @block(folder, :mount_point)
+  :skip
+}
+
+// The entry is a folder that was found and can't be listed, or one that can't even be examined.
+fn Scan.record_failure(edit self, entry: WalkEntry, reason: FsError) {
+  obstacle = obstacle_for(reason)
+  if @trail.get(entry.depth) is some(folder) and @folders[folder].name == name_of(entry) {
+    @block(folder, obstacle)
+  } else if can_search(entry.folder) {
+    @block(@add_folder(entry), obstacle)
+  } else {
+    @block(@trail[entry.depth - 1], obstacle)
+  }
+}
+
+fn Scan.add_folder(edit self, entry: WalkEntry) -> Size {
+  @trail.truncate(entry.depth)
+  @folders.push(Folder { parent: @trail[entry.depth - 1], name: name_of(entry) })
+  @trail.push(@folders.size - 1)
+  @folders.size - 1
+}
+
+fn Scan.block(edit self, folder: Size, obstacle: Obstacle) { @folders[folder].obstacle = obstacle }
+
+fn Scan.add_item(edit self, folder: Size, metadata: Metadata, identity: FileIdentity?) {
+  bytes = metadata.blocks.checked_mul(bytes_per_block) else fail Invalid.too_large
+  @sightings.push(Item {
+    device: if metadata.device == @top_device { 0 } else { metadata.device },
+    inode: metadata.inode,
+    kind: if metadata.kind is :folder { :folder } else { :file },
+    born: identity?.created,
+    modified_stamp: fingerprint(metadata.modified),
+    bytes: ByteCount.of(bytes) else fail Invalid.too_large,
+    folder,
+  })
+}
+
+fn name_of(entry: WalkEntry) -> Text { system.decode_file_name(entry.name) }
+
+fn fingerprint(time: FileTime) -> u32 { u32.wrap(time.seconds) ^ u32.wrap(time.subsecond_nanos) }
+
+fn obstacle_for(reason: FsError) -> Obstacle {
+  match reason {
+    :denied => :denied
+    :busy | :changed | :missing | :not_folder => :changed
+    else => :read_error
+  }
+}
+
+// A folder that may be listed but not searched refuses to look up any name, even a missing one.
+fn can_search(folder: OpenFile) -> Bool {
+  FileInfo.stat(folder.entry("any name"), false) is not :failed(:denied)
+}
+
+// A birth time is only given for an open file. Without one, an item is still counted, and is
+// recognized by weaker evidence.
+fn open_for_identity(entry: WalkEntry) -> FileIdentity? {
+  :ok(file) = Disk.open(entry.folder.entry(entry.name), :read, :default) else return none
+  identity_of(file)
+}
+
+// A folder that can't be opened to read can still be opened as the parent of a name.
+fn Scan.identity_of_closed_folder(self, entry: WalkEntry, metadata: Metadata) -> FileIdentity? {
+  below = try @top.inside("{system.decode_file_name(entry.relative_path)}/any name")
+  :ok(folder) = FileInfo.open_parent(below, :read) else return none
+  :ok(opened) = FileInfo.stat_of(folder) else return none
+  if opened.is_same_file(metadata) { identity_of(folder) } else { none }
+}
+
+fn identity_of(file: OpenFile) -> FileIdentity? {
+  :ok(identity) = FileInfo.id_of(file) else return none
+  identity
+}
