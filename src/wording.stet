@@ -1,0 +1,30 @@
+// How paths and sizes are shown to a person.
+import printf
+import system
+
+// A folder's path from the top of the tree, such as var/log/. The top itself is ./
+pub fn path(names: [Text]) -> Text {
+  if names.is_empty() { "./" } else { "{escaped(names.join("/"))}/" }
+}
+
+// Anyone can name a folder, so a name mustn't be able to forge a line or drive the terminal.
+pub fn escaped(name: Str) -> Text {
+  var shown = ""
+  for c in name.chars {
+    if c == '\\' {
+      shown.add(`\\`)
+    } else if c.is_unsafe_to_print() {
+      for byte in system.raw_name_bytes("{c}") { shown.add("\\x{Int(byte).hex(2)}") }
+    } else {
+      shown.push_char(c)
+    }
+  }
+
+  shown
+}
+
+pub fn size(bytes: Int) -> Text { printf.format_size(bytes, :binary) }
+
+expect path([]) == "./" and path(["var", "café"]) == "var/café/"
+expect escaped("a\nb\\") == `a\x0ab\\`
+expect escaped(system.decode_file_name([0x1b, 0xff])) == `\x1b\xff`
