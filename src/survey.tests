@@ -1,9 +1,4 @@
-const heading = Heading {
-  top: "/t",
-  taken: Moment.epoch(),
-  disk_used_bytes: 0,
-  disk_available_bytes: 0,
-}
+import ./samples { heading }
 
 fn three_folders() -> List<Folder> {
   [Folder { parent: 0, name: "" }, Folder { parent: 0, name: "a" }, Folder { parent: 1, name: "b" }]

@@ -1,9 +1,4 @@
-const heading = Heading {
-  top: "/t",
-  taken: Moment.epoch(),
-  disk_used_bytes: 5,
-  disk_available_bytes: 6,
-}
+import ./samples { heading }
 
 fn survey_of(items: [Item]) -> Survey {
   folders: List<Folder> = [

@@ -1,0 +1,55 @@
+// Finds which items of two surveys are the same thing on disk, wherever they are in the tree.
+import ./survey { Item, Survey }
+
+pub type Pair = both(read Item, read Item) | only_before(read Item) | only_after(read Item)
+
+pub fn Pair.change(self) -> Int {
+  match self {
+    :both(was, now) => now.bytes - was.bytes
+    :only_before(was) => -was.bytes
+    :only_after(now) => now.bytes
+  }
+}
+
+// A matching inode number isn't enough, since a new file often gets a deleted one's.
+pub fn is_same(before: Survey, was: Item, after: Survey, now: Item) -> Bool {
+  if was.key() != now.key() or was.kind != now.kind { return false }
+  if was.born is not none and now.born is not none { return was.born == now.born }
+
+  // To take an unreadable folder for a different one would report its files as freed.
+  if is_blocked_folder(before, was) or is_blocked_folder(after, now) { return true }
+
+  // A move changes neither of these.
+  was.modified_stamp == now.modified_stamp and was.bytes == now.bytes
+}
+
+fn is_blocked_folder(seen: Survey, item: Item) -> Bool {
+  item.kind is :folder and seen.folders[item.folder].obstacle is not none
+}
+
+// Puts each item of either survey in exactly one pair.
+pub fn pair_up(before: Survey, after: Survey) -> List<Pair> {
+  claim result.sum(pair => pair.change()) == after.total_bytes() - before.total_bytes()
+
+  var pairs = List<Pair>(), i = 0, j = 0
+  while i < before.items.size or j < after.items.size {
+    invariant 0 <= i <= before.items.size and 0 <= j <= after.items.size
+    invariant pairs.sum(pair => pair.change())
+      == after.items[..j].sum(item => item.bytes) - before.items[..i].sum(item => item.bytes)
+
+    if j == after.items.size
+        or (i < before.items.size and before.items[i].key() < after.items[j].key()) {
+      pairs.push(:only_before(before.items[i]))
+      i += 1
+    } else if i < before.items.size and is_same(before, before.items[i], after, after.items[j]) {
+      pairs.push(:both(before.items[i], after.items[j]))
+      i += 1
+      j += 1
+    } else {
+      pairs.push(:only_after(after.items[j]))
+      j += 1
+    }
+  }
+
+  pairs
+}

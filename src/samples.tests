@@ -1,0 +1,65 @@
+// Builds small surveys for tests.
+import crc
+import ./survey { ByteCount, Folder, Heading, Item, Obstacle, Survey }
+
+pub const heading = Heading {
+  top: "/t",
+  taken: Moment.epoch(),
+  disk_used_bytes: 5,
+  disk_available_bytes: 5,
+}
+
+// Each entry is a path and some words about it, with commas between entries:
+// - `a/f #7 100` is a file with inode 7 and 100 bytes. Without a `#`, its path decides its inode.
+// - `a/ #8` gives a folder an inode. Without one, a folder has no item.
+// - `a/ denied` gives a folder an obstacle.
+// - `@5` is a birth time, which is otherwise 0, and `@none` leaves it out.
+pub fn tree(entries: Str) -> Survey {
+  var folders: List<Folder> = [Folder { parent: 0, name: "" }], items = List<Item>()
+  for entry in entries.split(',') {
+    words = entry.words().list()
+    path = words.first() else continue
+    names = path.split('/').list()
+
+    var folder = 0
+    for name in names[..names.size - 1] {
+      if name != "." { folder = subfolder(edit folders, folder, name) }
+    }
+
+    is_folder = path.ends_with("/")
+    var item = Item {
+      inode: 1000 + Int(crc.crc32(0, path)),
+      kind: if is_folder { :folder } else { :file },
+      born: 0,
+      bytes: 0,
+      folder,
+    }
+
+    for word in words[1..] {
+      if word.strip_prefix("#") is some(inode) {
+        item.inode = number(inode)
+      } else if word.strip_prefix("@") is some(born) {
+        item.born = born.to_int()
+      } else if Obstacle.from_name(word) is some(obstacle) {
+        folders[folder].obstacle = obstacle
+      } else {
+        item.bytes = number(word)
+      }
+    }
+
+    if not is_folder or entry.contains("#") { items.push(item) }
+  }
+
+  Survey.from_sightings(heading, folders, items) catch e { panic("a bad sample: {e}") }
+}
+
+fn number(word: Str) -> Int { word.to_int() else panic("a bad sample: {word}") }
+
+fn subfolder(edit folders: List<Folder>, parent: Size, name: Str) -> Size {
+  if folders.find_where(folder => folder.parent == parent and folder.name == name) is some(at) {
+    return at
+  }
+
+  folders.push(Folder { parent, name })
+  folders.size - 1
+}
