@@ -1,0 +1,43 @@
+// One tree of folder paths, which two surveys can share. Each path is a *place*, with a number.
+
+pub const top = 0
+
+pub data Place { parent: Size, name: Text, depth: Size }
+
+pub type Places {
+  pub readonly all: List<Place> = [Place { parent: top, name: "", depth: 0 }],
+  by_name: Map<(Size, Text), Size> = Map(),
+}
+  // A parent has a lower number than its children.
+  claim @all.size > 0 and every i in 1..@all.size { @all[i].parent < i }
+
+pub fn Places.new() -> Places { Places {} }
+
+// Returns the place of that name in `parent`, and adds it if it's new.
+pub fn Places.child(edit self, parent: Size, name: Text) -> Size {
+  require parent < @all.size
+
+  if @by_name.get((parent, name)) is some(known) { return known }
+  @all.push(Place { parent, name, depth: @all[parent].depth + 1 })
+  @by_name[(parent, name)] = @all.size - 1
+  @all.size - 1
+}
+
+// Returns the names on the way from the top to a place.
+pub fn Places.names_to(self, place: Size) -> List<Text> {
+  var names = List<Text>(), at = place
+  while at != top {
+    names.push(@all[at].name)
+    at = @all[at].parent
+  }
+
+  names.reversed()
+}
+
+test "a path has one number" {
+  var places = Places()
+  a = places.child(top, "a")
+  inner = places.child(a, "a")
+  expect a != inner and places.child(top, "a") == a and places.child(a, "a") == inner
+  expect places.names_to(inner).join("/") == "a/a" and places.names_to(top).is_empty()
+}
