@@ -1,0 +1,116 @@
+// Chooses the few folders that explain a change best.
+//
+// A line that names a folder is worth the folder's net change, less half that of its largest part.
+// So a folder is named when its change is spread out, and is passed over when a few of its parts
+// tell the story. The choice is the set of lines that's worth most, with none inside another.
+import ./places { Places, top }
+
+// How much of a folder a line covers.
+pub type Extent = whole | own_files
+
+pub data Pick { place: Size, extent: Extent }
+
+// Each line has to add more than this fraction of the best line's worth, which keeps noise out.
+const line_cost_divisor = 100
+
+data Change {
+  net: Int,  // of the folder and all that's below it
+  largest_subfolder: Int = 0,
+  has_change_below: Bool = false,
+}
+
+data Plan { worth: Int = 0, picks: List<Pick> = [] }
+
+// The best plan with no lines, the best with at most one, and so on.
+type Plans = List<Plan>
+
+// `growth` has the change in what's directly in each place.
+pub fn choose(tree: Places, growth: [Int], max_lines: Size) -> List<Pick> {
+  require growth.size == tree.all.size
+
+  changes = add_up(tree, growth)
+  var best_worth = 0
+  for place, change in changes {
+    for extent in Extent.all {
+      best_worth = max(best_worth, worth(Pick { place, extent }, growth[place], change))
+    }
+  }
+
+  line_cost = best_worth / line_cost_divisor
+
+  // Children come after their parents, so going backward finishes each place before its parent.
+  var plans_below = Map<Size, Plans>()
+  for place in reverse 0..changes.size {
+    own = Pick { place, extent: :own_files }
+    whole = Pick { place, extent: :whole }
+    var plans = plans_below.swap_remove(place) else [Plan {}]
+
+    own_worth = worth(own, growth[place], changes[place]) - line_cost
+    if own_worth > 0 {
+      plans = combine(plans, [Plan {}, Plan { worth: own_worth, picks: [own] }], max_lines)
+    }
+
+    whole_worth = worth(whole, growth[place], changes[place]) - line_cost
+    if whole_worth > 0 {
+      offer(edit plans, Plan { worth: whole_worth, picks: [whole] }, max_lines)
+    }
+
+    if place == top { return plans[plans.size - 1].picks }
+    if plans.size > 1 {
+      edit siblings = plans_below.get_or_insert(tree.all[place].parent, [Plan {}])
+      siblings = combine(siblings, plans, max_lines)
+    }
+  }
+
+  panic("the loop ends at the top")
+}
+
+fn add_up(tree: Places, growth: [Int]) -> List<Change> {
+  var changes = growth.map(own => Change { net: own })
+  for place in reverse 1..changes.size {
+    change = changes[place]
+    edit parent = changes[tree.all[place].parent]
+    parent.net += change.net
+    parent.largest_subfolder = max(parent.largest_subfolder, change.net.abs())
+    if growth[place] != 0 or change.has_change_below { parent.has_change_below = true }
+  }
+
+  changes
+}
+
+fn worth(pick: Pick, own: Int, change: Change) -> Int {
+  // If nothing changed below a folder, its plain name says as much as "files directly in" does.
+  is_leaf = pick.place != top and not change.has_change_below
+  match pick.extent {
+    :own_files => if is_leaf { 0 } else { own.abs() }
+    :whole if is_leaf => own.abs()
+    :whole if pick.place == top => 0  // That would only repeat the total.
+    :whole => change.net.abs() - max(own.abs(), change.largest_subfolder) / 2
+  }
+}
+
+// Shares the lines between two parts of the tree that don't overlap.
+fn combine(a: [Plan], b: [Plan], max_lines: Size) -> Plans {
+  List.filled_by(min(a.size + b.size - 2, max_lines) + 1, lines => {
+    fewest = max(lines - (b.size - 1), 0)
+    var best = fewest
+    for from_a in fewest..=min(lines, a.size - 1) {
+      if a[from_a].worth + b[lines - from_a].worth > a[best].worth + b[lines - best].worth {
+        best = from_a
+      }
+    }
+
+    Plan {
+      worth: a[best].worth + b[lines - best].worth,
+      picks: a[best].picks + b[lines - best].picks,
+    }
+  })
+}
+
+// Puts a plan of one line in place of each plan that's no better.
+fn offer(edit plans: Plans, single: Plan, max_lines: Size) {
+  if plans.size == 1 and max_lines > 0 { plans.push(single) }
+  for lines in 1..plans.size {
+    if single.worth >= plans[lines].worth { plans[lines] = single }
+  }
+}

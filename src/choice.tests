@@ -1,0 +1,119 @@
+import random
+
+// Takes the change in each folder's own files. A `*` in the answer stands for a folder's own files.
+fn chosen(changes: [(Text, Int)], max_lines: Size = 5) -> Text {
+  var tree = Places(), own = Map<Size, Int>()
+  for (path, bytes) in changes {
+    var place = top
+    for name in path.split('/') {
+      if not name.is_empty() { place = tree.child(place, name) }
+    }
+
+    own[place] = bytes
+  }
+
+  growth = List.filled_by(tree.all.size, place => own.get(place) else 0)
+  choose(tree, growth, max_lines)
+    .map(pick => tree.names_to(pick.place).join("/") + if pick.extent is :whole { "" } else { "*" })
+    .sorted()
+    .join(" ")
+}
+
+fn spread(folder: Str, count: Size, bytes: Int) -> List<(Text, Int)> {
+  List.filled_by(count, i => ("{folder}/{i}", bytes))
+}
+
+test "one culprit is named at its own depth, and noise is left out" {
+  expect chosen([("var/log/app/old", 9000), ("var/log/cron", 20), ("var/tmp", -5)])
+    == "var/log/app/old"
+}
+
+test "a change that's spread over many folders goes to the one that holds them" {
+  expect chosen(spread("home/ann/cache", 40, 100) + [("home/bo", 1)]) == "home/ann/cache"
+}
+
+test "a culprit isn't hidden behind the spread beside it" {
+  expect chosen(spread("home/cache", 40, 100) + [("home/films", 9000)]) == "home/cache home/films"
+}
+
+test "siblings are named one by one only if there's room" {
+  changes: List<(Text, Int)> = [("a/x", 600), ("a/y", 500), ("b", 900)]
+  expect chosen(changes, 3) == "a/x a/y b"
+  expect chosen(changes, 2) == "a b"
+  expect chosen(changes, 1) == "b"
+}
+
+test "growth and shrinkage that cancel are both named" {
+  expect chosen([("a/x", 500), ("a/y", -500)]) == "a/x a/y"
+}
+
+test "a folder's own files can be named apart from its subfolders" {
+  expect chosen([("a", 500), ("a/y", -500)]) == "a* a/y"
+  expect chosen([("", 500)]) == "*"
+}
+
+test "the whole tree is never the answer, and no change has none" {
+  expect chosen(spread("", 40, 100), 2).count(" ") == 1
+  expect chosen([("a/b", 0)]) == "" and chosen([("a", 1)]) == "a"
+}
+
+// What follows works out the best worth by trying every set of lines.
+
+fn is_within(tree: Places, inner: Size, outer: Size) -> Bool {
+  inner == outer or (inner != top and is_within(tree, tree.all[inner].parent, outer))
+}
+
+fn plain_worth(tree: Places, growth: [Int], pick: Pick) -> Int {
+  var net = growth[pick.place], parts = Map<Size, Int>(), is_leaf = pick.place != top
+  for child in 1..growth.size {
+    if tree.all[child].parent != pick.place { continue }
+    for place, bytes in growth {
+      if not is_within(tree, place, child) or bytes == 0 { continue }
+      parts.get_or_insert(child, 0) += bytes
+      net += bytes
+      is_leaf = false
+    }
+  }
+
+  own = growth[pick.place].abs()
+  if is_leaf {
+    return if pick.extent is :whole { own } else { 0 }
+  }
+
+  if pick.extent is :own_files { return own }
+  if pick.place == top { return 0 }
+  net.abs() - max(own, parts.values().map(part => part.abs()).max() else 0) / 2
+}
+
+fn overlaps(tree: Places, picks: [Pick]) -> Bool {
+  picks.any(
+    outer => picks.count(inner => {
+      inner == outer or (outer.extent is :whole and is_within(tree, inner.place, outer.place))
+    }) > 1
+  )
+}
+
+fn best_total(tree: Places, offers: [(Pick, Int)], taken: List<Pick>, room: Size) -> Int {
+  [(pick, value), ..] = offers else return 0
+  without = best_total(tree, offers[1..], taken, room)
+  if room == 0 or overlaps(tree, taken + [pick]) { return without }
+  max(without, value + best_total(tree, offers[1..], taken + [pick], room - 1))
+}
+
+type Seed = Int where 0 <= it < 100_000
+
+test "no set of lines is worth more than the chosen one" (seed: Seed) {
+  var rng = random.new(seed), tree = Places()
+  for i in 0..rng.below(9) { _ = tree.child(rng.below(tree.all.size), "{i}") }
+  growth = List.filled_by(tree.all.size, _ => rng.below(3) * (rng.below(1500) - 400))
+  max_lines = rng.below(5)
+
+  all_picks = List.filled_by(growth.size * 2, i => Pick { place: i / 2, extent: Extent.all[i % 2] })
+  cost = (all_picks.map(pick => plain_worth(tree, growth, pick)).max() else 0) / 100
+  offers = all_picks.map(pick => (pick, plain_worth(tree, growth, pick) - cost))
+
+  picks = choose(tree, growth, max_lines)
+  expect picks.size <= max_lines and not overlaps(tree, picks)
+  expect picks.sum(pick => plain_worth(tree, growth, pick) - cost)
+    == best_total(tree, offers, [], max_lines)
+}
