@@ -23,6 +23,13 @@ pub fn Places.child(edit self, parent: Size, name: Text) -> Size {
   @all.size - 1
 }
 
+pub spec fn Places.is_within(self, inner: Int, outer: Int) -> Bool {
+  decreases max(inner, 0)
+  claim if result { outer <= inner }
+
+  inner == outer or (top < inner < @all.size and @is_within(@all[inner].parent, outer))
+}
+
 // Returns the names on the way from the top to a place.
 pub fn Places.names_to(self, place: Size) -> List<Text> {
   var names = List<Text>(), at = place

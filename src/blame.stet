@@ -1,0 +1,91 @@
+// Shares the growth out between the chosen folders and a remainder, so that each byte goes to one.
+import ./choice { Extent, Pick }
+import ./places { Places, top }
+
+pub data Share { place: Size, extent: Extent, bytes: Int }
+
+pub data Blame {
+  shares: List<Share>,
+  remainder: Int,
+  remainder_folders: Int,  // how many folders have a change in the remainder
+}
+
+// `growth` has the change in what's directly in each place. A pick inside another gets no share.
+pub fn assign(tree: Places, growth: [Int], picks: [Pick]) -> Blame {
+  require growth.size == tree.all.size
+  claim result.shares.sum(share => share.bytes) + result.remainder == growth.sum()
+
+  // No folder has two shares, and none is inside a folder that's blamed as a whole.
+  claim every a, outer in result.shares {
+    every b, inner in result.shares {
+      if a != b {
+        inner.place != outer.place
+          and not (outer.extent is :whole and tree.is_within(inner.place, outer.place))
+      }
+    }
+  }
+
+  extents = Map.of(picks, pick => (pick.place, pick.extent))
+  var shares = List<Share>(), remainder = 0, remainder_folders = 0
+  var covered_by = List<Size?>()  // for each place, the share of a whole folder that it's within
+  for place, bytes in growth {
+    invariant covered_by.size == place
+    invariant shares.sum(share => share.bytes) + remainder == growth[..place].sum()
+    invariant every a, share in shares {
+      share.place < place and every b in 0..a { shares[b].place < share.place }
+    }
+
+    invariant every share in shares {
+      every done in 0..place {
+        if share.extent is :whole and tree.is_within(done, share.place) {
+          covered_by[done] is not none
+        }
+      }
+    }
+
+    invariant every outer in shares {
+      every inner in shares {
+        if outer.extent is :whole and tree.is_within(inner.place, outer.place) {
+          inner.place == outer.place
+        }
+      }
+    }
+
+    above = if place == top { none } else { covered_by[tree.all[place].parent] }
+    if above is some(share) {
+      shares[share].bytes += bytes
+      covered_by.push(share)
+    } else if extents.get(place) is some(extent) {
+      shares.push(Share { place, extent, bytes })
+      covered_by.push(if extent is :whole { shares.size - 1 } else { none })
+    } else {
+      remainder += bytes
+      if bytes != 0 { remainder_folders += 1 }
+      covered_by.push(none)
+    }
+  }
+
+  Blame { shares, remainder, remainder_folders }
+}
+
+test "each change goes to the outermost pick that covers it, or else to the remainder" {
+  var tree = Places()
+  a = tree.child(top, "a")
+  inside_a = tree.child(a, "x")
+  b = tree.child(top, "b")
+  _ = tree.child(b, "y")
+
+  picks = [
+    Pick { place: a, extent: :whole },
+    Pick { place: inside_a, extent: :whole },
+    Pick { place: b, extent: :own_files },
+  ]
+  expect assign(tree, [1, 20, 300, 4000, -50_000], picks) == Blame {
+    shares: [
+      Share { place: a, extent: :whole, bytes: 320 },
+      Share { place: b, extent: :own_files, bytes: 4000 },
+    ],
+    remainder: -49_999,
+    remainder_folders: 2,
+  }
+}
