@@ -1,25 +1,38 @@
 import cli
 import io
 import system
+import ./report
 import ./scan
+import ./statement
 import ./survey { Invalid, Survey }
-import ./survey_file
+import ./survey_file { Unreadable }
 import ./wording
 
 // Explains where a disk's space went, by comparing surveys of a tree.
 type Command =
   | survey(folder: cli.File, SurveyOptions)  // save a survey of a folder and all that's below it
+  // explain the change between two surveys
+  | compare(before: cli.File, after: cli.File, CompareOptions)
 
 data SurveyOptions {
   out: cli.File,  // where to save it, which has to be a new file
 }
 
+data CompareOptions {
+  lines: Lines = 5,  // the most folders to name for growth and shrinkage together
+}
+
+type Lines = Int where 1 <= it <= 100
+
 Command is cli.Cli
+CompareOptions is cli.Cli { lines as "-n --lines N" }
 SurveyOptions is cli.Cli { out as "-o --out FILE" }
 
 data Failure { message: Text }
 
-fn save_survey(top: Path, out: Path) {
+const exit_partly_unreadable = 3
+
+fn save_survey(top: Path, out: Path) -> u8 {
   // The past can't be surveyed again, so no file is replaced.
   claim never uses files except [files.read, io.save_new_private]
 
@@ -35,6 +48,10 @@ fn save_survey(top: Path, out: Path) {
   files = seen.items.count(item => item.kind is :file).with_noun("file", "files")
   folders = seen.folders.size.with_noun("folder", "folders")
   Console.print("Surveyed {wording.size(seen.total_bytes())} in {files} and {folders}.")
+
+  // Leaving out another file system is the plan, and not a failure.
+  is_partial = seen.folders.any(folder => folder.obstacle is some(why) and why is not :mount_point)
+  if is_partial { exit_partly_unreadable } else { 0 }
 }
 
 fn report_obstacles(seen: Survey) {
@@ -46,20 +63,33 @@ fn report_obstacles(seen: Survey) {
   }
 }
 
-fn run(command: Command) {
+fn load_survey(file: cli.File) -> Survey {
+  survey_file.decode(io.read(file.path())) catch Unreadable(reason) {
+    fail Failure { message: "\"{file.text()}\": {reason.message}" }
+  }
+}
+
+fn print_comparison(before: Survey, after: Survey, max_lines: Lines) {
+  text = report.render(before, after, statement.compare(before, after, max_lines))
+  io.with_stdout(add => add(text))
+}
+
+fn run(command: Command) -> u8 {
   match command {
     :survey(folder, options) => save_survey(folder.path(), options.out.path())
+    :compare(before, after, options) => {
+      print_comparison(load_survey(before), load_survey(after), options.lines)
+      0
+    }
   }
 }
 
 fn main() -> u8 {
   command = cli.read<Command>("spacewent") catch e { return cli.report(e) }
   run(command) catch e {
-    return match e {
+    match e {
       Failure(failure) => io.report(1, "spacewent: {system.unquoted_line(failure.message)}")
       io.Error(failure) => io.report(1, "spacewent: {failure}")
     }
   }
-
-  0
 }

@@ -25,11 +25,11 @@ test "a survey is saved, and says what it saw" with scenarios {
   })
 }
 
-test "a survey names the folders that it can't see" with scenarios {
+test "a survey names the folders that it can't read, and exits with 3" with scenarios {
   with_tool(() => {
     file_details.chmod("t/logs", 0)
     outcome = run_command("survey t -o mon")
-    expect outcome.exit_code == 0
+    expect outcome.exit_code == 3
       and outcome.stderr == "spacewent: can't see logs/ (permission denied)\n"
   })
 }
@@ -43,4 +43,57 @@ test "a survey replaces no file, and saves nothing if the top is missing" with s
     expect read_file("fri") is none
     expect run_command("survey t").exit_code == 2
   })
+}
+
+// Returns what's below the headings, which have the time in them.
+fn statement_for(arguments: Str) -> Text {
+  outcome = run_command("compare {arguments}")
+  expect outcome.exit_code == 0 and outcome.stderr == ""
+  outcome.stdout.cut_text("\n\n").1 else ""
+}
+
+fn survey_as(name: Str) { expect run_command("survey t -o {name}").exit_code == 0 }
+
+test "two surveys are compared" with scenarios {
+  with_tool(() => {
+    survey_as("mon")
+    write_kib("t/logs/b", 64)
+    io.remove("t/docs/a")
+    survey_as("fri")
+    expect statement_for("mon fri") == """
+      Grew          +60.0 KiB  +61,440  logs/
+      Shrank         -4.0 KiB   -4,096  docs/
+      Remainder           0 B        0
+      Total change  +56.0 KiB  +57,344
+
+      """
+    expect statement_for("mon fri -n 1").contains("-4,096  in 1 other folder\n")
+    expect run_command("compare mon fri -n 0").exit_code == 2
+  })
+}
+
+test "a file that isn't a whole survey is refused" with scenarios {
+  with_tool(() => {
+    survey_as("mon")
+    write_file("cut", (read_file_bytes("mon") else [])[..40])
+    expect run_command("compare mon cut") == failure(`"cut": the survey is damaged`)
+    expect run_command("compare t/docs/a mon") == failure(`"t/docs/a": it isn't a survey`)
+    expect run_command("compare mon x") == failure(`"x": no such file or folder`)
+  })
+}
+
+test "whatever fails, a survey is saved whole or not at all" with scenarios {
+  with_tool(() => {
+    // A survey records how full the disk is, rounded up. On an empty disk, the draft that a killed
+    // run leaves would take that from 0% to 1%.
+    survey_as("sun")
+
+    // The folder is empty because a read error below the top rightly gives a different survey.
+    io.make_folders("empty")
+    check_all_or_nothing("survey empty -o mon", reads: ["compare sun mon"])
+  })
+}
+
+test "two surveys to one file act as if one ran after the other" with scenarios {
+  with_tool(() => check_concurrent("survey t/docs -o mon", "survey t/logs -o mon"))
 }

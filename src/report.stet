@@ -1,0 +1,86 @@
+// A statement as text. Sizes are exact as well as rounded, so that a reader can add them up.
+import time
+import unicode
+import ./statement { Change, Statement }
+import ./survey { Heading, Survey }
+import ./wording
+
+type Row = List<Text>
+
+pub fn render(before: Survey, after: Survey, found: Statement) -> Text {
+  surveys = [survey_row("Before", before), survey_row("After", after)]
+  var text = unicode.format_table(surveys, [:left, :left, :right])
+  text.add("\n")
+
+  var rows = List<Row>()
+  add_section(edit rows, "Grew", found.changes.filter(change => change.bytes >= 0).map(change_row))
+  add_section(edit rows, "Shrank", found.changes.filter(change => change.bytes < 0).map(change_row))
+  add_section(edit rows, "Remainder", [remainder_row(found)])
+  add_section(edit rows, "Total change", [
+    signed_row(after.total_bytes() - before.total_bytes(), ""),
+  ])
+  text.add(unicode.format_table(rows, [:left, :right, :right]))
+
+  for note in notes(before, after) { text.add("\nNote: {note}\n") }
+  text
+}
+
+fn survey_row(label: Str, seen: Survey) -> Row {
+  taken = time.format(seen.heading.taken)
+  [
+    label,
+    "{taken[..10]} {taken[11..19]} UTC",
+    wording.size(seen.total_bytes()),
+    "in {wording.escaped(seen.heading.top)}",
+    if percent_full(seen.heading) is some(percent) { "(disk {percent}% full)" } else { "" },
+  ]
+}
+
+// Like df, this rounds up and leaves out the space that's reserved for root.
+fn percent_full(heading: Heading) -> i128? {
+  (used, available) = (i128(heading.disk_used_bytes), i128(heading.disk_available_bytes))
+  if used < 0 or available < 0 or used + available == 0 { return none }
+  (used * 100 + used + available - 1) / (used + available)
+}
+
+// The title goes beside the first row.
+fn add_section(edit rows: List<Row>, title: Str, section: [Row]) {
+  for i, row in section {
+    rows.push([if i == 0 { "{title}" } else { "" }] + row)
+  }
+}
+
+fn signed_row(bytes: Int, subject: Str) -> Row {
+  sign = if bytes > 0 { "+" } else if bytes < 0 { "-" } else { "" }
+  ["{sign}{wording.size(bytes.abs())}", "{sign}{bytes.abs().with_commas()}", subject]
+}
+
+fn change_row(change: Change) -> Row {
+  extent = match change.extent {
+    :whole => ""
+    :own_files => "files directly in "
+  }
+
+  presence = match change.presence {
+    :in_both => ""
+    :new => " (new)"
+    :gone => " (gone)"
+  }
+
+  signed_row(change.bytes, "{extent}{wording.path(change.names)}{presence}")
+}
+
+fn remainder_row(found: Statement) -> Row {
+  folders = found.remainder_folders.with_noun("other folder", "other folders")
+  signed_row(found.remainder, if found.remainder_folders == 0 { "" } else { "in {folders}" })
+}
+
+fn notes(before: Survey, after: Survey) -> List<Text> {
+  var found = List<Text>()
+  if before.heading.top != after.heading.top { found.push("The surveys are of different folders.") }
+  if after.heading.taken < before.heading.taken {
+    found.push("The second survey is the older one, so growth is shown as shrinkage.")
+  }
+
+  found
+}

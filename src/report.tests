@@ -1,0 +1,45 @@
+import ./samples { heading, tree }
+
+fn report_for(before: Survey, after: Survey, max_lines: Size = 5) -> Text {
+  render(before, after, statement.compare(before, after, max_lines))
+}
+
+test "growth, shrinkage and a remainder" {
+  before = tree("var/log/f 1000, tmp/build/f 3000000, etc/f 10, var/lib/f 10")
+  after = tree("var/log/f 9000000, tmp/, etc/f 30, var/lib/f 5, films/f 5000000, big 2000000")
+  expect report_for(before, after) == """
+    Before  1970-01-01 00:00:00 UTC   2.9 MiB  in /t  (disk 50% full)
+    After   1970-01-01 00:00:00 UTC  15.3 MiB  in /t  (disk 50% full)
+
+    Grew           +8.6 MiB   +8,999,000  var/log/
+                   +4.8 MiB   +5,000,000  films/ (new)
+                   +1.9 MiB   +2,000,000  files directly in ./
+    Shrank         -2.9 MiB   -3,000,000  tmp/build/ (gone)
+    Remainder         +15 B          +15  in 2 other folders
+    Total change  +12.4 MiB  +12,999,015
+
+    """
+}
+
+test "no change" {
+  expect report_for(tree("a/f 1"), tree("a/f 1")) == """
+    Before  1970-01-01 00:00:00 UTC  1 B  in /t  (disk 50% full)
+    After   1970-01-01 00:00:00 UTC  1 B  in /t  (disk 50% full)
+
+    Remainder     0 B  0
+    Total change  0 B  0
+
+    """
+}
+
+test "surveys that are out of order, or of different folders, get a note" {
+  seen = tree("")
+  later = Survey(Heading { ..heading, top: "/u", taken: heading.taken + 1s }, seen.folders, [])
+  expect notes(seen, later) == ["The surveys are of different folders."]
+  expect notes(later, seen).size == 2 and notes(later, seen)[1].contains("older")
+}
+
+test "a disk's fullness is rounded up, and may be unknown" {
+  expect percent_full(Heading { ..heading, disk_used_bytes: 1, disk_available_bytes: 2 }) == 34
+  expect percent_full(Heading { ..heading, disk_used_bytes: 0, disk_available_bytes: 0 }) is none
+}
