@@ -1,6 +1,7 @@
 import ./alignment
 import ./pairing
 import ./samples { tree }
+import ./visibility
 import ./wording
 
 fn growth_between(before: Str, after: Str) -> Text {
@@ -9,7 +10,7 @@ fn growth_between(before: Str, after: Str) -> Text {
   aligned = alignment.align(was, now, pairs)
 
   var entries = List<Text>()
-  for place, bytes in book(pairs, aligned).growth {
+  for place, bytes in book(pairs, aligned, visibility.find_covers(was, now, aligned)).growth {
     if bytes != 0 {
       entries.push("{wording.path(aligned.places.names_to(place))} {bytes}")
     }

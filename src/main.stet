@@ -48,10 +48,7 @@ fn save_survey(top: Path, out: Path) -> u8 {
   files = seen.items.count(item => item.kind is :file).with_noun("file", "files")
   folders = seen.folders.size.with_noun("folder", "folders")
   Console.print("Surveyed {wording.size(seen.total_bytes())} in {files} and {folders}.")
-
-  // Leaving out another file system is the plan, and not a failure.
-  is_partial = seen.folders.any(folder => folder.obstacle is some(why) and why is not :mount_point)
-  if is_partial { exit_partly_unreadable } else { 0 }
+  if seen.unreadable_count() > 0 { exit_partly_unreadable } else { 0 }
 }
 
 fn report_obstacles(seen: Survey) {

@@ -1,7 +1,7 @@
 // A statement as text. Sizes are exact as well as rounded, so that a reader can add them up.
 import time
 import unicode
-import ./statement { Change, Statement }
+import ./statement { BlindSpot, Change, Statement }
 import ./survey { Heading, Survey }
 import ./wording
 
@@ -15,6 +15,12 @@ pub fn render(before: Survey, after: Survey, found: Statement) -> Text {
   var rows = List<Row>()
   add_section(edit rows, "Grew", found.changes.filter(change => change.bytes >= 0).map(change_row))
   add_section(edit rows, "Shrank", found.changes.filter(change => change.bytes < 0).map(change_row))
+  add_section(edit rows, "Lost from view", found.lost.map(spot => blind_spot_row(spot, "now")))
+  add_section(
+    edit rows,
+    "Came into view",
+    found.revealed.map(spot => blind_spot_row(spot, "before")),
+  )
   add_section(edit rows, "Remainder", [remainder_row(found)])
   add_section(edit rows, "Total change", [
     signed_row(after.total_bytes() - before.total_bytes(), ""),
@@ -70,6 +76,10 @@ fn change_row(change: Change) -> Row {
   signed_row(change.bytes, "{extent}{wording.path(change.names)}{presence}")
 }
 
+fn blind_spot_row(spot: BlindSpot, when: Str) -> Row {
+  signed_row(spot.bytes, "{wording.path(spot.names)} ({when}: {spot.obstacle.description})")
+}
+
 fn remainder_row(found: Statement) -> Row {
   folders = found.remainder_folders.with_noun("other folder", "other folders")
   signed_row(found.remainder, if found.remainder_folders == 0 { "" } else { "in {folders}" })
@@ -80,6 +90,14 @@ fn notes(before: Survey, after: Survey) -> List<Text> {
   if before.heading.top != after.heading.top { found.push("The surveys are of different folders.") }
   if after.heading.taken < before.heading.taken {
     found.push("The second survey is the older one, so growth is shown as shrinkage.")
+  }
+
+  (unread_before, unread_after) = (before.unreadable_count(), after.unreadable_count())
+  if unread_before > 0 or unread_after > 0 {
+    found.push("""
+      Unreadable folders: {unread_before} before, {unread_after} after. What changed in them is unknown,
+      and a move into or out of one looks like shrinkage or growth.
+      """)
   }
 
   found

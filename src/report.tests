@@ -43,3 +43,19 @@ test "a disk's fullness is rounded up, and may be unknown" {
   expect percent_full(Heading { ..heading, disk_used_bytes: 1, disk_available_bytes: 2 }) == 34
   expect percent_full(Heading { ..heading, disk_used_bytes: 0, disk_available_bytes: 0 }) is none
 }
+
+test "folders that one survey couldn't see into" {
+  before = tree("private/f 3000, usb/f 200, opened/ denied")
+  after = tree("private/ denied, usb/ mount_point, opened/f 10")
+  expect report_for(before, after).cut_text("\n\n").1 == """
+    Lost from view  -2.9 KiB  -3,000  private/ (now: permission denied)
+                      -200 B    -200  usb/ (now: another file system)
+    Came into view     +10 B     +10  opened/ (before: permission denied)
+    Remainder            0 B       0
+    Total change    -3.1 KiB  -3,190
+
+    Note: Unreadable folders: 1 before, 1 after. What changed in them is unknown,
+    and a move into or out of one looks like shrinkage or growth.
+
+    """
+}

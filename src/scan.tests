@@ -1,4 +1,5 @@
 import system { FakeDisk }
+import ./statement
 
 with Fs, Disk, FileInfo, FileControl = FakeDisk.new()
 
@@ -80,4 +81,14 @@ test "the top has to be a folder that can be read" {
   expect take_survey("t/f") fails io.Error { reason: :not_folder, .. }
   file_details.chmod("t", 0)
   expect take_survey("t") fails io.Error { reason: :denied, .. }
+}
+
+test "however the disk fails during a survey, nothing is reported as freed" {
+  make_files(["f", "a/f", "a/b/f", "a/b/g", "c/f"])
+  before = take_survey("t")
+  simulate(() => {
+    after = take_survey("t") catch io.Error(_) { return }
+    found = statement.compare(before, after, 5)
+    expect found.changes.is_empty() and found.remainder_folders == 0 and found.revealed.is_empty()
+  })
 }

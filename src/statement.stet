@@ -4,33 +4,83 @@ import ./blame { Share }
 import ./choice { Extent }
 import ./ledger
 import ./pairing
-import ./survey { Survey }
+import ./survey { Obstacle, Survey }
+import ./visibility { Cover }
 
 pub type Presence = in_both | new | gone
 
 // A folder that grew or shrank.
 pub data Change { names: List<Text>, extent: Extent, presence: Presence, bytes: Int }
 
+// A folder that only one of the surveys could see into.
+pub data BlindSpot { names: List<Text>, obstacle: Obstacle, bytes: Int }
+
+// Each list has its largest entry first.
 pub data Statement {
-  changes: List<Change>,  // the largest first
+  changes: List<Change>,
+  lost: List<BlindSpot>,
+  revealed: List<BlindSpot>,
   remainder: Int,
   remainder_folders: Int,
 }
 
 pub fn compare(before: Survey, after: Survey, max_lines: Size) -> Statement {
   // The listed changes and the remainder add up exactly to the change in total bytes.
-  claim result.changes.sum(change => change.bytes) + result.remainder
+  claim result.changes.sum(change => change.bytes)
+      + result.lost.sum(spot => spot.bytes)
+      + result.revealed.sum(spot => spot.bytes)
+      + result.remainder
     == after.items.sum(item => item.bytes) - before.items.sum(item => item.bytes)
 
   pairs = pairing.pair_up(before, after)
   aligned = alignment.align(before, after, pairs)
-  books = ledger.book(pairs, aligned)
+  covers = visibility.find_covers(before, after, aligned)
+  books = ledger.book(pairs, aligned, covers)
   picks = choice.choose(aligned.places, books.growth, max_lines)
   blamed = blame.assign(aligned.places, books.growth, picks)
 
   var changes = blamed.shares.map(share => describe(share, aligned))
   changes.sort_by_int(change => -change.bytes.abs())
-  Statement { changes, remainder: blamed.remainder, remainder_folders: blamed.remainder_folders }
+  Statement {
+    changes,
+    lost: blind_spots(
+      before,
+      covers.before,
+      books.lost,
+      cover => aligned.places.names_to(cover.place),
+    ),
+    revealed: blind_spots(
+      after,
+      covers.after,
+      books.revealed,
+      cover => after.names_to(cover.folder),
+    ),
+    remainder: blamed.remainder,
+    remainder_folders: blamed.remainder_folders,
+  }
+}
+
+// `amounts` has the bytes that were booked to each of the survey's folders.
+fn blind_spots(
+  seen: Survey,
+  covers: [Cover?],
+  amounts: [Int],
+  names_for: fn(Cover) -> List<Text>,
+) -> List<BlindSpot> {
+  claim result.sum(spot => spot.bytes) == amounts.sum()
+
+  var spots = List<BlindSpot>()
+  for at, bytes in amounts {
+    // Even an empty folder is listed, since it may have filled up out of sight.
+    is_newly_hidden = covers[at]?.folder == at and seen.folders[at].obstacle is none
+    if bytes == 0 and not is_newly_hidden { continue }
+
+    cover = covers[at] else panic("bytes are only booked to a cover's folder")
+    spots.push(BlindSpot { names: names_for(cover), obstacle: cover.obstacle, bytes })
+  }
+
+  spots.sort_by_int(spot => -spot.bytes.abs())
+  spots
 }
 
 fn describe(share: Share, aligned: Alignment) -> Change {

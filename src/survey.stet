@@ -9,7 +9,7 @@ pub type ByteCount = Int where 0 <= it <= max_total_bytes
 // Why a survey doesn't have all that's in a folder.
 pub table Obstacle | description: Str {
   denied           | "permission denied"
-  mount_point      | "another file system is mounted there"
+  mount_point      | "another file system"
   changed          | "it changed during the survey"
   read_error       | "read error"
 }
@@ -106,6 +106,11 @@ fn were_born_apart(a: Item, b: Item) -> Bool {
 }
 
 pub fn Survey.total_bytes(self) -> Int { @items.sum(item => item.bytes) }
+
+// A mount point doesn't count, since it's left out on purpose.
+pub fn Survey.unreadable_count(self) -> Int {
+  @folders.count(folder => folder.obstacle is some(obstacle) and obstacle is not :mount_point)
+}
 
 // Returns the names on the way from the top to a folder.
 pub fn Survey.names_to(self, folder: Size) -> List<Text> {
