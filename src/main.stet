@@ -19,7 +19,7 @@ data SurveyOptions {
 }
 
 data CompareOptions {
-  lines: Lines = 5,  // the most folders to name for growth and shrinkage together
+  lines: Lines = 5,  // how many changed folders to name at most, and how many moves
 }
 
 type Lines = Int where 1 <= it <= 100
@@ -67,7 +67,7 @@ fn load_survey(file: cli.File) -> Survey {
 }
 
 fn print_comparison(before: Survey, after: Survey, max_lines: Lines) {
-  text = report.render(before, after, statement.compare(before, after, max_lines))
+  text = report.render(before, after, statement.compare(before, after, max_lines), max_lines)
   io.with_stdout(add => add(text))
 }
 

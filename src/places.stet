@@ -2,10 +2,10 @@
 
 pub const top = 0
 
-pub data Place { parent: Size, name: Text, depth: Size }
+pub data Place { parent: Size, name: Text }
 
 pub type Places {
-  pub readonly all: List<Place> = [Place { parent: top, name: "", depth: 0 }],
+  pub readonly all: List<Place> = [Place { parent: top, name: "" }],
   by_name: Map<(Size, Text), Size> = Map(),
 }
   // A parent has a lower number than its children.
@@ -18,7 +18,7 @@ pub fn Places.child(edit self, parent: Size, name: Text) -> Size {
   require parent < @all.size
 
   if @by_name.get((parent, name)) is some(known) { return known }
-  @all.push(Place { parent, name, depth: @all[parent].depth + 1 })
+  @all.push(Place { parent, name })
   @by_name[(parent, name)] = @all.size - 1
   @all.size - 1
 }
@@ -28,6 +28,24 @@ pub spec fn Places.is_within(self, inner: Int, outer: Int) -> Bool {
   claim if result { outer <= inner }
 
   inner == outer or (top < inner < @all.size and @is_within(@all[inner].parent, outer))
+}
+
+// Returns the innermost place that holds both.
+pub fn Places.common_ancestor(self, a: Size, b: Size) -> Size {
+  var (low, high) = (min(a, b), max(a, b))
+  while low != high {
+    parent = @all[high].parent
+    (low, high) = (min(low, parent), max(low, parent))
+  }
+
+  low
+}
+
+// Returns the child of `ancestor` that holds `place`, or `ancestor` if the two are the same.
+pub fn Places.branch_toward(self, ancestor: Size, place: Size) -> Size {
+  var at = place
+  while at > ancestor and @all[at].parent != ancestor { at = @all[at].parent }
+  at
 }
 
 // Returns the names on the way from the top to a place.
@@ -47,4 +65,14 @@ test "a path has one number" {
   inner = places.child(a, "a")
   expect a != inner and places.child(top, "a") == a and places.child(a, "a") == inner
   expect places.names_to(inner).join("/") == "a/a" and places.names_to(top).is_empty()
+}
+
+test "two places meet at their common ancestor" {
+  var places = Places()
+  a = places.child(top, "a")
+  b = places.child(a, "b")
+  c = places.child(a, "c")
+  d = places.child(b, "d")
+  expect places.common_ancestor(c, d) == a and places.common_ancestor(d, b) == b
+  expect places.branch_toward(a, d) == b and places.branch_toward(a, a) == a
 }

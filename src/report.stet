@@ -1,13 +1,14 @@
 // A statement as text. Sizes are exact as well as rounded, so that a reader can add them up.
 import time
 import unicode
+import ./moves { Move }
 import ./statement { BlindSpot, Change, Statement }
 import ./survey { Heading, Survey }
 import ./wording
 
 type Row = List<Text>
 
-pub fn render(before: Survey, after: Survey, found: Statement) -> Text {
+pub fn render(before: Survey, after: Survey, found: Statement, max_lines: Size) -> Text {
   surveys = [survey_row("Before", before), survey_row("After", after)]
   var text = unicode.format_table(surveys, [:left, :left, :right])
   text.add("\n")
@@ -15,16 +16,14 @@ pub fn render(before: Survey, after: Survey, found: Statement) -> Text {
   var rows = List<Row>()
   add_section(edit rows, "Grew", found.changes.filter(change => change.bytes >= 0).map(change_row))
   add_section(edit rows, "Shrank", found.changes.filter(change => change.bytes < 0).map(change_row))
-  add_section(edit rows, "Lost from view", found.lost.map(spot => blind_spot_row(spot, "now")))
-  add_section(
-    edit rows,
-    "Came into view",
-    found.revealed.map(spot => blind_spot_row(spot, "before")),
-  )
+  add_section(edit rows, "Lost from view", blind_spot_rows(found.lost, "now", max_lines))
+  add_section(edit rows, "Came into view", blind_spot_rows(found.revealed, "before", max_lines))
   add_section(edit rows, "Remainder", [remainder_row(found)])
   add_section(edit rows, "Total change", [
     signed_row(after.total_bytes() - before.total_bytes(), ""),
   ])
+  if not found.moves.is_empty() { rows.push([]) }
+  add_section(edit rows, "Moved", move_rows(found.moves, max_lines))
   text.add(unicode.format_table(rows, [:left, :right, :right]))
 
   for note in notes(before, after) { text.add("\nNote: {note}\n") }
@@ -76,8 +75,42 @@ fn change_row(change: Change) -> Row {
   signed_row(change.bytes, "{extent}{wording.path(change.names)}{presence}")
 }
 
-fn blind_spot_row(spot: BlindSpot, when: Str) -> Row {
-  signed_row(spot.bytes, "{wording.path(spot.names)} ({when}: {spot.obstacle.description})")
+fn blind_spot_rows(spots: [BlindSpot], when: Str, max_lines: Size) -> List<Row> {
+  shortened(
+    spots,
+    max_lines,
+    spot => signed_row(
+      spot.bytes,
+      "{wording.path(spot.names)} ({when}: {spot.obstacle.description})",
+    ),
+    rest => signed_row(rest.sum(spot => spot.bytes), "in {rest.size.with_commas()} more folders"),
+  )
+}
+
+fn move_rows(moves: [Move], max_lines: Size) -> List<Row> {
+  shortened(
+    moves,
+    max_lines,
+    move => moved_row([move], "{wording.path(move.from)} -> {wording.path(move.to)}"),
+    rest => moved_row(rest, "in {rest.size.with_commas()} more moves"),
+  )
+}
+
+fn moved_row(moves: [Move], subject: Str) -> Row {
+  bytes = moves.sum(move => move.bytes)
+  files = moves.sum(move => move.files).with_noun("file", "files")
+  [wording.size(bytes), bytes.with_commas(), "{subject} ({files})"]
+}
+
+// Gives the first entries a row each, and sums up the rest in one, if that saves a row.
+fn shortened<T>(
+  entries: [T],
+  max_lines: Size,
+  row_for: fn(T) -> Row,
+  row_for_rest: fn([T]) -> Row,
+) -> List<Row> {
+  if entries.size <= max_lines + 1 { return entries.map(row_for) }
+  entries[..max_lines].map(row_for) + [row_for_rest(entries[max_lines..])]
 }
 
 fn remainder_row(found: Statement) -> Row {

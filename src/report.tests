@@ -1,7 +1,7 @@
 import ./samples { heading, tree }
 
 fn report_for(before: Survey, after: Survey, max_lines: Size = 5) -> Text {
-  render(before, after, statement.compare(before, after, max_lines))
+  render(before, after, statement.compare(before, after, max_lines), max_lines)
 }
 
 test "growth, shrinkage and a remainder" {
@@ -56,6 +56,21 @@ test "folders that one survey couldn't see into" {
 
     Note: Unreadable folders: 1 before, 1 after. What changed in them is unknown,
     and a move into or out of one looks like shrinkage or growth.
+
+    """
+}
+
+test "moves stand apart from the sum, and long sections are summed up" {
+  before = tree("a/f #1 30, b/f #2 20, c/f #3 10, p/f 3, q/f 2, r/f 1")
+  after = tree("x/f #1 30, y/f #2 20, z/f #3 10, p/ mount_point, q/ mount_point, r/ mount_point")
+  expect report_for(before, after, 1).cut_text("\n\n").1 == """
+    Lost from view  -3 B  -3  p/ (now: another file system)
+                    -3 B  -3  in 2 more folders
+    Remainder        0 B   0
+    Total change    -6 B  -6
+
+    Moved           30 B  30  a/ -> x/ (1 file)
+                    30 B  30  in 2 more moves (2 files)
 
     """
 }

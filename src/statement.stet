@@ -3,6 +3,7 @@ import ./alignment { Alignment }
 import ./blame { Share }
 import ./choice { Extent }
 import ./ledger
+import ./moves { Move }
 import ./pairing
 import ./survey { Obstacle, Survey }
 import ./visibility { Cover }
@@ -22,6 +23,7 @@ pub data Statement {
   revealed: List<BlindSpot>,
   remainder: Int,
   remainder_folders: Int,
+  moves: List<Move>,  // These are no part of the sum.
 }
 
 pub fn compare(before: Survey, after: Survey, max_lines: Size) -> Statement {
@@ -57,6 +59,7 @@ pub fn compare(before: Survey, after: Survey, max_lines: Size) -> Statement {
     ),
     remainder: blamed.remainder,
     remainder_folders: blamed.remainder_folders,
+    moves: moves.find(pairs, aligned, max_lines),
   }
 }
 

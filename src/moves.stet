@@ -1,0 +1,87 @@
+// Sums up the items that changed folders as a few moves from one folder to another.
+import ./alignment { Alignment }
+import ./pairing { Pair }
+import ./places { Places, top }
+import ./survey { Item }
+
+// Everything in it was in or below `from`, and is now in or below `to`.
+pub data Move { from: List<Text>, to: List<Text>, bytes: Int, files: Int }
+
+data Route { from: Size, to: Size }
+data Flow { route: Route, bytes: Int = 0, files: Int = 0 }
+
+// Returns the largest move first. If there would be more than `max_lines`, it merges small ones.
+pub fn find(pairs: [Pair], aligned: Alignment, max_lines: Size) -> List<Move> {
+  tree = aligned.places
+  var flows = merge(tree, flows_between_folders(pairs, aligned), flow => carrier(tree, flow.route))
+  if flows.size > max_lines {
+    fair_share = flows.sum(flow => flow.bytes) / (max_lines + 1)
+    small = flows.filter(flow => flow.bytes <= fair_share)
+    flows = flows.filter(flow => flow.bytes > fair_share)
+      + merge(tree, small, flow => fork(tree, flow.route))
+  }
+
+  flows.sort_by_int(flow => -flow.bytes)
+  flows.map(flow => Move {
+    from: tree.names_to(flow.route.from),
+    to: tree.names_to(flow.route.to),
+    bytes: flow.bytes,
+    files: flow.files,
+  })
+}
+
+fn flows_between_folders(pairs: [Pair], aligned: Alignment) -> List<Flow> {
+  var flows = Map<Route, Flow>()
+  for pair in pairs {
+    :both(was, now) = pair else continue
+    route = route_of(was, now, aligned) else continue
+    edit flow = flows.get_or_insert(route, Flow { route })
+    flow.bytes += min(was.bytes, now.bytes)  // The difference is growth or shrinkage.
+    if now.kind is :file { flow.files += 1 }
+  }
+
+  flows.values()
+}
+
+// An item hasn't moved while any of its links is in a folder where it had one before.
+fn route_of(was: Item, now: Item, aligned: Alignment) -> Route? {
+  route = Route { from: aligned.before.place[was.folder], to: aligned.after.place[now.folder] }
+  if route.from == route.to { return none }
+
+  earlier = Set.of(was.folders().map(folder => aligned.before.place[folder]))
+  if now.folders().any(folder => earlier.has(aligned.after.place[folder])) { none } else { route }
+}
+
+// Drops the names that both ends finish with, so all that moved along with a folder has one route.
+fn carrier(tree: Places, route: Route) -> Route {
+  var from = route.from, to = route.to
+  while from != top and to != top and tree.all[from].name == tree.all[to].name {
+    (from, to) = (tree.all[from].parent, tree.all[to].parent)
+  }
+
+  Route { from, to }
+}
+
+// Returns the two branches where the ends part, so files gathered from many folders have one route.
+fn fork(tree: Places, route: Route) -> Route {
+  ancestor = tree.common_ancestor(route.from, route.to)
+  Route {
+    from: tree.branch_toward(ancestor, route.from),
+    to: tree.branch_toward(ancestor, route.to),
+  }
+}
+
+// Joins the flows that have the same key. Each end is the innermost folder that holds all of
+// theirs.
+fn merge(tree: Places, flows: [Flow], key: fn(Flow) -> Route) -> List<Flow> {
+  var merged = Map<Route, Flow>()
+  for flow in flows {
+    edit joined = merged.get_or_insert(key(flow), Flow { route: flow.route })
+    joined.route.from = tree.common_ancestor(joined.route.from, flow.route.from)
+    joined.route.to = tree.common_ancestor(joined.route.to, flow.route.to)
+    joined.bytes += flow.bytes
+    joined.files += flow.files
+  }
+
+  merged.values()
+}
