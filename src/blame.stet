@@ -14,6 +14,9 @@ pub data Blame {
 pub fn assign(tree: Places, growth: [Int], picks: [Pick]) -> Blame {
   require growth.size == tree.all.size
   claim result.shares.sum(share => share.bytes) + result.remainder == growth.sum()
+  claim if every bytes in growth { bytes == 0 } {
+    result.remainder == 0 and every share in result.shares { share.bytes == 0 }
+  }
 
   // No folder has two shares, and none is inside a folder that's blamed as a whole.
   claim every a, outer in result.shares {

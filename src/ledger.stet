@@ -9,11 +9,34 @@ pub data Ledger {
   revealed: List<Int>,  // for each later folder, the change from gaining sight of it
 }
 
+// The item is missing from the later survey, which couldn't see into a folder that it was in.
+spec fn is_out_of_sight(pair: Pair, covers: Covers) -> Bool {
+  pair is :only_before(was)
+    and (is_hidden(was.folder, covers)
+      or any folder in was.other_folders { is_hidden(folder, covers) })
+}
+
+spec fn is_hidden(folder: Int, covers: Covers) -> Bool {
+  0 <= folder < covers.before.size and covers.before[folder] is not none
+}
+
 // Growth is booked where its folder is now. So a file that's replaced inside a renamed folder
 // cancels out, as it would have without the rename.
 pub fn book(pairs: [Pair], aligned: Alignment, covers: Covers) -> Ledger {
   claim result.growth.sum() + result.lost.sum() + result.revealed.sum()
     == pairs.sum(pair => pair.change())
+  claim if every pair in pairs { pair.change() == 0 } {
+    (every bytes in result.growth { bytes == 0 })
+      and result.lost.sum() == 0
+      and result.revealed.sum() == 0
+  }
+
+  // Exactly what went out of sight is lost from view, and it makes no folder shrink.
+  claim result.lost.sum()
+    == pairs.sum(pair => if is_out_of_sight(pair, covers) { pair.change() } else { 0 })
+  claim if every pair in pairs { pair.change() >= 0 or is_out_of_sight(pair, covers) } {
+    every bytes in result.growth { bytes >= 0 }
+  }
 
   var growth = List.filled(aligned.places.all.size, 0)
   var lost = List.filled(covers.before.size, 0), revealed = List.filled(covers.after.size, 0)

@@ -27,15 +27,60 @@ fn is_blocked_folder(seen: Survey, item: Item) -> Bool {
   item.kind is :folder and seen.folders[item.folder].obstacle is not none
 }
 
+// All that it takes to be sure that two items are one thing. It doesn't mention their folders.
+pub spec fn is_surely_same(was: Item, now: Item) -> Bool {
+  was.device == now.device
+    and was.inode == now.inode
+    and was.kind == now.kind
+    and was.born == now.born
+    and (was.born is not none
+      or (was.modified_stamp == now.modified_stamp and was.bytes == now.bytes))
+}
+
+// The two surveys have the same things at the same sizes, in any folders at all.
+pub spec fn is_rearrangement(before: Survey, after: Survey) -> Bool {
+  before.items.size == after.items.size and every i, was in before.items {
+    is_surely_same(was, after.items[i]) and was.bytes == after.items[i].bytes
+  }
+}
+
+// What's in both surveys is taken neither for deleted nor for new, and things that were born at
+// different times aren't taken for each other.
+spec fn is_sound(pair: Pair, before: Survey, after: Survey) -> Bool {
+  match pair {
+    :only_before(was) => every now in after.items { not is_surely_same(was, now) }
+    :only_after(now) => every was in before.items { not is_surely_same(was, now) }
+    :both(was, now) => was.device == now.device
+      and was.inode == now.inode
+      and (was.born is none or now.born is none or was.born == now.born)
+  }
+}
+
 // Puts each item of either survey in exactly one pair.
 pub fn pair_up(before: Survey, after: Survey) -> List<Pair> {
   claim result.sum(pair => pair.change()) == after.total_bytes() - before.total_bytes()
+  claim every pair in result { is_sound(pair, before, after) }
+  claim if is_rearrangement(before, after) {
+    every pair in result { pair.change() == 0 }
+  }
 
   var pairs = List<Pair>(), i = 0, j = 0
   while i < before.items.size or j < after.items.size {
     invariant 0 <= i <= before.items.size and 0 <= j <= after.items.size
     invariant pairs.sum(pair => pair.change())
       == after.items[..j].sum(item => item.bytes) - before.items[..i].sum(item => item.bytes)
+    invariant every pair in pairs { is_sound(pair, before, after) }
+    invariant every a in i..before.items.size {
+      every b in 0..j { not is_surely_same(before.items[a], after.items[b]) }
+    }
+
+    invariant every a in 0..i {
+      every b in j..after.items.size { not is_surely_same(before.items[a], after.items[b]) }
+    }
+
+    invariant if is_rearrangement(before, after) {
+      i == j and every pair in pairs { pair.change() == 0 }
+    }
 
     if j == after.items.size
         or (i < before.items.size and before.items[i].key() < after.items[j].key()) {

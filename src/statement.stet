@@ -34,6 +34,11 @@ pub fn compare(before: Survey, after: Survey, max_lines: Size) -> Statement {
       + result.remainder
     == after.items.sum(item => item.bytes) - before.items.sum(item => item.bytes)
 
+  // However things are moved about, nothing grows or shrinks.
+  claim if pairing.is_rearrangement(before, after) {
+    result.remainder == 0 and every change in result.changes { change.bytes == 0 }
+  }
+
   pairs = pairing.pair_up(before, after)
   aligned = alignment.align(before, after, pairs)
   covers = visibility.find_covers(before, after, aligned)

@@ -47,6 +47,9 @@ pub type Survey {
   pub readonly items: List<Item>,
 }
   claim is_tree(@folders)
+  claim every j in 0..@items.size {
+    every i in 0..j { @items[i].key() < @items[j].key() }
+  }
 
 fn is_tree(folders: [Folder]) -> Bool {
   folders.size > 0
@@ -65,6 +68,10 @@ pub fn Survey.new(
 
   var total = 0
   for i, item in items {
+    invariant every b in 0..i {
+      every a in 0..b { items[a].key() < items[b].key() }
+    }
+
     if i > 0 and items[i - 1].key() >= item.key() { fail Invalid.malformed }
     if item.folder >= folders.size { fail Invalid.malformed }
     if item.other_folders.any(folder => folder >= folders.size) { fail Invalid.malformed }
