@@ -1,0 +1,166 @@
+#!/usr/bin/env python3
+"""Runs the built program, $PROGRAM, on real files. It starts in an empty folder."""
+import os
+import re
+import shutil
+import subprocess
+import time
+
+MIB = 1 << 20
+
+# Modes don't stop root, so root runs the program without the capabilities that override them.
+PROGRAM = [os.environ["PROGRAM"]]
+if os.geteuid() == 0:
+    PROGRAM = ["setpriv", "--bounding-set=-dac_override,-dac_read_search"] + PROGRAM
+
+
+def run(*arguments, exit_code=0):
+    done = subprocess.run(PROGRAM + list(arguments), capture_output=True, text=True)
+    assert done.returncode == exit_code, (arguments, done)
+    return done.stdout
+
+
+def write(path, size):
+    os.makedirs(os.path.dirname(path), exist_ok=True)
+    with open(path, "wb") as file:
+        file.write(os.urandom(size))
+
+
+def du(path):
+    return int(subprocess.check_output(["du", "-sxB1", path]).split()[0])
+
+
+def survey(name, exit_code=0):
+    run("survey", "t", "-o", name, exit_code=exit_code)
+    time.sleep(0.02)  # Files that are made after this get a later birth time.
+
+
+def compare(before, after):
+    """Returns each section's lines as {subject: bytes}, having checked that they add up."""
+    text = run("compare", before, after)
+    print(text[:2000])
+    sections = {}
+    for line in text.split("\n")[3:]:
+        row = re.fullmatch(r"([A-Za-z ]*?) +[-+]?[\d.]+ \w*B +([-+]?[\d,]+) *(.*)", line)
+        if row:
+            section = sections.setdefault(row[1], {}) if row[1] else section
+            section[row[3]] = int(row[2].replace(",", ""))
+    sums = {title: sum(lines.values()) for title, lines in sections.items() if title != "Moved"}
+    assert sums.pop("Total change") == sum(sums.values())
+    return sections
+
+
+def test_a_week_of_changes():
+    write("t/var/log/app/old.log", MIB)
+    write("t/tmp/build/a.o", 2 * MIB)
+    write("t/home/downloads/films/a.mkv", 9 * MIB)
+    write("t/home/videos/b.mkv", MIB)
+    survey("mon")
+    total_before, build, films = du("t"), du("t/tmp/build"), du("t/home/downloads/films")
+
+    write("t/var/log/app/new.log", 6 * MIB)
+    for i in range(30):
+        write(f"t/home/cache/{i}/blob", MIB // 8)
+    os.rename("t/home/downloads/films", "t/home/videos/films")
+    shutil.rmtree("t/tmp/build")
+    survey("fri")
+
+    found = compare("mon", "fri")
+    assert found["Grew"] == {"var/log/app/": 6 * MIB, "home/cache/ (new)": du("t/home/cache")}
+    assert found["Shrank"] == {"tmp/build/ (gone)": -build}
+    assert found["Moved"] == {"home/downloads/films/ -> home/videos/films/ (1 file)": films}
+    assert found["Total change"] == {"": du("t") - total_before}
+
+
+def test_a_reused_inode_is_not_a_move():
+    write("t/a/f", MIB)
+    os.mkdir("t/b")
+    survey("mon")
+    os.remove("t/a/f")
+    write("t/b/f", MIB)  # On ext4 this usually gets the same inode.
+    survey("fri")
+    found = compare("mon", "fri")
+    assert found["Grew"] == {"b/": MIB} and found["Shrank"] == {"a/": -MIB} and "Moved" not in found
+
+
+def test_unreadable_folders():
+    for name in ["shut", "unlisted", "unsearched", "renamed"]:
+        write(f"t/{name}/inner/f", MIB)
+    hidden = du("t/shut/inner")
+    survey("mon")
+    os.rename("t/renamed", "t/other")
+    modes = {"shut": 0o000, "unlisted": 0o100, "unsearched": 0o400, "other": 0o000}
+    try:
+        for name, mode in modes.items():
+            os.chmod(f"t/{name}", mode)
+        survey("fri", exit_code=3)
+    finally:
+        for name in modes:
+            os.chmod(f"t/{name}", 0o700)
+    survey("sat")
+
+    found = compare("mon", "fri")
+    assert found["Lost from view"] == {f"{n}/ (now: permission denied)": -hidden for n in modes}
+    assert "Shrank" not in found and found["Remainder"] == {"": 0}
+    found = compare("fri", "sat")
+    assert found["Came into view"] == {f"{n}/ (before: permission denied)": hidden for n in modes}
+    assert "Grew" not in found
+
+
+def test_links_holes_pipes_and_odd_names():
+    write("t/a/f", MIB)
+    os.mkdir("t/b")
+    survey("mon")
+    total_before = du("t")
+    os.link("t/a/f", "t/b/f")
+    os.symlink("..", "t/b/loop")
+    os.mkfifo("t/b/pipe")
+    with open("t/b/sparse", "wb") as file:
+        file.truncate(1000 * MIB)
+    write(b"t/new\nline\xff/f", MIB)
+    survey("fri")
+    found = compare("mon", "fri")
+    assert found["Grew"] == {r"new\x0aline\xff/ (new)": du(b"t/new\nline\xff")}
+    assert found["Total change"] == {"": du("t") - total_before} and "Moved" not in found
+
+
+def test_a_tree_deeper_than_a_path_can_name():
+    os.mkdir("t")
+    survey("mon")
+    folder = os.open("t", os.O_RDONLY)
+    for _ in range(3000):
+        os.mkdir("d", dir_fd=folder)
+        inner = os.open("d", os.O_RDONLY, dir_fd=folder)
+        os.close(folder)
+        folder = inner
+    os.close(folder)
+    survey("tue")
+    os.rename("t/d", "t/e")
+    survey("fri")
+    assert sum(compare("mon", "tue")["Total change"].values()) == du("t/e")
+    assert compare("tue", "fri")["Moved"] == {"d/ -> e/ (0 files)": du("t/e")}
+
+
+def test_a_large_tree_makes_a_compact_survey():
+    for i in range(1000):
+        os.makedirs(f"t/old/{i // 30}/{i}")
+        for j in range(50):
+            open(f"t/old/{i // 30}/{i}/file-{j}", "w").close()
+    survey("mon")
+    assert os.path.getsize("mon") < 20 * 50_000
+    os.rename("t/old", "t/new")
+    survey("fri")
+    found = compare("mon", "fri")
+    assert found["Moved"] == {"old/ -> new/ (50,000 files)": du("t/new")} and "Grew" not in found
+
+
+for name, test in list(globals().items()):
+    if name.startswith("test_"):
+        print(name)
+        os.mkdir(name)
+        os.chdir(name)
+        try:
+            test()
+        finally:
+            os.chdir("..")
+            subprocess.run(["rm", "-rf", name], check=True)
