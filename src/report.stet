@@ -120,7 +120,15 @@ fn remainder_row(found: Statement) -> Row {
 
 fn notes(before: Survey, after: Survey) -> List<Text> {
   var found = List<Text>()
-  if before.heading.top != after.heading.top { found.push("The surveys are of different folders.") }
+  if before.heading.top != after.heading.top {
+    found.push("The surveys are of different folders.")
+  } else if before.has_other_top_than(after) {
+    found.push("""
+      The top folder was replaced, or a disk was mounted or unmounted there.
+      What looks freed may only be out of view.
+      """)
+  }
+
   if after.heading.taken < before.heading.taken {
     found.push("The second survey is the older one, so growth is shown as shrinkage.")
   }

@@ -39,6 +39,12 @@ test "surveys that are out of order, or of different folders, get a note" {
   expect notes(later, seen).size == 2 and notes(later, seen)[1].contains("older")
 }
 
+test "another folder at the top's path gets a note" {
+  before = tree("./ #2 @1, a/f 10")
+  expect notes(before, tree("./ #2 @1")).is_empty()
+  expect notes(before, tree(each("./ #3 @1", "./ #2 @5")))[0].contains("mounted or unmounted")
+}
+
 test "a disk's fullness is rounded up, and may be unknown" {
   expect percent_full(Heading { ..heading, disk_used_bytes: 1, disk_available_bytes: 2 }) == 34
   expect percent_full(Heading { ..heading, disk_used_bytes: 0, disk_available_bytes: 0 }) is none

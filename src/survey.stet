@@ -114,6 +114,16 @@ fn were_born_apart(a: Item, b: Item) -> Bool {
 
 pub fn Survey.total_bytes(self) -> Int { @items.sum(item => item.bytes) }
 
+// Whether the two tops are known to be different folders on disk.
+pub fn Survey.has_other_top_than(self, other: Survey) -> Bool {
+  (some(own), some(theirs)) = (@top_item(), other.top_item()) else return false
+  own.key() != theirs.key() or were_born_apart(own, theirs)
+}
+
+fn Survey.top_item(self) -> read Item? {
+  @items.first_where(item => item.kind is :folder and item.folder == 0)
+}
+
 // A mount point doesn't count, since it's left out on purpose.
 pub fn Survey.unreadable_count(self) -> Int {
   @folders.count(folder => folder.obstacle is some(obstacle) and obstacle is not :mount_point)
