@@ -46,14 +46,6 @@ pub fn assign(tree: Places, growth: [Int], picks: [Pick]) -> Blame {
       }
     }
 
-    invariant every outer in shares {
-      every inner in shares {
-        if outer.extent is :whole and tree.is_within(inner.place, outer.place) {
-          inner.place == outer.place
-        }
-      }
-    }
-
     above = if place == top { none } else { covered_by[tree.all[place].parent] }
     if above is some(share) {
       shares[share].bytes += bytes

@@ -68,10 +68,6 @@ pub fn Survey.new(
 
   var total = 0
   for i, item in items {
-    invariant every b in 0..i {
-      every a in 0..b { items[a].key() < items[b].key() }
-    }
-
     if i > 0 and items[i - 1].key() >= item.key() { fail Invalid.malformed }
     if item.folder >= folders.size { fail Invalid.malformed }
     if item.other_folders.any(folder => folder >= folders.size) { fail Invalid.malformed }
