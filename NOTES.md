@@ -1,7 +1,7 @@
 # Notes
 
 ## Open questions
-- **What was moved into a folder that can't be read?** Nothing that a survey can see tells that apart from a deletion. It's shown as shrinkage of the folder that it left, and the reverse as growth. The statement warns of this whenever a survey has an unreadable folder.
+- **What was moved into a folder that can't be read?** Nothing that a survey can see tells that apart from a deletion. It's shown as shrinkage of the folder that it left, and the reverse as growth. The statement warns of this whenever a survey has an unreadable folder. A folder that is renamed and then covered by a mount also looks deleted, and gets no warning.
 - **May a folder's own files be listed beside one of its subfolders?** We say yes, as `files directly in X/`, since the two share no byte. Otherwise one large file in the top folder could never be named.
 
 ## Rules that must always hold
@@ -12,3 +12,20 @@
 5. New data isn't passed off as a move, even if it got a deleted file's inode number.
 6. A survey's total is what the tree takes on disk, with each file counted once however many links it has.
 7. A saved survey is never overwritten or left half written, and a damaged one is refused.
+
+## Other rules
+- Two items are the same if they have the same device, inode and birth time. If either has no birth time, the size and modification time have to match instead, except that an unreadable folder is known by its inode alone.
+- The top's device number isn't compared, since a reboot may change it.
+- A copy is new data, and so is a file that's moved in from outside the tree. Files that share blocks, as reflinks do, each count in full.
+- A file with several hard links is booked to the first folder that the walk finds it in. It has moved only if none of its links is in a folder where it had one before.
+- File names aren't saved, so a rename inside one folder isn't shown.
+- When a moved file changes size, the smaller size counts as moved, and the difference is booked where it is now.
+- Changes inside a renamed folder go under its new name, even deletions.
+- A line has to add more than 1% of the best line's worth (src/choice.stet), so there may be fewer than `--lines`. The whole tree is never named.
+- A folder is unreadable if it can't be listed or searched, or if a file in it can't be examined. Whatever is missing from it or from below it is then lost from view.
+- A mount point, including a bind mount or a btrfs subvolume, isn't entered. What a new mount covers is lost from view.
+- What appears in a folder that couldn't be seen before "came into view", and isn't growth.
+- A folder that became unreadable is listed even if it was empty. Past `--lines`, such folders are summed up in one line of their section, and so are moves.
+- If the top can't be opened, or the sizes add up to more than 1 EiB, no survey is saved.
+- Surveys of different folders, of a top that was replaced, or in reverse order are compared, with a note.
+- Times are in UTC. In a name, a control character or a byte that isn't UTF-8 is shown as `\xNN`, and a backslash is doubled.
