@@ -32,15 +32,15 @@ A statement looks like this:
 - A survey follows no symbolic link below the top, and stays on one file system. It needs a new file to save to, which only you can read.
 - The exit code is 0 for success, 1 for a failure, 2 for a wrong command line, and 3 if a survey was saved but some folders couldn't be read.
 
-A survey of a million cached files took 7 s and 180 MB of memory, and saved 10 MB. Comparing two took under a second. A survey isn't a snapshot, so it can miss what moves while it runs. It opens each file, without reading it, to learn its birth time, and that makes a file server give up any write lease on it. Folders that are nested thousands deep are slow: 5,000 levels take 8 s.
+A survey of a million files on tmpfs took 7 s and 180 MB of memory, and saved 10 MB. Comparing two took under a second. A survey isn't a snapshot, so it can miss what moves while it runs. It opens each file, without reading it, to learn its birth time, and that makes a file server give up any write lease on it. Folders that are nested thousands deep are slow: 5,000 levels take 8 s.
 
 ## What's proved
 For any two surveys, whenever the comparison returns:
 - The statement's changes, what's lost from view, what came into view and the remainder add up exactly to the change in total bytes. Printing them is only tested.
 - If the surveys have the same things at the same sizes, in whatever folders, then no line shows growth or shrinkage, and the remainder is zero.
-- Among any other changes, a file with the same inode and birth time in both surveys is taken neither for deleted nor for new. Files with different birth times are never taken for each other.
+- Among any other changes, a file with the same device, inode and birth time in both surveys is taken neither for deleted nor for new. Files with different birth times are never taken for each other.
 - Where the growth is shared out, no folder gets two shares, and none is inside a folder that's blamed as a whole.
-- A folder is hidden if the other survey met an obstacle at its path, at the path that it moved to, or above it. The bytes lost from view are exactly those of the missing items that had a link in a hidden folder. Working out those paths is only tested.
+- A folder is hidden if the other survey met an obstacle at its path, at the path that it moved to, or above it. The bytes that are booked as lost from view are exactly those of the missing items that had a link in a hidden folder. Working out those paths, and putting the bytes on the right line, are only tested.
 
 The compiler also checks that a survey changes files only by the call that saves a new one.
 
