@@ -80,3 +80,69 @@ test "moves stand apart from the sum, and long sections are summed up" {
 
     """
 }
+
+test "many folders that came into view are summed up" {
+  before = tree("p/ mount_point, q/ mount_point, r/ mount_point")
+  expect report_for(before, tree("p/f 4, q/f 2, r/f 1"), 1).cut_text("\n\n").1 == """
+    Came into view  +4 B  +4  p/ (before: another file system)
+                    +3 B  +3  in 2 more folders
+    Remainder        0 B   0
+    Total change    +7 B  +7
+
+    """
+}
+
+// Adds up the exact figures under each title, as a reader would.
+fn printed_sums(report: Str) -> Map<Text, Int> {
+  var sums = Map<Text, Int>(), title = ""
+  for line in report.cut_text("\nNote:").0.lines()[3..] {
+    words = line.words().list()
+    unit = words.find_where(word => word.ends_with("B")) else continue
+    if unit > 1 { title = words[..unit - 1].join(" ") }
+    figure = words[unit + 1].replace(",", "").to_int() else panic("no figure in {line}")
+    sums.get_or_insert(title, 0) += figure
+  }
+
+  sums
+}
+
+// Each list has a size for each folder that changed in that way.
+data Week {
+  grown: List<u32>,
+  emptied: List<u32>,
+  locked: List<u32>,
+  unlocked: List<u32>,
+  moved: List<u32>,
+}
+
+type FewLines = Int where 1 <= it <= 4
+
+test "the printed figures add up, however few lines there are" (week: Week, max_lines: FewLines) {
+  var before = "", after = ""
+  for i, bytes in week.grown { after.add("g{i}/f {bytes},") }
+  for i, bytes in week.emptied { before.add("e{i}/f {bytes},") }
+  for i, bytes in week.locked {
+    before.add("l{i}/f {bytes},")
+    after.add("l{i}/ denied,")
+  }
+
+  for i, bytes in week.unlocked {
+    before.add("u{i}/ denied,")
+    after.add("u{i}/f {bytes},")
+  }
+
+  for i, bytes in week.moved {
+    before.add("from{i}/f #{i} {bytes},")
+    after.add("to{i}/f #{i} {bytes},")
+  }
+
+  sums = printed_sums(report_for(tree(before), tree(after), max_lines))
+  growth = week.grown.sum(bytes => Int(bytes)) - week.emptied.sum(bytes => Int(bytes))
+  lost = -week.locked.sum(bytes => Int(bytes))
+  revealed = week.unlocked.sum(bytes => Int(bytes))
+  expect ["Grew", "Shrank", "Remainder"].sum(title => sums.get(title) else 0) == growth
+  expect (sums.get("Lost from view") else 0) == lost
+  expect (sums.get("Came into view") else 0) == revealed
+  expect sums.get("Total change") == growth + lost + revealed
+  expect (sums.get("Moved") else 0) == week.moved.sum(bytes => Int(bytes))
+}
