@@ -52,6 +52,23 @@ test "a file isn't freed while one of its links is out of view" {
   expect summary("a/f #1 10, b/f #1 10", "a/ denied, b/") == "lost a/ -10"
 }
 
+test "a file isn't growth if any one of its links came into view" {
+  expect summary("a/, b/ denied", "a/f #1 10, b/f #1 10") == "revealed b/ 10"
+  expect summary("a/ denied, b/", "a/f #1 10, b/f #1 10") == "revealed a/ 10"
+  expect summary("a/, b/, c/ denied", "a/f #1 10, b/f #1 10, c/f #1 10") == "revealed c/ 10"
+}
+
+fn presences(before: Str, after: Str) -> Text {
+  changes = compare(tree(before), tree(after), 5).changes
+  changes.map(change => "{wording.path(change.names)} {change.presence.name}").join(", ")
+}
+
+test "a renamed folder isn't new, and one that's made under its old name is" {
+  expect presences("a/ #1", "b/ #1, b/f 10") == "b/ in_both"
+  expect presences("a/ #1", "b/ #1, a/ #2, a/f 10") == "a/ new"
+  expect presences("a/ #1, a/x/f 10", "b/ #1") == "b/x/ gone"
+}
+
 // What follows is a plain model. It knows which file is which, and takes random steps on a tree.
 
 const folder_count = 7
