@@ -1,4 +1,5 @@
 import system { FakeDisk }
+import ./moves { Move }
 import ./statement
 
 with Fs, Disk, FileInfo, FileControl = FakeDisk.new()
@@ -91,4 +92,92 @@ test "however the disk fails during a survey, nothing is reported as freed" {
     found = statement.compare(before, after, 5)
     expect found.changes.is_empty() and found.remainder_folders == 0 and found.revealed.is_empty()
   })
+}
+
+// The fake disk has no birth times or bind mounts, and its device never changes. This adds them.
+data Kernel {
+  device_shift: Int = 0,
+  births: Map<Int, Int> = Map(),  // by inode
+  bind_mounts: List<Int> = [],    // the inodes of their top folders
+}
+
+Kernel is FileInfo {
+  fn stat(self, at: system.At, follow: Bool) -> FileInfo.stat {
+    match FileInfo.stat(at, follow) {
+      :ok(found) => :ok(Metadata { ..found, device: found.device + @device_shift })
+      :failed(reason) => :failed(reason)
+    }
+  }
+
+  fn stat_of(self, file: OpenFile) -> FileInfo.stat_of {
+    match FileInfo.stat_of(file) {
+      :ok(found) => :ok(Metadata { ..found, device: found.device + @device_shift })
+      :failed(reason) => :failed(reason)
+    }
+  }
+
+  fn id_of(self, file: OpenFile) -> FileInfo.id_of {
+    match FileInfo.stat_of(file) {
+      :ok(found) => :ok(FileIdentity {
+        mount: if @bind_mounts.has(found.inode) { 2 } else { 1 },
+        created: @births.get(found.inode),
+      })
+      :failed(reason) => :failed(reason)
+    }
+  }
+
+  forward open_parent, read_folder, read_names, read_link_in, disk_space, get_attribute
+  forward read_attributes, check_access, has_writer_in, real_path_of, take_cause, forget_causes
+  forward are_new_files_private
+}
+
+fn survey_under(take kernel: Kernel) -> Survey {
+  with FileInfo = take kernel { take_survey("t") }
+}
+
+fn metadata_at(path: Path) -> Metadata {
+  file_details.metadata(path, false) else panic("the test made that file")
+}
+
+test "files are recognized after the device's number changes" {
+  make_files(["a/f", "b/g"])
+  before = take_survey("t")
+  io.rename("t/a/f", "t/b/f")
+  found = statement.compare(before, survey_under(Kernel { device_shift: 7 }), 5)
+  expect found.changes.is_empty() and found.remainder_folders == 0
+  expect found.moves == [Move { from: ["a"], to: ["b"], bytes: 8192, files: 1 }]
+}
+
+test "a bind mount isn't entered, though it has the top's device" {
+  make_files(["a/f", "bound/f"])
+  file_details.chmod("t/bound", each(0o755, 0o000))
+  seen = survey_under(Kernel { bind_mounts: [metadata_at("t/bound").inode] })
+  expect obstacles_in(seen) == ["bound: mount_point"] and files_in(seen) == ["a"]
+  expect seen.items.count(item => item.kind is :folder) == 2
+}
+
+// To a survey, a file that's renamed and given other times is a new one on a reused inode.
+fn expect_no_move(before: Survey, after: Survey) {
+  found = statement.compare(before, after, 5)
+  lines = found.changes.map(change => "{change.names.join("/")} {change.bytes}")
+  expect found.moves.is_empty() and lines.sorted() == ["a -8192", "b 8192"]
+}
+
+test "a reused inode is told apart by its birth time" {
+  make_files(["a/f", "b/g"])
+  inode = metadata_at("t/a/f").inode
+  before = survey_under(Kernel { births: Map.of_pairs([(inode, 1)]) })
+  io.rename("t/a/f", "t/b/f")
+  expect_no_move(before, survey_under(Kernel { births: Map.of_pairs([(inode, 2)]) }))
+}
+
+test "without a birth time, a reused inode is told apart by its modification time" {
+  make_files(["a/f", "b/g"])
+  earlier = Moment.from_seconds(1000)
+  file_details.set_times("t/a/f", FileTime.of(earlier), FileTime.of(earlier))
+  before = survey_under(Kernel {})
+
+  io.rename("t/a/f", "t/b/f")
+  file_details.set_times("t/b/f", FileTime.of(earlier + each(1us, 1s)), FileTime.of(earlier))
+  expect_no_move(before, survey_under(Kernel {}))
 }
