@@ -3,7 +3,7 @@
 The disk was half full on Monday and is nearly full on Friday. `spacewent` saves compact surveys of a tree on Linux, and explains the change between any two with a handful of folders. It knows files by their identity on disk, so a move isn't taken for new data.
 
 ## Use
-`stet build` writes the program to tmp/main. Put it on your PATH as `spacewent`. Then, for a folder named `data`:
+`stet build`, which needs a C compiler, writes the program to tmp/main and its helper to tmp/main.foreign. Keep the two together, and link to the program from your PATH as `spacewent`. The helper runs in a sandbox, so the kernel has to support that (`stet doc FOREIGN.sandbox`). Then, for a folder named `data`:
 
     spacewent survey data -o monday.survey
     spacewent survey data -o friday.survey
@@ -32,7 +32,7 @@ A statement looks like this:
 - A survey follows no symbolic link below the top, and stays on one file system. It needs a new file to save to, which only you can read.
 - The exit code is 0 for success, 1 for a failure, 2 for a wrong command line, and 3 if a survey was saved but some folders couldn't be read.
 
-A survey of a million files on tmpfs took 7 s and 180 MB of memory, and saved 10 MB. Comparing two took under a second. A survey isn't a snapshot, so it can miss what moves while it runs. It opens each file, without reading it, to learn its birth time, and that makes a file server give up any write lease on it. Folders that are nested thousands deep are slow: 5,000 levels take 8 s.
+A survey of a million files on tmpfs took 7 s and 180 MB of memory, and saved 10 MB. Comparing two took under a second. A survey isn't a snapshot, so it can miss what moves while it runs. It opens each file, without reading it, to learn its birth time, and that makes a file server give up any write lease on it. The helper finds the birth time of a file that can't be opened, which takes about twice as long. Folders that are nested thousands deep are slow: 5,000 levels take 8 s.
 
 ## What's proved
 For any two surveys, whenever the comparison returns:

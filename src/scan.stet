@@ -4,6 +4,7 @@ import file_trees { WalkAction, WalkEntry }
 import io
 import system { Disk, FileTime, FsError, OpenFile }
 import unix { FileIdentity, FileInfo, Metadata }
+import ./births
 import ./survey { ByteCount, Folder, Heading, Invalid, Item, Obstacle, Survey }
 
 const bytes_per_block = 512
@@ -25,7 +26,7 @@ pub fn take_survey(top: Path) -> Survey {
   heading = heading_for(top)
 
   var scan = Scan { top, top_device: metadata.device, top_mount: identity?.mount }
-  scan.add_item(0, metadata, identity)
+  scan.add_item(0, metadata, identity?.created)
   file_trees.walk_in(top_folder, entry => scan.visit(entry))
   Survey.from_sightings(heading, take scan.folders, take scan.sightings)
 }
@@ -61,7 +62,18 @@ fn Scan.visit_file(edit self, entry: WalkEntry) {
   metadata = found else return  // It was deleted after the listing.
   if metadata.kind is :folder { return @block(folder, :changed) }
 
-  @add_item(folder, metadata, if metadata.kind is :file { open_for_identity(entry) } else { none })
+  @add_item(folder, metadata, @birth_time_of_file(entry, metadata))
+}
+
+// Without a birth time, a file is still counted, and is recognized by weaker evidence.
+fn Scan.birth_time_of_file(self, entry: WalkEntry, metadata: Metadata) -> Int? {
+  if metadata.kind is :file and open_for_identity(entry) is some(identity) {
+    return identity.created
+  }
+
+  // The other way is slower, so it isn't spent on a short link, a pipe or a device.
+  if metadata.kind is not :file and metadata.blocks == 0 { return none }
+  births.time_of(@top, entry.relative_path, metadata)
 }
 
 fn Scan.visit_folder(edit self, entry: WalkEntry) -> WalkAction {
@@ -73,7 +85,7 @@ fn Scan.visit_folder(edit self, entry: WalkEntry) -> WalkAction {
   if metadata.device == @top_device {
     identity = open_for_identity(entry) else @identity_of_closed_folder(entry, metadata)
     if identity is none or @top_mount is none or identity?.mount == @top_mount {
-      @add_item(folder, metadata, identity)
+      @add_item(folder, metadata, identity?.created)
       return :enter
     }
   }
@@ -103,13 +115,13 @@ fn Scan.add_folder(edit self, entry: WalkEntry) -> Size {
 
 fn Scan.block(edit self, folder: Size, obstacle: Obstacle) { @folders[folder].obstacle = obstacle }
 
-fn Scan.add_item(edit self, folder: Size, metadata: Metadata, identity: FileIdentity?) {
+fn Scan.add_item(edit self, folder: Size, metadata: Metadata, born: Int?) {
   bytes = metadata.blocks.checked_mul(bytes_per_block) else fail Invalid.too_large
   @sightings.push(Item {
     device: if metadata.device == @top_device { 0 } else { metadata.device },
     inode: metadata.inode,
     kind: if metadata.kind is :folder { :folder } else { :file },
-    born: identity?.created,
+    born,
     modified_stamp: fingerprint(metadata.modified),
     bytes: ByteCount.of(bytes) else fail Invalid.too_large,
     folder,
@@ -133,8 +145,6 @@ fn can_search(folder: OpenFile) -> Bool {
   FileInfo.stat(folder.entry("any name"), false) is not :failed(:denied)
 }
 
-// A birth time is only given for an open file. Without one, an item is still counted, and is
-// recognized by weaker evidence.
 fn open_for_identity(entry: WalkEntry) -> FileIdentity? {
   :ok(file) = Disk.open(entry.folder.entry(entry.name), :read, :default) else return none
   identity_of(file)

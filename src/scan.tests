@@ -1,4 +1,5 @@
 import system { FakeDisk }
+import ./births { Birth, Births }
 import ./moves { Move }
 import ./statement
 
@@ -180,4 +181,18 @@ test "without a birth time, a reused inode is told apart by its modification tim
   io.rename("t/a/f", "t/b/f")
   file_details.set_times("t/b/f", FileTime.of(earlier + each(1us, 1s)), FileTime.of(earlier))
   expect_no_move(before, survey_under(Kernel {}))
+}
+
+test "a file that can't be opened gets its birth time by name, unless another has taken that" {
+  make_files(["a/f"])
+  file_details.chmod("t/a/f", 0)
+  file = metadata_at("t/a/f")
+  own = Birth { device: file.device, inode: file.inode, seconds: 3, subsecond_nanos: 4 }
+  answer = each(own, Birth { ..own, inode: own.inode + 1 }, Birth { ..own, device: own.device + 1 })
+  Births.look_up.answer_next(answer)
+
+  times =
+    take_survey("t").items.filter_map(item => if item.kind is :file { item.born } else { none })
+  expect times == if answer == own { [3_000_000_004] } else { [] }
+  expect Births.look_up.calls[0].args.below == "a/f".bytes
 }

@@ -30,8 +30,8 @@ def du(path):
     return int(subprocess.check_output(["du", "-sxB1", path]).split()[0])
 
 
-def survey(name, exit_code=0):
-    run("survey", "t", "-o", name, exit_code=exit_code)
+def survey(name, exit_code=0, top="t"):
+    run("survey", top, "-o", name, exit_code=exit_code)
     time.sleep(0.02)  # Files that are made after this get a later birth time.
 
 
@@ -81,6 +81,38 @@ def test_a_reused_inode_is_not_a_move():
     survey("fri")
     found = compare("mon", "fri")
     assert found["Grew"] == {"b/": MIB} and found["Shrank"] == {"a/": -MIB} and "Moved" not in found
+
+
+def test_a_file_that_cannot_be_opened_is_followed():
+    write("t/a/f", MIB)
+    write(b"t/a/odd\n\xff", MIB)
+    write("t/open-at-first", MIB)
+    os.chmod("t/a/f", 0)
+    os.chmod(b"t/a/odd\n\xff", 0)
+    os.symlink("x" * 1000, "t/a/link")  # One this long takes a block.
+    link = du("t/a/link")
+    os.mkdir("t/b")
+    survey("mon")
+    os.chmod("t/open-at-first", 0)
+    for i, path in enumerate(["t/a/f", b"t/a/odd\n\xff", "t/open-at-first", "t/a/link"]):
+        os.rename(path, f"t/b/{i}")
+        os.utime(f"t/b/{i}", follow_symlinks=False)
+    survey("fri")
+    assert compare("mon", "fri") == {
+        "Remainder": {"": 0},
+        "Total change": {"": 0},
+        "Moved": {"a/ -> b/ (3 files)": 2 * MIB + link, "./ -> b/ (1 file)": MIB},
+    }
+
+
+def test_a_top_whose_name_is_not_utf8():
+    write(b"\xff/a/f", MIB)
+    os.chmod(b"\xff/a/f", 0)
+    survey("mon", top=b"\xff")
+    os.rename(b"\xff/a/f", b"\xff/f")
+    os.utime(b"\xff/f")
+    survey("fri", top=b"\xff")
+    assert compare("mon", "fri")["Moved"] == {"a/ -> ./ (1 file)": MIB}
 
 
 def test_unreadable_folders():
@@ -133,12 +165,16 @@ def test_a_tree_deeper_than_a_path_can_name():
         inner = os.open("d", os.O_RDONLY, dir_fd=folder)
         os.close(folder)
         folder = inner
-    os.close(folder)
+    closed = os.open("closed", os.O_CREAT | os.O_WRONLY, 0, dir_fd=folder)
+    os.write(closed, os.urandom(MIB))
+    os.close(closed)
     survey("tue")
+    os.utime("closed", dir_fd=folder)
+    os.close(folder)
     os.rename("t/d", "t/e")
     survey("fri")
     assert sum(compare("mon", "tue")["Total change"].values()) == du("t/e")
-    assert compare("tue", "fri")["Moved"] == {"d/ -> e/ (0 files)": du("t/e")}
+    assert compare("tue", "fri")["Moved"] == {"d/ -> e/ (1 file)": du("t/e")}
 
 
 def test_a_large_tree_makes_a_compact_survey():
