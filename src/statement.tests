@@ -1,6 +1,7 @@
 import random
 import ./samples { tree }
 import ./wording
+import ./worlds { View }
 
 fn summary(before: Str, after: Str) -> Text {
   found = compare(tree(before), tree(after), 5)
@@ -69,138 +70,211 @@ test "a renamed folder isn't new, and one that's made under its old name is" {
   expect presences("a/ #1, a/x/f 10", "b/ #1") == "b/x/ gone"
 }
 
-// What follows is a plain model. It knows which file is which, and takes random steps on a tree.
+// What follows works out a statement from the model in worlds.tests, by the rules in NOTES.md.
 
-const folder_count = 7
-
-// Folders and files are known by their positions. Folder 0 is the top.
-data World {
-  parents: List<Size> = [0, 0, 0, 1, 1, 2, 3],
-  is_locked: List<Bool> = [false; folder_count],
-  files: List<ModelFile> = [],
-}
-
-data ModelFile { inode: Int, folder: Size, bytes: Size, exists: Bool = true }
-
-// Returns the folder and all that are above it, the top last.
-fn World.chain(self, folder: Size) -> List<Size> {
-  if folder == 0 { [0] } else { [folder] + @chain(@parents[folder]) }
-}
-
-fn World.is_seen(self, folder: Size) -> Bool { @chain(folder)[1..].all(at => not @is_locked[at]) }
-
-fn World.shows_lock(self, folder: Size) -> Bool { @is_seen(folder) and @is_locked[folder] }
-
-fn World.seen_file(self, id: Size) -> ModelFile? {
-  file = try @files.get(id)
-  if file.exists and @is_seen(file.folder) and not @is_locked[file.folder] { file } else { none }
-}
-
-fn World.path(self, folder: Size) -> Text {
-  if folder == 0 { "./" } else { "{@path(@parents[folder])}{folder}/" }
-}
-
-fn World.step(edit self, edit rng: random.Rng) {
-  (folder, other, bytes) =
-    (rng.below(folder_count), 1 + rng.below(folder_count - 1), rng.below(900))
-  kind = rng.below(10)
-  if kind == 0 {
-    @is_locked[other] = not @is_locked[other]
-  } else if kind == 1 {
-    if not @chain(folder).has(other) { @parents[other] = folder }
-  } else if kind <= 5 or @files.is_empty() {
-    var inode = 100  // Like ext4, this takes the lowest that's free.
-    while @files.any(file => file.exists and file.inode == inode) { inode += 1 }
-    @files.push(ModelFile { inode, folder, bytes })
+// Returns the node that the other walk would take for this one.
+fn View.twin(self, id: Size, other: View) -> Size? {
+  if not @found_in.has(id) { return none }
+  own = @world.nodes[id]
+  heir = try other.found_in.keys().first_where(at => other.world.nodes[at].inode == own.inode)
+  theirs = other.world.nodes[heir]
+  is_known = if @world.shows_birth(id) and other.world.shows_birth(heir) {
+    heir == id
+  } else if own.obstacle is not none or theirs.obstacle is not none {
+    own.kind == theirs.kind
   } else {
-    edit file = @files[rng.below(@files.size)]
-    match kind {
-      6 => file.bytes = bytes
-      7 => file.exists = false
-      else => file.folder = folder
-    }
-  }
-}
-
-fn World.survey(self) -> Survey {
-  var entries = List<Text>()
-  for folder in 0..folder_count {
-    if @is_seen(folder) {
-      entries.push("{@path(folder)} #{folder} {if @is_locked[folder] { "denied" } else { "" }}")
-    }
+    heir == id and own.modified == theirs.modified
   }
 
-  for id in 0..@files.size {
-    if @seen_file(id) is some(file) {
-      entries.push("{@path(file.folder)}f #{file.inode} @{id} {file.bytes}")
-    }
+  if is_known { heir } else { none }
+}
+
+// A folder that the other walk didn't find is named as if it had stayed in its parent.
+fn View.path_in(self, folder: Size, other: View) -> List<Text> {
+  if @twin(folder, other) is some(twin) { return other.world.path(twin) }
+  node = @world.nodes[folder]
+  if folder == 0 { [] } else { @path_in(node.parents[0], other) + [node.name] }
+}
+
+fn View.obstacle_at(self, path: [Text]) -> Obstacle? {
+  @world.nodes[try @folders.first_where(folder => @world.path(folder) == path)].obstacle
+}
+
+// Returns the outermost folder around this one that the other walk couldn't see into.
+fn View.hidden_by(self, folder: Size, other: View) -> Size? {
+  for at in @world.chain(folder) {
+    paths = [@path_in(at, other), @world.path(at)]
+    if paths.any(path => other.obstacle_at(path) is not none) { return at }
   }
 
-  tree(entries.join(","))
+  none
 }
 
-// A folder that can't be found any more is named as if it had stayed in its parent.
-fn present_path(before: World, after: World, folder: Size) -> Text {
-  if after.is_seen(folder) { return after.path(folder) }
-  "{present_path(before, after, before.parents[folder])}{folder}/"
+// What only one of the walks found.
+data Surplus {
+  in_view: List<(Size, Int)> = [],  // each node's first folder, and its bytes
+  hidden: Map<Size, Int> = Map(),   // by outermost hidden folder
 }
 
-data Truth { growth: List<(Text, Int)> = [], lost: Int = 0, revealed: Int = 0, moved: Int = 0 }
-
-fn truth_between(before: World, after: World) -> Truth {
-  var truth = Truth {}
-  for id in 0..after.files.size {
-    match (before.seen_file(id), after.seen_file(id)) {
-      (some(was), some(now)) => {
-        truth.growth.push((after.path(now.folder), now.bytes - was.bytes))
-        if before.path(was.folder) != after.path(now.folder) {
-          truth.moved += min(was.bytes, now.bytes)
-        }
-      }
-      (some(was), none) => if before.chain(was.folder).any(at => after.shows_lock(at)) {
-        truth.lost -= was.bytes
-      } else {
-        truth.growth.push((present_path(before, after, was.folder), -was.bytes))
-      }
-      (none, some(now)) => if after.chain(now.folder).any(at => before.shows_lock(at)) {
-        truth.revealed += now.bytes
-      } else {
-        truth.growth.push((after.path(now.folder), now.bytes))
-      }
-      (none, none) => {}
+fn View.surplus_over(self, other: View) -> Surplus {
+  var surplus = Surplus {}
+  for folder in @folders {
+    if @hidden_by(folder, other) == folder and @world.nodes[folder].obstacle is none {
+      surplus.hidden[folder] = 0
     }
   }
 
-  truth
+  for id, links in @found_in {
+    bytes = @world.nodes[id].bytes
+    if @twin(id, other) is not none or bytes == 0 { continue }
+    if links.filter_map(folder => @hidden_by(folder, other)).first() is some(folder) {
+      surplus.hidden.get_or_insert(folder, 0) += bytes
+    } else {
+      surplus.in_view.push((links[0], bytes))
+    }
+  }
+
+  surplus
 }
 
-fn Change.covers(self, path: Str) -> Bool {
-  own = "./" + @names.map(name => "{name}/").join("")
-  if @extent is :whole { path.starts_with(own) } else { path == own }
+// Returns the change in what's directly at each path.
+fn true_growth(before: View, after: View) -> Map<List<Text>, Int> {
+  var growth = Map<List<Text>, Int>()
+  for (folder, bytes) in before.surplus_over(after).in_view {
+    growth.get_or_insert(before.path_in(folder, after), 0) -= bytes
+  }
+
+  for (folder, bytes) in after.surplus_over(before).in_view {
+    growth.get_or_insert(after.world.path(folder), 0) += bytes
+  }
+
+  for id, links in after.found_in {
+    twin = after.twin(id, before) else continue
+    growth.get_or_insert(after.world.path(links[0]), 0) += after.world.nodes[id].bytes
+      - before.world.nodes[twin].bytes
+  }
+
+  growth
 }
+
+fn is_within(inner: [Text], outer: [Text]) -> Bool { inner.first_items(outer.size) == outer }
 
 type Seed = Int where 0 <= it < 1_000_000
 
-test "every figure of a statement agrees with the model" (seed: Seed) {
-  var rng = random.new(seed), before = World {}
-  for _ in 0..rng.below(30) { before.step(edit rng) }
-  var after = copy before
-  for _ in 0..rng.below(30) { after.step(edit rng) }
+const trees_per_seed = 8
 
-  max_lines = 1 + rng.below(5)
-  found = compare(before.survey(), after.survey(), max_lines)
-  truth = truth_between(before, after)
+fn with_drawn_trees(seed: Seed, check: fn(View, View, Size)) {
+  var rng = random.new(seed)
+  for _ in 0..trees_per_seed {
+    (before, after) = worlds.draw(edit rng)
+    check(View(before), View(after), 1 + rng.below(5))
+  }
+}
 
-  expect found.changes.size <= max_lines
-  for change in found.changes {
-    expect change.bytes
-      == truth.growth.sum(((path, bytes)) => if change.covers(path) { bytes } else { 0 })
+test "each line of growth or shrinkage, and the remainder, agree with the model" (seed: Seed) {
+  with_drawn_trees(seed, (before, after, max_lines) => {
+    found = compare(before.survey(), after.survey(), max_lines)
+    expect found.changes.size <= max_lines
+
+    growth = true_growth(before, after)
+    var unlisted = copy growth
+    for change in found.changes {
+      covered = growth.keys().filter(path => {
+        if change.extent is :whole { is_within(path, change.names) } else { path == change.names }
+      })
+
+      expect change.bytes == covered.sum(path => growth[path])
+      for path in covered { expect unlisted.swap_remove(path) is not none }
+
+      is_there = after.folders.any(folder => after.world.path(folder) == change.names)
+      was_there = before.folders.any(folder => before.path_in(folder, after) == change.names)
+      expect change.presence
+        == if not is_there { :gone } else if was_there { :in_both } else { :new }
+    }
+
+    expect found.remainder == unlisted.values().sum()
+    expect found.remainder_folders == unlisted.values().count(bytes => bytes != 0)
+  })
+}
+
+fn spot_line(path: [Text], obstacle: Obstacle?, bytes: Int) -> Text {
+  "{wording.path(path)} {obstacle?.name else "none"} {bytes}"
+}
+
+fn spot_lines(spots: [BlindSpot]) -> List<Text> {
+  spots.map(spot => spot_line(spot.names, spot.obstacle, spot.bytes)).sorted()
+}
+
+// Returns where the other walk met the obstacle that hides a folder.
+fn View.blocked_path(self, folder: Size, other: View) -> List<Text> {
+  followed = @path_in(folder, other)
+  if other.obstacle_at(followed) is none { @world.path(folder) } else { followed }
+}
+
+test "each folder that's lost from view, or came into it, agrees with the model" (seed: Seed) {
+  with_drawn_trees(seed, (before, after, max_lines) => {
+    found = compare(before.survey(), after.survey(), max_lines)
+    lost = before.surplus_over(after).hidden.map((folder, bytes) => {
+      path = before.blocked_path(folder, after)
+      spot_line(path, after.obstacle_at(path), -bytes)
+    })
+
+    revealed = after.surplus_over(before).hidden.map((folder, bytes) => {
+      obstacle = before.obstacle_at(after.blocked_path(folder, before))
+      spot_line(after.world.path(folder), obstacle, bytes)
+    })
+
+    expect spot_lines(found.lost) == lost.sorted()
+    expect spot_lines(found.revealed) == revealed.sorted()
+  })
+}
+
+// This goes by which folder is really which, and not by paths or by the rules for matching.
+fn View.bytes_locked_away_from(self, other: View) -> Int {
+  locked = other.found_in.keys().filter(id => other.world.nodes[id].obstacle is not none)
+  var bytes = 0
+  for id, links in @found_in {
+    is_locked_in = links.any(folder => @world.chain(folder).any(at => locked.has(at)))
+    if is_locked_in and @world.nodes[id].kind is :file and not other.found_in.has(id) {
+      bytes += @world.nodes[id].bytes
+    }
   }
 
-  unlisted =
-    truth.growth.filter(((path, _)) => not found.changes.any(change => change.covers(path)))
-  expect found.remainder == unlisted.sum(((_, bytes)) => bytes)
-  expect found.lost.sum(spot => spot.bytes) == truth.lost
-  expect found.revealed.sum(spot => spot.bytes) == truth.revealed
-  expect found.moves.sum(move => move.bytes) == truth.moved
+  bytes
+}
+
+test "no file in an unreadable folder is freed or new, and none counts twice" (seed: Seed) {
+  with_drawn_trees(seed, (before, after, max_lines) => {
+    found = compare(before.survey(), after.survey(), max_lines)
+    expect -found.lost.sum(spot => spot.bytes) >= before.bytes_locked_away_from(after)
+    expect found.revealed.sum(spot => spot.bytes) >= after.bytes_locked_away_from(before)
+    expect after.survey().total_bytes()
+      == after.found_in.keys().sum(id => after.world.nodes[id].bytes)
+  })
+}
+
+// Returns a move for each node that has no link left where it had one.
+fn true_moves(before: View, after: View) -> List<Move> {
+  var moved = List<Move>()
+  for id, links in before.found_in {
+    twin = before.twin(id, after) else continue
+    from = links.map(folder => before.world.path(folder))
+    to = after.found_in[twin].map(folder => after.world.path(folder))
+    if from.any(path => to.has(path)) { continue }
+
+    (was, now) = (before.world.nodes[id], after.world.nodes[twin])
+    files = if was.kind is :file { 1 } else { 0 }
+    moved.push(Move { from: from[0], to: to[0], bytes: min(was.bytes, now.bytes), files })
+  }
+
+  moved
+}
+
+test "the bytes and files that moved agree with the model" (seed: Seed) {
+  with_drawn_trees(seed, (before, after, max_lines) => {
+    lines = compare(before.survey(), after.survey(), max_lines).moves
+    truth = true_moves(before, after)
+    expect lines.sum(line => line.bytes) == truth.sum(move => move.bytes)
+    expect lines.sum(line => line.files) == truth.sum(move => move.files)
+  })
 }

@@ -1,0 +1,199 @@
+// A plain model of a tree on disk, which takes random steps and knows which file is which.
+import random { Rng }
+import ./samples { heading }
+import ./survey { Folder, Item, Kind, Obstacle, Survey }
+
+// A file or a folder. Its id is its position in the world, and serves as its birth time.
+pub data Node {
+  kind: Kind,
+  inode: Int,
+  parents: List<Size>,  // the folder of each of its links
+  name: Text = "",
+  bytes: Size = 0,
+  modified: Size = 0,
+  shows_birth: Bool = true,
+  // A read error hides just a folder's own files, and a mount hides even the folder's blocks.
+  obstacle: Obstacle? = none,
+}
+
+// Node 0 is the top.
+pub data World {
+  nodes: List<Node> = [Node { kind: :folder, inode: 0, parents: [] }],
+  clock: Size = 0,
+  keeps_births: Bool = true,
+}
+
+// With so few, folders often take each other's names.
+const folder_names: List<Text> = ["a", "b", "c"]
+
+table Step     | weight: Size {
+  make_folder  | 5
+  move_folder  | 3
+  remove_tree  | 1
+  make_again   | 1
+  set_obstacle | 2
+  make_file    | 8
+  move_file    | 3
+  link         | 3
+  unlink       | 2
+  write        | 2
+  flip_birth   | 1
+}
+
+// Returns a tree, and the same tree some steps later.
+pub fn draw(edit rng: Rng) -> (World, World) {
+  steps = Step.all.flat_map(step => List.filled(step.weight, step))
+  var before = World { keeps_births: rng.below(4) > 0 }
+  for _ in 0..rng.below(8) { before.step(:make_folder, edit rng) }
+  for _ in 0..rng.below(40) { before.step(steps[rng.below(steps.size)], edit rng) }
+
+  var after = copy before
+  for _ in 0..rng.below(30) { after.step(steps[rng.below(steps.size)], edit rng) }
+  (before, after)
+}
+
+fn World.step(edit self, step: Step, edit rng: Rng) {
+  @clock += 1
+  folders = @existing(:folder)
+  (folder, target) = (folders[rng.below(folders.size)], folders[rng.below(folders.size)])
+  files = @existing(:file)
+  file = files.get(rng.below(max(files.size, 1)))
+  (name, bytes) = (folder_names[rng.below(folder_names.size)], draw_size(edit rng))
+  is_name_free = not @inside(target, :folder).any(id => @nodes[id].name == name)
+
+  match (step, file) {
+    (:make_folder, _) if is_name_free => @make(:folder, target, name, bytes)
+    (:move_folder, _) if is_name_free and not @chain(target).has(folder) => {
+      @nodes[folder].parents = [target]
+      @nodes[folder].name = name
+    }
+    (:remove_tree, _) if folder != 0 => @remove_tree(folder)
+    (:make_again, _) if folder != 0 => {
+      was = copy @nodes[folder]
+      @remove_tree(folder)
+      @make(:folder, was.parents[0], was.name, bytes)
+    }
+    (:set_obstacle, _) if @nodes[folder].obstacle is not none => @nodes[folder].obstacle = none
+    (:set_obstacle, _) if folder == 0 => if rng.below(4) == 0 { @nodes[0].obstacle = :read_error }
+    (:set_obstacle, _) => @nodes[folder].obstacle = Obstacle.all[rng.below(Obstacle.all.size)]
+    (:make_file, _) => @make(:file, target, "", bytes)
+    (:move_file, some(id)) => @nodes[id].parents[0] = target
+    (:link, some(id)) => @nodes[id].parents.push(target)
+    (:unlink, some(id)) => _ = @nodes[id].parents.remove(0)
+    (:write | :flip_birth, _) => {
+      edit node = @nodes[if rng.below(3) == 0 { folder } else { file else folder }]
+      if step is :write {
+        node.bytes = bytes
+        node.modified = @clock
+      } else {
+        node.shows_birth = not node.shows_birth
+      }
+    }
+    else => {}
+  }
+}
+
+// Sizes often tie, so that they can't tell a new file from the one whose inode it got.
+fn draw_size(edit rng: Rng) -> Size {
+  match rng.below(8) {
+    0 => 0
+    1..=3 => 512
+    else => rng.below(900)
+  }
+}
+
+fn World.make(edit self, kind: Kind, parent: Size, name: Str, bytes: Size) {
+  var inode = 1  // Like ext4, this takes the lowest that's free.
+  while @nodes.any(node => node.inode == inode and not node.parents.is_empty()) { inode += 1 }
+  @nodes.push(Node { kind, inode, parents: [parent], name, bytes, modified: @clock })
+}
+
+fn World.remove_tree(edit self, folder: Size) {
+  for inner in @inside(folder, :folder) { @remove_tree(inner) }
+  for edit node in @nodes { node.parents.retain(parent => parent != folder) }
+  @nodes[folder].parents.clear()
+}
+
+fn World.existing(self, kind: Kind) -> List<Size> {
+  var ids = List<Size>()
+  for id, node in @nodes {
+    if node.kind == kind and (id == 0 or not node.parents.is_empty()) { ids.push(id) }
+  }
+
+  ids
+}
+
+fn World.inside(self, folder: Size, kind: Kind) -> List<Size> {
+  @existing(kind).filter(id => @nodes[id].parents.has(folder))
+}
+
+// Returns the folders from the top down to this one.
+pub fn World.chain(self, folder: Size) -> List<Size> {
+  if folder == 0 { [0] } else { @chain(@nodes[folder].parents[0]) + [folder] }
+}
+
+pub fn World.path(self, folder: Size) -> List<Text> {
+  @chain(folder)[1..].map(id => copy @nodes[id].name)
+}
+
+pub fn World.shows_birth(self, id: Size) -> Bool { @keeps_births and @nodes[id].shows_birth }
+
+// What a walk sees, in the order that it sees it.
+pub data View {
+  world: World,
+  folders: List<Size> = [],
+  found_in: Map<Size, List<Size>> = Map(),  // for each node, its folders. A folder is in itself.
+}
+
+pub fn View.new(take world: World) -> View {
+  var view = View { world }
+  view.walk(0)
+  view
+}
+
+fn View.walk(edit self, folder: Size) {
+  @folders.push(folder)
+  obstacle = @world.nodes[folder].obstacle
+  if obstacle != :mount_point { @found_in[folder] = [folder] }
+  if obstacle is none {
+    for file in @world.inside(folder, :file) { @found_in.get_or_insert(file, []).push(folder) }
+  }
+
+  if obstacle is none or obstacle == :read_error {
+    for inner in @world.inside(folder, :folder).sorted_by(id => copy @world.nodes[id].name) {
+      @walk(inner)
+    }
+  }
+}
+
+pub fn View.survey(self) -> Survey {
+  folders = @folders.map(id => {
+    node = @world.nodes[id]
+    Folder {
+      parent: @position(node.parents.first() else 0),
+      name: node.name,
+      obstacle: node.obstacle,
+    }
+  })
+
+  var sightings = List<Item>()
+  for id, links in @found_in {
+    node = @world.nodes[id]
+    for folder in links {
+      sightings.push(Item {
+        inode: node.inode,
+        kind: node.kind,
+        born: if @world.shows_birth(id) { id } else { none },
+        modified_stamp: u32(node.modified),
+        bytes: node.bytes,
+        folder: @position(folder),
+      })
+    }
+  }
+
+  Survey.from_sightings(heading, folders, sightings) catch e { panic("a bad world: {e}") }
+}
+
+fn View.position(self, folder: Size) -> Size {
+  @folders.find(folder) else panic("the walk passed through that folder")
+}
