@@ -278,3 +278,57 @@ test "the bytes and files that moved agree with the model" (seed: Seed) {
     expect lines.sum(line => line.files) == truth.sum(move => move.files)
   })
 }
+
+fn innermost_holding(paths: [List<Text>]) -> List<Text> {
+  var outer = copy paths[0]
+  while not paths.all(path => is_within(path, outer)) { _ = outer.pop() }
+  outer
+}
+
+fn Move.carries(self, move: Move) -> Bool {
+  is_within(move.from, @from) and is_within(move.to, @to)
+}
+
+fn joined(moved: [Move]) -> Move {
+  Move {
+    from: innermost_holding(moved.map(move => copy move.from)),
+    to: innermost_holding(moved.map(move => copy move.to)),
+    bytes: moved.sum(move => move.bytes),
+    files: moved.sum(move => move.files),
+  }
+}
+
+test "a move's two ends are the innermost folders that hold what it carries" (seed: Seed) {
+  with_drawn_trees(seed, (before, after, max_lines) => {
+    lines = compare(before.survey(), after.survey(), max_lines).moves
+    truth = true_moves(before, after)
+    expect truth.all(move => lines.any(line => line.carries(move)))
+    for line in lines {
+      carried = truth.filter(move => line.carries(move))
+      expect line.from != line.to and not carried.is_empty()
+
+      // Lines can overlap, so some of these may be counted in another.
+      most = joined(carried)
+      expect line.from == most.from and line.to == most.to
+      expect line.bytes <= most.bytes and line.files <= most.files
+    }
+  })
+}
+
+test "given enough lines, only what could have moved with one folder shares a line" (seed: Seed) {
+  with_drawn_trees(seed, (before, after, _) => {
+    var by_rename = Map<(List<Text>, List<Text>), List<Move>>()
+    for move in true_moves(before, after) {
+      var from = copy move.from, to = copy move.to
+      while not from.is_empty() and from.last() == to.last() {
+        _ = from.pop()
+        _ = to.pop()
+      }
+
+      by_rename.get_or_insert((from, to), []).push(move)
+    }
+
+    lines = compare(before.survey(), after.survey(), 100).moves
+    expect lines.size == by_rename.size and by_rename.all((_, moved) => lines.has(joined(moved)))
+  })
+}
