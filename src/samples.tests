@@ -1,5 +1,7 @@
 // Builds small surveys for tests.
 import crc
+import grants
+import ./births { Birth, Births }
 import ./survey { ByteCount, Folder, Heading, Item, Obstacle, Survey }
 
 pub const heading = Heading {
@@ -62,4 +64,11 @@ fn subfolder(edit folders: List<Folder>, parent: Size, name: Str) -> Size {
 
   folders.push(Folder { parent, name })
   folders.size - 1
+}
+
+// The real helper would look at the real disk, and not at a test's.
+pub data NoBirths {}
+
+pub NoBirths is Births {
+  fn look_up(self, _grant: grants.Readable, _top: [u8], _below: [u8]) -> Birth? { none }
 }

@@ -1,9 +1,10 @@
 import system { FakeDisk }
 import ./births { Birth, Births }
 import ./moves { Move }
+import ./samples { NoBirths }
 import ./statement
 
-with Fs, Disk, FileInfo, FileControl = FakeDisk.new()
+with Fs, Disk, FileInfo, FileControl = FakeDisk.new(), Births = NoBirths {}
 
 fn make_files(paths: [Str]) {
   for path in paths { Fs.files["t/{path}"] = List.filled(8192, u8(1)) }
