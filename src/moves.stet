@@ -30,6 +30,21 @@ pub fn find(pairs: [Pair], aligned: Alignment, max_lines: Size) -> List<Move> {
   })
 }
 
+// Counts the items that would be moves, if there were birth times to show that they're the same.
+// An empty one makes no difference.
+pub fn count_doubtful(pairs: [Pair], aligned: Alignment) -> Int {
+  var count = 0
+  for at in 1..pairs.size {
+    // Two items that share an inode, and weren't taken for each other, are paired in this order.
+    (:only_after(now), :only_before(was)) = (pairs[at - 1], pairs[at]) else continue
+    if was.key() != now.key() or was.kind != now.kind { continue }
+    if was.born is not none and now.born is not none { continue }
+    if min(was.bytes, now.bytes) > 0 and route_of(was, now, aligned) is not none { count += 1 }
+  }
+
+  count
+}
+
 fn flows_between_folders(pairs: [Pair], aligned: Alignment) -> List<Flow> {
   var flows = Map<Route, Flow>()
   for pair in pairs {

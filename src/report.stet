@@ -27,6 +27,7 @@ pub fn render(before: Survey, after: Survey, found: Statement, max_lines: Size) 
   text.add(unicode.format_table(rows, [:left, :right, :right]))
 
   for note in notes(before, after) { text.add("\nNote: {note}\n") }
+  if found.doubtful_moves > 0 { text.add("\nNote: {doubt_note(found.doubtful_moves)}\n") }
   text
 }
 
@@ -116,6 +117,13 @@ fn shortened<T>(
 fn remainder_row(found: Statement) -> Row {
   folders = found.remainder_folders.with_noun("other folder", "other folders")
   signed_row(found.remainder, if found.remainder_folders == 0 { "" } else { "in {folders}" })
+}
+
+fn doubt_note(count: Int) -> Text {
+  """
+    {count.with_noun("file or folder", "files or folders")} with no birth time may have been moved and modified.
+    That looks like shrinkage in one folder and growth in another.
+    """
 }
 
 fn notes(before: Survey, after: Survey) -> List<Text> {

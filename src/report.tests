@@ -45,6 +45,25 @@ test "another folder at the top's path gets a note" {
   expect notes(before, tree(each("./ #3 @1", "./ #2 @5")))[0].contains("mounted or unmounted")
 }
 
+test "what may have moved gets a note, if there's no birth time to tell" {
+  before = tree("a/f #1 @5 10")
+  expect report_for(before, tree("b/f #1 @none 11")).cut_text("\nNote: ").1 == """
+    1 file or folder with no birth time may have been moved and modified.
+    That looks like shrinkage in one folder and growth in another.
+
+    """
+
+  after = each(
+    "b/f #1 @6 11",
+    "b/f #1 @none 10",
+    "a/f #1 @none 11",
+    "b/f #0 @none 11",
+    "b/ #1 @none 4",
+    "b/f #1 @none 0",
+  )
+  expect not report_for(before, tree(after)).contains("Note")
+}
+
 test "a disk's fullness is rounded up, and may be unknown" {
   expect percent_full(Heading { ..heading, disk_used_bytes: 1, disk_available_bytes: 2 }) == 34
   expect percent_full(Heading { ..heading, disk_used_bytes: 0, disk_available_bytes: 0 }) is none

@@ -23,7 +23,8 @@ pub data Statement {
   revealed: List<BlindSpot>,
   remainder: Int,
   remainder_folders: Int,
-  moves: List<Move>,  // These are no part of the sum.
+  moves: List<Move>,    // These are no part of the sum.
+  doubtful_moves: Int,  // items that are booked as deleted and new, but may have moved
 }
 
 pub fn compare(before: Survey, after: Survey, max_lines: Size) -> Statement {
@@ -65,6 +66,7 @@ pub fn compare(before: Survey, after: Survey, max_lines: Size) -> Statement {
     remainder: blamed.remainder,
     remainder_folders: blamed.remainder_folders,
     moves: moves.find(pairs, aligned, max_lines),
+    doubtful_moves: moves.count_doubtful(pairs, aligned),
   }
 }
 

@@ -279,6 +279,21 @@ test "the bytes and files that moved agree with the model" (seed: Seed) {
   })
 }
 
+test "a move that's taken for growth is warned of" (seed: Seed) {
+  with_drawn_trees(seed, (before, after, max_lines) => {
+    var missed = 0
+    for id, links in before.found_in {
+      later_links = after.found_in.get(id) else continue
+      to = later_links.map(folder => after.world.path(folder))
+      has_moved = not links.any(folder => to.has(before.world.path(folder)))
+      bytes = min(before.world.nodes[id].bytes, after.world.nodes[id].bytes)
+      if has_moved and bytes > 0 and before.twin(id, after) is none { missed += 1 }
+    }
+
+    expect compare(before.survey(), after.survey(), max_lines).doubtful_moves >= missed
+  })
+}
+
 fn innermost_holding(paths: [List<Text>]) -> List<Text> {
   var outer = copy paths[0]
   while not paths.all(path => is_within(path, outer)) { _ = outer.pop() }
