@@ -50,6 +50,11 @@ pub type Survey {
   claim every j in 0..@items.size {
     every i in 0..j { @items[i].key() < @items[j].key() }
   }
+  claim every item in @items { item.fits(@folders.size) }
+
+spec fn Item.fits(self, folder_count: Int) -> Bool {
+  @folder < folder_count and every folder in @other_folders { folder < folder_count }
+}
 
 fn is_tree(folders: [Folder]) -> Bool {
   folders.size > 0
@@ -64,10 +69,19 @@ pub fn Survey.new(
   take folders: List<Folder>,
   take items: List<Item>,
 ) -> Survey {
+  claim if succeeds { result.folders == old folders and result.items == old items }
+  claim succeeds
+    == (is_tree(old folders)
+      and (every i in 1..(old items).size { (old items)[i - 1].key() < (old items)[i].key() })
+      and (every item in old items { item.fits((old folders).size) })
+      and (old items).sum(item => item.bytes) <= max_total_bytes)
+
   if not is_tree(folders) { fail Invalid.malformed }
 
   var total = 0
   for i, item in items {
+    invariant total == items[..i].sum(done => done.bytes) and total <= max_total_bytes
+
     if i > 0 and items[i - 1].key() >= item.key() { fail Invalid.malformed }
     if item.folder >= folders.size { fail Invalid.malformed }
     if item.other_folders.any(folder => folder >= folders.size) { fail Invalid.malformed }
@@ -78,16 +92,104 @@ pub fn Survey.new(
   Survey { heading, folders, items }
 }
 
+spec fn Item.has_inode_of(self, other: Item) -> Bool {
+  @device == other.device and @inode == other.inode
+}
+
+// The item is that sighting, perhaps with more links.
+spec fn Item.comes_from(self, sighting: Item) -> Bool {
+  self == Item { ..sighting, other_folders: @other_folders }
+}
+
+spec fn Item.has_link_in(self, folder: Size) -> Bool {
+  @folder == folder or @other_folders.has(folder)
+}
+
+// No inode went to another file during the walk.
+spec fn is_steady(sightings: [Item]) -> Bool {
+  every a in sightings {
+    every b in sightings {
+      if a.has_inode_of(b) {
+        a.kind == b.kind and (a.born is none or b.born is none or a.born == b.born)
+      }
+    }
+  }
+}
+
 // Makes a survey from what a walk saw, which is an item for each name, in any order.
 pub fn Survey.from_sightings(
   take heading: Heading,
   take folders: List<Folder>,
   take sightings: List<Item>,
 ) -> Survey {
+  // Each inode that was seen is counted once, at a size that it was seen to have, and nothing else
+  // is counted.
+  claim if succeeds {
+    every sighting in old sightings {
+      any item in result.items { item.has_inode_of(sighting) }
+    }
+  }
+
+  claim if succeeds {
+    every j, item in result.items {
+      every i in 0..j { not item.has_inode_of(result.items[i]) }
+    }
+  }
+
+  claim if succeeds {
+    every item in result.items {
+      any sighting in old sightings { item.comes_from(sighting) }
+    }
+  }
+
+  // No link is forgotten.
+  claim if succeeds and is_steady(old sightings) {
+    every sighting in old sightings {
+      every item in result.items {
+        if item.has_inode_of(sighting) { item.has_link_in(sighting.folder) }
+      }
+    }
+  }
+
+  claim if is_tree(old folders)
+      and (every sighting in old sightings { sighting.fits((old folders).size) })
+      and (old sightings).sum(sighting => sighting.bytes) <= max_total_bytes {
+    succeeds
+  }
+
   sightings.sort_by(item => item.key())
+  spec sorted = sightings
 
   var items = List<Item>()
-  for sighting in take sightings {
+  for at, sighting in take sightings {
+    invariant items.is_empty() == (at == 0)
+    invariant if at > 0 { items[items.size - 1].has_inode_of(sorted[at - 1]) }
+    invariant every j, item in items {
+      every i in 0..j { items[i].key() < item.key() }
+    }
+
+    invariant every i in 0..at {
+      any item in items { item.has_inode_of(sorted[i]) }
+    }
+
+    invariant every item in items {
+      any source in sorted { item.comes_from(source) }
+    }
+
+    invariant if is_steady(sorted) {
+      every i in 0..at {
+        every item in items {
+          if item.has_inode_of(sorted[i]) { item.has_link_in(sorted[i].folder) }
+        }
+      }
+    }
+
+    invariant if every source in sorted { source.fits(folders.size) } {
+      every item in items { item.fits(folders.size) }
+    }
+
+    invariant items.sum(item => item.bytes) <= sorted[..at].sum(source => source.bytes)
+
     if items.is_empty() or items[items.size - 1].key() != sighting.key() {
       items.push(sighting)
       continue
