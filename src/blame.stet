@@ -10,6 +10,18 @@ pub data Blame {
   remainder_folders: Int,  // how many folders have a change in the remainder
 }
 
+// No folder has two shares, and none is inside a folder that's blamed as a whole.
+pub spec fn are_apart(shares: [Share], tree: Places) -> Bool {
+  every a, outer in shares {
+    outer.place < tree.all.size and every b, inner in shares {
+      if a != b {
+        inner.place != outer.place
+          and not (outer.extent is :whole and tree.is_within(inner.place, outer.place))
+      }
+    }
+  }
+}
+
 // `growth` has the change in what's directly in each place. A pick inside another gets no share.
 pub fn assign(tree: Places, growth: [Int], picks: [Pick]) -> Blame {
   require growth.size == tree.all.size
@@ -18,15 +30,7 @@ pub fn assign(tree: Places, growth: [Int], picks: [Pick]) -> Blame {
     result.remainder == 0 and every share in result.shares { share.bytes == 0 }
   }
 
-  // No folder has two shares, and none is inside a folder that's blamed as a whole.
-  claim every a, outer in result.shares {
-    every b, inner in result.shares {
-      if a != b {
-        inner.place != outer.place
-          and not (outer.extent is :whole and tree.is_within(inner.place, outer.place))
-      }
-    }
-  }
+  claim are_apart(result.shares, tree)
 
   extents = Map.of(picks, pick => (pick.place, pick.extent))
   var shares = List<Share>(), remainder = 0, remainder_folders = 0

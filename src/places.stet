@@ -10,6 +10,11 @@ pub type Places {
 }
   // A parent has a lower number than its children.
   claim @all.size > 0 and every i in 1..@all.size { @all[i].parent < i }
+  // by_name lists every place but the top, so no two have the same parent and name.
+  claim every i in 1..@all.size { @by_name.get((@all[i].parent, @all[i].name)) == i }
+  claim every key, i in @by_name {
+    0 < i < @all.size and @all[i].parent == key.0 and @all[i].name == key.1
+  }
 
 pub fn Places.new() -> Places { Places {} }
 
@@ -28,6 +33,29 @@ pub spec fn Places.is_within(self, inner: Int, outer: Int) -> Bool {
   claim if result { outer <= inner }
 
   inner == outer or (top < inner < @all.size and @is_within(@all[inner].parent, outer))
+}
+
+pub spec fn Places.path(self, place: Int) -> [Text] {
+  decreases max(place, 0)
+
+  if top < place < @all.size { @path(@all[place].parent) + [@all[place].name] } else { [] }
+}
+
+pub proof fn paths_differ(tree: Places, a: Int, b: Int) {
+  require 0 <= a < tree.all.size, 0 <= b < tree.all.size
+  decreases a
+  claim (tree.path(a) == tree.path(b)) == (a == b)
+
+  if a > top and b > top { paths_differ(tree, tree.all[a].parent, tree.all[b].parent) }
+}
+
+pub proof fn paths_nest(tree: Places, inner: Int, outer: Int) {
+  require 0 <= inner < tree.all.size, 0 <= outer < tree.all.size
+  decreases inner
+  claim tree.path(outer).is_prefix_of(tree.path(inner)) == tree.is_within(inner, outer)
+
+  paths_differ(tree, inner, outer)
+  if inner > top { paths_nest(tree, tree.all[inner].parent, outer) }
 }
 
 // Returns the innermost place that holds both.
@@ -50,8 +78,12 @@ pub fn Places.branch_toward(self, ancestor: Size, place: Size) -> Size {
 
 // Returns the names on the way from the top to a place.
 pub fn Places.names_to(self, place: Size) -> List<Text> {
+  claim result == @path(place)
+
   var names = List<Text>(), at = place
   while at != top {
+    invariant @path(at) + names.reversed() == @path(place)
+
     names.push(@all[at].name)
     at = @all[at].parent
   }

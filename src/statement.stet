@@ -5,6 +5,7 @@ import ./choice { Extent }
 import ./ledger
 import ./moves { Move }
 import ./pairing
+import ./places
 import ./survey { Obstacle, Survey }
 import ./visibility { Cover }
 
@@ -12,6 +13,11 @@ pub type Presence = in_both | new | gone
 
 // A folder that grew or shrank.
 pub data Change { names: List<Text>, extent: Extent, presence: Presence, bytes: Int }
+
+// Whether the line takes the blame for what's directly in that folder.
+pub spec fn Change.blames(self, folder: [Text]) -> Bool {
+  if @extent is :whole { @names.is_prefix_of(folder) } else { @names == folder }
+}
 
 // A folder that only one of the surveys could see into.
 pub data BlindSpot { names: List<Text>, obstacle: Obstacle, bytes: Int }
@@ -40,6 +46,13 @@ pub fn compare(before: Survey, after: Survey, max_lines: Size) -> Statement {
     result.remainder == 0 and every change in result.changes { change.bytes == 0 }
   }
 
+  // No folder is named twice, or inside one that's blamed as a whole.
+  claim every a, outer in result.changes {
+    every b, inner in result.changes {
+      if a != b { not outer.blames(inner.names) }
+    }
+  }
+
   pairs = pairing.pair_up(before, after)
   aligned = alignment.align(before, after, pairs)
   covers = visibility.find_covers(before, after, aligned)
@@ -47,10 +60,8 @@ pub fn compare(before: Survey, after: Survey, max_lines: Size) -> Statement {
   picks = choice.choose(aligned.places, books.growth, max_lines)
   blamed = blame.assign(aligned.places, books.growth, picks)
 
-  var changes = blamed.shares.map(share => describe(share, aligned))
-  changes.sort_by_int(change => -change.bytes.abs())
   Statement {
-    changes,
+    changes: changes_for(blamed.shares, aligned),
     lost: blind_spots(
       before,
       covers.before,
@@ -93,7 +104,42 @@ fn blind_spots(
   spots
 }
 
+fn changes_for(shares: [Share], aligned: Alignment) -> List<Change> {
+  proved require blame.are_apart(shares, aligned.places)
+  claim result.sum(change => change.bytes) == shares.sum(share => share.bytes)
+  claim every change in result {
+    any share in shares { describes(change, share, aligned) }
+  }
+
+  claim every a, outer in result {
+    every b, inner in result {
+      if a != b { not outer.blames(inner.names) }
+    }
+  }
+
+  var changes = shares.map(share => describe(share, aligned))
+  prove every a, outer in changes {
+    every b, inner in changes {
+      if a != b { not outer.blames(inner.names) }
+    }
+  } by {
+    places.paths_nest(aligned.places, shares[b].place, shares[a].place)
+    places.paths_differ(aligned.places, shares[b].place, shares[a].place)
+  }
+
+  changes.sort_by_int(change => -change.bytes.abs())
+  changes
+}
+
+spec fn describes(change: Change, share: Share, aligned: Alignment) -> Bool {
+  change.names == aligned.places.path(share.place)
+    and change.extent == share.extent
+    and change.bytes == share.bytes
+}
+
 fn describe(share: Share, aligned: Alignment) -> Change {
+  claim describes(result, share, aligned)
+
   presence: Presence = if not aligned.after.place.has(share.place) {
     :gone
   } else if not aligned.before.counterpart.has(share.place) {

@@ -122,17 +122,11 @@ pub fn Survey.from_sightings(
   take folders: List<Folder>,
   take sightings: List<Item>,
 ) -> Survey {
-  // Each inode that was seen is counted once, at a size that it was seen to have, and nothing else
-  // is counted.
+  // Each inode that was seen is counted, at a size that it was seen to have, and nothing else is.
+  // Survey's own claim on the order of keys says that none is counted twice.
   claim if succeeds {
     every sighting in old sightings {
       any item in result.items { item.has_inode_of(sighting) }
-    }
-  }
-
-  claim if succeeds {
-    every j, item in result.items {
-      every i in 0..j { not item.has_inode_of(result.items[i]) }
     }
   }
 
