@@ -1,4 +1,5 @@
 // Finds which items of two surveys are the same thing on disk, wherever they are in the tree.
+import ./rules
 import ./survey { Item, Survey }
 
 pub type Pair = both(read Item, read Item) | only_before(read Item) | only_after(read Item)
@@ -13,6 +14,8 @@ pub fn Pair.change(self) -> Int {
 
 // A matching inode number isn't enough, since a new file often gets a deleted one's.
 pub fn is_same(before: Survey, was: Item, after: Survey, now: Item) -> Bool {
+  claim result == rules.is_match(before, was, after, now)
+
   if was.key() != now.key() or was.kind != now.kind { return false }
   if was.born is not none and now.born is not none { return was.born == now.born }
 
@@ -56,9 +59,39 @@ spec fn is_sound(pair: Pair, before: Survey, after: Survey) -> Bool {
   }
 }
 
-// Puts each item of either survey in exactly one pair.
+pub spec fn Pair.earlier(self) -> [Item] {
+  match self {
+    :both(was, _) | :only_before(was) => [was]
+    :only_after(_) => []
+  }
+}
+
+pub spec fn Pair.later(self) -> [Item] {
+  match self {
+    :both(_, now) | :only_after(now) => [now]
+    :only_before(_) => []
+  }
+}
+
+pub spec fn Pair.joins_twins(self, before: Survey, after: Survey) -> Bool {
+  match self {
+    :both(was, now) =>
+      rules.twin(before, was, after) == now and rules.twin(after, now, before) == was
+    :only_before(was) => rules.twin(before, was, after) is none
+    :only_after(now) => rules.twin(after, now, before) is none
+  }
+}
+
+// Each item of either survey is in exactly one pair, along with its twin if it has one.
+pub spec fn is_pairing(pairs: [Pair], before: Survey, after: Survey) -> Bool {
+  pairs.flat_map(pair => pair.earlier()) == before.items
+    and pairs.flat_map(pair => pair.later()) == after.items
+    and every pair in pairs { pair.joins_twins(before, after) }
+}
+
 pub fn pair_up(before: Survey, after: Survey) -> List<Pair> {
   claim result.sum(pair => pair.change()) == after.total_bytes() - before.total_bytes()
+  claim is_pairing(result, before, after)
   claim every pair in result { is_sound(pair, before, after) }
   claim if is_rearrangement(before, after) {
     every pair in result { pair.change() == 0 }
@@ -70,12 +103,19 @@ pub fn pair_up(before: Survey, after: Survey) -> List<Pair> {
     invariant pairs.sum(pair => pair.change())
       == after.items[..j].sum(item => item.bytes) - before.items[..i].sum(item => item.bytes)
     invariant every pair in pairs { is_sound(pair, before, after) }
+    invariant pairs.flat_map(pair => pair.earlier()) == before.items[..i]
+    invariant pairs.flat_map(pair => pair.later()) == after.items[..j]
+    invariant every pair in pairs { pair.joins_twins(before, after) }
     invariant every a in i..before.items.size {
-      every b in 0..j { not is_surely_same(before.items[a], after.items[b]) }
+      every b in 0..j {
+        not rules.is_match(before, before.items[a], after, after.items[b])
+      }
     }
 
     invariant every a in 0..i {
-      every b in j..after.items.size { not is_surely_same(before.items[a], after.items[b]) }
+      every b in j..after.items.size {
+        not rules.is_match(before, before.items[a], after, after.items[b])
+      }
     }
 
     invariant if is_rearrangement(before, after) {

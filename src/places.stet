@@ -21,6 +21,8 @@ pub fn Places.new() -> Places { Places {} }
 // Returns the place of that name in `parent`, and adds it if it's new.
 pub fn Places.child(edit self, parent: Size, name: Text) -> Size {
   require parent < @all.size
+  claim (old @all).is_prefix_of(@all)
+  claim top < result < @all.size and @all[result].parent == parent and @all[result].name == name
 
   if @by_name.get((parent, name)) is some(known) { return known }
   @all.push(Place { parent, name })

@@ -1,0 +1,52 @@
+// The words that the claims on a comparison are written in. They speak only of two surveys and of
+// paths, and share nothing with the code that compares them.
+import ./survey { Item, Survey }
+
+pub spec fn path(seen: Survey, folder: Int) -> [Text] {
+  decreases max(folder, 0)
+
+  if not (0 < folder < seen.folders.size) { return [] }
+  path(seen, seen.folders[folder].parent) + [seen.folders[folder].name]
+}
+
+spec fn is_unreadable_folder(seen: Survey, item: Item) -> Bool {
+  item.kind is :folder and seen.folders.get(item.folder)?.obstacle is not none
+}
+
+pub spec fn is_match(seen: Survey, own: Item, other: Survey, theirs: Item) -> Bool {
+  own.device == theirs.device
+    and own.inode == theirs.inode
+    and own.kind == theirs.kind
+    and if own.born is not none and theirs.born is not none {
+      own.born == theirs.born
+    } else {
+      (own.modified_stamp == theirs.modified_stamp and own.bytes == theirs.bytes)
+        or is_unreadable_folder(seen, own)
+        or is_unreadable_folder(other, theirs)
+    }
+}
+
+// The same thing in the other survey, wherever it is there.
+pub spec fn twin(seen: Survey, item: Item, other: Survey) -> Item? {
+  other.items.first_where(theirs => is_match(seen, item, other, theirs))
+}
+
+// The folder that the other survey has a folder's own blocks in, if those are among `items`.
+pub spec fn twin_folder(seen: Survey, items: [Item], folder: Int, other: Survey) -> Size? {
+  last = items.last() else return none
+  if last.kind is :folder and last.folder == folder and twin(seen, last, other) is some(theirs) {
+    return theirs.folder
+  }
+
+  twin_folder(seen, items[..items.size - 1], folder, other)
+}
+
+// Where a folder is in the other survey. If it isn't there, it's taken to have stayed in its
+// parent.
+pub spec fn followed_path(seen: Survey, folder: Int, other: Survey) -> [Text] {
+  decreases max(folder, 0)
+
+  if twin_folder(seen, seen.items, folder, other) is some(theirs) { return path(other, theirs) }
+  if not (0 < folder < seen.folders.size) { return [] }
+  followed_path(seen, seen.folders[folder].parent, other) + [seen.folders[folder].name]
+}
