@@ -1,7 +1,11 @@
 // Books the change in each item to a folder, as growth or as a change in what can be seen.
+part proofs/ledger
+
 import ./alignment { Alignment }
 import ./pairing { Pair }
-import ./visibility { Covers, cover_of }
+import ./rules
+import ./survey { Item, Survey }
+import ./visibility { Cover, Covers, cover_of }
 
 pub data Ledger {
   growth: List<Int>,    // for each place, the change in what's directly in it
@@ -11,18 +15,26 @@ pub data Ledger {
 
 // The item is missing from the later survey, which couldn't see into a folder that it was in.
 spec fn is_out_of_sight(pair: Pair, covers: Covers) -> Bool {
-  pair is :only_before(was)
-    and (is_hidden(was.folder, covers)
-      or any folder in was.other_folders { is_hidden(folder, covers) })
+  pair is :only_before(was) and has_hidden_link(was, covers.before)
 }
 
-spec fn is_hidden(folder: Int, covers: Covers) -> Bool {
-  0 <= folder < covers.before.size and covers.before[folder] is not none
+// The item is missing from the earlier survey, which couldn't see into a folder that it's in.
+spec fn came_into_view(pair: Pair, covers: Covers) -> Bool {
+  pair is :only_after(now) and has_hidden_link(now, covers.after)
+}
+
+spec fn has_hidden_link(item: Item, covers: [Cover?]) -> Bool {
+  is_hidden(item.folder, covers) or any folder in item.other_folders { is_hidden(folder, covers) }
+}
+
+spec fn is_hidden(folder: Int, covers: [Cover?]) -> Bool {
+  0 <= folder < covers.size and covers[folder] is not none
 }
 
 // Growth is booked where its folder is now. So a file that's replaced inside a renamed folder
 // cancels out, as it would have without the rename.
 pub fn book(pairs: [Pair], aligned: Alignment, covers: Covers) -> Ledger {
+  claim result.lost.size == covers.before.size
   claim result.growth.sum() + result.lost.sum() + result.revealed.sum()
     == pairs.sum(pair => pair.change())
   claim if every pair in pairs { pair.change() == 0 } {
@@ -37,6 +49,9 @@ pub fn book(pairs: [Pair], aligned: Alignment, covers: Covers) -> Ledger {
   claim if every pair in pairs { pair.change() >= 0 or is_out_of_sight(pair, covers) } {
     every bytes in result.growth { bytes >= 0 }
   }
+
+  claim result.revealed.sum()
+    == pairs.sum(pair => if came_into_view(pair, covers) { pair.change() } else { 0 })
 
   var growth = List.filled(aligned.places.all.size, 0)
   var lost = List.filled(covers.before.size, 0), revealed = List.filled(covers.after.size, 0)

@@ -77,8 +77,8 @@ pub spec fn Pair.joins_twins(self, before: Survey, after: Survey) -> Bool {
   match self {
     :both(was, now) =>
       rules.twin(before, was, after) == now and rules.twin(after, now, before) == was
-    :only_before(was) => rules.twin(before, was, after) is none
-    :only_after(now) => rules.twin(after, now, before) is none
+    :only_before(was) => before.items.has(was) and rules.twin(before, was, after) is none
+    :only_after(now) => after.items.has(now) and rules.twin(after, now, before) is none
   }
 }
 
@@ -137,4 +137,29 @@ pub fn pair_up(before: Survey, after: Survey) -> List<Pair> {
   }
 
   pairs
+}
+
+// A sum over the pairs can be taken over the two surveys instead.
+pub proof fn sum_by_sides(
+  pairs: [Pair],
+  of_pair: fn(Pair) -> Int,
+  of_earlier: fn(Item) -> Int,
+  of_later: fn(Item) -> Int,
+) {
+  require every pair in pairs {
+    of_pair(pair) == match pair {
+      :both(was, now) => of_later(now) - of_earlier(was)
+      :only_before(was) => -of_earlier(was)
+      :only_after(now) => of_later(now)
+    }
+  }
+
+  decreases pairs.size
+  claim pairs.sum(of_pair)
+    == pairs.flat_map(pair => pair.later()).sum(of_later)
+      - pairs.flat_map(pair => pair.earlier()).sum(of_earlier)
+
+  if pairs.size > 0 {
+    sum_by_sides(pairs[..pairs.size - 1], of_pair, of_earlier, of_later)
+  }
 }

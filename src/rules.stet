@@ -1,6 +1,6 @@
 // The words that the claims on a comparison are written in. They speak only of two surveys and of
 // paths, and share nothing with the code that compares them.
-import ./survey { Item, Survey }
+import ./survey { Item, Obstacle, Survey }
 
 pub spec fn path(seen: Survey, folder: Int) -> [Text] {
   decreases max(folder, 0)
@@ -49,4 +49,52 @@ pub spec fn followed_path(seen: Survey, folder: Int, other: Survey) -> [Text] {
   if twin_folder(seen, seen.items, folder, other) is some(theirs) { return path(other, theirs) }
   if not (0 < folder < seen.folders.size) { return [] }
   followed_path(seen, seen.folders[folder].parent, other) + [seen.folders[folder].name]
+}
+
+pub spec fn is_path_of(names: [Text], seen: Survey, folder: Int, other: Survey) -> Bool {
+  names == path(seen, folder) or names == followed_path(seen, folder, other)
+}
+
+pub spec fn has_obstacle(seen: Survey, names: [Text], obstacle: Obstacle) -> Bool {
+  any at in 0..seen.folders.size {
+    seen.folders[at].obstacle == obstacle and path(seen, at) == names
+  }
+}
+
+pub spec fn is_blocked(seen: Survey, names: [Text]) -> Bool {
+  any at in 0..seen.folders.size {
+    seen.folders[at].obstacle is not none and path(seen, at) == names
+  }
+}
+
+// The other survey met an obstacle at the folder's path, at the path that it moved to, or above it.
+pub spec fn is_hidden(seen: Survey, folder: Int, other: Survey) -> Bool {
+  decreases max(folder, 0)
+
+  is_blocked(other, path(seen, folder))
+    or is_blocked(other, followed_path(seen, folder, other))
+    or (0 < folder < seen.folders.size and is_hidden(seen, seen.folders[folder].parent, other))
+}
+
+pub spec fn has_hidden_folder(seen: Survey, names: [Text], other: Survey) -> Bool {
+  any at in 0..seen.folders.size { path(seen, at) == names and is_hidden(seen, at, other) }
+}
+
+// This survey read the folder, and it's the outermost around it that the other couldn't.
+pub spec fn is_newly_hidden(seen: Survey, folder: Int, other: Survey) -> Bool {
+  0 <= folder < seen.folders.size
+    and seen.folders[folder].obstacle is none
+    and is_hidden(seen, folder, other)
+    and (folder == 0 or not is_hidden(seen, seen.folders[folder].parent, other))
+}
+
+// The other survey lacks the item, and couldn't see into a folder that it has a link in.
+pub spec fn is_out_of_sight(seen: Survey, item: Item, other: Survey) -> Bool {
+  twin(seen, item, other) is none
+    and (is_hidden(seen, item.folder, other)
+      or any folder in item.other_folders { is_hidden(seen, folder, other) })
+}
+
+pub spec fn unseen_bytes(seen: Survey, item: Item, other: Survey) -> Int {
+  if is_out_of_sight(seen, item, other) { item.bytes } else { 0 }
 }

@@ -5,7 +5,8 @@ import ./choice { Extent }
 import ./ledger
 import ./moves { Move }
 import ./pairing
-import ./places
+import ./places { Places }
+import ./rules
 import ./survey { Obstacle, Survey }
 import ./visibility { Cover }
 
@@ -33,6 +34,17 @@ pub data Statement {
   doubtful_moves: Int,  // items that are booked as deleted and new, but may have moved
 }
 
+// Each line is a path where the later survey was stopped, and each folder that became unreadable
+// has a line, or is inside one that's hidden too.
+spec fn names_lost_folders(lost: [BlindSpot], before: Survey, after: Survey) -> Bool {
+  (every spot in lost { rules.has_obstacle(after, spot.names, spot.obstacle) })
+    and every at in 0..before.folders.size {
+      if rules.is_newly_hidden(before, at, after) {
+        any spot in lost { rules.is_path_of(spot.names, before, at, after) }
+      }
+    }
+}
+
 pub fn compare(before: Survey, after: Survey, max_lines: Size) -> Statement {
   // The listed changes and the remainder add up exactly to the change in total bytes.
   claim result.changes.sum(change => change.bytes)
@@ -45,6 +57,16 @@ pub fn compare(before: Survey, after: Survey, max_lines: Size) -> Statement {
   claim if pairing.is_rearrangement(before, after) {
     result.remainder == 0 and every change in result.changes { change.bytes == 0 }
   }
+
+  // Exactly what went out of sight is lost from view.
+  claim result.lost.sum(spot => spot.bytes)
+    == -before.items.sum(was => rules.unseen_bytes(before, was, after))
+  claim names_lost_folders(result.lost, before, after)
+
+  // Exactly what the earlier survey couldn't have seen came into view.
+  claim result.revealed.sum(spot => spot.bytes)
+    == after.items.sum(now => rules.unseen_bytes(after, now, before))
+  claim every spot in result.revealed { rules.has_hidden_folder(after, spot.names, before) }
 
   // No folder is named twice, or inside one that's blamed as a whole.
   claim every a, outer in result.changes {
@@ -60,19 +82,17 @@ pub fn compare(before: Survey, after: Survey, max_lines: Size) -> Statement {
   picks = choice.choose(aligned.places, books.growth, max_lines)
   blamed = blame.assign(aligned.places, books.growth, picks)
 
+  proof ledger.unseen_adds_up(pairs, aligned, covers, before, after)
+
   Statement {
     changes: changes_for(blamed.shares, aligned),
-    lost: blind_spots(
-      before,
-      covers.before,
-      books.lost,
-      cover => aligned.places.names_to(cover.place),
-    ),
-    revealed: blind_spots(
+    lost: lost_spots(before, covers.before, books.lost, aligned.places, proof_only(after)),
+    revealed: revealed_spots(
       after,
       covers.after,
       books.revealed,
-      cover => after.names_to(cover.folder),
+      aligned.places,
+      proof_only(before),
     ),
     remainder: blamed.remainder,
     remainder_folders: blamed.remainder_folders,
@@ -81,14 +101,56 @@ pub fn compare(before: Survey, after: Survey, max_lines: Size) -> Statement {
   }
 }
 
+fn lost_spots(
+  before: Survey,
+  covers: [Cover?],
+  amounts: [Int],
+  tree: Places,
+  after: ProofOnly<Survey>,
+) -> List<BlindSpot> {
+  proved require visibility.marks_hidden(covers, before, after, tree), amounts.size == covers.size
+  claim result.sum(spot => spot.bytes) == amounts.sum()
+  claim names_lost_folders(result, before, after)
+
+  blind_spots(before, covers, amounts, tree, cover => cover.place)
+}
+
+fn revealed_spots(
+  after: Survey,
+  covers: [Cover?],
+  amounts: [Int],
+  tree: Places,
+  before: ProofOnly<Survey>,
+) -> List<BlindSpot> {
+  proved require visibility.marks_hidden(covers, after, before, tree)
+  claim result.sum(spot => spot.bytes) == amounts.sum()
+  claim every spot in result { rules.has_hidden_folder(after, spot.names, before) }
+
+  blind_spots(after, covers, amounts, tree, cover => cover.own_place)
+}
+
 // `amounts` has the bytes that were booked to each of the survey's folders.
 fn blind_spots(
   seen: Survey,
   covers: [Cover?],
   amounts: [Int],
-  names_for: fn(Cover) -> List<Text>,
+  tree: Places,
+  place_for: fn(Cover) -> Size,
 ) -> List<BlindSpot> {
   claim result.sum(spot => spot.bytes) == amounts.sum()
+  claim every spot in result {
+    any found in covers {
+      found is some(cover)
+        and spot.names == tree.path(place_for(cover))
+        and spot.obstacle == cover.obstacle
+    }
+  }
+
+  claim every at in 0..min(amounts.size, min(covers.size, seen.folders.size)) {
+    if covers[at] is some(cover) and cover.folder == at and seen.folders[at].obstacle is none {
+      any spot in result { spot.names == tree.path(place_for(cover)) }
+    }
+  }
 
   var spots = List<BlindSpot>()
   for at, bytes in amounts {
@@ -97,7 +159,11 @@ fn blind_spots(
     if bytes == 0 and not is_newly_hidden { continue }
 
     cover = covers[at] else panic("bytes are only booked to a cover's folder")
-    spots.push(BlindSpot { names: names_for(cover), obstacle: cover.obstacle, bytes })
+    spots.push(BlindSpot {
+      names: tree.names_to(place_for(cover)),
+      obstacle: cover.obstacle,
+      bytes,
+    })
   }
 
   spots.sort_by_int(spot => -spot.bytes.abs())

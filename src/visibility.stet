@@ -1,22 +1,59 @@
 // Finds the folders of one survey that the other survey couldn't see into.
+part proofs/visibility
+
 import ./alignment { Alignment, Side }
+import ./places { Places }
+import ./rules
 import ./survey { Item, Obstacle, Survey }
 
 // What hides a folder. `folder` is the outermost hidden folder around it, in the same survey, and
-// `place` is where the other survey met the obstacle.
-pub data Cover { folder: Size, place: Size, obstacle: Obstacle }
+// is at `own_place`. `place` is where the other survey met the obstacle.
+pub data Cover { folder: Size, own_place: Size, place: Size, obstacle: Obstacle }
 
 // Each list has an entry for each folder of one survey, which is none if the other could see it.
 pub data Covers { before: List<Cover?>, after: List<Cover?> }
 
-pub fn find_covers(before: Survey, after: Survey, aligned: Alignment) -> Covers {
-  Covers {
-    before: covers_for(before, aligned.before, obstacles_by_place(after, aligned.after)),
-    after: covers_for(after, aligned.after, obstacles_by_place(before, aligned.before)),
+// Just the hidden folders have covers, and each cover names an obstacle that the other survey met.
+pub spec fn marks_hidden(covers: [Cover?], seen: Survey, other: Survey, tree: Places) -> Bool {
+  covers.size == seen.folders.size and every at in 0..covers.size {
+    (covers[at] is not none) == rules.is_hidden(seen, at, other)
+      and if covers[at] is some(cover) {
+        rules.has_obstacle(other, tree.path(cover.place), cover.obstacle)
+          and rules.has_hidden_folder(seen, tree.path(cover.own_place), other)
+          and if rules.is_newly_hidden(seen, at, other) {
+            cover.folder == at and rules.is_path_of(tree.path(cover.place), seen, at, other)
+          }
+      }
   }
 }
 
+pub spec fn Covers.mark_hidden(self, before: Survey, after: Survey, tree: Places) -> Bool {
+  marks_hidden(@before, before, after, tree) and marks_hidden(@after, after, before, tree)
+}
+
+pub fn find_covers(before: Survey, after: Survey, aligned: Alignment) -> Covers {
+  proved require aligned.has_paths_of(before, after)
+  claim result.mark_hidden(before, after, aligned.places)
+
+  met_before = obstacles_by_place(before, aligned.before)
+  met_after = obstacles_by_place(after, aligned.after)
+  covers = Covers {
+    before: covers_for(before, aligned.before, met_after),
+    after: covers_for(after, aligned.after, met_before),
+  }
+
+  proof covers_mark_hidden(
+    covers.before, before, aligned.before, met_after, after, aligned.after, aligned.places,
+  )
+  proof covers_mark_hidden(
+    covers.after, after, aligned.after, met_before, before, aligned.before, aligned.places,
+  )
+  covers
+}
+
 fn obstacles_by_place(seen: Survey, side: Side) -> Map<Size, Obstacle> {
+  claim lists_obstacles(result, seen, side)
+
   var obstacles = Map<Size, Obstacle>()
   for at, folder in seen.folders {
     if folder.obstacle is some(obstacle) { obstacles[side.place[at]] = obstacle }
@@ -25,17 +62,35 @@ fn obstacles_by_place(seen: Survey, side: Side) -> Map<Size, Obstacle> {
   obstacles
 }
 
+// A folder is hidden by an obstacle at its own path, at the path that it moved to, or above it.
+spec fn are_covers(
+  covers: [Cover?],
+  seen: Survey,
+  side: Side,
+  obstacles: Map<Size, Obstacle>,
+) -> Bool {
+  covers.size == side.place.size == side.counterpart.size == seen.folders.size
+    and every at, folder in seen.folders {
+      (covers[at] is not none)
+          == (obstacles.has(side.place[at])
+            or obstacles.has(side.counterpart[at])
+            or (at > 0 and covers[folder.parent] is not none))
+        and if covers[at] is some(cover) {
+          obstacles.get(cover.place) == cover.obstacle
+            and cover.folder <= at
+            and covers[cover.folder] is not none
+            and cover.own_place == side.place[cover.folder]
+            and if at == 0 or covers[folder.parent] is none {
+              cover.folder == at
+                and (cover.place == side.place[at] or cover.place == side.counterpart[at])
+            }
+        }
+    }
+}
+
 fn covers_for(seen: Survey, side: Side, obstacles: Map<Size, Obstacle>) -> List<Cover?> {
   require side.place.size == side.counterpart.size == seen.folders.size
-
-  // A folder is hidden by an obstacle at its own path, at the path that it moved to, or above it.
-  claim result.size == seen.folders.size
-  claim every at, folder in seen.folders {
-    (result[at] is not none)
-      == (obstacles.has(side.place[at])
-        or obstacles.has(side.counterpart[at])
-        or (at > 0 and result[folder.parent] is not none))
-  }
+  claim are_covers(result, seen, side, obstacles)
 
   var covers = List<Cover?>()
   for at, folder in seen.folders {
@@ -48,7 +103,8 @@ fn covers_for(seen: Survey, side: Side, obstacles: Map<Size, Obstacle>) -> List<
         side.place[at]
       }
 
-      covers.push(obstacles.get(place).map(obstacle => Cover { folder: at, place, obstacle }))
+      covers.push(obstacles.get(place)
+        .map(obstacle => Cover { folder: at, own_place: side.place[at], place, obstacle }))
     }
   }
 
