@@ -10,6 +10,16 @@ pub data Blame {
   remainder_folders: Int,  // how many folders have a change in the remainder
 }
 
+pub spec fn takes_in(tree: Places, place: Int, extent: Extent, inner: Int) -> Bool {
+  if extent is :whole { tree.is_within(inner, place) } else { inner == place }
+}
+
+// What a share at `place` is due from the first `count` places.
+pub spec fn due(tree: Places, place: Int, extent: Extent, growth: [Int], count: Int) -> Int {
+  range_list(0, count)
+    .sum(at => if takes_in(tree, place, extent, at) { growth.get(at) else 0 } else { 0 })
+}
+
 // No folder has two shares, and none is inside a folder that's blamed as a whole.
 pub spec fn are_apart(shares: [Share], tree: Places) -> Bool {
   every a, outer in shares {
@@ -30,6 +40,10 @@ pub fn assign(tree: Places, growth: [Int], picks: [Pick]) -> Blame {
     result.remainder == 0 and every share in result.shares { share.bytes == 0 }
   }
 
+  claim every share in result.shares {
+    share.bytes == due(tree, share.place, share.extent, growth, growth.size)
+  }
+
   claim are_apart(result.shares, tree)
 
   extents = Map.of(picks, pick => (pick.place, pick.extent))
@@ -42,12 +56,18 @@ pub fn assign(tree: Places, growth: [Int], picks: [Pick]) -> Blame {
       share.place < place and every b in 0..a { shares[b].place < share.place }
     }
 
-    invariant every share in shares {
+    invariant every a, share in shares {
       every done in 0..place {
-        if share.extent is :whole and tree.is_within(done, share.place) {
-          covered_by[done] is not none
-        }
+        (covered_by[done] == a) == (share.extent is :whole and tree.is_within(done, share.place))
       }
+    }
+
+    invariant every found in covered_by {
+      if found is some(a) { a < shares.size }
+    }
+
+    invariant every share in shares {
+      share.bytes == due(tree, share.place, share.extent, growth, place)
     }
 
     above = if place == top { none } else { covered_by[tree.all[place].parent] }

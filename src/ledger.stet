@@ -2,7 +2,10 @@
 part proofs/ledger
 
 import ./alignment { Alignment }
+import ./blame
+import ./choice { Extent }
 import ./pairing { Pair }
+import ./places
 import ./rules
 import ./survey { Item, Survey }
 import ./visibility { Cover, Covers, cover_of }
@@ -31,9 +34,29 @@ spec fn is_hidden(folder: Int, covers: [Cover?]) -> Bool {
   0 <= folder < covers.size and covers[folder] is not none
 }
 
+// Where a pair's change counts as growth, if it does.
+spec fn growth_place(pair: Pair, aligned: Alignment, covers: Covers) -> Size? {
+  if is_out_of_sight(pair, covers) or came_into_view(pair, covers) { return none }
+  match pair {
+    :both(_, now) | :only_after(now) => aligned.after.place.get(now.folder)
+    :only_before(was) => aligned.before.counterpart.get(was.folder)
+  }
+}
+
+spec fn growth_at(place: Int, pair: Pair, aligned: Alignment, covers: Covers) -> Int {
+  if growth_place(pair, aligned, covers) is some(own) and own == place { pair.change() } else { 0 }
+}
+
+pub spec fn is_booked(growth: [Int], pairs: [Pair], aligned: Alignment, covers: Covers) -> Bool {
+  growth.size == aligned.places.all.size and every place, bytes in growth {
+    bytes == pairs.sum(pair => growth_at(place, pair, aligned, covers))
+  }
+}
+
 // Growth is booked where its folder is now. So a file that's replaced inside a renamed folder
 // cancels out, as it would have without the rename.
 pub fn book(pairs: [Pair], aligned: Alignment, covers: Covers) -> Ledger {
+  claim is_booked(result.growth, pairs, aligned, covers)
   claim result.lost.size == covers.before.size
   claim result.growth.sum() + result.lost.sum() + result.revealed.sum()
     == pairs.sum(pair => pair.change())
@@ -55,7 +78,9 @@ pub fn book(pairs: [Pair], aligned: Alignment, covers: Covers) -> Ledger {
 
   var growth = List.filled(aligned.places.all.size, 0)
   var lost = List.filled(covers.before.size, 0), revealed = List.filled(covers.after.size, 0)
-  for pair in pairs {
+  for at, pair in pairs {
+    invariant is_booked(growth, pairs[..at], aligned, covers)
+
     match pair {
       :both(_, now) => growth[aligned.after.place[now.folder]] += pair.change()
       :only_before(was) => if cover_of(was, covers.before) is some(cover) {

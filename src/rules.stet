@@ -1,5 +1,6 @@
 // The words that the claims on a comparison are written in. They speak only of two surveys and of
 // paths, and share nothing with the code that compares them.
+import ./choice { Extent }
 import ./survey { Item, Obstacle, Survey }
 
 pub spec fn path(seen: Survey, folder: Int) -> [Text] {
@@ -97,4 +98,37 @@ pub spec fn is_out_of_sight(seen: Survey, item: Item, other: Survey) -> Bool {
 
 pub spec fn unseen_bytes(seen: Survey, item: Item, other: Survey) -> Int {
   if is_out_of_sight(seen, item, other) { item.bytes } else { 0 }
+}
+
+// What an item of the later survey adds. One that only moved adds nothing, and one with no twin
+// adds all of its size, unless it came into view.
+pub spec fn added_bytes(after: Survey, now: Item, before: Survey) -> Int {
+  now.bytes - (twin(after, now, before)?.bytes else unseen_bytes(after, now, before))
+}
+
+pub spec fn freed_bytes(before: Survey, was: Item, after: Survey) -> Int {
+  if twin(before, was, after) is none and not is_out_of_sight(before, was, after) {
+    was.bytes
+  } else {
+    0
+  }
+}
+
+// Whether a line with those names and that extent takes the blame for what's directly in `folder`.
+pub spec fn blames(names: [Text], extent: Extent, folder: [Text]) -> Bool {
+  if extent is :whole { names.is_prefix_of(folder) } else { names == folder }
+}
+
+// The right amount for such a line.
+pub spec fn growth(names: [Text], extent: Extent, before: Survey, after: Survey) -> Int {
+  added = after.items.sum(now => {
+    if blames(names, extent, path(after, now.folder)) { added_bytes(after, now, before) } else { 0 }
+  })
+
+  freed = before.items.sum(was => {
+    folder = followed_path(before, was.folder, after)
+    if blames(names, extent, folder) { freed_bytes(before, was, after) } else { 0 }
+  })
+
+  added - freed
 }

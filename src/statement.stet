@@ -15,11 +15,6 @@ pub type Presence = in_both | new | gone
 // A folder that grew or shrank.
 pub data Change { names: List<Text>, extent: Extent, presence: Presence, bytes: Int }
 
-// Whether the line takes the blame for what's directly in that folder.
-pub spec fn Change.blames(self, folder: [Text]) -> Bool {
-  if @extent is :whole { @names.is_prefix_of(folder) } else { @names == folder }
-}
-
 // A folder that only one of the surveys could see into.
 pub data BlindSpot { names: List<Text>, obstacle: Obstacle, bytes: Int }
 
@@ -53,6 +48,12 @@ pub fn compare(before: Survey, after: Survey, max_lines: Size) -> Statement {
       + result.remainder
     == after.items.sum(item => item.bytes) - before.items.sum(item => item.bytes)
 
+  // Each line has what was added there less what was freed there, whatever else moved or was
+  // hidden.
+  claim every change in result.changes {
+    change.bytes == rules.growth(change.names, change.extent, before, after)
+  }
+
   // However things are moved about, nothing grows or shrinks.
   claim if pairing.is_rearrangement(before, after) {
     result.remainder == 0 and every change in result.changes { change.bytes == 0 }
@@ -71,7 +72,7 @@ pub fn compare(before: Survey, after: Survey, max_lines: Size) -> Statement {
   // No folder is named twice, or inside one that's blamed as a whole.
   claim every a, outer in result.changes {
     every b, inner in result.changes {
-      if a != b { not outer.blames(inner.names) }
+      if a != b { not rules.blames(outer.names, outer.extent, inner.names) }
     }
   }
 
@@ -79,10 +80,22 @@ pub fn compare(before: Survey, after: Survey, max_lines: Size) -> Statement {
   aligned = alignment.align(before, after, pairs)
   covers = visibility.find_covers(before, after, aligned)
   books = ledger.book(pairs, aligned, covers)
+
+  // The books balance, and what follows only shares them out.
+  prove books.growth.sum() + books.lost.sum() + books.revealed.sum()
+    == after.items.sum(item => item.bytes) - before.items.sum(item => item.bytes)
+
   picks = choice.choose(aligned.places, books.growth, max_lines)
   blamed = blame.assign(aligned.places, books.growth, picks)
 
   proof ledger.unseen_adds_up(pairs, aligned, covers, before, after)
+  prove every share in blamed.shares {
+    share.bytes == rules.growth(aligned.places.path(share.place), share.extent, before, after)
+  } by {
+    ledger.growth_adds_up(
+      books.growth, share.place, share.extent, pairs, aligned, covers, before, after,
+    )
+  }
 
   Statement {
     changes: changes_for(blamed.shares, aligned),
@@ -179,14 +192,14 @@ fn changes_for(shares: [Share], aligned: Alignment) -> List<Change> {
 
   claim every a, outer in result {
     every b, inner in result {
-      if a != b { not outer.blames(inner.names) }
+      if a != b { not rules.blames(outer.names, outer.extent, inner.names) }
     }
   }
 
   var changes = shares.map(share => describe(share, aligned))
   prove every a, outer in changes {
     every b, inner in changes {
-      if a != b { not outer.blames(inner.names) }
+      if a != b { not rules.blames(outer.names, outer.extent, inner.names) }
     }
   } by {
     places.paths_nest(aligned.places, shares[b].place, shares[a].place)
