@@ -36,8 +36,12 @@ pub spec fn are_apart(shares: [Share], tree: Places) -> Bool {
 pub fn assign(tree: Places, growth: [Int], picks: [Pick]) -> Blame {
   require growth.size == tree.all.size
   claim result.shares.sum(share => share.bytes) + result.remainder == growth.sum()
-  claim if every bytes in growth { bytes == 0 } {
-    result.remainder == 0 and every share in result.shares { share.bytes == 0 }
+  claim if every bytes in growth { bytes >= 0 } {
+    result.remainder >= 0 and every share in result.shares { share.bytes >= 0 }
+  }
+
+  claim if every bytes in growth { bytes <= 0 } {
+    result.remainder <= 0 and every share in result.shares { share.bytes <= 0 }
   }
 
   claim every share in result.shares {

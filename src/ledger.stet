@@ -4,6 +4,7 @@ part proofs/ledger
 import ./alignment { Alignment }
 import ./blame
 import ./choice { Extent }
+import ./harm
 import ./pairing { Pair }
 import ./places
 import ./rules
@@ -73,8 +74,12 @@ pub fn book(pairs: [Pair], aligned: Alignment, covers: Covers) -> Ledger {
     every bytes in result.growth { bytes >= 0 }
   }
 
+  // Likewise for what came into view, which makes no folder grow.
   claim result.revealed.sum()
     == pairs.sum(pair => if came_into_view(pair, covers) { pair.change() } else { 0 })
+  claim if every pair in pairs { pair.change() <= 0 or came_into_view(pair, covers) } {
+    every bytes in result.growth { bytes <= 0 }
+  }
 
   var growth = List.filled(aligned.places.all.size, 0)
   var lost = List.filled(covers.before.size, 0), revealed = List.filled(covers.after.size, 0)

@@ -90,8 +90,7 @@ pub spec fn is_pairing(pairs: [Pair], before: Survey, after: Survey) -> Bool {
 }
 
 pub fn pair_up(before: Survey, after: Survey) -> List<Pair> {
-  claim result.sum(pair => pair.change())
-    == after.items.sum(item => item.bytes) - before.items.sum(item => item.bytes)
+  claim result.sum(pair => pair.change()) == after.total_bytes() - before.total_bytes()
   claim is_pairing(result, before, after)
   claim every pair in result { is_sound(pair, before, after) }
   claim if is_rearrangement(before, after) {

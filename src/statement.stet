@@ -2,6 +2,7 @@
 import ./alignment { Alignment }
 import ./blame { Share }
 import ./choice { Extent }
+import ./harm
 import ./ledger
 import ./moves { Move }
 import ./pairing
@@ -59,6 +60,16 @@ pub fn compare(before: Survey, after: Survey, max_lines: Size) -> Statement {
     result.remainder == 0 and every change in result.changes { change.bytes == 0 }
   }
 
+  // If things were only moved, hidden, added or enlarged, no space is shown as freed.
+  claim if harm.is_all_kept(before, after) {
+    result.remainder >= 0 and every change in result.changes { change.bytes >= 0 }
+  }
+
+  // If they were only moved, uncovered, deleted or cut short, nothing is shown as growth.
+  claim if harm.is_all_kept(after, before) {
+    result.remainder <= 0 and every change in result.changes { change.bytes <= 0 }
+  }
+
   // Exactly what went out of sight is lost from view.
   claim result.lost.sum(spot => spot.bytes)
     == -before.items.sum(was => rules.unseen_bytes(before, was, after))
@@ -88,6 +99,7 @@ pub fn compare(before: Survey, after: Survey, max_lines: Size) -> Statement {
   picks = choice.choose(aligned.places, books.growth, max_lines)
   blamed = blame.assign(aligned.places, books.growth, picks)
 
+  proof ledger.kept_pairs_do_no_harm(pairs, aligned, covers, before, after)
   proof ledger.unseen_adds_up(pairs, aligned, covers, before, after)
   prove every share in blamed.shares {
     share.bytes == rules.growth(aligned.places.path(share.place), share.extent, before, after)

@@ -204,12 +204,7 @@ fn were_born_apart(a: Item, b: Item) -> Bool {
   a.born is not none and b.born is not none and a.born != b.born
 }
 
-pub fn Survey.total_bytes(self) -> Int {
-  // This is the total that a statement is proved to add up to.
-  claim result == @items.sum(item => item.bytes)
-
-  @items.sum(item => item.bytes)
-}
+pub fn Survey.total_bytes(self) -> Int { @items.sum(item => item.bytes) }
 
 // Whether the two tops are known to be different folders on disk.
 pub fn Survey.has_other_top_than(self, other: Survey) -> Bool {

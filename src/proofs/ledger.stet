@@ -206,3 +206,24 @@ pub proof fn growth_adds_up(
     },
   )
 }
+
+pub proof fn kept_pairs_do_no_harm(
+  pairs: [Pair],
+  aligned: Alignment,
+  covers: Covers,
+  before: Survey,
+  after: Survey,
+) {
+  require is_prepared(pairs, aligned, covers, before, after)
+  claim if harm.is_all_kept(before, after) {
+    every pair in pairs { pair.change() >= 0 or is_out_of_sight(pair, covers) }
+  }
+
+  claim if harm.is_all_kept(after, before) {
+    every pair in pairs { pair.change() <= 0 or came_into_view(pair, covers) }
+  }
+
+  pairs_agree_on_sight(pairs, aligned, covers, before, after)
+  harm.rules_free_nothing(before, after)
+  harm.rules_free_nothing(after, before)
+}

@@ -1,0 +1,49 @@
+// When a statement mustn't show any shrinkage or growth. This is worded without the rules for
+// matching and hiding in rules.stet, so that a mistake in those would contradict it.
+import ./pairing { is_surely_same }
+import ./rules { path }
+import ./survey { Item, Survey }
+
+// Everything in one survey is somewhere in the other and no smaller, or else is missing from a part
+// of the tree that the other couldn't read.
+pub spec fn is_all_kept(seen: Survey, other: Survey) -> Bool {
+  every item in seen.items { is_kept(seen, item, other) }
+}
+
+spec fn is_kept(seen: Survey, item: Item, other: Survey) -> Bool {
+  if any theirs in other.items { theirs.device == item.device and theirs.inode == item.inode } {
+    return any theirs in other.items { is_surely_same(item, theirs) and item.bytes <= theirs.bytes }
+  }
+
+  is_behind_obstacle(path(seen, item.folder), other)
+    or any folder in item.other_folders { is_behind_obstacle(path(seen, folder), other) }
+}
+
+spec fn is_behind_obstacle(names: [Text], seen: Survey) -> Bool {
+  any at in 0..seen.folders.size {
+    seen.folders[at].obstacle is not none and path(seen, at).is_prefix_of(names)
+  }
+}
+
+proof fn obstacle_hides(seen: Survey, folder: Int, other: Survey) {
+  decreases max(folder, 0)
+  claim if is_behind_obstacle(path(seen, folder), other) { rules.is_hidden(seen, folder, other) }
+
+  if 0 < folder < seen.folders.size { obstacle_hides(seen, seen.folders[folder].parent, other) }
+}
+
+pub proof fn rules_free_nothing(seen: Survey, other: Survey) {
+  claim every item in seen.items {
+    if is_kept(seen, item, other) {
+      rules.is_out_of_sight(seen, item, other)
+        or (rules.twin(seen, item, other) is some(theirs) and item.bytes <= theirs.bytes)
+    }
+  } by {
+    obstacle_hides(seen, item.folder, other)
+    prove every folder in item.other_folders {
+      if is_behind_obstacle(path(seen, folder), other) { rules.is_hidden(seen, folder, other) }
+    } by {
+      obstacle_hides(seen, folder, other)
+    }
+  }
+}
