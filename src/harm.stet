@@ -47,3 +47,14 @@ pub proof fn rules_free_nothing(seen: Survey, other: Survey) {
     }
   }
 }
+
+// Whatever inode it got, a file whose birth time is new counts in full, and none of it as moved.
+pub proof fn new_data_is_no_move(before: Survey, after: Survey, now: Item) {
+  require now.born is not none
+  require every was in before.items {
+    was.inode != now.inode or (was.born is not none and was.born != now.born)
+  }
+
+  claim rules.moved_bytes(after, now, before) == 0
+  claim rules.added_bytes(after, now, before) + rules.unseen_bytes(after, now, before) == now.bytes
+}

@@ -1,8 +1,11 @@
 // Sums up the items that changed folders as a few moves from one folder to another.
+part proofs/moves
+
 import ./alignment { Alignment }
 import ./pairing { Pair }
 import ./places { Places, top }
-import ./survey { Item }
+import ./rules
+import ./survey { Item, Survey }
 
 // Everything in it was in or below `from`, and is now in or below `to`.
 pub data Move { from: List<Text>, to: List<Text>, bytes: Int, files: Int }
@@ -10,18 +13,36 @@ pub data Move { from: List<Text>, to: List<Text>, bytes: Int, files: Int }
 data Route { from: Size, to: Size }
 data Flow { route: Route, bytes: Int = 0, files: Int = 0 }
 
+spec fn has_stayed(was: Item, now: Item, aligned: Alignment) -> Bool {
+  any from in rules.links(was) {
+    any to in rules.links(now) {
+      aligned.before.place.get(from) == aligned.after.place.get(to)
+    }
+  }
+}
+
+pub spec fn moved_bytes(pair: Pair, aligned: Alignment) -> Int {
+  :both(was, now) = pair else return 0
+  if has_stayed(was, now, aligned) { 0 } else { min(was.bytes, now.bytes) }
+}
+
 // Returns the largest move first. If there would be more than `max_lines`, it merges small ones.
 pub fn find(pairs: [Pair], aligned: Alignment, max_lines: Size) -> List<Move> {
+  claim result.sum(move => move.bytes) == pairs.sum(pair => moved_bytes(pair, aligned))
+
   tree = aligned.places
   var flows = merge(tree, flows_between_folders(pairs, aligned), flow => carrier(tree, flow.route))
   if flows.size > max_lines {
     fair_share = flows.sum(flow => flow.bytes) / (max_lines + 1)
+    proof split_keeps_bytes(flows, fair_share)
     small = flows.filter(flow => flow.bytes <= fair_share)
     flows = flows.filter(flow => flow.bytes > fair_share)
       + merge(tree, small, flow => fork(tree, flow.route))
   }
 
+  prove flows.sum(flow => flow.bytes) == pairs.sum(pair => moved_bytes(pair, aligned))
   flows.sort_by_int(flow => -flow.bytes)
+  prove flows.sum(flow => flow.bytes) == pairs.sum(pair => moved_bytes(pair, aligned))
   flows.map(flow => Move {
     from: tree.names_to(flow.route.from),
     to: tree.names_to(flow.route.to),
@@ -46,8 +67,13 @@ pub fn count_doubtful(pairs: [Pair], aligned: Alignment) -> Int {
 }
 
 fn flows_between_folders(pairs: [Pair], aligned: Alignment) -> List<Flow> {
+  claim result.sum(flow => flow.bytes) == pairs.sum(pair => moved_bytes(pair, aligned))
+
   var flows = Map<Route, Flow>()
-  for pair in pairs {
+  for at, pair in pairs {
+    invariant flows.values().sum(each => each.bytes)
+      == pairs[..at].sum(done => moved_bytes(done, aligned))
+
     :both(was, now) = pair else continue
     route = route_of(was, now, aligned) else continue
     edit flow = flows.get_or_insert(route, Flow { route })
@@ -60,6 +86,8 @@ fn flows_between_folders(pairs: [Pair], aligned: Alignment) -> List<Flow> {
 
 // An item hasn't moved while any of its links is in a folder where it had one before.
 fn route_of(was: Item, now: Item, aligned: Alignment) -> Route? {
+  claim (result is none) == has_stayed(was, now, aligned)
+
   route = Route { from: aligned.before.place[was.folder], to: aligned.after.place[now.folder] }
   if route.from == route.to { return none }
 
@@ -89,8 +117,12 @@ fn fork(tree: Places, route: Route) -> Route {
 // Joins the flows that have the same key. Each end is the innermost folder that holds all of
 // theirs.
 fn merge(tree: Places, flows: [Flow], key: fn(Flow) -> Route) -> List<Flow> {
+  claim result.sum(flow => flow.bytes) == flows.sum(flow => flow.bytes)
+
   var merged = Map<Route, Flow>()
-  for flow in flows {
+  for at, flow in flows {
+    invariant merged.values().sum(each => each.bytes) == flows[..at].sum(done => done.bytes)
+
     edit joined = merged.get_or_insert(key(flow), Flow { route: flow.route })
     joined.route.from = tree.common_ancestor(joined.route.from, flow.route.from)
     joined.route.to = tree.common_ancestor(joined.route.to, flow.route.to)

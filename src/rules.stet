@@ -132,3 +132,15 @@ pub spec fn growth(names: [Text], extent: Extent, before: Survey, after: Survey)
 
   added - freed
 }
+
+pub spec fn links(item: Item) -> [Size] { [item.folder] + item.other_folders }
+
+// Only an item with a twin can have moved, and only if no link is left where one was before.
+pub spec fn moved_bytes(after: Survey, now: Item, before: Survey) -> Int {
+  was = twin(after, now, before) else return 0
+  has_stayed = any from in links(was) {
+    any to in links(now) { path(before, from) == path(after, to) }
+  }
+
+  if has_stayed { 0 } else { min(was.bytes, now.bytes) }
+}

@@ -80,6 +80,10 @@ pub fn compare(before: Survey, after: Survey, max_lines: Size) -> Statement {
     == after.items.sum(now => rules.unseen_bytes(after, now, before))
   claim every spot in result.revealed { rules.has_hidden_folder(after, spot.names, before) }
 
+  // The moves add up to what's in both surveys and changed folders, so no new data is among them.
+  claim result.moves.sum(move => move.bytes)
+    == after.items.sum(now => rules.moved_bytes(after, now, before))
+
   // No folder is named twice, or inside one that's blamed as a whole.
   claim every a, outer in result.changes {
     every b, inner in result.changes {
@@ -99,6 +103,7 @@ pub fn compare(before: Survey, after: Survey, max_lines: Size) -> Statement {
   picks = choice.choose(aligned.places, books.growth, max_lines)
   blamed = blame.assign(aligned.places, books.growth, picks)
 
+  proof moves.moved_adds_up(pairs, aligned, before, after)
   proof ledger.kept_pairs_do_no_harm(pairs, aligned, covers, before, after)
   proof ledger.unseen_adds_up(pairs, aligned, covers, before, after)
   prove every share in blamed.shares {
