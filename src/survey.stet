@@ -51,6 +51,7 @@ pub type Survey {
     every i in 0..j { @items[i].key() < @items[j].key() }
   }
   claim every item in @items { item.fits(@folders.size) }
+  claim @items.sum(item => item.bytes) <= max_total_bytes
 
 spec fn Item.fits(self, folder_count: Int) -> Bool {
   @folder < folder_count and every folder in @other_folders { folder < folder_count }
@@ -69,7 +70,10 @@ pub fn Survey.new(
   take folders: List<Folder>,
   take items: List<Item>,
 ) -> Survey {
-  claim if succeeds { result.folders == old folders and result.items == old items }
+  claim if succeeds {
+    result.heading == old heading and result.folders == old folders and result.items == old items
+  }
+
   claim succeeds
     == (is_tree(old folders)
       and (every i in 1..(old items).size { (old items)[i - 1].key() < (old items)[i].key() })

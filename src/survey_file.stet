@@ -43,6 +43,8 @@ fn Previous.advance_to(edit self, item: Item) {
 }
 
 fn row_for(item: Item, previous: Previous) -> Row {
+  claim item_for(result, previous) == item
+
   Row {
     device_step: item.device -% previous.device,
     inode_step: item.inode -% previous.inode,
@@ -68,13 +70,57 @@ fn item_for(row: Row, previous: Previous) -> Item? {
   }
 }
 
-pub fn encode(saved: Survey) -> List<u8> {
+fn rows_for(items: [Item]) -> List<Row> {
+  claim stand_for(result, items)
+
   var rows = List<Row>(), previous = Previous {}
-  for item in saved.items {
+  for at, item in items {
+    invariant previous == previous_after(items[..at]) and rows.size == at
+    invariant every i in 0..at { item_for(rows[i], previous_after(items[..i])) == items[i] }
+
     rows.push(row_for(item, previous))
     previous.advance_to(item)
   }
 
+  rows
+}
+
+fn items_for(rows: [Row]) -> List<Item>? {
+  claim every saved: List<Item> {
+    if stand_for(rows, saved) { result == saved }
+  }
+
+  var items = List<Item>(), previous = Previous {}
+  items.reserve(rows.size)
+  for at, row in rows {
+    invariant every saved: List<Item> {
+      if stand_for(rows, saved) {
+        items == saved[..at] and previous == previous_after(saved[..at])
+      }
+    }
+
+    item = try item_for(row, previous)
+    previous.advance_to(item)
+    items.push(item)
+  }
+
+  items
+}
+
+spec fn previous_after(items: [Item]) -> Previous {
+  last = items.last() else return Previous {}
+  var previous = previous_after(items[..items.size - 1])
+  previous.advance_to(last)
+  previous
+}
+
+spec fn stand_for(rows: [Row], items: [Item]) -> Bool {
+  rows.size == items.size
+    and every i, row in rows { item_for(row, previous_after(items[..i])) == items[i] }
+}
+
+pub fn encode(saved: Survey) -> List<u8> {
+  rows = rows_for(saved.items)
   body = bytes.encode(Contents { heading: saved.heading, folders: saved.folders, rows })
   concat([signature, body, crc.crc32(0, body).le_bytes()])
 }
@@ -91,14 +137,8 @@ pub fn decode(file: [u8]) -> Survey {
   body = rest[..rest.size - checksum_size]
   if rest.le32(body.size) != crc.crc32(0, body) { fail Unreadable.damaged }
   contents = bytes.try_decode<Contents>(body) else fail Unreadable.unknown_layout
-
-  var items = List<Item>(), previous = Previous {}
-  items.reserve(contents.rows.size)
-  for row in contents.rows {
-    item = item_for(row, previous) else fail Unreadable.damaged
-    previous.advance_to(item)
-    items.push(item)
-  }
-
+  items = items_for(contents.rows) else fail Unreadable.damaged
   Survey(contents.heading, contents.folders, items) catch _ { fail Unreadable.damaged }
 }
+
+pub proof fn reads_back(saved: Survey) { claim decode(encode(saved)) == saved }
