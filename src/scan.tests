@@ -197,3 +197,7 @@ test "a file that can't be opened gets its birth time by name, unless another ha
   expect times == if answer == own { [3_000_000_004] } else { [] }
   expect Births.look_up.calls[0].args.below == "a/f".bytes
 }
+
+test "a time's fingerprint stays as it is in surveys that are already saved" {
+  expect fingerprint(FileTime.of(Moment.from_seconds(1_800_000_000) + 250ms)) == 1705992320
+}

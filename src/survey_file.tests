@@ -1,3 +1,4 @@
+import codec
 import ./samples { heading }
 
 fn survey_of(items: [Item]) -> Survey {
@@ -63,4 +64,11 @@ test "forged contents with a good checksum don't cause a panic" (position: u16, 
 
 test "sound bytes in another layout aren't called damaged" {
   expect decode(with_checksum("other")) fails :unknown_layout
+}
+
+// A round trip would still pass if both directions changed together.
+test "a survey from the first version is still read" {
+  hex = "835d88af99a2f7844326044f2c7b437b0500422f7405a208f32b5866cd84909e28aab5b58ab8bfc040"
+    + "000100184d19001000014100010009e01900020001a2033016df308cbc0040e0004161c062d1f3f1e3d7"
+  expect decode(concat(["spacewent survey\n", codec.from_hex(hex) else []])) == sample()
 }
