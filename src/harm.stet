@@ -40,11 +40,6 @@ pub proof fn rules_free_nothing(seen: Survey, other: Survey) {
     }
   } by {
     obstacle_hides(seen, item.folder, other)
-    prove every folder in item.other_folders {
-      if is_behind_obstacle(path(seen, folder), other) { rules.is_hidden(seen, folder, other) }
-    } by {
-      obstacle_hides(seen, folder, other)
-    }
   }
 }
 

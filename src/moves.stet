@@ -34,7 +34,6 @@ pub fn find(pairs: [Pair], aligned: Alignment, max_lines: Size) -> List<Move> {
   var flows = merge(tree, flows_between_folders(pairs, aligned), flow => carrier(tree, flow.route))
   if flows.size > max_lines {
     fair_share = flows.sum(flow => flow.bytes) / (max_lines + 1)
-    proof split_keeps_bytes(flows, fair_share)
     small = flows.filter(flow => flow.bytes <= fair_share)
     flows = flows.filter(flow => flow.bytes > fair_share)
       + merge(tree, small, flow => fork(tree, flow.route))
@@ -42,7 +41,6 @@ pub fn find(pairs: [Pair], aligned: Alignment, max_lines: Size) -> List<Move> {
 
   prove flows.sum(flow => flow.bytes) == pairs.sum(pair => moved_bytes(pair, aligned))
   flows.sort_by_int(flow => -flow.bytes)
-  prove flows.sum(flow => flow.bytes) == pairs.sum(pair => moved_bytes(pair, aligned))
   flows.map(flow => Move {
     from: tree.names_to(flow.route.from),
     to: tree.names_to(flow.route.to),

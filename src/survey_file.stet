@@ -76,6 +76,8 @@ fn rows_for(items: [Item]) -> List<Row> {
   var rows = List<Row>(), previous = Previous {}
   for at, item in items {
     invariant previous == previous_after(items[..at]) and rows.size == at
+
+    // Each row so far gives back its item.
     invariant every i in 0..at { item_for(rows[i], previous_after(items[..i])) == items[i] }
 
     rows.push(row_for(item, previous))

@@ -14,18 +14,6 @@ pub spec fn is_prepared(
     and covers.mark_hidden(before, after, aligned.places)
 }
 
-proof fn hidden_link_hides(
-  item: Item,
-  covers: [Cover?],
-  seen: Survey,
-  other: Survey,
-  aligned: Alignment,
-) {
-  require visibility.marks_hidden(covers, seen, other, aligned.places), seen.items.has(item)
-  claim rules.is_out_of_sight(seen, item, other)
-    == (rules.twin(seen, item, other) is none and has_hidden_link(item, covers))
-}
-
 spec fn agrees_on_sight(pair: Pair, covers: Covers, before: Survey, after: Survey) -> Bool {
   pair.joins_twins(before, after) and match pair {
     :both(_, _) => true
@@ -42,13 +30,7 @@ proof fn pairs_agree_on_sight(
   after: Survey,
 ) {
   require is_prepared(pairs, aligned, covers, before, after)
-  claim every pair in pairs { agrees_on_sight(pair, covers, before, after) } by {
-    if pair is :only_before(was) {
-      hidden_link_hides(was, covers.before, before, after, aligned)
-    }
-
-    if pair is :only_after(now) { hidden_link_hides(now, covers.after, after, before, aligned) }
-  }
+  claim every pair in pairs { agrees_on_sight(pair, covers, before, after) }
 }
 
 pub proof fn unseen_adds_up(
@@ -168,7 +150,6 @@ proof fn share_by_paths(place: Size, extent: Extent, aligned: Alignment) {
       == rules.blames(aligned.places.path(place), extent, aligned.places.path(at))
   } by {
     places.paths_differ(aligned.places, at, place)
-    places.paths_nest(aligned.places, at, place)
   }
 }
 

@@ -33,9 +33,3 @@ pub proof fn moved_adds_up(pairs: [Pair], aligned: Alignment, before: Survey, af
     now => rules.moved_bytes(after, now, before),
   )
 }
-
-proof fn split_keeps_bytes(flows: [Flow], limit: Int) {
-  claim flows.filter(flow => flow.bytes <= limit).sum(flow => flow.bytes)
-      + flows.filter(flow => flow.bytes > limit).sum(flow => flow.bytes)
-    == flows.sum(flow => flow.bytes)
-}

@@ -75,7 +75,6 @@ proof fn covers_mark_hidden(
     obstacle_has_path(obstacles, other, other_side, seen, tree, side.counterpart[at])
   }
 
-  prove follows_obstacles(covers, seen, other)
   prove every at in 0..covers.size {
     (covers[at] is not none) == rules.is_hidden(seen, at, other)
   } by {
