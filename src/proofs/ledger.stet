@@ -149,7 +149,8 @@ proof fn share_by_paths(place: Size, extent: Extent, aligned: Alignment) {
     blame.takes_in(aligned.places, place, extent, at)
       == rules.blames(aligned.places.path(place), extent, aligned.places.path(at))
   } by {
-    places.paths_differ(aligned.places, at, place)
+    places.paths_differ(aligned.places, at, place)  // for a folder's own files
+    places.paths_nest(aligned.places, at, place)    // for a whole folder
   }
 }
 
