@@ -40,3 +40,8 @@ test "small moves are merged when there are too many, and a large one keeps its 
   expect moves_between(before, after, 2) == "p/big/ z/ 90 1, p/q/ z/all/ 6 3"
   expect moves_between(before, after, 4).count(",") == 3
 }
+
+test "small moves to different branches aren't merged" {
+  expect moves_between("p/f #1 3, p/g #2 2, p/h #3 1", "x/f #1 3, y/g #2 2, z/h #3 1", 1)
+    == "p/ x/ 3 1, p/ y/ 2 1, p/ z/ 1 1"
+}

@@ -99,13 +99,15 @@ test "however the disk fails during a survey, nothing is reported as freed" {
 // The fake disk has no birth times or bind mounts, and its device never changes. This adds them.
 data Kernel {
   device_shift: Int = 0,
-  births: Map<Int, Int> = Map(),  // by inode
-  bind_mounts: List<Int> = [],    // the inodes of their top folders
+  births: Map<Int, Int> = Map(),          // by inode
+  bind_mounts: List<Int> = [],            // the inodes of their top folders
+  stand_ins: Map<Int, Metadata> = Map(),  // what stat says in place of an inode's own metadata
 }
 
 Kernel is FileInfo {
   fn stat(self, at: system.At, follow: Bool) -> FileInfo.stat {
     match FileInfo.stat(at, follow) {
+      :ok(found) if @stand_ins.get(found.inode) is some(other) => :ok(other)
       :ok(found) => :ok(Metadata { ..found, device: found.device + @device_shift })
       :failed(reason) => :failed(reason)
     }
@@ -200,4 +202,27 @@ test "a file that can't be opened gets its birth time by name, unless another ha
 
 test "a time's fingerprint stays as it is in surveys that are already saved" {
   expect fingerprint(FileTime.of(Moment.from_seconds(1_800_000_000) + 250ms)) == 1705992320
+}
+
+test "every folder has its birth time, even the top and one that can't be read" {
+  make_files(["open/f", "shut/f"])
+  file_details.chmod("t/shut", 0)
+  inodes = [metadata_at("t").inode, metadata_at("t/open").inode, metadata_at("t/shut").inode]
+  seen = survey_under(Kernel { births: Map.of(inodes, inode => (inode, 7)) })
+  expect seen.items.count(item => item.kind is :folder and item.born == 7) == 3
+}
+
+test "files that share an inode number on two layers of an overlay both count" {
+  make_files(["a/f", "b/f"])
+  upper = metadata_at("t/a/f")
+  lower = Metadata { ..upper, device: upper.device + 1 }
+  seen = survey_under(Kernel { stand_ins: Map.of_pairs([(metadata_at("t/b/f").inode, lower)]) })
+  expect files_in(seen) == ["a", "b"]
+}
+
+test "a file that turns into a folder after the listing marks its folder" {
+  make_files(["a/f"])
+  file = metadata_at("t/a/f")
+  stand_ins = Map.of_pairs([(file.inode, Metadata { ..file, kind: :folder })])
+  expect obstacles_in(survey_under(Kernel { stand_ins })) == ["a: changed"]
 }

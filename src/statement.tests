@@ -175,6 +175,7 @@ test "each line of growth or shrinkage, and the remainder, agree with the model"
   with_drawn_trees(seed, (before, after, max_lines) => {
     found = compare(before.survey(), after.survey(), max_lines)
     expect found.changes.size <= max_lines
+    expect found.changes.map(change => -change.bytes.abs()).is_sorted()
 
     growth = true_growth(before, after)
     var unlisted = copy growth
