@@ -35,22 +35,34 @@ A statement looks like this:
 A survey of a million files on tmpfs took 7 s and 180 MB of memory, and saved 10 MB. Comparing two took under a second. A survey isn't a snapshot, so it can miss what moves while it runs. It opens each file, without reading it, to learn its birth time, and that makes a file server give up any write lease on it. The helper finds the birth time of a file that can't be opened, which takes about twice as long. Folders that are nested thousands deep are slow: 5,000 levels take 8 s.
 
 ## What's proved
-For any two surveys, whenever the comparison returns:
-- The statement's changes, what's lost from view, what came into view and the remainder add up exactly to the change in total bytes. Printing them is only tested.
-- If the surveys have the same things at the same sizes, in whatever folders, then no line shows growth or shrinkage, and the remainder is zero.
-- Among any other changes, a file with the same device, inode and birth time in both surveys is taken neither for deleted nor for new. Files with different birth times are never taken for each other.
-- Where the growth is shared out, no folder gets two shares, and none is inside a folder that's blamed as a whole.
-- A folder is hidden if the other survey met an obstacle at its path, at the path that it moved to, or above it. The bytes that are booked as lost from view are exactly those of the missing items that had a link in a hidden folder. Working out those paths, and putting the bytes on the right line, are only tested.
+These hold of the statement that `compare` returns, for any two surveys. src/rules.stet defines their terms, by the rules in NOTES.md. A folder is *hidden* if the other survey met an obstacle at its path, at the path that it moved to, or above it.
+- The changes, what's lost from view, what came into view and the remainder add up exactly to the change in total bytes.
+- Each line of growth or shrinkage has exactly what was added there, less what was freed there. A file that's recognized in both surveys adds only its change in size, wherever it went.
+- No folder has two such lines, and none is inside a folder that's blamed as a whole.
+- The total that's lost from view is exactly that of the missing items that had a link in a hidden folder. Each of its lines names a path where the later survey met that obstacle. A readable folder that became hidden has a line, unless its parent is hidden too.
+- The total that came into view is exactly that of the new items that have a link in a folder that was hidden. Each of its lines names such a folder.
+- The total that moved is exactly that of the recognized items that have no link left where they had one, each at its smaller size. A file whose birth time differs from that of its inode's earlier owner counts as new in full.
+- If every earlier item is still somewhere and no smaller, or its inode is missing and it was below an obstacle, then no line shrinks and the remainder isn't negative. The same goes in reverse for growth. So if things were only moved, every such figure is zero. Here an item has to have the same birth time in both surveys, or else none in either, and the same size and modification time.
 
-The compiler also checks that a survey changes files only by the call that saves a new one.
+Of a survey:
+- Each inode that the walk saw is counted once, at a size that it was seen to have, and nothing else is counted. Every link's folder is kept, unless an inode was reused during the walk.
+- Its bytes decode to the very survey that was encoded.
+
+The proofs cover the calls that return, so they don't rule out a panic. They start from what the walk saw, and stop before printing. They don't say which folders are chosen, how the bytes that were lost, came into view or moved are split between lines, or what a move's two ends are.
+
+The compiler also checks that a survey changes files only by the call that saves a new one. Nothing is proved of the helper, src/births.c, but its sandbox lets it write no file.
 
 ## What's only tested
-- Each line's amount, and the bytes moved, against a plain model of a tree that changes at random.
+- Each line of a statement, with `(new)`, `(gone)` and both ends of each move, against a plain model of a tree that changes at random. The model has hard links, mounts, unreadable folders, reused inodes, missing birth times, and folders that are made, renamed, deleted and made again.
+- That a move which is taken for growth, for want of a birth time, gets a note.
+- That the printed figures add up, however few lines are asked for.
 - The choice of folders, against trying every choice on small trees.
-- The walk, on a simulated disk with mounts and faults, and on real files against `du`.
-- That a survey reads back as it was saved, and is saved whole or not at all through kills and power cuts.
+- The walk, on a simulated disk with faults, mounts, bind mounts and a device whose number changes, and on real files against `du`. No test makes a real mount.
+- That a file which can't be opened is followed by its birth time, on real files.
+- That a survey is saved whole or not at all through kills and power cuts, that a damaged one is refused, and that one from the first version is still read.
 
-A survey's checksum and structure are checked each time that it's read, and arithmetic is checked for overflow as it runs.
+## What's checked as it runs
+A survey's checksum and structure are checked each time that it's read, arithmetic is checked for overflow, and a birth time from the helper is used only if its device and inode are the file's.
 
 ## The code
-src/scan.stet makes a survey, and src/survey_file.stet saves it. `compare` in src/statement.stet runs the steps of a comparison, which are a module each, and src/report.stet prints the result. NOTES.md has the open questions and the finer rules.
+src/scan.stet makes a survey, and src/survey_file.stet saves it. `compare` in src/statement.stet runs the steps of a comparison, which are a module each, and src/report.stet prints the result. Its claims are written in the words of src/rules.stet and src/harm.stet, and src/proofs/ has the lemmas. NOTES.md has the open questions and the finer rules.
