@@ -32,6 +32,12 @@ test "a folder is followed if it's renamed and becomes unreadable" {
   expect summary("a/ #1 denied", "x/b/ #1, x/b/f 10") == "revealed x/b/ 10"
 }
 
+test "a folder that left an unreadable parent has its own line, if it's unreadable too" {
+  (open, shut) = ("a/ #1, a/g 1, a/x/ #2, a/x/y/f 90", "a/ #1 denied, b/x/ #2 denied")
+  expect summary(open, shut) == "lost b/x/ -90, lost a/ -1"
+  expect summary(shut, open) == "revealed a/x/ 90, revealed a/ 1"
+}
+
 test "a mount hides a folder whose parent was renamed" {
   expect summary("a/ #1, a/m/ #2 4, a/m/f 10", "b/ #1, b/m/ mount_point") == "lost b/m/ -14"
 }
