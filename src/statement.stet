@@ -41,6 +41,15 @@ spec fn names_lost_folders(lost: [BlindSpot], before: Survey, after: Survey) -> 
     }
 }
 
+// A folder that became unreadable has a line where it is now, whatever became of its old parent.
+spec fn follows_lost_folders(lost: [BlindSpot], before: Survey, after: Survey) -> Bool {
+  every at, folder in before.folders {
+    if folder.obstacle is none and rules.is_blocked(after, rules.followed_path(before, at, after)) {
+      any spot in lost { spot.names == rules.followed_path(before, at, after) }
+    }
+  }
+}
+
 pub fn compare(before: Survey, after: Survey, max_lines: Size) -> Statement {
   // The listed changes and the remainder add up exactly to the change in total bytes.
   claim result.changes.sum(change => change.bytes)
@@ -74,6 +83,7 @@ pub fn compare(before: Survey, after: Survey, max_lines: Size) -> Statement {
   claim result.lost.sum(spot => spot.bytes)
     == -before.items.sum(was => rules.unseen_bytes(before, was, after))
   claim names_lost_folders(result.lost, before, after)
+  claim follows_lost_folders(result.lost, before, after)
 
   // Exactly what the earlier survey couldn't have seen came into view.
   claim result.revealed.sum(spot => spot.bytes)
@@ -141,6 +151,7 @@ fn lost_spots(
   proved require visibility.marks_hidden(covers, before, after, tree), amounts.size == covers.size
   claim result.sum(spot => spot.bytes) == amounts.sum()
   claim names_lost_folders(result, before, after)
+  claim follows_lost_folders(result, before, after)
 
   blind_spots(before, covers, amounts, tree, cover => cover.place)
 }

@@ -260,6 +260,21 @@ test "no file in an unreadable folder is freed or new, and none counts twice" (s
   })
 }
 
+test "an unreadable folder's files are lost at the path that it really has" (seed: Seed) {
+  with_drawn_trees(seed, (before, after, max_lines) => {
+    lost = compare(before.survey(), after.survey(), max_lines).lost
+    for id, links in before.found_in {
+      (file, folder) = (before.world.nodes[id], links[0])
+      is_locked = after.found_in.has(folder) and after.world.nodes[folder].obstacle is not none
+      if file.kind is :file and is_locked and not after.found_in.has(id) {
+        expect lost.any(
+          spot => spot.names == after.world.path(folder) and -spot.bytes >= file.bytes
+        )
+      }
+    }
+  })
+}
+
 // Returns a move for each node that has no link left where it had one.
 fn true_moves(before: View, after: View) -> List<Move> {
   var moved = List<Move>()
