@@ -106,20 +106,18 @@ fn View.obstacle_at(self, path: [Text]) -> Obstacle? {
   @world.nodes[try @folders.first_where(folder => @world.path(folder) == path)].obstacle
 }
 
-// Returns the outermost folder around this one that the other walk couldn't see into.
+// Returns the innermost folder around this one that the other walk couldn't see into, or else the
+// outermost whose path an unreadable folder has there.
 fn View.hidden_by(self, folder: Size, other: View) -> Size? {
-  for at in @world.chain(folder) {
-    paths = [@path_in(at, other), @world.path(at)]
-    if paths.any(path => other.obstacle_at(path) is not none) { return at }
-  }
-
-  none
+  chain = @world.chain(folder)
+  chain.last_where(at => other.obstacle_at(@path_in(at, other)) is not none)
+    else chain.first_where(at => other.obstacle_at(@world.path(at)) is not none)
 }
 
 // What only one of the walks found.
 data Surplus {
   in_view: List<(Size, Int)> = [],  // each node's first folder, and its bytes
-  hidden: Map<Size, Int> = Map(),   // by outermost hidden folder
+  hidden: Map<Size, Int> = Map(),   // by the folder that hides them
 }
 
 fn View.surplus_over(self, other: View) -> Surplus {

@@ -6,8 +6,8 @@ import ./places { Places }
 import ./rules
 import ./survey { Item, Obstacle, Survey }
 
-// What hides a folder. `folder` is the outermost hidden folder around it, in the same survey, and
-// is at `own_place`. `place` is where the other survey met the obstacle.
+// What hides a folder. `folder` is the one around it that the obstacle shut, in the same survey,
+// and is at `own_place`. `place` is where the other survey met the obstacle.
 pub data Cover { folder: Size, own_place: Size, place: Size, obstacle: Obstacle }
 
 // Each list has an entry for each folder of one survey, which is none if the other could see it.
@@ -22,6 +22,9 @@ pub spec fn marks_hidden(covers: [Cover?], seen: Survey, other: Survey, tree: Pl
           and rules.has_hidden_folder(seen, tree.path(cover.own_place), other)
           and if rules.is_newly_hidden(seen, at, other) {
             cover.folder == at and rules.is_path_of(tree.path(cover.place), seen, at, other)
+          }
+          and if rules.is_blocked(other, rules.followed_path(seen, at, other)) {
+            cover.folder == at and tree.path(cover.place) == rules.followed_path(seen, at, other)
           }
       }
   }
@@ -84,6 +87,9 @@ spec fn are_covers(
               cover.folder == at
                 and (cover.place == side.place[at] or cover.place == side.counterpart[at])
             }
+            and if obstacles.has(side.counterpart[at]) {
+              cover.folder == at and cover.place == side.counterpart[at]
+            }
         }
     }
 }
@@ -94,15 +100,11 @@ fn covers_for(seen: Survey, side: Side, obstacles: Map<Size, Obstacle>) -> List<
 
   var covers = List<Cover?>()
   for at, folder in seen.folders {
-    if at > 0 and covers[folder.parent] is some(cover) {
+    is_blocked = obstacles.has(side.counterpart[at])
+    if at > 0 and not is_blocked and covers[folder.parent] is some(cover) {
       covers.push(cover)
     } else {
-      place = if obstacles.has(side.counterpart[at]) {
-        side.counterpart[at]
-      } else {
-        side.place[at]
-      }
-
+      place = if is_blocked { side.counterpart[at] } else { side.place[at] }
       covers.push(obstacles.get(place)
         .map(obstacle => Cover { folder: at, own_place: side.place[at], place, obstacle }))
     }
