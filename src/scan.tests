@@ -63,6 +63,19 @@ test "a file that can't be examined marks its folder" {
   expect obstacles_in(seen) == ["a: denied"] and files_in(seen) == ["a"]
 }
 
+test "a file that can't be examined doesn't hide the folders beside it" {
+  make_files(["stuck", "var/log/f", "tmp/f", "tmp/g"])
+  Fs.denied = ["t/stuck"]
+  before = take_survey("t")
+  make_files(["var/log/g"])
+  io.remove("t/tmp/g")
+
+  found = statement.compare(before, take_survey("t"), 5)
+  lines = found.changes.map(change => "{change.names.join("/")} {change.bytes}")
+  expect found.lost == [] and found.revealed == []
+  expect lines.sorted() == ["tmp -8192", "var/log 8192"]
+}
+
 test "a file that can't be opened is still counted" {
   make_files(["a/f"])
   file_details.chmod("t/a/f", 0)
