@@ -258,6 +258,33 @@ test "no file in an unreadable folder is freed or new, and none counts twice" (s
   })
 }
 
+// Both walks surely read all of that very folder, at the same path.
+fn View.is_read_in_place(self, folder: Size, other: View) -> Bool {
+  [self, other].all(view => {
+    view.found_in.has(folder)
+      and view.world.nodes[folder].obstacle is none
+      and view.world.shows_birth(folder)
+      and view.world.path(folder) == @world.path(folder)
+  })
+}
+
+fn View.bytes_that_could_hide_from(self, other: View) -> Int {
+  var bytes = 0
+  for id, links in @found_in {
+    if not links.all(folder => @is_read_in_place(folder, other)) { bytes += @world.nodes[id].bytes }
+  }
+
+  bytes
+}
+
+test "what changes in a folder that both walks read is never put down to an obstacle" (seed: Seed) {
+  with_drawn_trees(seed, (before, after, max_lines) => {
+    found = compare(before.survey(), after.survey(), max_lines)
+    expect -found.lost.sum(spot => spot.bytes) <= before.bytes_that_could_hide_from(after)
+    expect found.revealed.sum(spot => spot.bytes) <= after.bytes_that_could_hide_from(before)
+  })
+}
+
 test "an unreadable folder's files are lost at the path that it really has" (seed: Seed) {
   with_drawn_trees(seed, (before, after, max_lines) => {
     lost = compare(before.survey(), after.survey(), max_lines).lost
