@@ -35,14 +35,14 @@ A statement looks like this:
 A survey of a million files on tmpfs took 7 s and 180 MB of memory, and saved 10 MB. Comparing two took under a second. A survey isn't a snapshot, so it can miss what moves while it runs. It opens each file, without reading it, to learn its birth time, and that makes a file server give up any write lease on it. The helper finds the birth time of a file that can't be opened, which takes about twice as long. Folders that are nested thousands deep are slow: 5,000 levels take 8 s.
 
 ## What's proved
-These hold of the statement that `compare` returns, for any two surveys. src/rules.stet defines their terms, by the rules in NOTES.md. A folder is *hidden* if the other survey met an obstacle at its path, at the path that it moved to, or above it.
+These hold of the statement that `compare` returns, for any two surveys. src/rules.stet defines their terms, by the rules in NOTES.md. A folder is *hidden* if the other survey met an obstacle at its path or at the path that it moved to, or if its parent is hidden and the other survey didn't find it at the same path.
 - The changes, what's lost from view, what came into view and the remainder add up exactly to the change in total bytes.
 - Each line of growth or shrinkage has exactly what was added there, less what was freed there. A file that's recognized in both surveys adds only its change in size, wherever it went.
 - No folder has two such lines, and none is inside a folder that's blamed as a whole.
 - The total that's lost from view is exactly that of the missing items that had a link in a hidden folder. Each of its lines names a path where the later survey met that obstacle. A readable folder that became unreadable has a line at the path that it moved to. One that became hidden in any other way has a line too, unless its parent is hidden.
 - The total that came into view is exactly that of the new items that have a link in a folder that was hidden. Each of its lines names such a folder.
 - The total that moved is exactly that of the recognized items that have no link left where they had one, each at its smaller size. A file whose birth time differs from that of its inode's earlier owner counts as new in full.
-- If every earlier item is still somewhere and no smaller, or its inode is missing and it was below an obstacle, then no line shrinks and the remainder isn't negative. The same goes in reverse for growth. So if things were only moved, every such figure is zero. Here an item has to have the same birth time in both surveys, or else none in either, and the same size and modification time.
+- If every earlier item is still somewhere and no smaller, or its inode is missing and an obstacle stopped the later survey on the way to where it was, then no line shrinks and the remainder isn't negative. The same goes in reverse for growth. So if things were only moved, every such figure is zero. Here an item has to have the same birth time in both surveys, or else none in either, and the same size and modification time.
 
 Of a survey:
 - Each inode that the walk saw is counted once, at a size that it was seen to have, and nothing else is counted. Every link's folder is kept, unless an inode was reused during the walk.

@@ -11,7 +11,10 @@ pub data Side {
   place: List<Size>,
   // Where the folder is in the other survey, or would be if it were there.
   counterpart: List<Size>,
+  twin_places: Map<Size, Size>,  // the same, for just the folders that are there
 }
+
+pub fn Side.is_in_place(self, folder: Size) -> Bool { @twin_places.get(folder) == @place[folder] }
 
 pub data Alignment { places: Places, before: Side, after: Side }
 
@@ -21,6 +24,7 @@ pub spec fn Side.has_paths_of(self, seen: Survey, other: Survey, tree: Places) -
       and @counterpart[at] < tree.all.size
       and tree.path(@place[at]) == rules.path(seen, at)
       and tree.path(@counterpart[at]) == rules.followed_path(seen, at, other)
+      and @is_in_place(at) == rules.is_in_place(seen, at, other)
   }
 }
 
@@ -59,10 +63,20 @@ pub fn align(before: Survey, after: Survey, pairs: [Pair]) -> Alignment {
     }
   }
 
-  before_side = Side { place: before_places, counterpart: places_for(edit all, before, went_to) }
-  after_side = Side { place: after_places, counterpart: places_for(edit all, after, came_from) }
-  proof side_has_paths(all, before_side, before, went_to, after, after_side.place)
-  proof side_has_paths(all, after_side, after, came_from, before, before_side.place)
+  before_side = Side {
+    place: before_places,
+    counterpart: places_for(edit all, before, went_to),
+    twin_places: went_to,
+  }
+
+  after_side = Side {
+    place: after_places,
+    counterpart: places_for(edit all, after, came_from),
+    twin_places: came_from,
+  }
+
+  proof side_has_paths(all, before_side, before, after, after_side.place)
+  proof side_has_paths(all, after_side, after, before, before_side.place)
   Alignment { places: all, before: before_side, after: after_side }
 }
 

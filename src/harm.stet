@@ -19,9 +19,14 @@ spec fn is_kept(seen: Survey, item: Item, other: Survey) -> Bool {
     or any folder in item.other_folders { is_behind_obstacle(path(seen, folder), other) }
 }
 
+// On the way to that path, the last folder that the survey reached has an obstacle.
 spec fn is_behind_obstacle(names: [Text], seen: Survey) -> Bool {
   any at in 0..seen.folders.size {
-    seen.folders[at].obstacle is not none and path(seen, at).is_prefix_of(names)
+    seen.folders[at].obstacle is not none
+      and path(seen, at).is_prefix_of(names)
+      and every next in 0..seen.folders.size {
+        if path(seen, next).is_prefix_of(names) { path(seen, next).size <= path(seen, at).size }
+      }
   }
 }
 

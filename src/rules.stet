@@ -68,20 +68,29 @@ pub spec fn is_blocked(seen: Survey, names: [Text]) -> Bool {
   }
 }
 
-// The other survey met an obstacle at the folder's path, at the path that it moved to, or above it.
+// The other survey found that very folder at the same path.
+pub spec fn is_in_place(seen: Survey, folder: Int, other: Survey) -> Bool {
+  twin_folder(seen, seen.items, folder, other) is some(theirs)
+    and path(other, theirs) == path(seen, folder)
+}
+
+// The other survey met an obstacle at the folder's path or at the path that it moved to, or else
+// met one above it and didn't find it in place.
 pub spec fn is_hidden(seen: Survey, folder: Int, other: Survey) -> Bool {
   decreases max(folder, 0)
 
   is_blocked(other, path(seen, folder))
     or is_blocked(other, followed_path(seen, folder, other))
-    or (0 < folder < seen.folders.size and is_hidden(seen, seen.folders[folder].parent, other))
+    or (0 < folder < seen.folders.size
+      and not is_in_place(seen, folder, other)
+      and is_hidden(seen, seen.folders[folder].parent, other))
 }
 
 pub spec fn has_hidden_folder(seen: Survey, names: [Text], other: Survey) -> Bool {
   any at in 0..seen.folders.size { path(seen, at) == names and is_hidden(seen, at, other) }
 }
 
-// This survey read the folder, and it's the outermost around it that the other couldn't.
+// This survey read the folder, which is hidden though its parent isn't.
 pub spec fn is_newly_hidden(seen: Survey, folder: Int, other: Survey) -> Bool {
   0 <= folder < seen.folders.size
     and seen.folders[folder].obstacle is none

@@ -107,9 +107,14 @@ fn View.obstacle_at(self, path: [Text]) -> Obstacle? {
 }
 
 // Returns the innermost folder around this one that the other walk couldn't see into, or else the
-// outermost whose path an unreadable folder has there.
+// outermost whose path an unreadable folder has there. None counts that's above one found in place.
 fn View.hidden_by(self, folder: Size, other: View) -> Size? {
-  chain = @world.chain(folder)
+  from_top = @world.chain(folder)
+  in_place = from_top.find_last_where(at => {
+    @twin(at, other) is some(twin) and other.world.path(twin) == @world.path(at)
+  })
+
+  chain = from_top[(in_place else 0)..]
   chain.last_where(at => other.obstacle_at(@path_in(at, other)) is not none)
     else chain.first_where(at => other.obstacle_at(@world.path(at)) is not none)
 }
@@ -239,7 +244,14 @@ fn View.bytes_locked_away_from(self, other: View) -> Int {
   locked = other.found_in.keys().filter(id => other.world.nodes[id].obstacle is not none)
   var bytes = 0
   for id, links in @found_in {
-    is_locked_in = links.any(folder => @world.chain(folder).any(at => locked.has(at)))
+    is_locked_in = links.any(folder => {
+      reached = @world.chain(folder).last_where(at => {
+        locked.has(at) or (other.found_in.has(at) and other.world.path(at) == @world.path(at))
+      })
+
+      reached is some(last) and locked.has(last)
+    })
+
     if is_locked_in and @world.nodes[id].kind is :file and not other.found_in.has(id) {
       bytes += @world.nodes[id].bytes
     }

@@ -65,7 +65,7 @@ fn obstacles_by_place(seen: Survey, side: Side) -> Map<Size, Obstacle> {
   obstacles
 }
 
-// A folder is hidden by an obstacle at its own path, at the path that it moved to, or above it.
+// This is `rules.is_hidden`, by places.
 spec fn are_covers(
   covers: [Cover?],
   seen: Survey,
@@ -77,7 +77,7 @@ spec fn are_covers(
       (covers[at] is not none)
           == (obstacles.has(side.place[at])
             or obstacles.has(side.counterpart[at])
-            or (at > 0 and covers[folder.parent] is not none))
+            or (at > 0 and not side.is_in_place(at) and covers[folder.parent] is not none))
         and if covers[at] is some(cover) {
           obstacles.get(cover.place) == cover.obstacle
             and cover.folder <= at
@@ -101,7 +101,10 @@ fn covers_for(seen: Survey, side: Side, obstacles: Map<Size, Obstacle>) -> List<
   var covers = List<Cover?>()
   for at, folder in seen.folders {
     is_blocked = obstacles.has(side.counterpart[at])
-    if at > 0 and not is_blocked and covers[folder.parent] is some(cover) {
+
+    // An obstacle may hide only part of a folder, so the walk may have reached a subfolder anyway.
+    was_reached = is_blocked or side.is_in_place(at)
+    if at > 0 and not was_reached and covers[folder.parent] is some(cover) {
       covers.push(cover)
     } else {
       place = if is_blocked { side.counterpart[at] } else { side.place[at] }

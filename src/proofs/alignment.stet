@@ -73,14 +73,13 @@ proof fn side_has_paths(
   tree: Places,
   side: Side,
   seen: Survey,
-  known: Map<Size, Size>,
   other: Survey,
   other_places: [Size],
 ) {
   require is_laid_out(side.place, tree, seen, Map()),
-    is_laid_out(side.counterpart, tree, seen, known)
+    is_laid_out(side.counterpart, tree, seen, side.twin_places)
   require is_laid_out(other_places, tree, other, Map())
-  require follows_twins(known, seen, seen.items, other, other_places)
+  require follows_twins(side.twin_places, seen, seen.items, other, other_places)
   claim side.has_paths_of(seen, other, tree)
 
   prove every at in 0..seen.folders.size {
@@ -88,6 +87,12 @@ proof fn side_has_paths(
       and tree.path(side.counterpart[at]) == rules.followed_path(seen, at, other)
   } by {
     has_own_path(tree, side.place, seen, at)
-    has_followed_path(tree, side.counterpart, seen, known, other, other_places, at)
+    has_followed_path(tree, side.counterpart, seen, side.twin_places, other, other_places, at)
+  }
+
+  prove every at in 0..seen.folders.size {
+    side.is_in_place(at) == rules.is_in_place(seen, at, other)
+  } by {
+    places.paths_differ(tree, side.place[at], side.counterpart[at])
   }
 }

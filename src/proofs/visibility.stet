@@ -39,7 +39,9 @@ spec fn follows_obstacles(covers: [Cover?], seen: Survey, other: Survey) -> Bool
     (covers[at] is not none)
       == (rules.is_blocked(other, rules.path(seen, at))
         or rules.is_blocked(other, rules.followed_path(seen, at, other))
-        or (at > 0 and covers[folder.parent] is not none))
+        or (at > 0
+          and not rules.is_in_place(seen, at, other)
+          and covers[folder.parent] is not none))
   }
 }
 
