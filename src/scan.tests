@@ -112,9 +112,17 @@ test "however the disk fails during a survey, nothing is reported as freed" {
 // The fake disk has no birth times or bind mounts, and its device never changes. This adds them.
 data Kernel {
   device_shift: Int = 0,
+  lists_kinds: Bool = true,               // whether a listing tells files from folders
   births: Map<Int, Int> = Map(),          // by inode
   bind_mounts: List<Int> = [],            // the inodes of their top folders
   stand_ins: Map<Int, Metadata> = Map(),  // what stat says in place of an inode's own metadata
+}
+
+fn Kernel.listing(self, entries: [unix.Entry]) -> List<unix.Entry> {
+  entries.map(entry => unix.Entry {
+    ..entry,
+    kind: if @lists_kinds { entry.kind } else { :unknown },
+  })
 }
 
 Kernel is FileInfo {
@@ -143,7 +151,21 @@ Kernel is FileInfo {
     }
   }
 
-  forward open_parent, read_folder, read_names, read_link_in, disk_space, get_attribute
+  fn read_folder(self, folder: OpenFile) -> FileInfo.read_folder {
+    match FileInfo.read_folder(folder) {
+      :ok(entries) => :ok(@listing(entries))
+      :failed(reason) => :failed(reason)
+    }
+  }
+
+  fn read_names(self, folder: OpenFile, start: Bool) -> FileInfo.read_names {
+    match FileInfo.read_names(folder, start) {
+      :ok(entries) => :ok(@listing(entries))
+      :failed(reason) => :failed(reason)
+    }
+  }
+
+  forward open_parent, read_link_in, disk_space, get_attribute
   forward read_attributes, check_access, has_writer_in, real_path_of, take_cause, forget_causes
   forward are_new_files_private
 }
@@ -238,4 +260,10 @@ test "a file that turns into a folder after the listing marks its folder" {
   file = metadata_at("t/a/f")
   stand_ins = Map.of_pairs([(file.inode, Metadata { ..file, kind: :folder })])
   expect obstacles_in(survey_under(Kernel { stand_ins })) == ["a: changed"]
+}
+
+test "a file that can't be examined marks its folder, even if the listing doesn't call it a file" {
+  make_files(["a/f", "a/stuck"])
+  Fs.denied = ["t/a/stuck"]
+  expect obstacles_in(survey_under(Kernel { lists_kinds: false })) == ["a: denied"]
 }
