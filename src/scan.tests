@@ -99,14 +99,29 @@ test "the top has to be a folder that can be read" {
   expect take_survey("t") fails io.Error { reason: :denied, .. }
 }
 
+fn expect_only_losses(before: Survey, after: Survey) {
+  found = statement.compare(before, after, 5)
+  expect found.changes.is_empty() and found.remainder_folders == 0 and found.revealed.is_empty()
+}
+
 test "however the disk fails during a survey, nothing is reported as freed" {
   make_files(["f", "a/f", "a/b/f", "a/b/g", "c/f"])
   before = take_survey("t")
+  lists_kinds = each(true, false)
   simulate(() => {
-    after = take_survey("t") catch io.Error(_) { return }
-    found = statement.compare(before, after, 5)
-    expect found.changes.is_empty() and found.remainder_folders == 0 and found.revealed.is_empty()
+    after = survey_under(Kernel { lists_kinds }) catch io.Error(_) { return }
+    expect_only_losses(before, after)
   })
+}
+
+test "whichever entries can't be examined, nothing is reported as freed" {
+  make_files(["f", "a/f", "a/b/f", "c/f"])
+  before = take_survey("t")
+  for path in ["f", "a", "a/f", "a/b", "a/b/f", "c/f"] {
+    if each(false, true) { Fs.denied.push("t/{path}") }
+  }
+
+  expect_only_losses(before, survey_under(Kernel { lists_kinds: each(true, false) }))
 }
 
 // The fake disk has no birth times or bind mounts, and its device never changes. This adds them.
