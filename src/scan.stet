@@ -16,6 +16,7 @@ type Scan {
   folders: List<Folder> = [Folder { parent: 0, name: "" }],
   sightings: List<Item> = [],
   trail: List<Size> = [0],  // for each depth, the folder that was found last
+  listed_subfolders: Map<Size, Set<List<u8>>> = Map(),  // kept only where an entry has failed
 }
 
 // Fails only if the top can't be read. A failure below it is recorded as a folder's obstacle.
@@ -94,16 +95,27 @@ fn Scan.visit_folder(edit self, entry: WalkEntry) -> WalkAction {
   :skip
 }
 
-// The entry is a folder that was found and can't be listed, or one that can't even be examined.
+// The entry is a folder that was found and can't be listed, or a name that can't even be examined.
 fn Scan.record_failure(edit self, entry: WalkEntry, reason: FsError) {
   obstacle = obstacle_for(reason)
   if @trail.get(entry.depth) is some(folder) and @folders[folder].name == name_of(entry) {
     @block(folder, obstacle)
-  } else if can_search(entry.folder) {
+  } else if can_search(entry.folder) and @is_listed_as_folder(entry) {
     @block(@add_folder(entry), obstacle)
   } else {
     @block(@trail[entry.depth - 1], obstacle)
   }
+}
+
+// Some file systems list no kinds, and there a name that can't be examined may be a file's.
+fn Scan.is_listed_as_folder(edit self, entry: WalkEntry) -> Bool {
+  parent = @trail[entry.depth - 1]
+  @listed_subfolders.get_or_insert_by(parent, () => subfolder_names(entry.folder)).has(entry.name)
+}
+
+fn subfolder_names(folder: OpenFile) -> Set<List<u8>> {
+  :ok(entries) = FileInfo.read_folder(folder) else return Set()
+  Set.of(entries.filter(entry => entry.kind is :folder).map(entry => copy entry.name))
 }
 
 fn Scan.add_folder(edit self, entry: WalkEntry) -> Size {
