@@ -282,3 +282,15 @@ test "a file that can't be examined marks its folder, even if the listing doesn'
   Fs.denied = ["t/a/stuck"]
   expect obstacles_in(survey_under(Kernel { lists_kinds: false })) == ["a: denied"]
 }
+
+test "a file that's replaced before it's opened doesn't get its successor's birth time" {
+  make_files(["log", "old/log"])
+  (fresh, rotated) = (metadata_at("t/log"), metadata_at("t/old/log"))
+  kernel = Kernel { births: Map.of_pairs([(rotated.inode, 1), (fresh.inode, 2)]) }
+  io.rename("t/old/log", "elsewhere")
+  before = survey_under(Kernel { ..kernel, stand_ins: Map.of_pairs([(fresh.inode, rotated)]) })
+  io.rename("elsewhere", "t/old/log")
+
+  expect statement.compare(before, survey_under(kernel), 5).moves
+    == [Move { from: [], to: ["old"], bytes: 8192, files: 1 }]
+}
