@@ -294,3 +294,17 @@ test "a file that's replaced before it's opened doesn't get its successor's birt
   expect statement.compare(before, survey_under(kernel), 5).moves
     == [Move { from: [], to: ["old"], bytes: 8192, files: 1 }]
 }
+
+test "whatever takes an item's name during the walk, the item gets no other's birth time" {
+  make_files(["f", "a/g"])
+  path: Path = "t/{each("f", "a")}"
+  file_details.chmod(path, each(0o700, 0o000))
+  successor = metadata_at(path)
+  original = Metadata { ..successor, inode: successor.inode + 1000 }
+  seen = survey_under(Kernel {
+    births: Map.of_pairs([(successor.inode, 2)]),
+    stand_ins: Map.of_pairs([(successor.inode, original)]),
+  })
+
+  expect seen.items.filter(item => item.inode == original.inode).map(item => item.born) == [none]
+}
