@@ -62,7 +62,7 @@ The compiler also checks that a survey changes files only by the call that saves
 - That a survey is saved whole or not at all through kills and power cuts, that a damaged one is refused, and that one from the first version is still read.
 
 ## What's checked as it runs
-A survey's checksum and structure are checked each time that it's read, arithmetic is checked for overflow, and a birth time from the helper is used only if its device and inode are the file's.
+A survey's checksum and structure are checked each time that it's read, arithmetic is checked for overflow, and a birth time is used only if it came from the same device and inode as the file's size.
 
 ## The code
 src/scan.stet makes a survey, and src/survey_file.stet saves it. `compare` in src/statement.stet runs the steps of a comparison, which are a module each, and src/report.stet prints the result. Its claims are written in the words of src/rules.stet and src/harm.stet, and src/proofs/ has the lemmas. NOTES.md has the open questions and the finer rules.

@@ -23,7 +23,7 @@ type Scan {
 pub fn take_survey(top: Path) -> Survey {
   top_folder = io.Folder.open_to_read(top)
   metadata = file_details.metadata_of(top_folder)
-  identity = identity_of(top_folder.handle)
+  identity = identity_of(top_folder.handle, metadata)
   heading = heading_for(top)
 
   var scan = Scan { top, top_device: metadata.device, top_mount: identity?.mount }
@@ -68,7 +68,7 @@ fn Scan.visit_file(edit self, entry: WalkEntry) {
 
 // Without a birth time, a file is still counted, and is recognized by weaker evidence.
 fn Scan.birth_time_of_file(self, entry: WalkEntry, metadata: Metadata) -> Int? {
-  if metadata.kind is :file and open_for_identity(entry) is some(identity) {
+  if metadata.kind is :file and open_for_identity(entry, metadata) is some(identity) {
     return identity.created
   }
 
@@ -84,7 +84,7 @@ fn Scan.visit_folder(edit self, entry: WalkEntry) -> WalkAction {
   // The device is tested first so that another file system isn't even opened. A bind mount has the
   // same device, and only its mount differs.
   if metadata.device == @top_device {
-    identity = open_for_identity(entry) else @identity_of_closed_folder(entry, metadata)
+    identity = open_for_identity(entry, metadata) else @identity_of_closed_folder(entry, metadata)
     if identity is none or @top_mount is none or identity?.mount == @top_mount {
       @add_item(folder, metadata, identity?.created)
       return :enter
@@ -157,20 +157,22 @@ fn can_search(folder: OpenFile) -> Bool {
   FileInfo.stat(folder.entry("any name"), false) is not :failed(:denied)
 }
 
-fn open_for_identity(entry: WalkEntry) -> FileIdentity? {
+fn open_for_identity(entry: WalkEntry, metadata: Metadata) -> FileIdentity? {
   :ok(file) = Disk.open(entry.folder.entry(entry.name), :read, :default) else return none
-  identity_of(file)
+  identity_of(file, metadata)
 }
 
 // A folder that can't be opened to read can still be opened as the parent of a name.
 fn Scan.identity_of_closed_folder(self, entry: WalkEntry, metadata: Metadata) -> FileIdentity? {
   below = try @top.inside("{system.decode_file_name(entry.relative_path)}/any name")
   :ok(folder) = FileInfo.open_parent(below, :read) else return none
-  :ok(opened) = FileInfo.stat_of(folder) else return none
-  if opened.is_same_file(metadata) { identity_of(folder) } else { none }
+  identity_of(folder, metadata)
 }
 
-fn identity_of(file: OpenFile) -> FileIdentity? {
+// The name may have led to another file by the time that it was opened. That one's birth time is no
+// use, but its mount is, since opening an automount point is what mounts it.
+fn identity_of(file: OpenFile, examined: Metadata) -> FileIdentity? {
   :ok(identity) = FileInfo.id_of(file) else return none
-  identity
+  is_same = FileInfo.stat_of(file) is :ok(opened) and opened.is_same_file(examined)
+  if is_same { identity } else { FileIdentity { ..identity, created: none } }
 }

@@ -210,6 +210,14 @@ test "a bind mount isn't entered, though it has the top's device" {
   expect seen.items.count(item => item.kind is :folder) == 2
 }
 
+test "an automount point isn't entered, though it looks like any folder until it's opened" {
+  make_files(["a/f", "auto/f"])
+  mounted = metadata_at("t/auto")
+  stand_ins = Map.of_pairs([(mounted.inode, Metadata { ..mounted, inode: mounted.inode + 1000 })])
+  seen = survey_under(Kernel { bind_mounts: [mounted.inode], stand_ins })
+  expect obstacles_in(seen) == ["auto: mount_point"] and files_in(seen) == ["a"]
+}
+
 // To a survey, a file that's renamed and given other times is a new one on a reused inode.
 fn expect_no_move(before: Survey, after: Survey) {
   found = statement.compare(before, after, 5)
