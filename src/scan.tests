@@ -316,3 +316,10 @@ test "whatever takes an item's name during the walk, the item gets no other's bi
 
   expect seen.items.filter(item => item.inode == original.inode).map(item => item.born) == [none]
 }
+
+test "a file that's mounted from another file system isn't counted" {
+  make_files(["a/f", "vm/image"])
+  image = metadata_at("t/vm/image")
+  stand_ins = Map.of_pairs([(image.inode, Metadata { ..image, device: image.device + 1 })])
+  expect files_in(survey_under(Kernel { bind_mounts: [image.inode], stand_ins })) == ["a"]
+}
