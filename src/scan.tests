@@ -323,3 +323,16 @@ test "a file that's mounted from another file system isn't counted" {
   stand_ins = Map.of_pairs([(image.inode, Metadata { ..image, device: image.device + 1 })])
   expect files_in(survey_under(Kernel { bind_mounts: [image.inode], stand_ins })) == ["a"]
 }
+
+test "nothing that's mounted from another file system adds to the total" {
+  make_files(["f", "a/f", "a/b/f"])
+  path: Path = "t/{each("f", "a")}"
+  mounted = metadata_at(path)
+  stand_ins = Map.of_pairs([(mounted.inode, Metadata { ..mounted, device: mounted.device + 1 })])
+  file_details.chmod(path, each(0o700, 0o000))
+  seen = survey_under(Kernel { bind_mounts: [mounted.inode], stand_ins })
+
+  file_details.chmod(path, 0o700)
+  io.remove_tree(path)
+  expect seen.total_bytes() == take_survey("t").total_bytes()
+}
