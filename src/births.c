@@ -9,27 +9,9 @@
 #include <sys/sysmacros.h>
 #include <unistd.h>
 
-static BirthOrNone birth_in(int folder, const char *name) {
-  struct statx found;
-  unsigned wanted = STATX_INO | STATX_BTIME;
-  if (statx(folder, name, AT_SYMLINK_NOFOLLOW | AT_NO_AUTOMOUNT, wanted, &found) != 0
-      || (found.stx_mask & wanted) != wanted) {
-    return (BirthOrNone){.is_some = false};
-  }
-
-  Birth birth = {
-    .device = (int64_t)makedev(found.stx_dev_major, found.stx_dev_minor),
-    .inode = (int64_t)found.stx_ino,
-    .seconds = found.stx_btime.tv_sec,
-    .subsecond_nanos = found.stx_btime.tv_nsec,
-  };
-  return (BirthOrNone){.is_some = true, .value = birth};
-}
-
 // Goes down a name at a time, so that no link is followed and the path can be of any length.
-static BirthOrNone births_look_up(Text grant, Bytes top, Bytes below) {
-  (void)grant;
-  BirthOrNone result = {.is_some = false};
+static bool examine(Bytes top, Bytes below, unsigned wanted, struct statx *found) {
+  bool result = false;
   const char *rest = (const char *)below.data, *end = rest + below.size;
   char *top_path = strndup((const char *)top.data, top.size);
   int folder = top_path ? open(top_path, O_PATH | O_DIRECTORY) : -1;
@@ -44,7 +26,8 @@ static BirthOrNone births_look_up(Text grant, Bytes top, Bytes below) {
     memcpy(name, rest, size);
     name[size] = '\0';
     if (!slash) {
-      result = birth_in(folder, name);
+      result = statx(folder, name, AT_SYMLINK_NOFOLLOW | AT_NO_AUTOMOUNT, wanted, found) == 0
+        && (found->stx_mask & wanted) == wanted;
       break;
     }
 
@@ -56,4 +39,24 @@ static BirthOrNone births_look_up(Text grant, Bytes top, Bytes below) {
 
   if (folder >= 0) close(folder);
   return result;
+}
+
+static BirthOrNone births_look_up(Text grant, Bytes top, Bytes below) {
+  (void)grant;
+  struct statx found;
+  if (!examine(top, below, STATX_INO | STATX_BTIME, &found)) return (BirthOrNone){.is_some = false};
+
+  Birth birth = {
+    .device = (int64_t)makedev(found.stx_dev_major, found.stx_dev_minor),
+    .inode = (int64_t)found.stx_ino,
+    .seconds = found.stx_btime.tv_sec,
+    .subsecond_nanos = found.stx_btime.tv_nsec,
+  };
+  return (BirthOrNone){.is_some = true, .value = birth};
+}
+
+static bool births_is_mounted(Text grant, Bytes top, Bytes below) {
+  (void)grant;
+  struct statx found;
+  return examine(top, below, 0, &found) && (found.stx_attributes & STATX_ATTR_MOUNT_ROOT);
 }

@@ -71,4 +71,5 @@ pub data NoBirths {}
 
 pub NoBirths is Births {
   fn look_up(self, _grant: grants.Readable, _top: [u8], _below: [u8]) -> Birth? { none }
+  fn is_mounted(self, _grant: grants.Readable, _top: [u8], _below: [u8]) -> Bool { false }
 }

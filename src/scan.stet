@@ -63,16 +63,30 @@ fn Scan.visit_file(edit self, entry: WalkEntry) {
   metadata = found else return  // It was deleted after the listing.
   if metadata.kind is :folder { return @block(folder, :changed) }
 
-  @add_item(folder, metadata, @birth_time_of_file(entry, metadata))
+  identity = if metadata.kind is :file { open_for_identity(entry, metadata) } else { none }
+
+  // The device alone doesn't tell, since a file in an overlay may have its layer's.
+  if metadata.device != @top_device and @is_mounted_file(entry, identity) { return }
+
+  born = if identity is some(opened) { opened.created } else { @birth_by_name(entry, metadata) }
+  @add_item(folder, metadata, born)
+}
+
+fn Scan.is_mounted_file(self, entry: WalkEntry, identity: FileIdentity?) -> Bool {
+  if identity is none {
+    births.is_mounted(@top, entry.relative_path)
+  } else {
+    @has_other_mount(identity)
+  }
+}
+
+fn Scan.has_other_mount(self, identity: FileIdentity?) -> Bool {
+  identity is not none and @top_mount is not none and identity?.mount != @top_mount
 }
 
 // Without a birth time, a file is still counted, and is recognized by weaker evidence.
-fn Scan.birth_time_of_file(self, entry: WalkEntry, metadata: Metadata) -> Int? {
-  if metadata.kind is :file and open_for_identity(entry, metadata) is some(identity) {
-    return identity.created
-  }
-
-  // The other way is slower, so it isn't spent on a short link, a pipe or a device.
+fn Scan.birth_by_name(self, entry: WalkEntry, metadata: Metadata) -> Int? {
+  // This is slow, so it isn't spent on a short link, a pipe or a device.
   if metadata.kind is not :file and metadata.blocks == 0 { return none }
   births.time_of(@top, entry.relative_path, metadata)
 }
@@ -85,7 +99,7 @@ fn Scan.visit_folder(edit self, entry: WalkEntry) -> WalkAction {
   // same device, and only its mount differs.
   if metadata.device == @top_device {
     identity = open_for_identity(entry, metadata) else @identity_of_closed_folder(entry, metadata)
-    if identity is none or @top_mount is none or identity?.mount == @top_mount {
+    if not @has_other_mount(identity) {
       @add_item(folder, metadata, identity?.created)
       return :enter
     }

@@ -329,7 +329,9 @@ test "nothing that's mounted from another file system adds to the total" {
   path: Path = "t/{each("f", "a")}"
   mounted = metadata_at(path)
   stand_ins = Map.of_pairs([(mounted.inode, Metadata { ..mounted, device: mounted.device + 1 })])
-  file_details.chmod(path, each(0o700, 0o000))
+  mode = each(0o700, 0o000)
+  file_details.chmod(path, mode)
+  if mounted.kind is :file and mode == 0 { Births.is_mounted.answer_next(true) }
   seen = survey_under(Kernel { bind_mounts: [mounted.inode], stand_ins })
 
   file_details.chmod(path, 0o700)
