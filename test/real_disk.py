@@ -1,8 +1,10 @@
 #!/usr/bin/env python3
 """Runs the built program, $PROGRAM, on real files. It starts in an empty folder."""
+import fcntl
 import os
 import re
 import shutil
+import signal
 import subprocess
 import time
 
@@ -103,6 +105,20 @@ def test_a_file_that_cannot_be_opened_is_followed():
         "Total change": {"": 0},
         "Moved": {"a/ -> b/ (3 files)": 2 * MIB + link, "./ -> b/ (1 file)": MIB},
     }
+
+
+def test_a_lease_does_not_hold_up_a_survey():
+    write("t/a/f", MIB)
+    survey("mon")
+    os.rename("t/a/f", "t/f")
+    os.utime("t/f")
+    signal.signal(signal.SIGIO, signal.SIG_IGN)  # as if a file server's client had hung
+    with open("t/f", "r+b") as file:
+        fcntl.fcntl(file, fcntl.F_SETLEASE, fcntl.F_WRLCK)
+        start = time.monotonic()
+        survey("fri")
+        assert time.monotonic() - start < 30  # The kernel ends a lease after 45 s.
+    assert compare("mon", "fri")["Moved"] == {"a/ -> ./ (1 file)": MIB}
 
 
 def test_a_top_whose_name_is_not_utf8():
