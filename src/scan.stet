@@ -3,11 +3,15 @@ import file_details
 import file_trees { WalkAction, WalkEntry }
 import io
 import system { Disk, FileTime, FsError, OpenFile }
+import tasks
 import unix { FileIdentity, FileInfo, Metadata }
 import ./births
 import ./survey { ByteCount, Folder, Heading, Invalid, Item, Obstacle, Survey }
 
 const bytes_per_block = 512
+
+// Opening a file waits for any write lease on it to be given up, which can take 45 s.
+const max_lease_wait = 100ms
 
 type Scan {
   top: Path,
@@ -172,7 +176,9 @@ fn can_search(folder: OpenFile) -> Bool {
 }
 
 fn open_for_identity(entry: WalkEntry, metadata: Metadata) -> FileIdentity? {
-  :ok(file) = Disk.open(entry.folder.entry(entry.name), :read, :default) else return none
+  at = entry.folder.entry(entry.name)
+  :ok(file) =
+    tasks.limit_waits(max_lease_wait, () => Disk.open(at, :read, :default)) else return none
   identity_of(file, metadata)
 }
 
