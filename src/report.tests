@@ -45,6 +45,15 @@ test "another folder at the top's path gets a note" {
   expect notes(before, tree(each("./ #3 @1", "./ #2 @5")))[0].contains("mounted or unmounted")
 }
 
+test "a folder that's renamed and then covered by a mount gets a note" {
+  report = report_for(tree("a/ #1, a/f 10"), tree("b/ mount_point"))
+  expect report.cut_text("\nNote: ").1 == """
+    Mount points: 0 before, 1 after. What they cover is unknown,
+    and a move to or from under one looks like shrinkage or growth.
+
+    """
+}
+
 test "what may have moved gets a note, if there's no birth time to tell" {
   before = tree("a/f #1 @5 10")
   expect report_for(before, tree("b/f #1 @none 11")).cut_text("\nNote: ").1 == """
