@@ -1,4 +1,5 @@
 import random
+import ./report
 import ./samples { tree }
 import ./wording
 import ./worlds { View }
@@ -350,6 +351,26 @@ test "a move that's taken for growth is warned of" (seed: Seed) {
     }
 
     expect compare(before.survey(), after.survey(), max_lines).doubtful_moves >= missed
+  })
+}
+
+// The bytes that are in both trees, but that only this walk found.
+fn View.bytes_missed_by(self, other: View) -> Int {
+  missed = @found_in.keys().filter(id => {
+    not other.found_in.has(id) and other.world.nodes.get(id) is some(node) and node.parents != []
+  })
+
+  missed.sum(id => @world.nodes[id].bytes)
+}
+
+test "what was there all along is never shown as freed or new without a warning" (seed: Seed) {
+  with_drawn_trees(seed, (before, after, max_lines) => {
+    found = compare(before.survey(), after.survey(), max_lines)
+    if -found.lost.sum(spot => spot.bytes) < before.bytes_missed_by(after)
+        or found.revealed.sum(spot => spot.bytes) < after.bytes_missed_by(before) {
+      text = report.render(before.survey(), after.survey(), found, max_lines)
+      expect text.contains("looks like shrinkage or growth")
+    }
   })
 }
 
