@@ -1,7 +1,7 @@
 # Notes
 
 ## Open questions
-- **What was moved into a folder that can't be read?** Nothing that a survey can see tells that apart from a deletion. It's shown as shrinkage of the folder that it left, and the reverse as growth. The statement warns of this whenever a survey has an unreadable folder. A folder that is renamed and then covered by a mount also looks deleted, and gets no warning.
+- **What was moved into a folder that can't be read, or one that a mount then covered?** Nothing that a survey can see tells that apart from a deletion. It's shown as shrinkage of the folder that it left, and the reverse as growth. The statement warns of this whenever a survey has an unreadable folder or a mount point.
 - **What was both moved and modified, on a disk that keeps no birth times?** That can't be told from new data on a reused inode, so rules 2 and 5 can't both hold. We keep rule 5: it's shown as shrinkage and growth, and a note counts such files and folders, apart from empty ones.
 - **May a folder's own files be listed beside one of its subfolders?** We say yes, as `files directly in X/`, since the two share no byte. Otherwise one large file in the top folder could never be named.
 

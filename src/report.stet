@@ -149,5 +149,13 @@ fn notes(before: Survey, after: Survey) -> List<Text> {
       """)
   }
 
+  (mounts_before, mounts_after) = (before.mount_count(), after.mount_count())
+  if mounts_before > 0 or mounts_after > 0 {
+    found.push("""
+      Mount points: {mounts_before} before, {mounts_after} after. What they cover is unknown,
+      and a move to or from under one looks like shrinkage or growth.
+      """)
+  }
+
   found
 }

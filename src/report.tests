@@ -91,6 +91,9 @@ test "folders that one survey couldn't see into" {
     Note: Unreadable folders: 1 before, 1 after. What changed in them is unknown,
     and a move into or out of one looks like shrinkage or growth.
 
+    Note: Mount points: 0 before, 1 after. What they cover is unknown,
+    and a move to or from under one looks like shrinkage or growth.
+
     """
 }
 
@@ -106,6 +109,9 @@ test "moves stand apart from the sum, and long sections are summed up" {
     Moved           30 B  30  a/ -> x/ (1 file)
                     30 B  30  in 2 more moves (2 files)
 
+    Note: Mount points: 0 before, 3 after. What they cover is unknown,
+    and a move to or from under one looks like shrinkage or growth.
+
     """
 }
 
@@ -116,6 +122,9 @@ test "many folders that came into view are summed up" {
                     +3 B  +3  in 2 more folders
     Remainder        0 B   0
     Total change    +7 B  +7
+
+    Note: Mount points: 3 before, 0 after. What they cover is unknown,
+    and a move to or from under one looks like shrinkage or growth.
 
     """
 }

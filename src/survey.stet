@@ -225,6 +225,8 @@ pub fn Survey.unreadable_count(self) -> Int {
   @folders.count(folder => folder.obstacle is some(obstacle) and obstacle is not :mount_point)
 }
 
+pub fn Survey.mount_count(self) -> Int { @folders.count(folder => folder.obstacle == :mount_point) }
+
 // Returns the names on the way from the top to a folder.
 pub fn Survey.names_to(self, folder: Size) -> List<Text> {
   var names = List<Text>(), at = folder
