@@ -34,6 +34,12 @@ test "a new link isn't a move until the old one is gone" {
   expect moves_between("a/f #1 10, b/f #1 10", "c/f #1 10") == "a/ c/ 10 1"
 }
 
+test "a file with several links moves along with one of its folders" {
+  before = "a/ #1, b/ #2, a/f #3 10, b/f #3 10"
+  expect moves_between(before, "y/ #2, z/ #1, y/f #3 10, z/f #3 10") == "a/ z/ 10 1, b/ y/ 0 0"
+  expect moves_between(before, "a/ #1, y/ #2, y/f #3 10") == "b/ y/ 10 1"
+}
+
 test "small moves are merged when there are too many, and a large one keeps its line" {
   before = "p/q/1/f #1 3, p/q/2/f #2 2, p/q/3/f #3 1, p/big/f #4 90"
   after = "z/all/f #1 3, z/all/g #2 2, z/all/h #3 1, z/f #4 90"
