@@ -427,3 +427,14 @@ test "given enough lines, only what could have moved with one folder shares a li
     expect lines.size == by_rename.size and by_rename.all((_, moved) => lines.has(joined(moved)))
   })
 }
+
+test "if only folders moved, each move is one that a folder made" (seed: Seed) {
+  var rng = random.new(seed)
+  (before, after) = worlds.draw_folder_moves(edit rng)
+  for line in compare(View(before).survey(), View(after).survey(), 100).moves {
+    expect View(before).folders.any(folder => {
+      (from, to) = (before.path(folder), after.path(folder))
+      is_within(from, line.from) and to == line.to + from[line.from.size..]
+    })
+  }
+}

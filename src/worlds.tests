@@ -52,6 +52,18 @@ pub fn draw(edit rng: Rng) -> (World, World) {
   (before, after)
 }
 
+// Returns a tree with many links, and the same tree after some folders have moved.
+pub fn draw_folder_moves(edit rng: Rng) -> (World, World) {
+  var before = World {}
+  for step in [Step.make_folder, Step.make_file, Step.link] {
+    for _ in 0..8 { before.step(step, edit rng) }
+  }
+
+  var after = copy before
+  for _ in 0..8 { after.step(:move_folder, edit rng) }
+  (before, after)
+}
+
 fn World.step(edit self, step: Step, edit rng: Rng) {
   @clock += 1
   folders = @existing(:folder)
