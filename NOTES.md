@@ -18,7 +18,7 @@
 - Two items are the same if they have the same device, inode and birth time. If either has no birth time, the size and modification time have to match instead, except that an unreadable folder is known by its inode alone.
 - The top's device number isn't compared, since a reboot may change it.
 - A copy is new data, and so is a file that's moved in from outside the tree. Files that share blocks, as reflinks do, each count in full.
-- A file with several hard links is booked to the first folder that the walk finds it in. It has moved only if none of its links is in a folder where it had one before.
+- A file with several hard links is booked to the first folder that the walk finds it in. It has moved only if none of its links is in a folder where it had one before. Its move is that of the first folder that carried a link along, if any did.
 - File names aren't saved, so a rename inside one folder isn't shown.
 - When a moved file changes size, the smaller size counts as moved, and the difference is booked where it is now.
 - Changes inside a renamed folder go under its new name, even deletions.

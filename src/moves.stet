@@ -89,8 +89,17 @@ fn route_of(was: Item, now: Item, aligned: Alignment) -> Route? {
   route = Route { from: aligned.before.place[was.folder], to: aligned.after.place[now.folder] }
   if route.from == route.to { return none }
 
-  earlier = Set.of(was.folders().map(folder => aligned.before.place[folder]))
-  if now.folders().any(folder => earlier.has(aligned.after.place[folder])) { none } else { route }
+  later = Set.of(now.folders().map(folder => aligned.after.place[folder]))
+  if was.folders().any(folder => later.has(aligned.before.place[folder])) { return none }
+
+  // The first link that each walk found needn't be the same one, so prefer one that went along with
+  // its folder.
+  for folder in was.folders() {
+    to = aligned.before.counterpart[folder]
+    if later.has(to) { return Route { from: aligned.before.place[folder], to } }
+  }
+
+  route
 }
 
 // Drops the names that both ends finish with, so all that moved along with a folder has one route.

@@ -324,7 +324,12 @@ fn true_moves(before: View, after: View) -> List<Move> {
 
     (was, now) = (before.world.nodes[id], after.world.nodes[twin])
     files = if was.kind is :file { 1 } else { 0 }
-    moved.push(Move { from: from[0], to: to[0], bytes: min(was.bytes, now.bytes), files })
+    ends = match links.first_where(folder => to.has(before.path_in(folder, after))) {
+      some(carrier) => (before.world.path(carrier), before.path_in(carrier, after))
+      none => (from[0], to[0])
+    }
+
+    moved.push(Move { from: ends.0, to: ends.1, bytes: min(was.bytes, now.bytes), files })
   }
 
   moved
