@@ -193,6 +193,18 @@ def test_a_tree_deeper_than_a_path_can_name():
     assert compare("tue", "fri")["Moved"] == {"d/ -> e/ (1 file)": du("t/e")}
 
 
+def test_what_is_not_a_survey_is_refused_before_it_ends():
+    os.mkdir("t")
+    survey("mon")
+    os.mkfifo("endless")
+    with open("endless", "r+b", buffering=0) as pipe:
+        for operands in [["mon", "endless"], ["endless", "mon"]]:
+            pipe.write(bytes(100))
+            done = subprocess.run(PROGRAM + ["compare"] + operands, capture_output=True, timeout=30)
+            assert done.returncode == 1, done
+            assert done.stderr == b"spacewent: \"endless\": it isn't a survey\n"
+
+
 def test_a_large_tree_makes_a_compact_survey():
     for i in range(1000):
         os.makedirs(f"t/old/{i // 30}/{i}")
