@@ -61,7 +61,7 @@ fn report_obstacles(seen: Survey) {
 }
 
 fn load_survey(file: cli.File) -> Survey {
-  survey_file.decode(io.read(file.path())) catch Unreadable(reason) {
+  survey_file.load(file.path()) catch Unreadable(reason) {
     fail Failure { message: "\"{file.text()}\": {reason.message}" }
   }
 }

@@ -1,6 +1,7 @@
 // A survey as the bytes of a file: a signature, the contents, and a checksum of the contents.
 import bytes { Bytes }
 import crc
+import io
 import ./survey { ByteCount, Folder, Heading, Item, Survey }
 
 const signature = "spacewent survey\n"
@@ -141,6 +142,14 @@ pub fn decode(file: [u8]) -> Survey {
   contents = bytes.try_decode<Contents>(body) else fail Unreadable.unknown_layout
   items = items_for(contents.rows) else fail Unreadable.damaged
   Survey(contents.heading, contents.folders, items) catch _ { fail Unreadable.damaged }
+}
+
+pub fn load(path: Path) -> Survey {
+  // A file that's named by mistake may be larger than memory.
+  var reader = io.reader(path)
+  _ = reader.fill(signature.size)
+  if not reader.buffered().starts_with(signature) { fail Unreadable.not_a_survey }
+  decode(reader.read_all())
 }
 
 pub proof fn reads_back(saved: Survey) { claim decode(encode(saved)) == saved }
