@@ -205,6 +205,15 @@ def test_what_is_not_a_survey_is_refused_before_it_ends():
             assert done.stderr == b"spacewent: \"endless\": it isn't a survey\n"
 
 
+def test_output_to_a_full_disk_is_a_plain_failure():
+    os.mkdir("t")
+    with open("/dev/full", "w") as full:
+        for arguments in [["survey", "t", "-o", "mon"], ["compare", "mon", "mon"]]:
+            done = subprocess.run(PROGRAM + arguments, stdout=full, stderr=subprocess.PIPE)
+            assert done.returncode == 1, done
+            assert done.stderr == b'spacewent: "standard output": the disk is full\n'
+
+
 def test_a_large_tree_makes_a_compact_survey():
     for i in range(1000):
         os.makedirs(f"t/old/{i // 30}/{i}")
