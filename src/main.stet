@@ -47,7 +47,8 @@ fn save_survey(top: Path, out: Path) -> u8 {
   report_obstacles(seen)
   files = seen.items.count(item => item.kind is :file).with_noun("file", "files")
   folders = seen.folders.size.with_noun("folder", "folders")
-  Console.print("Surveyed {wording.size(seen.total_bytes())} in {files} and {folders}.")
+  size = wording.size(seen.total_bytes())
+  io.with_stdout(add => add("Surveyed {size} in {files} and {folders}.\n"))
   if seen.unreadable_count() > 0 { exit_partly_unreadable } else { 0 }
 }
 
