@@ -51,6 +51,11 @@ test "a deleted folder is freed, even if an unreadable one got its inode" {
   expect summary("a/ #1 @1, a/f 10", "b/ #1 @2 denied") == "a/ -10"
 }
 
+test "a folder that's made again on its own inode is freed, even beside an obstacle" {
+  expect summary("b/ #1 @none read_error, b/c/f 10", "./ read_error, b/ #1 @none")
+    == "b/c/ -10, lost ./ 0, revealed b/ 0"
+}
+
 test "what's still seen elsewhere isn't lost" {
   expect summary("a/f #1 10, a/g 5", "a/ denied, b/f #1 10") == "lost a/ -5"
 }
@@ -240,16 +245,22 @@ test "each folder that's lost from view, or came into it, agrees with the model"
   })
 }
 
-// This goes by which folder is really which, and not by paths or by the rules for matching.
+// The other walk read that inode at the same path, so the folder isn't hiding anywhere else.
+fn View.is_inode_read(self, folder: Size, other: View) -> Bool {
+  other.folders.any(at => {
+    other.world.nodes[at].inode == @world.nodes[folder].inode
+      and other.world.nodes[at].obstacle is none
+      and other.world.path(at) == @world.path(folder)
+  })
+}
+
+// This goes by which folder is really which, and not by the rules for matching.
 fn View.bytes_locked_away_from(self, other: View) -> Int {
   locked = other.found_in.keys().filter(id => other.world.nodes[id].obstacle is not none)
   var bytes = 0
   for id, links in @found_in {
     is_locked_in = links.any(folder => {
-      reached = @world.chain(folder).last_where(at => {
-        locked.has(at) or (other.found_in.has(at) and other.world.path(at) == @world.path(at))
-      })
-
+      reached = @world.chain(folder).last_where(at => locked.has(at) or @is_inode_read(at, other))
       reached is some(last) and locked.has(last)
     })
 
