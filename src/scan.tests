@@ -1,4 +1,5 @@
 import system { FakeDisk }
+import unix { FileControl }
 import ./births { Birth, Births }
 import ./moves { Move }
 import ./samples { NoBirths }
@@ -124,9 +125,23 @@ test "whichever entries can't be examined, nothing is reported as freed" {
   expect_only_losses(before, survey_under(Kernel { lists_kinds: each(true, false) }))
 }
 
+// Something that's done to the folder named d in `parent`, or beside it.
+data Upset { parent: Path, action: Action }
+type Action = rename | lock | add_sibling
+
+fn Upset.happen(self) {
+  parent = io.Folder.open_to_edit(@parent)
+  match @action {
+    :rename => _ = FileControl.rename_new_in(parent.handle, "d", parent.handle, "e")
+    :lock => _ = FileControl.chmod_in(parent.handle, "d", 0)
+    :add_sibling => _ = FileControl.make_pipe_in(parent.handle, "e", 0o600)
+  }
+}
+
 // The fake disk has no birth times or bind mounts, and its device never changes. This adds them.
 data Kernel {
   device_shift: Int = 0,
+  upsets: Map<Int, Upset> = Map(),        // what happens to the tree when an inode is examined
   lists_kinds: Bool = true,               // whether a listing tells files from folders
   births: Map<Int, Int> = Map(),          // by inode
   bind_mounts: List<Int> = [],            // the inodes of their top folders
@@ -142,7 +157,12 @@ fn Kernel.listing(self, entries: [unix.Entry]) -> List<unix.Entry> {
 
 Kernel is FileInfo {
   fn stat(self, at: system.At, follow: Bool) -> FileInfo.stat {
-    match FileInfo.stat(at, follow) {
+    answer = FileInfo.stat(at, follow)
+    if answer is :ok(examined) and @upsets.get(examined.inode) is some(upset) {
+      upset.happen() catch e { panic("a bad upset: {e}") }
+    }
+
+    match answer {
       :ok(found) if @stand_ins.get(found.inode) is some(other) => :ok(other)
       :ok(found) => :ok(Metadata { ..found, device: found.device + @device_shift })
       :failed(reason) => :failed(reason)
@@ -337,4 +357,23 @@ test "nothing that's mounted from another file system adds to the total" {
   file_details.chmod(path, 0o700)
   io.remove_tree(path)
   expect seen.total_bytes() == take_survey("t").total_bytes()
+}
+
+// A walk closes the outer folders of a tree this deep, and has to find them again by name.
+const deep = 70
+
+fn make_deep_tree() {
+  for depth in 1..=deep { make_files(["{"d/".repeat(depth)}f"]) }
+}
+
+fn survey_upset_at_the_bottom(upset: Upset) -> Survey {
+  top: Path = "t"
+  bottom = top.inside("{"d/".repeat(deep)}f") else panic("that's below the top")
+  survey_under(Kernel { upsets: Map.of_pairs([(metadata_at(bottom).inode, upset)]) })
+}
+
+test "a deep folder that's renamed during the walk isn't reported as freed" {
+  make_deep_tree()
+  before = take_survey("t")
+  expect_only_losses(before, survey_upset_at_the_bottom(Upset { parent: "t", action: :rename }))
 }
