@@ -377,3 +377,10 @@ test "a deep folder that's renamed during the walk isn't reported as freed" {
   before = take_survey("t")
   expect_only_losses(before, survey_upset_at_the_bottom(Upset { parent: "t", action: :rename }))
 }
+
+test "however the walk of a deep tree is cut short, nothing is reported as freed" {
+  make_deep_tree()
+  before = take_survey("t")
+  upset = Upset { parent: each("t", "t/d", "t/d/d/d"), action: each(Action.all) }
+  expect_only_losses(before, survey_upset_at_the_bottom(upset))
+}
