@@ -23,7 +23,7 @@
 - When a moved file changes size, the smaller size counts as moved, and the difference is booked where it is now.
 - Changes inside a renamed folder go under its new name, even deletions.
 - A line has to add more than 1% of the best line's worth (src/choice.stet), so there may be fewer than `--lines`. The whole tree is never named.
-- A folder is unreadable if it can't be listed or searched, or if a file in it can't be examined. Whatever is missing from it or from below it is then lost from view, except in a subfolder that both surveys found at the same path and could read.
+- A folder is unreadable if it can't be listed or searched, if something in it that may be a file can't be examined, or if the walk couldn't finish it. Whatever is missing from it or from below it is then lost from view, except in a subfolder that both surveys found at the same path and could read.
 - A mount point, including a bind mount or a btrfs subvolume, isn't entered. What a new mount covers is lost from view. As in du, a single file that's mounted over another counts in its place only if it's from the same file system. The file under it looks deleted.
 - What appears in a folder that couldn't be seen before "came into view", and isn't growth.
 - A folder that became unreadable is listed even if it was empty. Past `--lines`, such folders are summed up in one line of their section, and so are moves.

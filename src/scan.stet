@@ -20,6 +20,7 @@ type Scan {
   folders: List<Folder> = [Folder { parent: 0, name: "" }],
   sightings: List<Item> = [],
   trail: List<Size> = [0],  // for each depth, the folder that was found last
+  unfinished: Set<Size> = Set(),  // the folders that were entered, and not yet left
   listed_subfolders: Map<Size, Set<List<u8>>> = Map(),  // kept only where an entry has failed
 }
 
@@ -33,6 +34,7 @@ pub fn take_survey(top: Path) -> Survey {
   var scan = Scan { top, top_device: metadata.device, top_mount: identity?.mount }
   scan.add_item(0, metadata, identity?.created)
   file_trees.walk_in(top_folder, entry => scan.visit(entry))
+  scan.block_unfinished()
   Survey.from_sightings(heading, take scan.folders, take scan.sightings)
 }
 
@@ -55,7 +57,7 @@ fn Scan.visit(edit self, entry: WalkEntry) -> WalkAction {
     :found(:folder) => return @visit_folder(entry)
     :found(_) => @visit_file(entry)
     :failed(reason) => @record_failure(entry, reason)
-    :leaving(_) => {}
+    :leaving(_) => _ = @unfinished.swap_remove(@trail[entry.depth])
   }
 
   :skip
@@ -105,6 +107,7 @@ fn Scan.visit_folder(edit self, entry: WalkEntry) -> WalkAction {
     identity = open_for_identity(entry, metadata) else @identity_of_closed_folder(entry, metadata)
     if not @has_other_mount(identity) {
       @add_item(folder, metadata, identity?.created)
+      @unfinished.add(folder)
       return :enter
     }
   }
@@ -144,6 +147,14 @@ fn Scan.add_folder(edit self, entry: WalkEntry) -> Size {
 }
 
 fn Scan.block(edit self, folder: Size, obstacle: Obstacle) { @folders[folder].obstacle = obstacle }
+
+// In a deep tree, the walk closes the outer folders. If it can't find one again, it skips the rest
+// of it and of those inside it, and reports at most one of them.
+fn Scan.block_unfinished(edit self) {
+  for folder in @unfinished {
+    @folders[folder].obstacle = @folders[folder].obstacle else :changed
+  }
+}
 
 fn Scan.add_item(edit self, folder: Size, metadata: Metadata, born: Int?) {
   bytes = metadata.blocks.checked_mul(bytes_per_block) else fail Invalid.too_large
