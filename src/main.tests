@@ -1,5 +1,6 @@
 // These tests run the real main on a simulated machine.
 import file_details
+import unix
 import server/scenarios { CommandResult, check_all_or_nothing, check_concurrent }
 import server/scenarios { read_file, read_file_bytes, run_command, write_file }
 import ./births { Births }
@@ -38,6 +39,27 @@ test "a survey names the folders that it can't read, and exits with 3" with scen
   })
 }
 
+test "a survey records where and when it was taken, and how full the disk was" with scenarios {
+  with_tool(() => {
+    start = Clock.now()
+    :ok(space) = unix.FileInfo.disk_space("t") else panic("the disk is sound")
+    survey_as("mon")
+    heading = survey_file.decode(read_file_bytes("mon") else []).heading
+    expect heading.top == io.real_path("t") and start <= heading.taken <= Clock.now()
+    expect heading.disk_used_bytes + space.free == space.total
+    expect heading.disk_available_bytes == space.available
+  })
+}
+
+test "a mount point is named, and is no failure" with scenarios {
+  with_tool(() => {
+    scenarios.main_host().edit_disk(disk => disk.mount("t/logs"))
+    outcome = run_command("survey t -o mon")
+    expect outcome.exit_code == 0
+      and outcome.stderr == "spacewent: can't see logs/ (another file system)\n"
+  })
+}
+
 test "a survey replaces no file, and saves nothing if the top is missing" with scenarios {
   with_tool(() => {
     write_file("mon", "precious")
@@ -73,6 +95,16 @@ test "two surveys are compared" with scenarios {
       """
     expect statement_for("mon fri -n 1").contains("-4,096  in 1 other folder\n")
     expect run_command("compare mon fri -n 0").exit_code == 2
+  })
+}
+
+test "as many folders are named as were asked for" with scenarios {
+  with_tool(() => {
+    survey_as("mon")
+    for i in 0..9 { write_kib("t/{i}/f", 4) }
+    survey_as("fri")
+    expect statement_for("mon fri").count("(new)") == 5
+    expect statement_for("mon fri -n 8").count("(new)") == 8
   })
 }
 

@@ -103,6 +103,7 @@ test "the top has to be a folder that can be read" {
 fn expect_only_losses(before: Survey, after: Survey) {
   found = statement.compare(before, after, 5)
   expect found.changes.is_empty() and found.remainder_folders == 0 and found.revealed.is_empty()
+  expect after.mount_count() == 0  // A failure that passed for a mount would exit with 0.
 }
 
 test "however the disk fails during a survey, nothing is reported as freed" {
