@@ -30,9 +30,9 @@ A statement looks like this:
 - Sizes are the space taken on disk, as `du -sx` counts it. The second figure is exact, and the lines above `Total change` add up to it.
 - Up to five changed folders are named, or `--lines N`, which goes up to 100. A change that's spread out goes to the folder that holds it, and one that isn't goes to the culprit, however deep.
 - A survey follows no symbolic link below the top, and stays on one file system. It needs a new file to save to, which only you can read.
-- The exit code is 0 for success, 1 for a failure, 2 for a wrong command line, and 3 if a survey was saved but some folders couldn't be read.
+- The exit code is 0 for success, 1 for a failure, 2 for a wrong command line, and 3 if a survey was saved but some folders couldn't be read. A closed pipe ends it quietly with 141.
 
-A survey of a million files on tmpfs took 7 s and 180 MB of memory, and saved 10 MB. Comparing two took under a second. A survey isn't a snapshot, so it can miss what moves while it runs. It opens each file, without reading it, to learn its birth time, and that makes a file server give up any write lease on it, for which it waits up to 100 ms. The helper finds the birth time of a file that can't be opened, which takes about twice as long. Folders that are nested thousands deep are slow: 5,000 levels take 8 s.
+A survey of a million files on tmpfs took 7 s and 180 MB of memory, and saved 10 MB. Comparing two took under a second. A survey isn't a snapshot, so it can miss what moves while it runs. It opens each file, without reading it, to learn its birth time, and that makes a file server give up any write lease on it, for which it waits up to 100 ms. The helper finds the birth time of a file that can't be opened, which takes about twice as long. Time grows with the square of the depth, so 5,000 levels take 3 to 8 s.
 
 ## What's proved
 These hold of the statement that `compare` returns, for any two surveys. src/rules.stet defines their terms, by the rules in NOTES.md. A folder is *hidden* if the other survey met an obstacle at its path or at the path that it moved to, or if its parent is hidden and the other survey didn't find it at the same path.
@@ -54,11 +54,12 @@ The compiler also checks that a survey changes files only by the call that saves
 
 ## What's only tested
 - Each line of a statement, with `(new)`, `(gone)` and both ends of each move, against a plain model of a tree that changes at random. The model has hard links, mounts, unreadable folders, reused inodes, missing birth times, and folders that are made, renamed, deleted and made again.
-- That a move which is taken for growth, for want of a birth time, gets a note.
+- That a move which is taken for growth or shrinkage, for want of a birth time or because of an obstacle, gets a note.
+- That a change in a folder that both surveys read at the same path isn't put down to an obstacle.
 - That the printed figures add up, however few lines are asked for.
 - The choice of folders, against trying every choice on small trees.
-- The walk, on a simulated disk with faults, mounts, bind mounts and a device whose number changes, and on real files against `du`. No test makes a real mount.
-- That a file which can't be opened is followed by its birth time, on real files.
+- The walk, on a simulated disk with faults, mounts, bind mounts, listings without kinds, changes during the walk and a device whose number changes, and on real files against `du`. No test makes a real mount.
+- That a file which is leased or can't be opened is followed by its birth time, on real files.
 - That a survey is saved whole or not at all through kills and power cuts, that a damaged one is refused, and that one from the first version is still read.
 
 ## What's checked as it runs
