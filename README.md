@@ -34,6 +34,11 @@ A statement looks like this:
 
 A survey of a million files on tmpfs took 7 s and 180 MB of memory, and saved 10 MB. Comparing two took under a second. A survey isn't a snapshot, so it can miss what moves while it runs. It opens each file, without reading it, to learn its birth time, and that makes a file server give up any write lease on it, for which it waits up to 100 ms. The helper finds the birth time of a file that can't be opened, which takes about twice as long. Time grows with the square of the depth, so 5,000 levels take 3 to 8 s.
 
+## Limits
+Two kinds of move look like shrinkage in one place or growth in another, and the statement has a note on each:
+- A move into or out of a folder that's unreadable, or that a mount covers.
+- A file that's both moved and modified, where there are no birth times.
+
 ## What's proved
 These hold of the statement that `compare` returns, for any two surveys. src/rules.stet defines their terms, by the rules in NOTES.md. A folder is *hidden* if the other survey met an obstacle at its path or at the path that it moved to, or if its parent is hidden and the other survey didn't find it at the same path.
 - The changes, what's lost from view, what came into view and the remainder add up exactly to the change in total bytes.
