@@ -3,6 +3,7 @@
 import fcntl
 import os
 import re
+import resource
 import shutil
 import signal
 import subprocess
@@ -119,6 +120,23 @@ def test_a_lease_does_not_hold_up_a_survey():
         survey("fri")
         assert time.monotonic() - start < 30  # The kernel ends a lease after 45 s.
     assert compare("mon", "fri")["Moved"] == {"a/ -> ./ (1 file)": MIB}
+
+
+def survey_with_open_files(limit, name):
+    return subprocess.run(
+        [os.environ["PROGRAM"], "survey", "t", "-o", name],
+        capture_output=True,
+        preexec_fn=lambda: resource.setrlimit(resource.RLIMIT_NOFILE, (limit, limit)),
+    )
+
+
+def test_too_few_open_files_for_the_helper():
+    os.makedirs("t/a")
+    os.symlink("x" * 200, "t/a/link")
+    done = survey_with_open_files(14, "mon")
+    assert done.returncode == 0 and done.stderr == b"", done
+    survey("fri")
+    assert compare("mon", "fri") == {"Remainder": {"": 0}, "Total change": {"": 0}}
 
 
 def test_a_top_whose_name_is_not_utf8():
