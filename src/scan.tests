@@ -1,3 +1,5 @@
+import grants
+import sim
 import system { FakeDisk }
 import unix { FileControl }
 import ./births { Birth, Births }
@@ -277,6 +279,56 @@ test "a file that can't be opened gets its birth time by name, unless another ha
     take_survey("t").items.filter_map(item => if item.kind is :file { item.born } else { none })
   expect times == if answer == own { [3_000_000_004] } else { [] }
   expect Births.look_up.calls[0].args.below == "a/f".bytes
+}
+
+// A helper that crashes when it's asked about some of the files.
+data FrailBirths { fatal_names: List<Text> }
+
+fn FrailBirths.examine(self, below: [u8]) -> Metadata {
+  name = below.utf8_lossy()
+  if @fatal_names.has(name) { panic("the helper crashed") }
+  (file_details.metadata("t/{name}", false) catch _ { none }) else panic("the test made that file")
+}
+
+FrailBirths is Births {
+  fn look_up(self, _grant: grants.Readable, _top: [u8], below: [u8]) -> Birth? {
+    file = @examine(below)
+    Birth { device: file.device, inode: file.inode, seconds: 0, subsecond_nanos: 7 }
+  }
+
+  fn is_mounted(self, _grant: grants.Readable, _top: [u8], below: [u8]) -> Bool {
+    _ = @examine(below)
+    false
+  }
+}
+
+test "whichever two files the helper crashes on, they lose only their birth times" {
+  sim.allow_panics(2)
+  make_files(["0", "1", "2", "3"])
+  for i in 0..4 { file_details.chmod("t/{i}", 0) }
+  whole = with Births = FrailBirths { fatal_names: [] } { take_survey("t") }
+
+  fatal_names: List<Text> = ["{each(0..5)}", "{each(0..5)}"]
+  seen = with Births = FrailBirths { fatal_names } { take_survey("t") }
+  var expected = copy whole.items
+  for i in 0..4 {
+    inode = metadata_at("t/{i}").inode
+    edit item = expected.first_where(item => item.inode == inode) else panic("it was surveyed")
+    expect item.born == 7
+    if fatal_names.has("{i}") { item.born = none }
+  }
+
+  expect seen.items == expected and seen.folders == whole.folders
+}
+
+test "a file is counted if the helper crashes while finding out whether it's mounted" {
+  sim.allow_panics(2)
+  make_files(["f"])
+  file_details.chmod("t/f", 0)
+  file = metadata_at("t/f")
+  stand_ins = Map.of_pairs([(file.inode, Metadata { ..file, device: file.device + 1 })])
+  seen = with Births = FrailBirths { fatal_names: ["f"] } { survey_under(Kernel { stand_ins }) }
+  expect files_in(seen) == [""]
 }
 
 test "a time's fingerprint stays as it is in surveys that are already saved" {

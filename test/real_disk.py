@@ -139,6 +139,84 @@ def test_too_few_open_files_for_the_helper():
     assert compare("mon", "fri") == {"Remainder": {"": 0}, "Total change": {"": 0}}
 
 
+def test_no_limit_on_open_files_lets_the_helper_cost_a_survey():
+    os.makedirs("t/a")
+    limits = range(8, 30)
+    without_helper = [survey_with_open_files(limit, f"plain-{limit}") for limit in limits]
+    for i in range(5):
+        os.symlink("x" * 200, f"t/a/{i}")
+    for limit, plain in zip(limits, without_helper):
+        done = survey_with_open_files(limit, f"linked-{limit}")
+        assert done.returncode == plain.returncode, (limit, done)
+        assert done.stderr == plain.stderr.replace(b"plain-", b"linked-"), (limit, done)
+        assert os.path.exists(f"linked-{limit}") == (done.returncode in [0, 3])
+        assert done.returncode != 1 or done.stderr.count(b"\n") == 1, (limit, done)
+
+
+def only_child_of(pid):
+    with open(f"/proc/{pid}/task/{pid}/children") as children:
+        return int(children.read())
+
+
+def survey_while_the_helper_hangs(then):
+    """Stops the helper in mid-walk, and calls then(its pid) once the walk is waiting for it.
+    Returns how many of the 200 long links that come later are left with no birth time."""
+    os.mkdir("bin")
+    shutil.copy(os.environ["PROGRAM"], "bin/main")
+    shutil.copytree(os.environ["PROGRAM"] + ".foreign", "bin/main.foreign")
+
+    os.makedirs("t/b")
+    os.symlink("x" * 200, "t/0")  # The helper answers for this one first.
+    for i in range(200):
+        os.symlink("x" * 200, f"t/b/{i}")
+
+    # A lease tells us that the walk has begun, and each one holds it up for 100 ms.
+    os.mkdir("t/a")
+    leased = [open(f"t/a/{i}", "wb") for i in range(20)]
+    signal.signal(signal.SIGIO, signal.SIG_IGN)
+    signal.pthread_sigmask(signal.SIG_BLOCK, [signal.SIGIO])
+    for file in leased:
+        fcntl.fcntl(file, fcntl.F_SETLEASE, fcntl.F_WRLCK)
+    walk = subprocess.Popen(["bin/main", "survey", "t", "-o", "mon"])
+    try:
+        assert signal.sigtimedwait([signal.SIGIO], 30)
+        helper = only_child_of(only_child_of(walk.pid))
+        os.kill(helper, signal.SIGSTOP)
+        time.sleep(1)
+        for file in leased:
+            file.close()
+        then(helper)
+        assert walk.wait(timeout=50) == 0
+    finally:
+        walk.kill()
+        signal.pthread_sigmask(signal.SIG_UNBLOCK, [signal.SIGIO])
+
+    survey("tue")
+    assert compare("mon", "tue") == {"Remainder": {"": 0}, "Total change": {"": 0}}
+    for i in range(200):
+        os.rename(f"t/b/{i}", f"t/{i}")
+        os.utime(f"t/{i}", follow_symlinks=False)
+    survey("fri")
+    doubt = re.search(r"(\d+) files? or folders? with no birth", run("compare", "mon", "fri"))
+    return int(doubt[1]) if doubt else 0
+
+
+def test_a_helper_that_is_killed_is_started_again():
+    assert survey_while_the_helper_hangs(lambda helper: os.kill(helper, signal.SIGKILL)) == 0
+
+
+def test_a_helper_that_cannot_be_started_again():
+    def remove_and_kill(helper):
+        shutil.rmtree("bin/main.foreign")
+        os.kill(helper, signal.SIGKILL)
+
+    assert survey_while_the_helper_hangs(remove_and_kill) == 200
+
+
+def test_a_helper_that_never_answers():
+    assert survey_while_the_helper_hangs(lambda helper: None) == 200
+
+
 def test_a_top_whose_name_is_not_utf8():
     write(b"\xff/a/f", MIB)
     os.chmod(b"\xff/a/f", 0)
