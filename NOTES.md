@@ -1,6 +1,7 @@
 # Notes
 
 ## Open questions
+- **Should a survey outlive the process that starts its helper?** Stet's runtime forks a second `spacewent` for that. If that one is killed too, and the walk then needs the helper, the runtime exits with 101, which no Stet code can catch. We count it as part of the program, and not as the helper of rule 9. The alternative is to ask the helper through a child process, which needs the right to run programs.
 - **Is an unreadable folder `still` so if the earlier survey couldn't read the folder around it?** We say yes, since that survey couldn't read it either, though it may be new. The alternative is `now`.
 
 ## Rules that must always hold
@@ -12,11 +13,13 @@
 6. A survey's total is what the tree takes on disk, with each file counted once however many links it has.
 7. A saved survey is never overwritten or left half written, and a damaged one is refused.
 8. The statement names each folder that's now unreadable, or counts it in a line that sums up the rest.
+9. A helper that fails during the walk never costs the survey.
 
 ## Other rules
 - Two items are the same if they have the same device, inode and birth time. If either has no birth time, the size and modification time have to match instead, except that an unreadable folder is known by its inode alone.
 - With no birth times, a file that's moved and modified looks like shrinkage and growth, since rule 5 outranks rule 2. A note counts such files and folders, apart from empty ones. There, new data does pass for a move if it has a deleted file's inode, size and modification time.
 - The helper keeps its sandbox, which drops root's rights. So in another user's private folder, root's survey gets no birth time for a long symbolic link or a leased file.
+- The helper has failed if it takes over 5 s to answer. After three failures in a row, it isn't asked again in that walk. Nor is it first asked while fewer than six more files can be opened. A file that it doesn't answer for is taken not to be a mount.
 - The top's device number isn't compared, since a reboot may change it.
 - A copy is new data, and so is a file that's moved in from outside the tree. Files that share blocks, as reflinks do, each count in full.
 - A file with several hard links is booked to the first folder that the walk finds it in. It has moved only if none of its links is in a folder where it had one before. Its move is that of the first folder that carried a link along, if any did.

@@ -3,7 +3,7 @@
 The disk was half full on Monday and is nearly full on Friday. `spacewent` saves compact surveys of a tree on Linux, and explains the change between any two with a handful of folders. It knows files by their identity on disk, so a move isn't taken for new data.
 
 ## Use
-`stet build`, which needs a C compiler, writes the program to tmp/main and its helper to tmp/main.foreign. Keep the two together, and link to the program from your PATH as `spacewent`. The helper runs in a sandbox, so the kernel has to support that (`stet doc FOREIGN.sandbox`). Then, for a folder named `data`:
+`stet build`, which needs a C compiler, writes the program to tmp/main and its helper to tmp/main.foreign. Keep the two together, and link to the program from your PATH as `spacewent`. Neither command starts without the helper's folder, and the exit code is then 2. The helper runs in a sandbox, so the kernel has to support that (`stet doc FOREIGN.sandbox`). Then, for a folder named `data`:
 
     spacewent survey data -o monday.survey
     spacewent survey data -o friday.survey
@@ -30,7 +30,8 @@ A statement looks like this:
 - Sizes are the space taken on disk, as `du -sx` counts it. The second figure is exact, and the lines above `Total change` add up to it.
 - Up to five changed folders are named, or `--lines N`, which goes up to 100. A change that's spread out goes to the folder that holds it, and one that isn't goes to the culprit, however deep.
 - A survey follows no symbolic link below the top, and stays on one file system. It needs a new file to save to, which only you can read.
-- The exit code is 0 for success, 1 for a failure, 2 for a wrong command line, and 3 if a survey was saved but some folders couldn't be read. A closed pipe ends it quietly with 141.
+- If the helper fails during a walk, the survey goes on, and counts that file as one with no birth time. Stet's runtime prints a report of a crash. A survey that can't be saved says why in one line, and exits with 1.
+- The exit code is 0 for success, 1 for a failure, 2 for a wrong command line or a helper that can't start, and 3 if a survey was saved but some folders couldn't be read. A closed pipe ends it quietly with 141.
 
 A survey of a million files on tmpfs took 7 s and 180 MB of memory, and saved 10 MB. Comparing two took under a second. A survey isn't a snapshot, so it can miss what moves while it runs. It opens each file, without reading it, to learn its birth time, and that makes a file server give up any write lease on it, for which it waits up to 100 ms. The helper finds the birth time of a file that can't be opened, which takes about twice as long. Time grows with the square of the depth, so 5,000 levels take 3 to 8 s.
 
@@ -38,6 +39,8 @@ A survey of a million files on tmpfs took 7 s and 180 MB of memory, and saved 10
 Two kinds of move look like shrinkage in one place or growth in another, and the statement has a note on each:
 - A move into or out of a folder that's unreadable, or that a mount covers.
 - A file that's both moved and modified, where there are no birth times.
+
+A survey runs as two `spacewent` processes and the helper. Killing either of the two can end it with nothing saved.
 
 ## What's proved
 These hold of the statement that `compare` returns, for any two surveys. src/rules.stet defines their terms, by the rules in NOTES.md. A folder is *hidden* if the other survey met an obstacle at its path or at the path that it moved to, or if its parent is hidden and the other survey didn't find it at the same path.
@@ -65,6 +68,7 @@ The compiler also checks that a survey changes files only by the call that saves
 - The choice of folders, against trying every choice on small trees.
 - The walk, on a simulated disk with faults, mounts, bind mounts, listings without kinds, changes during the walk and a device whose number changes, and on real files against `du`. No test makes a real mount.
 - That a file which is leased or can't be opened is followed by its birth time, on real files.
+- That a survey is saved though the helper crashes, hangs, is deleted or is short of open files.
 - That a survey is saved whole or not at all through kills and power cuts, that a damaged one is refused, and that one from the first version is still read.
 
 ## What's checked as it runs

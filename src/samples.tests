@@ -1,7 +1,7 @@
 // Builds small surveys for tests.
 import crc
 import grants
-import ./births { Birth, Births }
+import ./births { Births }
 import ./survey { ByteCount, Folder, Heading, Item, Obstacle, Survey }
 
 pub const heading = Heading {
@@ -70,6 +70,11 @@ fn subfolder(edit folders: List<Folder>, parent: Size, name: Str) -> Size {
 pub data NoBirths {}
 
 pub NoBirths is Births {
-  fn look_up(self, _grant: grants.Readable, _top: [u8], _below: [u8]) -> Birth? { none }
-  fn is_mounted(self, _grant: grants.Readable, _top: [u8], _below: [u8]) -> Bool { false }
+  fn look_up(self, _grant: grants.Readable, _top: [u8], _below: [u8]) -> Births.look_up {
+    :ok(none)
+  }
+
+  fn is_mounted(self, _grant: grants.Readable, _top: [u8], _below: [u8]) -> Births.is_mounted {
+    :ok(false)
+  }
 }

@@ -5,7 +5,7 @@ import io
 import system { Disk, FileTime, FsError, OpenFile }
 import tasks
 import unix { FileIdentity, FileInfo, Metadata }
-import ./births
+import ./births { Helper }
 import ./survey { ByteCount, Folder, Heading, Invalid, Item, Obstacle, Survey }
 
 const bytes_per_block = 512
@@ -17,6 +17,7 @@ type Scan {
   top: Path,
   top_device: Int,
   top_mount: Int?,
+  helper: Helper = Helper(),
   folders: List<Folder> = [Folder { parent: 0, name: "" }],
   sightings: List<Item> = [],
   trail: List<Size> = [0],  // for each depth, the folder that was found last
@@ -78,9 +79,9 @@ fn Scan.visit_file(edit self, entry: WalkEntry) {
   @add_item(folder, metadata, born)
 }
 
-fn Scan.is_mounted_file(self, entry: WalkEntry, identity: FileIdentity?) -> Bool {
+fn Scan.is_mounted_file(edit self, entry: WalkEntry, identity: FileIdentity?) -> Bool {
   if identity is none {
-    births.is_mounted(@top, entry.relative_path)
+    @helper.is_mounted(@top, entry.relative_path)
   } else {
     @has_other_mount(identity)
   }
@@ -91,10 +92,10 @@ fn Scan.has_other_mount(self, identity: FileIdentity?) -> Bool {
 }
 
 // Without a birth time, a file is still counted, and is recognized by weaker evidence.
-fn Scan.birth_by_name(self, entry: WalkEntry, metadata: Metadata) -> Int? {
+fn Scan.birth_by_name(edit self, entry: WalkEntry, metadata: Metadata) -> Int? {
   // This is slow, so it isn't spent on a short link, a pipe or a device.
   if metadata.kind is not :file and metadata.blocks == 0 { return none }
-  births.time_of(@top, entry.relative_path, metadata)
+  @helper.time_of(@top, entry.relative_path, metadata)
 }
 
 fn Scan.visit_folder(edit self, entry: WalkEntry) -> WalkAction {

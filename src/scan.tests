@@ -273,7 +273,7 @@ test "a file that can't be opened gets its birth time by name, unless another ha
   file = metadata_at("t/a/f")
   own = Birth { device: file.device, inode: file.inode, seconds: 3, subsecond_nanos: 4 }
   answer = each(own, Birth { ..own, inode: own.inode + 1 }, Birth { ..own, device: own.device + 1 })
-  Births.look_up.answer_next(answer)
+  Births.look_up.answer_next(:ok(answer))
 
   times =
     take_survey("t").items.filter_map(item => if item.kind is :file { item.born } else { none })
@@ -291,14 +291,14 @@ fn FrailBirths.examine(self, below: [u8]) -> Metadata {
 }
 
 FrailBirths is Births {
-  fn look_up(self, _grant: grants.Readable, _top: [u8], below: [u8]) -> Birth? {
+  fn look_up(self, _grant: grants.Readable, _top: [u8], below: [u8]) -> Births.look_up {
     file = @examine(below)
-    Birth { device: file.device, inode: file.inode, seconds: 0, subsecond_nanos: 7 }
+    :ok(Birth { device: file.device, inode: file.inode, seconds: 0, subsecond_nanos: 7 })
   }
 
-  fn is_mounted(self, _grant: grants.Readable, _top: [u8], below: [u8]) -> Bool {
+  fn is_mounted(self, _grant: grants.Readable, _top: [u8], below: [u8]) -> Births.is_mounted {
     _ = @examine(below)
-    false
+    :ok(false)
   }
 }
 
@@ -329,6 +329,17 @@ test "a file is counted if the helper crashes while finding out whether it's mou
   stand_ins = Map.of_pairs([(file.inode, Metadata { ..file, device: file.device + 1 })])
   seen = with Births = FrailBirths { fatal_names: ["f"] } { survey_under(Kernel { stand_ins }) }
   expect files_in(seen) == [""]
+}
+
+test "a helper that fails three times in a row isn't asked again" {
+  make_files(["0", "1", "2", "3", "4", "5", "6", "7"])
+  for i in 0..8 { file_details.chmod("t/{i}", 0) }
+  failure: Births.look_up = each(:timed_out, :malformed)
+  for answer in [failure, failure, :ok(none), failure, failure, failure] {
+    Births.look_up.answer_next(answer)
+  }
+
+  expect files_in(take_survey("t")).size == 8 and Births.look_up.calls.size == 6
 }
 
 test "a time's fingerprint stays as it is in surveys that are already saved" {
@@ -404,7 +415,7 @@ test "nothing that's mounted from another file system adds to the total" {
   stand_ins = Map.of_pairs([(mounted.inode, Metadata { ..mounted, device: mounted.device + 1 })])
   mode = each(0o700, 0o000)
   file_details.chmod(path, mode)
-  if mounted.kind is :file and mode == 0 { Births.is_mounted.answer_next(true) }
+  if mounted.kind is :file and mode == 0 { Births.is_mounted.answer_next(:ok(true)) }
   seen = survey_under(Kernel { bind_mounts: [mounted.inode], stand_ins })
 
   file_details.chmod(path, 0o700)

@@ -217,6 +217,16 @@ def test_a_helper_that_never_answers():
     assert survey_while_the_helper_hangs(lambda helper: None) == 200
 
 
+def test_neither_command_starts_without_the_helper():
+    os.mkdir("t")
+    survey("mon")
+    shutil.copy(os.environ["PROGRAM"], "alone")
+    for arguments in [["survey", "t", "-o", "fri"], ["compare", "mon", "mon"]]:
+        done = subprocess.run(["./alone"] + arguments, capture_output=True)
+        assert done.returncode == 2 and b"alone.foreign" in done.stderr, done
+    assert not os.path.exists("fri")
+
+
 def test_a_top_whose_name_is_not_utf8():
     write(b"\xff/a/f", MIB)
     os.chmod(b"\xff/a/f", 0)
