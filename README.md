@@ -24,11 +24,14 @@ A statement looks like this:
 
     Moved            400.0 MiB   419,434,496  home/ann/downloads/films/ -> home/ann/videos/films/ (1 file)
 
-    Note: Unreadable folders: 0 before, 1 after. What changed in them is unknown,
+    Note: Unreadable folders: 1 before, 3 after. What changed in them is unknown,
     and a move into or out of one looks like shrinkage or growth.
+      home/secret/ (now: permission denied)
+      vault/ (still: permission denied)
 
 - Sizes are the space taken on disk, as `du -sx` counts it. The second figure is exact, and the lines above `Total change` add up to it.
 - Up to five changed folders are named, or `--lines N`, which goes up to 100. A change that's spread out goes to the folder that holds it, and one that isn't goes to the culprit, however deep.
+- The note lists the unreadable folders that aren't under `Lost from view`, since the space may be in them. It says `still` of those that the earlier survey couldn't read either.
 - A survey follows no symbolic link below the top, and stays on one file system. It needs a new file to save to, which only you can read.
 - If the helper fails during a walk, the survey goes on, and counts that file as one with no birth time. Stet's runtime prints a report of a crash. A survey that can't be saved says why in one line, and exits with 1.
 - The exit code is 0 for success, 1 for a failure, 2 for a wrong command line or a helper that can't start, and 3 if a survey was saved but some folders couldn't be read. A closed pipe ends it quietly with 141.
@@ -64,6 +67,7 @@ The compiler also checks that a survey changes files only by the call that saves
 - Each line of a statement, with `(new)`, `(gone)` and both ends of each move, against a plain model of a tree that changes at random. The model has hard links, mounts, unreadable folders, reused inodes, missing birth times, and folders that are made, renamed, deleted and made again.
 - That a move which is taken for growth or shrinkage, for want of a birth time or because of an obstacle, gets a note.
 - That a change in a folder that both surveys read at the same path isn't put down to an obstacle.
+- Whether an unreadable folder is `now` or `still` so, the order of that list, and that each is printed or counted.
 - That the printed figures add up, however few lines are asked for.
 - The choice of folders, against trying every choice on small trees.
 - The walk, on a simulated disk with faults, mounts, bind mounts, listings without kinds, changes during the walk and a device whose number changes, and on real files against `du`. No test makes a real mount.

@@ -3,7 +3,8 @@ import time
 import unicode
 import ./moves { Move }
 import ./statement { BlindSpot, Change, Statement }
-import ./survey { Heading, Survey }
+import ./survey { Heading, Obstacle, Survey }
+import ./unreadable { UnreadableFolder }
 import ./wording
 
 type Row = List<Text>
@@ -26,7 +27,8 @@ pub fn render(before: Survey, after: Survey, found: Statement, max_lines: Size) 
   add_section(edit rows, "Moved", move_rows(found.moves, max_lines))
   text.add(unicode.format_table(rows, [:left, :right, :right]))
 
-  for note in notes(before, after) { text.add("\nNote: {note}\n") }
+  unreadable_list = unreadable_lines(found.unreadable, max_lines)
+  for note in notes(before, after, unreadable_list) { text.add("\nNote: {note}\n") }
   if found.doubtful_moves > 0 { text.add("\nNote: {doubt_note(found.doubtful_moves)}\n") }
   text
 }
@@ -80,12 +82,24 @@ fn blind_spot_rows(spots: [BlindSpot], when: Str, max_lines: Size) -> List<Row> 
   shortened(
     spots,
     max_lines,
-    spot => signed_row(
-      spot.bytes,
-      "{wording.path(spot.names)} ({when}: {spot.obstacle.description})",
-    ),
+    spot => signed_row(spot.bytes, obstructed_path(spot.names, when, spot.obstacle)),
     rest => signed_row(rest.sum(spot => spot.bytes), "in {rest.size.with_commas()} more folders"),
   )
+}
+
+fn unreadable_lines(folders: [UnreadableFolder], max_lines: Size) -> List<Text> {
+  shortened(
+    folders,
+    max_lines,
+    folder => {
+      obstructed_path(folder.names, if folder.is_still { "still" } else { "now" }, folder.obstacle)
+    },
+    rest => "and {rest.size.with_commas()} more",
+  )
+}
+
+fn obstructed_path(names: [Text], when: Str, obstacle: Obstacle) -> Text {
+  "{wording.path(names)} ({when}: {obstacle.description})"
 }
 
 fn move_rows(moves: [Move], max_lines: Size) -> List<Row> {
@@ -104,12 +118,12 @@ fn moved_row(moves: [Move], subject: Str) -> Row {
 }
 
 // Gives the first entries a row each, and sums up the rest in one, if that saves a row.
-fn shortened<T>(
+fn shortened<T, R: Copy>(
   entries: [T],
   max_lines: Size,
-  row_for: fn(T) -> Row,
-  row_for_rest: fn([T]) -> Row,
-) -> List<Row> {
+  row_for: fn(T) -> R,
+  row_for_rest: fn([T]) -> R,
+) -> List<R> {
   if entries.size <= max_lines + 1 { return entries.map(row_for) }
   entries[..max_lines].map(row_for) + [row_for_rest(entries[max_lines..])]
 }
@@ -126,7 +140,7 @@ fn doubt_note(count: Int) -> Text {
     """
 }
 
-fn notes(before: Survey, after: Survey) -> List<Text> {
+fn notes(before: Survey, after: Survey, unreadable_list: [Text]) -> List<Text> {
   var found = List<Text>()
   if before.heading.top != after.heading.top {
     found.push("The surveys are of different folders.")
@@ -143,10 +157,11 @@ fn notes(before: Survey, after: Survey) -> List<Text> {
 
   (unread_before, unread_after) = (before.unreadable_count(), after.unreadable_count())
   if unread_before > 0 or unread_after > 0 {
-    found.push("""
+    warning = """
       Unreadable folders: {unread_before} before, {unread_after} after. What changed in them is unknown,
       and a move into or out of one looks like shrinkage or growth.
-      """)
+      """
+    found.push(([warning] + unreadable_list).join("\n  "))
   }
 
   (mounts_before, mounts_after) = (before.mount_count(), after.mount_count())

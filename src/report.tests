@@ -1,3 +1,4 @@
+import system
 import ./samples { heading, tree }
 
 fn report_for(before: Survey, after: Survey, max_lines: Size = 5) -> Text {
@@ -35,14 +36,14 @@ test "no change" {
 test "surveys that are out of order, or of different folders, get a note" {
   seen = tree("")
   later = Survey(Heading { ..heading, top: "/u", taken: heading.taken + 1s }, seen.folders, [])
-  expect notes(seen, later) == ["The surveys are of different folders."]
-  expect notes(later, seen).size == 2 and notes(later, seen)[1].contains("older")
+  expect notes(seen, later, []) == ["The surveys are of different folders."]
+  expect notes(later, seen, []).size == 2 and notes(later, seen, [])[1].contains("older")
 }
 
 test "another folder at the top's path gets a note" {
   before = tree("./ #2 @1, a/f 10")
-  expect notes(before, tree("./ #2 @1")).is_empty()
-  expect notes(before, tree(each("./ #3 @1", "./ #2 @5")))[0].contains("mounted or unmounted")
+  expect notes(before, tree("./ #2 @1"), []).is_empty()
+  expect notes(before, tree(each("./ #3 @1", "./ #2 @5")), [])[0].contains("mounted or unmounted")
 }
 
 test "a folder that's renamed and then covered by a mount gets a note" {
@@ -127,6 +128,72 @@ test "many folders that came into view are summed up" {
     and a move to or from under one looks like shrinkage or growth.
 
     """
+}
+
+test "the note names the unreadable folders" {
+  before = tree("home/ #1, vault/ #2 denied")
+  after = tree("home/ #1, home/secret/ #3 4096 denied, vault/ #2 denied")
+  expect report_for(before, after).cut_text("\n\n").1 == """
+    Grew          +4.0 KiB  +4,096  home/secret/ (new)
+    Remainder          0 B       0
+    Total change  +4.0 KiB  +4,096
+
+    Note: Unreadable folders: 1 before, 2 after. What changed in them is unknown,
+    and a move into or out of one looks like shrinkage or growth.
+      home/secret/ (now: permission denied)
+      vault/ (still: permission denied)
+
+    """
+}
+
+// Returns the lines that go on from the note on unreadable folders, each up to any colon.
+fn listed(before: Str, after: Str, max_lines: Size = 9) -> Text {
+  note = report_for(tree(before), tree(after), max_lines).cut_text("Note: Unreadable").1 else ""
+  note.cut_text("\n\n").0
+    .lines()[2..]
+    .map(line => line.trim().cut(':').0.replace("(", ""))
+    .join(", ")
+}
+
+test "the note leaves out mount points, and what's lost from view even if that's summed up" {
+  expect listed("a/, b/, c/", "a/ denied, b/ denied, c/ denied, d/ denied, e/ mount_point", 1)
+    == "d/ now"
+  expect listed("a/ read_error, a/f 1", "a/ read_error") == ""
+  expect listed("a/", "a/ read_error, a/b/ denied") == "a/b/ now"
+}
+
+test "an unreadable folder is still so under another name, and its old name tells nothing" {
+  expect listed("a/ #1 denied", "x/b/ #1 changed") == "x/b/ still"
+  expect listed("a/ #1 denied", "a/ {each("#2", "")} denied, b/ #1 denied") == "a/ now, b/ still"
+  expect listed("a/ #1 @1 denied", "a/ {each("#2", "#1 @2")} denied") == "a/ now"
+}
+
+test "a folder that couldn't be examined is known by its name in its parent" {
+  (earlier, later) = each(("", ""), ("#2", ""), ("", "#2"))
+  expect listed("a/ #1, a/x/ {earlier} denied", "b/ #1, b/x/ {later} denied") == "b/x/ still"
+}
+
+test "the earlier survey couldn't read what's in an unreadable folder, but skipped a mount" {
+  expect listed("a/ #1 denied", "a/ #1, a/x/y/ #2 denied") == "a/x/y/ still"
+  expect listed("a/ mount_point", "a/ #1 denied") == "a/ now"
+  expect listed("a/ mount_point", "a/ #1, a/x/ #2 denied") == "a/x/ now"
+}
+
+test "the new ones come first, and each group is in byte order" {
+  expect listed("B/ denied, a/ denied", "a/ denied, c/d/ denied, c-d/ denied, Z/ denied, B/ denied")
+    == "Z/ now, c-d/ now, c/d/ now, B/ still, a/ still"
+  expect listed("", "c/ denied, c-d/ denied") == "c-d/ now, c/ now"
+  expect listed("./ changed, -/ changed, a/ changed", "./ changed, a/ changed, -/ changed")
+    == "-/ still, ./ still, a/ still"
+
+  (low, high) = (system.decode_file_name([0x80]), system.decode_file_name([0xff]))
+  expect listed("", "{high}/ denied, é/ denied, {low}/ denied") == `\x80/ now, é/ now, \xff/ now`
+}
+
+test "a long list of unreadable folders is cut, if that saves a line" {
+  after = "a/ denied, b/ denied, c/ denied, d/ denied"
+  expect listed("a/ denied", after, 2) == "b/ now, c/ now, and 2 more"
+  expect listed("a/ denied", after, 3) == "b/ now, c/ now, d/ now, a/ still"
 }
 
 // Adds up the exact figures under each title, as a reader would.

@@ -9,6 +9,7 @@ import ./pairing
 import ./places { Places }
 import ./rules
 import ./survey { Obstacle, Survey }
+import ./unreadable { UnreadableFolder }
 import ./visibility { Cover }
 
 pub type Presence = in_both | new | gone
@@ -19,7 +20,7 @@ pub data Change { names: List<Text>, extent: Extent, presence: Presence, bytes: 
 // A folder that only one of the surveys could see into.
 pub data BlindSpot { names: List<Text>, obstacle: Obstacle, bytes: Int }
 
-// Each list has its largest entry first.
+// Each list of sizes has its largest entry first.
 pub data Statement {
   changes: List<Change>,
   lost: List<BlindSpot>,
@@ -28,6 +29,8 @@ pub data Statement {
   remainder_folders: Int,
   moves: List<Move>,    // These are no part of the sum.
   doubtful_moves: Int,  // items that are booked as deleted and new, but may have moved
+  // The later survey's unreadable folders that aren't in `lost`.
+  unreadable: List<UnreadableFolder>,
 }
 
 // Each line is a path where the later survey was stopped, and each folder that became unreadable
@@ -124,9 +127,11 @@ pub fn compare(before: Survey, after: Survey, max_lines: Size) -> Statement {
     )
   }
 
+  lost = lost_spots(before, covers.before, books.lost, aligned.places, proof_only(after))
+  lost_paths = Set.of(lost.map(spot => copy spot.names))
   Statement {
     changes: changes_for(blamed.shares, aligned),
-    lost: lost_spots(before, covers.before, books.lost, aligned.places, proof_only(after)),
+    lost,
     revealed: revealed_spots(
       after,
       covers.after,
@@ -138,6 +143,7 @@ pub fn compare(before: Survey, after: Survey, max_lines: Size) -> Statement {
     remainder_folders: blamed.remainder_folders,
     moves: moves.find(pairs, aligned, max_lines),
     doubtful_moves: moves.count_doubtful(pairs, aligned),
+    unreadable: unreadable.list(before, after, aligned, covers.after, lost_paths),
   }
 }
 

@@ -324,6 +324,53 @@ test "an unreadable folder's files are lost at the path that it really has" (see
   })
 }
 
+fn View.is_unreadable(self, folder: Size) -> Bool {
+  @world.nodes[folder].obstacle is some(obstacle) and obstacle is not :mount_point
+}
+
+// Whether the other walk was shut out of this very folder, or of one around it.
+fn View.was_unread_by(self, folder: Size, other: View) -> Bool {
+  if @twin(folder, other) is some(twin) { return other.is_unreadable(twin) }
+  @hidden_by(folder, other) is some(outer)
+    and outer != folder
+    and other.obstacle_at(@blocked_path(outer, other)) != :mount_point
+}
+
+test "each unreadable folder is lost from view or listed, as the model says" (seed: Seed) {
+  with_drawn_trees(seed, (before, after, max_lines) => {
+    found = compare(before.survey(), after.survey(), max_lines)
+    var expected = List<(Bool, Text, Text)>()
+    for folder in after.folders {
+      names = after.world.path(folder)
+      if after.is_unreadable(folder) and not found.lost.any(spot => spot.names == names) {
+        reason = after.world.nodes[folder].obstacle?.name else ""
+        expected.push((after.was_unread_by(folder, before), wording.path(names), "{reason}"))
+      }
+    }
+
+    expect expected.sorted() == found.unreadable.map(
+      folder => (folder.is_still, wording.path(folder.names), "{folder.obstacle.name}")
+    )
+  })
+}
+
+test "each unreadable folder is named in print, or counted in a line for the rest" (seed: Seed) {
+  with_drawn_trees(seed, (before, after, max_lines) => {
+    (was, now) = (before.survey(), after.survey())
+    text = report.render(was, now, compare(was, now, max_lines), max_lines)
+    unnamed = after.folders.count(folder => {
+      path = wording.path(after.world.path(folder))
+      after.is_unreadable(folder)
+        and not ["now", "still"].any(when => text.contains("  {path} ({when}: "))
+    })
+
+    lost_section = text.cut_text("Came into view").0.cut_text("Remainder").0
+    lost_rest = lost_section.cut_text(" more folders").0.cut_last(' ').1?.to_int()
+    listed_rest = text.cut_text("\n  and ").1?.cut(' ').0.to_int()
+    expect unnamed <= (lost_rest else 0) + (listed_rest else 0)
+  })
+}
+
 // Returns a move for each node that has no link left where it had one.
 fn true_moves(before: View, after: View) -> List<Move> {
   var moved = List<Move>()

@@ -18,6 +18,11 @@ pub table Obstacle | description: Str {
 // parent.
 pub data Folder { parent: Size, name: Text, obstacle: Obstacle? = none }
 
+// A mount point doesn't count as unreadable, since it's left out on purpose.
+pub fn Folder.why_unreadable(self) -> Obstacle? {
+  if @obstacle == :mount_point { none } else { @obstacle }
+}
+
 // Anything that isn't a folder counts as a file.
 pub type Kind = file | folder
 
@@ -220,9 +225,8 @@ fn Survey.top_item(self) -> read Item? {
   @items.first_where(item => item.kind is :folder and item.folder == 0)
 }
 
-// A mount point doesn't count, since it's left out on purpose.
 pub fn Survey.unreadable_count(self) -> Int {
-  @folders.count(folder => folder.obstacle is some(obstacle) and obstacle is not :mount_point)
+  @folders.count(folder => folder.why_unreadable() is not none)
 }
 
 pub fn Survey.mount_count(self) -> Int { @folders.count(folder => folder.obstacle == :mount_point) }

@@ -261,6 +261,27 @@ def test_unreadable_folders():
     assert "Grew" not in found
 
 
+def test_unreadable_folders_are_named():
+    write("t/vault/f", MIB)
+    write("t/safe/f", MIB)
+    os.mkdir("t/home")
+    try:
+        os.chmod("t/vault", 0)
+        os.chmod("t/safe", 0)
+        survey("mon", exit_code=3)
+        write("t/home/secret/f", MIB)
+        os.chmod("t/home/secret", 0)
+        os.rename("t/safe", "t/attic")
+        survey("fri", exit_code=3)
+    finally:
+        subprocess.run(["chmod", "-R", "u+rwx", "t"], check=True)
+    assert run("compare", "mon", "fri").split("shrinkage or growth.\n")[1] == (
+        "  home/secret/ (now: permission denied)\n"
+        "  attic/ (still: permission denied)\n"
+        "  vault/ (still: permission denied)\n"
+    )
+
+
 def test_links_holes_pipes_and_odd_names():
     write("t/a/f", MIB)
     os.mkdir("t/b")

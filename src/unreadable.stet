@@ -1,0 +1,75 @@
+// Lists the folders that the later survey couldn't read, since the space may have gone there.
+import system
+import ./alignment { Alignment }
+import ./survey { Obstacle, Survey }
+import ./visibility { Cover }
+
+// `is_still` says that the earlier survey couldn't read it either.
+pub data UnreadableFolder { names: List<Text>, obstacle: Obstacle, is_still: Bool }
+
+// Leaves out the paths in `lost`. `covers` says what hid each later folder from the earlier survey.
+pub fn list(
+  before: Survey,
+  after: Survey,
+  aligned: Alignment,
+  covers: [Cover?],
+  lost: Set<List<Text>>,
+) -> List<UnreadableFolder> {
+  still = unread_both_times(before, after, aligned, covers)
+  var found = List<UnreadableFolder>()
+  for at, folder in after.folders {
+    obstacle = folder.why_unreadable() else continue
+    names = aligned.places.names_to(aligned.after.place[at])
+    if lost.has(names) { continue }
+
+    found.push(UnreadableFolder { names, obstacle, is_still: still.has(at) })
+  }
+
+  found.sort_by(folder => (folder.is_still, path_bytes(folder.names)))
+  found
+}
+
+// Returns the unreadable folders of the later survey that the earlier one couldn't read either.
+fn unread_both_times(
+  before: Survey,
+  after: Survey,
+  aligned: Alignment,
+  covers: [Cover?],
+) -> Set<Size> {
+  var earlier_by_place = Map<Size, Size>()
+  for at, folder in before.folders {
+    if folder.why_unreadable() is not none { earlier_by_place[aligned.before.place[at]] = at }
+  }
+
+  (known_before, known_after) = (with_known_inodes(before), with_known_inodes(after))
+  var found = Set<Size>()
+  for at, folder in after.folders {
+    if folder.why_unreadable() is none { continue }
+    if aligned.after.twin_places.get(at) is some(place) {
+      if earlier_by_place.has(place) { found.add(at) }
+      continue
+    }
+
+    // The earlier survey didn't find it, but may have been stopped above it, or at its very path.
+    cover = covers[at] else continue
+    earlier = earlier_by_place.get(cover.place) else continue
+    are_distinct =
+      aligned.before.twin_places.has(earlier) or (known_before.has(earlier) and known_after.has(at))
+    if cover.folder != at or not are_distinct { found.add(at) }
+  }
+
+  found
+}
+
+// Returns the unreadable folders that could at least be examined. The rest have only their paths.
+fn with_known_inodes(seen: Survey) -> Set<Size> {
+  Set.of(seen.items.filter_map(item => {
+    is_known = item.kind is :folder and seen.folders[item.folder].why_unreadable() is not none
+    if is_known { item.folder } else { none }
+  }))
+}
+
+// Text would sort the bytes that aren't UTF-8 out of their order.
+fn path_bytes(names: [Text]) -> List<u8> {
+  system.raw_name_bytes(if names.is_empty() { "./" } else { "{names.join("/")}/" })
+}
