@@ -82,6 +82,25 @@ test "a renamed folder isn't new, and one that's made under its old name is" {
   expect presences("a/ #1, a/x/f 10", "b/ #1") == "b/x/ gone"
 }
 
+test "spare lines are used while much of the change is unexplained" {
+  var before = "big/", after = "big/f {100 << 20}"
+  for i in 0..500 {
+    before.add(", {i}/")
+    after.add(", {i}/f {900 << 10}")
+  }
+
+  (max_lines, remainder, folders) = each((100, 369_561_600, 401), (5, 457_113_600, 496))
+  found = compare(tree(before), tree(after), max_lines)
+  expect found.changes.size == max_lines and found.changes[0].names == ["big"]
+  expect found.changes.all(change => change.extent is :whole)
+  expect found.remainder == remainder and found.remainder_folders == folders
+}
+
+test "a little is still left in the remainder" {
+  found = compare(tree("big/, small/"), tree("big/f {100 << 20}, small/f 4096"), 100)
+  expect found.changes.size == 1 and found.remainder == 4096
+}
+
 // What follows works out a statement from the model in worlds.tests, by the rules in NOTES.md.
 
 // Returns the node that the other walk would take for this one.
