@@ -193,6 +193,10 @@ fn true_growth(before: View, after: View) -> Map<List<Text>, Int> {
 
 fn is_within(inner: [Text], outer: [Text]) -> Bool { inner.first_items(outer.size) == outer }
 
+fn Change.covers(self, path: [Text]) -> Bool {
+  if @extent is :whole { is_within(path, @names) } else { path == @names }
+}
+
 type Seed = Int where 0 <= it < 1_000_000
 
 const trees_per_seed = 8
@@ -214,10 +218,7 @@ test "each line of growth or shrinkage, and the remainder, agree with the model"
     growth = true_growth(before, after)
     var unlisted = copy growth
     for change in found.changes {
-      covered = growth.keys().filter(path => {
-        if change.extent is :whole { is_within(path, change.names) } else { path == change.names }
-      })
-
+      covered = growth.keys().filter(path => change.covers(path))
       expect change.bytes == covered.sum(path => growth[path])
       for path in covered { expect unlisted.swap_remove(path) is not none }
 
@@ -230,6 +231,36 @@ test "each line of growth or shrinkage, and the remainder, agree with the model"
     expect found.remainder == unlisted.values().sum()
     expect found.remainder_folders == unlisted.values().count(bytes => bytes != 0)
   })
+}
+
+// Takes the change in what's directly at each path.
+fn expect_no_line_to_spare(found: Statement, max_lines: Size, growth: Map<List<Text>, Int>) {
+  unexplained = growth.keys().filter(path => not found.changes.any(change => change.covers(path)))
+  expect found.changes.size == max_lines
+    or 100 * unexplained.sum(path => growth[path].abs())
+      <= growth.values().sum(bytes => bytes.abs())
+}
+
+test "no line goes unused while more than 1% of the change is unexplained" (seed: Seed) {
+  with_drawn_trees(seed, (before, after, max_lines) => {
+    found = compare(before.survey(), after.survey(), 3 * max_lines)
+    expect_no_line_to_spare(found, 3 * max_lines, true_growth(before, after))
+  })
+}
+
+test "no line goes unused so, however unequal the changes are" (seed: Seed) {
+  var rng = random.new(seed), paths: List<List<Text>> = [[]]
+  for i in 0..rng.below(40) { paths.push(paths[rng.below(paths.size)] + ["{i}"]) }
+  growth = Map.of(paths, path => (copy path, (rng.below(5) - 2) * (1 << rng.below(12))))
+
+  var before = "", after = ""
+  for path, bytes in growth {
+    before.add("{wording.path(path)}f {max(-bytes, 0)},")
+    after.add("{wording.path(path)}f {max(bytes, 0)},")
+  }
+
+  max_lines = 1 + rng.below(40)
+  expect_no_line_to_spare(compare(tree(before), tree(after), max_lines), max_lines, growth)
 }
 
 fn spot_line(path: [Text], obstacle: Obstacle?, bytes: Int) -> Text {
