@@ -3,6 +3,7 @@
 ## Open questions
 - **Should a survey outlive the process that starts its helper?** Stet's runtime forks a second `spacewent` for that. If that one is killed too, and the walk then needs the helper, the runtime exits with 101, which no Stet code can catch. We count it as part of the program, and not as the helper of rule 9. The alternative is to ask the helper through a child process, which needs the right to run programs.
 - **Is an unreadable folder `still` so if the earlier survey couldn't read the folder around it?** We say yes, since that survey couldn't read it either, though it may be new. The alternative is `now`.
+- **May a spare line name a folder for a change that's spread below it?** We say no, since the 1% rule counts what's directly in each folder. Such a line could explain more.
 
 ## Rules that must always hold
 1. The listed changes and the remainder add up exactly to the change in total bytes.
@@ -14,6 +15,7 @@
 7. A saved survey is never overwritten or left half written, and a damaged one is refused.
 8. The statement names each folder that's now unreadable, or counts it in a line that sums up the rest.
 9. A helper that fails during the walk never costs the survey.
+10. No line goes unused while more than 1% of the change is unexplained. That adds up the change in what's directly in each folder, without its sign, for the remainder's folders and for all.
 
 ## Other rules
 - Two items are the same if they have the same device, inode and birth time. If either has no birth time, the size and modification time have to match instead, except that an unreadable folder is known by its inode alone.
@@ -28,7 +30,8 @@
 - When a moved file changes size, the smaller size counts as moved, and the difference is booked where it is now.
 - Changes inside a renamed folder go under its new name, even deletions.
 - A folder's own files may be listed beside one of its subfolders, as `files directly in X/`, since the two share no byte.
-- A line has to add more than 1% of the best line's worth (src/choice.stet), so there may be fewer than `--lines`, even if the remainder is most of the change. The whole tree is never named.
+- The best lines come first, and each has to add more than 1% of the best one's worth (src/choice.stet). The whole tree is never named.
+- Spare lines then go to the largest changes that are left directly in a folder, one at a time, until rule 10 holds.
 - A folder is unreadable if it can't be listed or searched, if something in it that may be a file can't be examined, or if the walk couldn't finish it. Whatever is missing from it or from below it is then lost from view, except in a subfolder that both surveys found at the same path and could read.
 - A mount point, including a bind mount or a btrfs subvolume, isn't entered. What a new mount covers is lost from view. As in du, a single file that's mounted over another counts in its place only if it's from the same file system. The file under it looks deleted.
 - What appears in a folder that couldn't be seen before "came into view", whenever it was born, and isn't growth.

@@ -30,7 +30,7 @@ A statement looks like this:
       vault/ (still: permission denied)
 
 - Sizes are the space taken on disk, as `du -sx` counts it. The second figure is exact, and the lines above `Total change` add up to it.
-- Up to five changed folders are named, or `--lines N`, which goes up to 100. A change that's spread out goes to the folder that holds it, and one that isn't goes to the culprit, however deep.
+- Up to five changed folders are named, or `--lines N`, which goes up to 100. A change that's spread out goes to the folder that holds it, and one that isn't goes to the culprit, however deep. Lines go unused only if at most 1% of the change is left in the remainder, counting each folder's own change without its sign.
 - The note lists the unreadable folders that aren't under `Lost from view`, since the space may be in them. It says `still` of those that the earlier survey couldn't read either.
 - A survey follows no symbolic link below the top, and stays on one file system. It needs a new file to save to, which only you can read.
 - If the helper fails during a walk, the survey goes on, and counts that file as one with no birth time. Stet's runtime prints a report of a crash. A survey that can't be saved says why in one line, and exits with 1.
@@ -69,7 +69,7 @@ The compiler also checks that a survey changes files only by the call that saves
 - That a change in a folder that both surveys read at the same path isn't put down to an obstacle.
 - Whether an unreadable folder is `now` or `still` so, the order of that list, and that each is printed or counted.
 - That the printed figures add up, however few lines are asked for.
-- The choice of folders, against trying every choice on small trees.
+- The choice of folders, against trying every choice on small trees, and that spare lines go to the largest changes that are left.
 - The walk, on a simulated disk with faults, mounts, bind mounts, listings without kinds, changes during the walk and a device whose number changes, and on real files against `du`. No test makes a real mount.
 - That a file which is leased or can't be opened is followed by its birth time, on real files.
 - That a survey is saved though the helper crashes, hangs, is deleted or is short of open files.

@@ -8,7 +8,11 @@ pub data Blame {
   shares: List<Share>,
   remainder: Int,
   remainder_folders: Int,  // how many folders have a change in the remainder
+  unexplained: List<Int>,  // for each place, its part of the remainder without its sign
 }
+
+// Lines may go unused only if at most this fraction of all the change is left in the remainder.
+const unexplained_divisor = 100
 
 pub spec fn takes_in(tree: Places, place: Int, extent: Extent, inner: Int) -> Bool {
   if extent is :whole { tree.is_within(inner, place) } else { inner == place }
@@ -32,8 +36,27 @@ pub spec fn are_apart(shares: [Share], tree: Places) -> Bool {
   }
 }
 
-// `growth` has the change in what's directly in each place. A pick inside another gets no share.
-pub fn assign(tree: Places, growth: [Int], picks: [Pick]) -> Blame {
+// Shares out `growth`, the change in what's directly in each place, between the best lines. While
+// too much is left, each spare line goes to the largest change that is.
+pub fn explain(tree: Places, growth: [Int], max_lines: Size) -> Blame {
+  require growth.size == tree.all.size
+
+  max_unexplained = growth.sum(bytes => bytes.abs()) / unexplained_divisor
+  own_picks = choice.own_picks(tree, growth)
+  var picks = choice.choose(tree, growth, max_lines)
+  loop {
+    blamed = assign(tree, growth, picks)
+    if blamed.shares.size >= max_lines or blamed.unexplained.sum() <= max_unexplained {
+      return blamed
+    }
+
+    largest = blamed.unexplained.find_max_by(bytes => bytes) else panic("every tree has a top")
+    picks.push(own_picks[largest])
+  }
+}
+
+// A pick inside another gets no share.
+fn assign(tree: Places, growth: [Int], picks: [Pick]) -> Blame {
   require growth.size == tree.all.size
   claim result.shares.sum(share => share.bytes) + result.remainder == growth.sum()
   claim if every bytes in growth { bytes >= 0 } {
@@ -52,6 +75,7 @@ pub fn assign(tree: Places, growth: [Int], picks: [Pick]) -> Blame {
 
   extents = Map.of(picks, pick => (pick.place, pick.extent))
   var shares = List<Share>(), remainder = 0, remainder_folders = 0
+  var unexplained = List.filled(growth.size, 0)
   var covered_by = List<Size?>()  // for each place, the share of a whole folder that it's within
   for place, bytes in growth {
     invariant covered_by.size == place
@@ -84,11 +108,12 @@ pub fn assign(tree: Places, growth: [Int], picks: [Pick]) -> Blame {
     } else {
       remainder += bytes
       if bytes != 0 { remainder_folders += 1 }
+      unexplained[place] = bytes.abs()
       covered_by.push(none)
     }
   }
 
-  Blame { shares, remainder, remainder_folders }
+  Blame { shares, remainder, remainder_folders, unexplained }
 }
 
 test "each change goes to the outermost pick that covers it, or else to the remainder" {
@@ -110,5 +135,6 @@ test "each change goes to the outermost pick that covers it, or else to the rema
     ],
     remainder: -49_999,
     remainder_folders: 2,
+    unexplained: [1, 0, 0, 0, 50_000],
   }
 }

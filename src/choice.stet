@@ -65,6 +65,15 @@ pub fn choose(tree: Places, growth: [Int], max_lines: Size) -> List<Pick> {
   panic("the loop ends at the top")
 }
 
+// For each place, returns the line that covers just the change directly in it.
+pub fn own_picks(tree: Places, growth: [Int]) -> List<Pick> {
+  changes = add_up(tree, growth)
+  List.filled_by(changes.size, place => Pick {
+    place,
+    extent: if is_leaf(place, changes[place]) { :whole } else { :own_files },
+  })
+}
+
 fn add_up(tree: Places, growth: [Int]) -> List<Change> {
   var changes = growth.map(own => Change { net: own })
   for place in reverse 1..changes.size {
@@ -78,12 +87,13 @@ fn add_up(tree: Places, growth: [Int]) -> List<Change> {
   changes
 }
 
+// If nothing changed below a folder, its plain name says as much as "files directly in" does.
+fn is_leaf(place: Size, change: Change) -> Bool { place != top and not change.has_change_below }
+
 fn worth(pick: Pick, own: Int, change: Change) -> Int {
-  // If nothing changed below a folder, its plain name says as much as "files directly in" does.
-  is_leaf = pick.place != top and not change.has_change_below
   match pick.extent {
-    :own_files => if is_leaf { 0 } else { own.abs() }
-    :whole if is_leaf => own.abs()
+    :own_files => if is_leaf(pick.place, change) { 0 } else { own.abs() }
+    :whole if is_leaf(pick.place, change) => own.abs()
     :whole if pick.place == top => 0  // That would only repeat the total.
     :whole => change.net.abs() - max(own.abs(), change.largest_subfolder) / 2
   }

@@ -113,8 +113,7 @@ pub fn compare(before: Survey, after: Survey, max_lines: Size) -> Statement {
   prove books.growth.sum() + books.lost.sum() + books.revealed.sum()
     == after.items.sum(item => item.bytes) - before.items.sum(item => item.bytes)
 
-  picks = choice.choose(aligned.places, books.growth, max_lines)
-  blamed = blame.assign(aligned.places, books.growth, picks)
+  blamed = blame.explain(aligned.places, books.growth, max_lines)
 
   proof moves.moved_adds_up(pairs, aligned, before, after)
   proof ledger.kept_pairs_do_no_harm(pairs, aligned, covers, before, after)

@@ -1,0 +1,46 @@
+import random
+
+fn drawn_growth(edit rng: random.Rng) -> (Places, List<Int>) {
+  var tree = Places()
+  for i in 0..rng.below(40) { _ = tree.child(rng.below(tree.all.size), "{i}") }
+  growth = List.filled_by(tree.all.size, _ => (rng.below(5) - 2) * (1 << rng.below(12)))
+  (tree, growth)
+}
+
+fn is_below(tree: Places, inner: Size, outer: Size) -> Bool {
+  inner != top
+    and (tree.all[inner].parent == outer or is_below(tree, tree.all[inner].parent, outer))
+}
+
+type Seed = Int where 0 <= it < 100_000
+
+test "the best lines stay, and as few of the largest changes as it takes join them" (seed: Seed) {
+  var rng = random.new(seed)
+  (tree, growth) = drawn_growth(edit rng)
+  max_lines = rng.below(40)
+  var expected = assign(tree, growth, choice.choose(tree, growth, max_lines)).shares
+
+  places = List.filled_by(growth.size, place => place)
+  var left = places
+    .filter(place => not expected.any(share => {
+      place == share.place or (share.extent is :whole and is_below(tree, place, share.place))
+    }))
+    .sorted_by(place => -growth[place].abs())
+  all_change = growth.sum(bytes => bytes.abs())
+  while expected.size < max_lines and 100 * left.sum(place => growth[place].abs()) > all_change {
+    place = left.remove(0)
+    is_quiet_below = places.all(inner => growth[inner] == 0 or not is_below(tree, inner, place))
+    extent: Extent = if place != top and is_quiet_below { :whole } else { :own_files }
+    expected.push(Share { place, extent, bytes: growth[place] })
+  }
+
+  expect explain(tree, growth, max_lines).shares == expected.sorted_by(share => share.place)
+}
+
+test "exactly 1% may be left, whatever its sign" {
+  var tree = Places()
+  for name in ["a", "b", "c"] { _ = tree.child(top, name) }
+  sign = each(1, -1)
+  expect explain(tree, [0, 9900, 50, 50 * sign], 5).shares.size == 1
+  expect explain(tree, [0, 9899, 50, 50 * sign], 5).shares.map(share => share.place) == [1, 2]
+}
