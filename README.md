@@ -50,7 +50,9 @@ These hold of the statement that `compare` returns, for any two surveys. src/rul
 - The changes, what's lost from view, what came into view and the remainder add up exactly to the change in total bytes.
 - Each line of growth or shrinkage has exactly what was added there, less what was freed there. A file that's recognized in both surveys adds only its change in size, wherever it went.
 - No folder has two such lines, and none is inside a folder that's blamed as a whole.
+- If there are fewer such lines than were asked for, the folders that they leave out hold at most 1% of the change. Lines are added until that's so, and it's only tested that this ends.
 - The total that's lost from view is exactly that of the missing items that had a link in a hidden folder. Each of its lines names a path where the later survey met that obstacle. A readable folder that became unreadable has a line at the path that it moved to. One that became hidden in any other way has a line too, unless its parent is hidden.
+- Each unreadable folder of the later survey is either at the path of a line that's lost from view, or else in the list for the note, with its path and reason. Nothing else is in that list.
 - The total that came into view is exactly that of the new items that have a link in a folder that was hidden. Each of its lines names such a folder.
 - The total that moved is exactly that of the recognized items that have no link left where they had one, each at its smaller size. A file whose birth time differs from that of its inode's earlier owner counts as new in full.
 - If every earlier item is still somewhere and no smaller, or its inode is missing and an obstacle stopped the later survey on the way to where it was, then no line shrinks and the remainder isn't negative. The same goes in reverse for growth. So if things were only moved, every such figure is zero. Here an item has to have the same birth time in both surveys, or else none in either, and the same size and modification time.

@@ -36,10 +36,39 @@ pub spec fn are_apart(shares: [Share], tree: Places) -> Bool {
   }
 }
 
+pub spec fn is_explained(shares: [Share], tree: Places, at: Int) -> Bool {
+  any share in shares { takes_in(tree, share.place, share.extent, at) }
+}
+
+pub spec fn Blame.lists_unexplained(self, tree: Places, growth: [Int]) -> Bool {
+  @unexplained.size == growth.size and every at, bytes in growth {
+    @unexplained[at] == if is_explained(@shares, tree, at) { 0 } else { max(bytes, -bytes) }
+  }
+}
+
+// Each byte goes to the one share that takes in its place, or else to the remainder.
+spec fn Blame.shares_out(self, tree: Places, growth: [Int]) -> Bool {
+  @shares.sum(share => share.bytes) + @remainder == growth.sum()
+    and (if every bytes in growth { bytes >= 0 } {
+      @remainder >= 0 and every share in @shares { share.bytes >= 0 }
+    })
+    and (if every bytes in growth { bytes <= 0 } {
+      @remainder <= 0 and every share in @shares { share.bytes <= 0 }
+    })
+    and (every share in @shares {
+      share.bytes == due(tree, share.place, share.extent, growth, growth.size)
+    })
+    and are_apart(@shares, tree)
+    and @lists_unexplained(tree, growth)
+}
+
 // Shares out `growth`, the change in what's directly in each place, between the best lines. While
 // too much is left, each spare line goes to the largest change that is.
 pub fn explain(tree: Places, growth: [Int], max_lines: Size) -> Blame {
   require growth.size == tree.all.size
+  claim result.shares_out(tree, growth)
+  claim result.shares.size >= max_lines
+    or 100 * result.unexplained.sum() <= growth.sum(bytes => max(bytes, -bytes))
 
   max_unexplained = growth.sum(bytes => bytes.abs()) / unexplained_divisor
   own_picks = choice.own_picks(tree, growth)
@@ -58,20 +87,7 @@ pub fn explain(tree: Places, growth: [Int], max_lines: Size) -> Blame {
 // A pick inside another gets no share.
 fn assign(tree: Places, growth: [Int], picks: [Pick]) -> Blame {
   require growth.size == tree.all.size
-  claim result.shares.sum(share => share.bytes) + result.remainder == growth.sum()
-  claim if every bytes in growth { bytes >= 0 } {
-    result.remainder >= 0 and every share in result.shares { share.bytes >= 0 }
-  }
-
-  claim if every bytes in growth { bytes <= 0 } {
-    result.remainder <= 0 and every share in result.shares { share.bytes <= 0 }
-  }
-
-  claim every share in result.shares {
-    share.bytes == due(tree, share.place, share.extent, growth, growth.size)
-  }
-
-  claim are_apart(result.shares, tree)
+  claim result.shares_out(tree, growth)
 
   extents = Map.of(picks, pick => (pick.place, pick.extent))
   var shares = List<Share>(), remainder = 0, remainder_folders = 0
@@ -96,6 +112,11 @@ fn assign(tree: Places, growth: [Int], picks: [Pick]) -> Blame {
 
     invariant every share in shares {
       share.bytes == due(tree, share.place, share.extent, growth, place)
+    }
+
+    invariant unexplained.size == growth.size and every at, own in growth {
+      unexplained[at]
+        == if at >= place or is_explained(shares, tree, at) { 0 } else { max(own, -own) }
     }
 
     above = if place == top { none } else { covered_by[tree.all[place].parent] }

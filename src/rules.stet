@@ -142,6 +142,24 @@ pub spec fn growth(names: [Text], extent: Extent, before: Survey, after: Survey)
   added - freed
 }
 
+// The change in what's directly in a folder, without its sign.
+pub spec fn own_change(folder: [Text], before: Survey, after: Survey) -> Int {
+  bytes = growth(folder, :own_files, before, after)
+  max(bytes, -bytes)
+}
+
+pub spec data Census { paths: [[Text]] }
+
+// Has each path that a change can be booked to, and none twice. Any other path has no change, so
+// a sum of changes is the same over every such census.
+pub spec fn Census.is_complete(self, before: Survey, after: Survey) -> Bool {
+  (every at in 0..after.folders.size { @paths.has(path(after, at)) })
+    and (every at in 0..before.folders.size { @paths.has(followed_path(before, at, after)) })
+    and every j in 0..@paths.size {
+      every i in 0..j { @paths[i] != @paths[j] }
+    }
+}
+
 pub spec fn links(item: Item) -> [Size] { [item.folder] + item.other_folders }
 
 // Only an item with a twin can have moved, and only if no link is left where one was before.

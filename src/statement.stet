@@ -1,16 +1,18 @@
 // Compares two surveys, and says where the space went.
+part proofs/statement
+
 import ./alignment { Alignment }
-import ./blame { Share }
+import ./blame { Blame, Share }
 import ./choice { Extent }
 import ./harm
 import ./ledger
 import ./moves { Move }
-import ./pairing
+import ./pairing { Pair }
 import ./places { Places }
 import ./rules
 import ./survey { Obstacle, Survey }
 import ./unreadable { UnreadableFolder }
-import ./visibility { Cover }
+import ./visibility { Cover, Covers }
 
 pub type Presence = in_both | new | gone
 
@@ -53,6 +55,20 @@ spec fn follows_lost_folders(lost: [BlindSpot], before: Survey, after: Survey) -
   }
 }
 
+// The folders that no line takes in hold at most 1% of the change in all of them.
+spec fn explain_most(changes: [Change], before: Survey, after: Survey) -> Bool {
+  any census: rules.Census {
+    census.is_complete(before, after)
+      and 100 * census.paths.sum(folder => unexplained(changes, folder, before, after))
+        <= census.paths.sum(folder => rules.own_change(folder, before, after))
+  }
+}
+
+spec fn unexplained(changes: [Change], folder: [Text], before: Survey, after: Survey) -> Int {
+  is_explained = any change in changes { rules.blames(change.names, change.extent, folder) }
+  if is_explained { 0 } else { rules.own_change(folder, before, after) }
+}
+
 pub fn compare(before: Survey, after: Survey, max_lines: Size) -> Statement {
   // The listed changes and the remainder add up exactly to the change in total bytes.
   claim result.changes.sum(change => change.bytes)
@@ -88,6 +104,9 @@ pub fn compare(before: Survey, after: Survey, max_lines: Size) -> Statement {
   claim names_lost_folders(result.lost, before, after)
   claim follows_lost_folders(result.lost, before, after)
 
+  // Each folder that's now unreadable is lost from view or else listed, and no other is listed.
+  claim unreadable.lists_rest(result.unreadable, after, result.lost.map(spot => copy spot.names))
+
   // Exactly what the earlier survey couldn't have seen came into view.
   claim result.revealed.sum(spot => spot.bytes)
     == after.items.sum(now => rules.unseen_bytes(after, now, before))
@@ -103,6 +122,9 @@ pub fn compare(before: Survey, after: Survey, max_lines: Size) -> Statement {
       if a != b { not rules.blames(outer.names, outer.extent, inner.names) }
     }
   }
+
+  // No line goes unused while more than 1% of the change is unexplained.
+  claim result.changes.size >= max_lines or explain_most(result.changes, before, after)
 
   pairs = pairing.pair_up(before, after)
   aligned = alignment.align(before, after, pairs)
@@ -126,10 +148,13 @@ pub fn compare(before: Survey, after: Survey, max_lines: Size) -> Statement {
     )
   }
 
+  changes = changes_for(blamed.shares, aligned)
+  proof explained_by_paths(changes, blamed, books.growth, pairs, aligned, covers, before, after)
+
   lost = lost_spots(before, covers.before, books.lost, aligned.places, proof_only(after))
-  lost_paths = Set.of(lost.map(spot => copy spot.names))
+  lost_paths = lost.map(spot => copy spot.names)
   Statement {
-    changes: changes_for(blamed.shares, aligned),
+    changes,
     lost,
     revealed: revealed_spots(
       after,
@@ -219,8 +244,13 @@ fn blind_spots(
 fn changes_for(shares: [Share], aligned: Alignment) -> List<Change> {
   proved require blame.are_apart(shares, aligned.places)
   claim result.sum(change => change.bytes) == shares.sum(share => share.bytes)
+  claim result.size == shares.size
   claim every change in result {
     any share in shares { describes(change, share, aligned) }
+  }
+
+  claim every share in shares {
+    any change in result { describes(change, share, aligned) }
   }
 
   claim every a, outer in result {

@@ -1,11 +1,34 @@
 // Lists the folders that the later survey couldn't read, since the space may have gone there.
 import system
 import ./alignment { Alignment }
+import ./rules
 import ./survey { Obstacle, Survey }
 import ./visibility { Cover }
 
 // `is_still` says that the earlier survey couldn't read it either.
 pub data UnreadableFolder { names: List<Text>, obstacle: Obstacle, is_still: Bool }
+
+// Has each of the survey's unreadable folders that isn't at a path in `lost`, and no other.
+pub spec fn lists_rest(found: [UnreadableFolder], seen: Survey, lost: [List<Text>]) -> Bool {
+  (every at in 0..seen.folders.size {
+    if is_due(seen, at, lost) {
+      any entry in found { describes(entry, seen, at) }
+    }
+  })
+    and every entry in found {
+      any at in 0..seen.folders.size { is_due(seen, at, lost) and describes(entry, seen, at) }
+    }
+}
+
+spec fn is_due(seen: Survey, folder: Int, lost: [List<Text>]) -> Bool {
+  seen.folders.get(folder)?.obstacle is some(obstacle)
+    and obstacle is not :mount_point
+    and every names in lost { names != rules.path(seen, folder) }
+}
+
+spec fn describes(entry: UnreadableFolder, seen: Survey, folder: Int) -> Bool {
+  entry.names == rules.path(seen, folder) and seen.folders.get(folder)?.obstacle == entry.obstacle
+}
 
 // Leaves out the paths in `lost`. `covers` says what hid each later folder from the earlier survey.
 pub fn list(
@@ -13,14 +36,28 @@ pub fn list(
   after: Survey,
   aligned: Alignment,
   covers: [Cover?],
-  lost: Set<List<Text>>,
+  lost: [List<Text>],
 ) -> List<UnreadableFolder> {
+  proved require aligned.has_paths_of(before, after)
+  claim lists_rest(result, after, lost)
+
+  lost_paths = Set.of(lost)
   still = unread_both_times(before, after, aligned, covers)
   var found = List<UnreadableFolder>()
   for at, folder in after.folders {
+    invariant every done in 0..at {
+      if is_due(after, done, lost) {
+        any entry in found { describes(entry, after, done) }
+      }
+    }
+
+    invariant every entry in found {
+      any done in 0..at { is_due(after, done, lost) and describes(entry, after, done) }
+    }
+
     obstacle = folder.why_unreadable() else continue
     names = aligned.places.names_to(aligned.after.place[at])
-    if lost.has(names) { continue }
+    if lost_paths.has(names) { continue }
 
     found.push(UnreadableFolder { names, obstacle, is_still: still.has(at) })
   }
