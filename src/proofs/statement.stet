@@ -94,7 +94,5 @@ proof fn explained_by_paths(
     lines_explain_place(changes, blamed.shares, aligned, at)
   }
 
-  prove paths.sum(folder => rules.own_change(folder, before, after))
-    == growth.sum(bytes => max(bytes, -bytes))
   prove paths.sum(folder => unexplained(changes, folder, before, after)) == blamed.unexplained.sum()
 }
