@@ -30,7 +30,7 @@
 - When a moved file changes size, the smaller size counts as moved, and the difference is booked where it is now.
 - Changes inside a renamed folder go under its new name, even deletions.
 - A folder's own files may be listed beside one of its subfolders, as `files directly in X/`, since the two share no byte.
-- The best lines come first, and each has to add more than 1% of the best one's worth (src/choice.stet). The whole tree is never named.
+- The best lines are chosen first, and each has to add more than 1% of the best one's worth (src/choice.stet). The whole tree is never named.
 - Spare lines then go to the largest changes that are left directly in a folder, one at a time, until rule 10 holds.
 - A folder is unreadable if it can't be listed or searched, if something in it that may be a file can't be examined, or if the walk couldn't finish it. Whatever is missing from it or from below it is then lost from view, except in a subfolder that both surveys found at the same path and could read.
 - A mount point, including a bind mount or a btrfs subvolume, isn't entered. What a new mount covers is lost from view. As in du, a single file that's mounted over another counts in its place only if it's from the same file system. The file under it looks deleted.

@@ -108,6 +108,24 @@ test "as many folders are named as were asked for" with scenarios {
   })
 }
 
+test "up to 100 lines can be asked for" with scenarios {
+  with_tool(() => {
+    survey_as("mon")
+    write_kib("t/docs/a", 12)
+    write_kib("t/logs/b", 8)
+    survey_as("fri")
+    expect statement_for("mon fri --lines 100") == statement_for("mon fri")
+    refusal = run_command("compare mon fri --lines 101")
+    expect refusal.exit_code == 2 and refusal.stdout == "" and refusal.stderr.contains("lines")
+  })
+}
+
+test "a survey that can't be saved says why in one line" with scenarios {
+  with_tool(() => {
+    expect run_command("survey t -o nowhere/s") == failure(`"nowhere/s": no such file or folder`)
+  })
+}
+
 test "a file that isn't a whole survey is refused" with scenarios {
   with_tool(() => {
     survey_as("mon")
