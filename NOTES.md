@@ -1,9 +1,8 @@
 # Notes
 
 ## Open questions
-- **Should a survey outlive the process that starts its helper?** Stet's runtime forks a second `spacewent` for that. If that one is killed too, and the walk then needs the helper, the runtime exits with 101, which no Stet code can catch. We count it as part of the program, and not as the helper of rule 9. The alternative is to ask the helper through a child process, which needs the right to run programs.
-- **Is an unreadable folder `still` so if the earlier survey couldn't read the folder around it?** We say yes, since that survey couldn't read it either, though it may be new. The alternative is `now`.
-- **May a spare line name a folder for a change that's spread below it?** We say no, since the 1% rule counts what's directly in each folder. Such a line could explain more.
+- **Should a file be listed if we can't tell whether it moved?** That's one that was renamed or moved, and also modified, where there are no birth times, or one that moved into or out of an unreadable or covered folder. We list it as `(gone)` or `(new)`, as its folder's line has it, since rule 5 outranks rule 12. Leaving it out would also hide files that really are new or deleted.
+- **Was something in FOLDER, for `Moved`, if it left while FOLDER had another name?** We say yes, so after `a/` became `b/`, `--in b` shows `a/ -> c/`. The alternative is to go by the path alone.
 
 ## Rules that must always hold
 1. The listed changes and the remainder add up exactly to the change in total bytes.
@@ -15,23 +14,26 @@
 7. A saved survey is never overwritten or left half written, and a damaged one is refused.
 8. The statement names each folder that's now unreadable, or counts it in a line that sums up the rest.
 9. A helper that fails during the walk never costs the survey.
-10. No line goes unused while more than 1% of the change is unexplained. That adds up the change in what's directly in each folder, without its sign, for the remainder's folders and for all.
+10. No line goes unused while more than 1% of the change is unexplained. That adds up the change in what's directly in each folder, without its sign, for the remainder's folders and for all. With `--in`, only the folders in or below FOLDER count.
+11. Inside a folder, growth, shrinkage and the remainder add up to exactly the figure that a line for that whole folder would have.
+12. No file is listed for bytes that only moved, were lost from view or came into view.
 
 ## Other rules
 - Two items are the same if they have the same device, inode and birth time. If either has no birth time, the size and modification time have to match instead, except that an unreadable folder is known by its inode alone.
 - With no birth times, a file that's moved and modified looks like shrinkage and growth, since rule 5 outranks rule 2. A note counts such files and folders, apart from empty ones. There, new data does pass for a move if it has a deleted file's inode, size and modification time.
 - The helper keeps its sandbox, which drops root's rights. So in another user's private folder, root's survey gets no birth time for a long symbolic link or a leased file.
 - The helper has failed if it takes over 5 s to answer. After three failures in a row, it isn't asked again in that walk. Nor is it first asked while fewer than six more files can be opened. A file that it doesn't answer for is taken not to be a mount.
+- The second `spacewent` process, which Stet's runtime forks to start the helper, is part of the program and isn't the helper of rule 9.
 - The top's device number isn't compared, since a reboot may change it.
 - A copy is new data, and so is a file that's moved in from outside the tree. Files that share blocks, as reflinks do, each count in full.
 - A file with several hard links is booked to the first folder that the walk finds it in. It has moved only if none of its links is in a folder where it had one before. Its move is that of the first folder that carried a link along, if any did.
 - A folder's own blocks count, so moving many files into one can add a little real growth.
-- File names aren't saved, so a rename inside one folder isn't shown.
+- A survey saves the name of each file that takes at least 1 MiB on disk, and no others. A rename inside one folder isn't shown as a move.
 - When a moved file changes size, the smaller size counts as moved, and the difference is booked where it is now.
 - Changes inside a renamed folder go under its new name, even deletions.
 - A folder's own files may be listed beside one of its subfolders, as `files directly in X/`, since the two share no byte.
 - The best lines are chosen first, and each has to add more than 1% of the best one's worth (src/choice.stet). The whole tree is never named.
-- Spare lines then go to the largest changes that are left directly in a folder, one at a time, until rule 10 holds.
+- Spare lines then go to the largest changes that are left directly in a folder, one at a time, until rule 10 holds. They never name a folder for a change that's spread below it.
 - A folder is unreadable if it can't be listed or searched, if something in it that may be a file can't be examined, or if the walk couldn't finish it. Whatever is missing from it or from below it is then lost from view, except in a subfolder that both surveys found at the same path and could read.
 - A mount point, including a bind mount or a btrfs subvolume, isn't entered. What a new mount covers is lost from view. As in du, a single file that's mounted over another counts in its place only if it's from the same file system. The file under it looks deleted.
 - What appears in a folder that couldn't be seen before "came into view", whenever it was born, and isn't growth.
@@ -39,8 +41,17 @@
 - What left a renamed folder is lost from view if an unreadable one took its name. The reverse came into view.
 - A folder that became unreadable is listed even if it was empty. Past `--lines`, such folders are summed up in one line of their section, and so are moves.
 - The note on unreadable folders lists each one in the later survey, by its path and reason there, except those that `Lost from view` names or sums up. Mount points are only counted.
-- That list says `still` if the earlier survey couldn't read the folder either, even under another name, and else `now`. So it's `now` for a new folder that took an unreadable one's name, and for one that a mount covered. A folder that couldn't even be examined is known by its path.
+- That list says `still` if the earlier survey couldn't read the folder either, even under another name, or couldn't read the folder around it. Otherwise it says `now`. So it's `now` for a new folder that took an unreadable one's name, and for one that a mount covered. A folder that couldn't even be examined is known by its path.
 - All of `now` come first, and each group is in byte order of its paths, with their last slashes and before any escaping. Past `--lines` it ends with `and N more`, if that saves a line.
 - If the top can't be opened, or the sizes add up to more than 1 EiB, no survey is saved.
 - Surveys of different folders, of a top that was replaced, or in reverse order are compared, with a note.
 - Times are in UTC. In a name, a control character or a byte that isn't UTF-8 is shown as `\xNN`, and a backslash is doubled.
+
+### With `--in FOLDER`
+- FOLDER is a path that either survey has, or that a folder which is gone would have under its parent's new name. A full path is taken as it stands, or if there's no such folder, as having a statement's escapes.
+- Lines are chosen as if FOLDER were the top, so it's never named as a whole. A renamed folder's old name shows its move, and none of its changes.
+- An obstacle above FOLDER keeps any line that it has without `--in`, even if that now counts 0 bytes. What it hides is under its folder's new name if that's behind the obstacle too, and else under the old one. A file with several links is where its first hidden one is.
+- A file with several links counts in `Moved` only if an end of its one move is in or below FOLDER.
+- `and N elsewhere` counts each unreadable folder that isn't at, below or above FOLDER, even one that's lost from view, to keep rule 8. The notes' other counts are of the whole tree.
+- A gone file and a new one count as one if they're booked to the same path, and are listed only if they differ by at least 1 MiB. If two gone files are booked there, one that really had that path is the one replaced. With no birth times, a file that's modified in place says `(replaced)` too.
+- Ties between files go by their paths before any escaping. Past `--lines`, files are left out with no line for the rest.
