@@ -20,6 +20,7 @@ type Scan {
   helper: Helper = Helper(),
   folders: List<Folder> = [Folder { parent: 0, name: "" }],
   sightings: List<Item> = [],
+  file_names: Map<Item, Text> = Map(),  // by sighting, for just the large files
   trail: List<Size> = [0],  // for each depth, the folder that was found last
   unfinished: Set<Size> = Set(),  // the folders that were entered, and not yet left
   listed_subfolders: Map<Size, Set<List<u8>>> = Map(),  // kept only where an entry has failed
@@ -36,7 +37,9 @@ pub fn take_survey(top: Path) -> Survey {
   scan.add_item(0, metadata, identity?.created)
   file_trees.walk_in(top_folder, entry => scan.visit(entry))
   scan.block_unfinished()
-  Survey.from_sightings(heading, take scan.folders, take scan.sightings)
+  var seen = Survey.from_sightings(heading, take scan.folders, take scan.sightings)
+  seen.name_files(scan.file_names)
+  seen
 }
 
 fn heading_for(top: Path) -> Heading {
@@ -77,6 +80,10 @@ fn Scan.visit_file(edit self, entry: WalkEntry) {
 
   born = if identity is some(opened) { opened.created } else { @birth_by_name(entry, metadata) }
   @add_item(folder, metadata, born)
+
+  // The walk goes in byte order, so the first of a file's names in a folder is the one to keep.
+  sighting = @sightings[@sightings.size - 1]
+  if sighting.is_large_file() { _ = @file_names.get_or_insert(sighting, name_of(entry)) }
 }
 
 fn Scan.is_mounted_file(edit self, entry: WalkEntry, identity: FileIdentity?) -> Bool {

@@ -45,6 +45,37 @@ test "a hard link adds nothing, and a symbolic link isn't followed" {
   expect files_in(take_survey("t")) == ["", "a", "b"]
 }
 
+fn make_file(path: Str, bytes: Size) { Fs.files["t/{path}"] = List.filled(bytes, u8(1)) }
+
+// Returns the path of each file that has a name.
+fn named_in(seen: Survey) -> List<Text> {
+  paths = seen.items.filter_map(item => {
+    (seen.names_to(item.folder) + [copy try seen.name_of(item)]).join("/")
+  })
+
+  expect seen.file_names?.size == paths.size
+  paths.sorted()
+}
+
+test "just the files that take at least 1 MiB on disk are named" {
+  make_file("a/exact", 1 << 20)
+  make_file("a/under", (1 << 20) - 4096)
+  make_file("rounded up", (1 << 20) - 1)
+  expect named_in(take_survey("t")) == ["a/exact", "rounded up"]
+}
+
+test "a file with several links has its first name in the first folder that it's found in" {
+  make_file("b/y", 1 << 20)
+  make_files(["c/f"])
+  file_details.make_hard_link("t/b/y", "t/b/x")
+  file_details.make_hard_link("t/b/y", "t/b/z")
+  file_details.make_hard_link("t/b/y", "t/c/a")
+  expect named_in(take_survey("t")) == ["b/x"]
+
+  file_details.make_hard_link("t/b/y", "t/a")
+  expect named_in(take_survey("t")) == ["a"]
+}
+
 test "a folder that can't be listed or searched is recorded as denied" {
   make_files(["open/f", each("shut/f", "shut/inner/f")])
   file_details.chmod("t/shut", each(0o000, 0o100, 0o400))

@@ -6,6 +6,9 @@ pub const max_total_bytes = 1 << 60
 
 pub type ByteCount = Int where 0 <= it <= max_total_bytes
 
+// A survey has the names of just the files that take this much, to stay small.
+pub const large_file_bytes = 1 << 20
+
 // Why a survey doesn't have all that's in a folder.
 pub table Obstacle | description: Str {
   denied           | "permission denied"
@@ -43,13 +46,19 @@ pub fn Item.key(self) -> (Int, Int) { (@device, @inode) }
 
 pub fn Item.folders(self) -> List<Size> { [@folder] + @other_folders }
 
+pub fn Item.is_large_file(self) -> Bool { @kind is :file and @bytes >= large_file_bytes }
+
 // Where and when a survey was taken, and how full the whole file system was.
 pub data Heading { top: Text, taken: Moment, disk_used_bytes: Int, disk_available_bytes: Int }
+
+// By the key of each large file, its first name in its own folder, in byte order.
+pub type FileNames = Map<(Int, Int), Text>
 
 pub type Survey {
   pub readonly heading: Heading,
   pub readonly folders: List<Folder>,
   pub readonly items: List<Item>,
+  pub readonly file_names: FileNames?,  // none if an older version saved the survey
 }
   claim is_tree(@folders)
   claim every j in 0..@items.size {
@@ -74,10 +83,13 @@ pub fn Survey.new(
   take heading: Heading,
   take folders: List<Folder>,
   take items: List<Item>,
+  take file_names: FileNames? = none,
 ) -> Survey {
   claim if succeeds {
     result.heading == old heading and result.folders == old folders and result.items == old items
   }
+
+  claim if succeeds { result.file_names == old file_names }
 
   claim succeeds
     == (is_tree(old folders)
@@ -98,7 +110,7 @@ pub fn Survey.new(
     if total > max_total_bytes { fail Invalid.too_large }
   }
 
-  Survey { heading, folders, items }
+  Survey { heading, folders, items, file_names }
 }
 
 spec fn Item.has_inode_of(self, other: Item) -> Bool {
@@ -208,6 +220,20 @@ pub fn Survey.from_sightings(
 
   Survey(heading, folders, items)
 }
+
+// Takes the names of the large files among the sightings that the survey was made from.
+pub fn Survey.name_files(edit self, names: Map<Item, Text>) {
+  var file_names: FileNames = Map()
+  for item in @items {
+    if item.is_large_file() and names.get(Item { ..item, other_folders: [] }) is some(name) {
+      file_names[item.key()] = name
+    }
+  }
+
+  @file_names = file_names
+}
+
+pub fn Survey.name_of(self, item: Item) -> read Text? { (try @file_names).get(item.key()) }
 
 fn were_born_apart(a: Item, b: Item) -> Bool {
   a.born is not none and b.born is not none and a.born != b.born

@@ -28,6 +28,14 @@ test "an inode that's used again during the walk belongs to the later file" {
   expect Survey.from_sightings(heading, three_folders(), sightings).items == [later]
 }
 
+test "an inode that's used again during the walk doesn't keep the earlier file's name" {
+  earlier = Item { inode: 9, born: 1, bytes: large_file_bytes, folder: 0 }
+  later = Item { ..earlier, born: 2 }
+  var survey = Survey.from_sightings(heading, three_folders(), [earlier, later])
+  survey.name_files(Map.of_pairs([(earlier, "old"), (later, "new")]))
+  expect survey.name_of(later) == "new"
+}
+
 test "a survey has to be a tree, with its items in order and in its folders" {
   item = Item { inode: 1, bytes: 1, folder: 0 }
   expect Survey(heading, [], []) fails :malformed

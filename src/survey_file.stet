@@ -2,12 +2,17 @@
 import bytes { Bytes }
 import crc
 import io
-import ./survey { ByteCount, Folder, Heading, Item, Survey }
+import ./survey { ByteCount, FileNames, Folder, Heading, Item, Survey }
 
 const signature = "spacewent survey\n"
 const checksum_size = 4
 
-data Contents { heading: Heading, folders: List<Folder>, rows: List<Row> }
+data Contents {
+  heading: Heading,
+  folders: List<Folder>,
+  rows: List<Row>,
+  file_names: FileNames? = none,
+}
 
 Contents is Bytes { is_saved = true }
 
@@ -124,7 +129,13 @@ spec fn stand_for(rows: [Row], items: [Item]) -> Bool {
 
 pub fn encode(saved: Survey) -> List<u8> {
   rows = rows_for(saved.items)
-  body = bytes.encode(Contents { heading: saved.heading, folders: saved.folders, rows })
+  body = bytes.encode(Contents {
+    heading: saved.heading,
+    folders: saved.folders,
+    rows,
+    file_names: saved.file_names,
+  })
+
   concat([signature, body, crc.crc32(0, body).le_bytes()])
 }
 
@@ -141,7 +152,9 @@ pub fn decode(file: [u8]) -> Survey {
   if rest.le32(body.size) != crc.crc32(0, body) { fail Unreadable.damaged }
   contents = bytes.try_decode<Contents>(body) else fail Unreadable.unknown_layout
   items = items_for(contents.rows) else fail Unreadable.damaged
-  Survey(contents.heading, contents.folders, items) catch _ { fail Unreadable.damaged }
+  Survey(contents.heading, contents.folders, items, contents.file_names) catch _ {
+    fail Unreadable.damaged
+  }
 }
 
 pub fn load(path: Path) -> Survey {

@@ -36,6 +36,14 @@ test "a survey reads back as it was saved" (items: List<Item>) {
   expect decode(encode(saved)) == saved
 }
 
+test "file names read back, and having none to save isn't taken for an older version" (
+  file_names: FileNames,
+) {
+  names: FileNames? = each(none, Map(), file_names)
+  saved = Survey(heading, sample().folders, sample().items, names)
+  expect decode(encode(saved)).file_names == names
+}
+
 test "the largest steps read back" {
   (low, high) = (Int.min_value(), Int.max_value())
   saved = survey_of([
