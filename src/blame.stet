@@ -63,16 +63,17 @@ spec fn Blame.shares_out(self, tree: Places, growth: [Int]) -> Bool {
 }
 
 // Shares out `growth`, the change in what's directly in each place, between the best lines. While
-// too much is left, each spare line goes to the largest change that is.
-pub fn explain(tree: Places, growth: [Int], max_lines: Size) -> Blame {
+// too much is left, each spare line goes to the largest change that is. All of the change has to be
+// in or below `root`, which is treated as the top.
+pub fn explain(tree: Places, growth: [Int], max_lines: Size, root: Size = top) -> Blame {
   require growth.size == tree.all.size
   claim result.shares_out(tree, growth)
   claim result.shares.size >= max_lines
     or 100 * result.unexplained.sum() <= growth.sum(bytes => max(bytes, -bytes))
 
   max_unexplained = growth.sum(bytes => bytes.abs()) / unexplained_divisor
-  own_picks = choice.own_picks(tree, growth)
-  var picks = choice.choose(tree, growth, max_lines)
+  own_picks = choice.own_picks(tree, growth, root)
+  var picks = choice.choose(tree, growth, max_lines, root)
   loop {
     blamed = assign(tree, growth, picks)
     if blamed.shares.size >= max_lines or blamed.unexplained.sum() <= max_unexplained {

@@ -44,3 +44,26 @@ test "exactly 1% may be left, whatever its sign" {
   expect explain(tree, [0, 9900, 50, 50 * sign], 5).shares.size == 1
   expect explain(tree, [0, 9899, 50, 50 * sign], 5).shares.map(share => share.place) == [1, 2]
 }
+
+test "a folder's lines are those that it would have as the top" (seed: Seed) {
+  var rng = random.new(seed)
+  (alone, growth_alone) = drawn_growth(edit rng)
+  max_lines = rng.below(12)
+
+  // The same folders go deep in a larger tree, with others in between that didn't change.
+  var tree = Places()
+  outer = tree.child(top, "a")
+  root = tree.child(outer, "b")
+  var grafted: List<Size> = [root]
+  for place in alone.all[1..] {
+    _ = tree.child(outer, place.name)
+    grafted.push(tree.child(grafted[place.parent], place.name))
+  }
+
+  var growth = List.filled(tree.all.size, 0)
+  for place, bytes in growth_alone { growth[grafted[place]] = bytes }
+
+  expect explain(tree, growth, max_lines, root).shares
+    == explain(alone, growth_alone, max_lines).shares
+      .map(share => Share { ..share, place: grafted[share.place] })
+}

@@ -24,15 +24,17 @@ data Plan { worth: Int = 0, picks: List<Pick> = [] }
 // The best plan with no lines, the best with at most one, and so on.
 type Plans = List<Plan>
 
-// `growth` has the change in what's directly in each place.
-pub fn choose(tree: Places, growth: [Int], max_lines: Size) -> List<Pick> {
-  require growth.size == tree.all.size
+// `growth` has the change in what's directly in each place, and none outside `root`. That place is
+// treated as the top.
+pub fn choose(tree: Places, growth: [Int], max_lines: Size, root: Size = top) -> List<Pick> {
+  require growth.size == tree.all.size, root < growth.size
 
   changes = add_up(tree, growth)
   var best_worth = 0
-  for place, change in changes {
+  for place in root..changes.size {  // Those above the root have lower numbers.
     for extent in Extent.all {
-      best_worth = max(best_worth, worth(Pick { place, extent }, growth[place], change))
+      best_worth =
+        max(best_worth, worth(Pick { place, extent }, growth[place], changes[place], root))
     }
   }
 
@@ -40,37 +42,37 @@ pub fn choose(tree: Places, growth: [Int], max_lines: Size) -> List<Pick> {
 
   // Children come after their parents, so going backward finishes each place before its parent.
   var plans_below = Map<Size, Plans>()
-  for place in reverse 0..changes.size {
+  for place in reverse root..changes.size {
     own = Pick { place, extent: :own_files }
     whole = Pick { place, extent: :whole }
     var plans = plans_below.swap_remove(place) else [Plan {}]
 
-    own_worth = worth(own, growth[place], changes[place]) - line_cost
+    own_worth = worth(own, growth[place], changes[place], root) - line_cost
     if own_worth > 0 {
       plans = combine(plans, [Plan {}, Plan { worth: own_worth, picks: [own] }], max_lines)
     }
 
-    whole_worth = worth(whole, growth[place], changes[place]) - line_cost
+    whole_worth = worth(whole, growth[place], changes[place], root) - line_cost
     if whole_worth > 0 {
       offer(edit plans, Plan { worth: whole_worth, picks: [whole] }, max_lines)
     }
 
-    if place == top { return plans[plans.size - 1].picks }
+    if place == root { return plans[plans.size - 1].picks }
     if plans.size > 1 {
       edit siblings = plans_below.get_or_insert(tree.all[place].parent, [Plan {}])
       siblings = combine(siblings, plans, max_lines)
     }
   }
 
-  panic("the loop ends at the top")
+  panic("the loop ends at the root")
 }
 
 // For each place, returns the line that covers just the change directly in it.
-pub fn own_picks(tree: Places, growth: [Int]) -> List<Pick> {
+pub fn own_picks(tree: Places, growth: [Int], root: Size) -> List<Pick> {
   changes = add_up(tree, growth)
   List.filled_by(changes.size, place => Pick {
     place,
-    extent: if is_leaf(place, changes[place]) { :whole } else { :own_files },
+    extent: if is_leaf(place, changes[place], root) { :whole } else { :own_files },
   })
 }
 
@@ -88,13 +90,15 @@ fn add_up(tree: Places, growth: [Int]) -> List<Change> {
 }
 
 // If nothing changed below a folder, its plain name says as much as "files directly in" does.
-fn is_leaf(place: Size, change: Change) -> Bool { place != top and not change.has_change_below }
+fn is_leaf(place: Size, change: Change, root: Size) -> Bool {
+  place != root and not change.has_change_below
+}
 
-fn worth(pick: Pick, own: Int, change: Change) -> Int {
+fn worth(pick: Pick, own: Int, change: Change, root: Size) -> Int {
   match pick.extent {
-    :own_files => if is_leaf(pick.place, change) { 0 } else { own.abs() }
-    :whole if is_leaf(pick.place, change) => own.abs()
-    :whole if pick.place == top => 0  // That would only repeat the total.
+    :own_files => if is_leaf(pick.place, change, root) { 0 } else { own.abs() }
+    :whole if is_leaf(pick.place, change, root) => own.abs()
+    :whole if pick.place == root => 0  // That would only repeat the total.
     :whole => change.net.abs() - max(own.abs(), change.largest_subfolder) / 2
   }
 }
