@@ -30,6 +30,13 @@ pub fn Places.child(edit self, parent: Size, name: Text) -> Size {
   @all.size - 1
 }
 
+// Returns the place at the end of those names, if there is one.
+pub fn Places.find(self, names: [Text]) -> Size? {
+  var at: Size = top
+  for name in names { at = try @by_name.get((at, name)) }
+  at
+}
+
 pub spec fn Places.is_within(self, inner: Int, outer: Int) -> Bool {
   decreases max(inner, 0)
   claim if result { outer <= inner }
@@ -99,6 +106,7 @@ test "a path has one number" {
   inner = places.child(a, "a")
   expect a != inner and places.child(top, "a") == a and places.child(a, "a") == inner
   expect places.names_to(inner).join("/") == "a/a" and places.names_to(top).is_empty()
+  expect places.find(["a", "a"]) == inner and places.find(["a", "b"]) is none
 }
 
 test "two places meet at their common ancestor" {

@@ -23,8 +23,33 @@ pub fn escaped(name: Str) -> Text {
   shown
 }
 
+// Undoes `escaped`. It's none if a backslash starts no escape.
+pub fn unescaped(shown: Str) -> Text? {
+  bytes = system.raw_name_bytes(shown)
+  var name = List<u8>(), at = 0
+  while at < bytes.size {
+    (byte, length) = match bytes[at..] {
+      ['\\', '\\', ..] => (bytes[at], 2)
+      ['\\', 'x', _, _, ..] => (u8(try bytes[at + 2..at + 4].parse_digits(16)), 4)
+      ['\\', ..] => return none
+      else => (bytes[at], 1)
+    }
+
+    name.push(byte)
+    at += length
+  }
+
+  system.decode_file_name(name)
+}
+
 pub fn size(bytes: Int) -> Text { printf.format_size(bytes, :binary) }
 
 expect path([]) == "./" and path(["var", "café"]) == "var/café/"
 expect escaped("a\nb\\") == `a\x0ab\\`
 expect escaped(system.decode_file_name([0x1b, 0xff])) == `\x1b\xff`
+expect [`\`, `a\b`, `\x1`, `\xzz`, `\x+1`].all(shown => unescaped(shown) is none)
+
+test "any name can be read back as it's shown" (bytes: List<u8>, text: Text) {
+  name = system.decode_file_name(concat([bytes, each("", `\`, `\x41`, "\u{202e}"), text]))
+  expect unescaped(escaped(name)) == name
+}
