@@ -49,6 +49,23 @@ pub fn find(pairs: [Pair], aligned: Alignment, max_lines: Size) -> List<Move> {
   })
 }
 
+// Returns the pairs that moved into, out of or within a folder. What left it counts even if the
+// folder had another name then.
+pub fn to_or_from(folder: Size, pairs: [Pair], aligned: Alignment) -> List<Pair> {
+  var earlier_places: List<Size> = [folder]
+  for at, place in aligned.before.counterpart {
+    if place == folder { earlier_places.push(aligned.before.place[at]) }
+  }
+
+  was_inside = aligned.places.mark_within(earlier_places)
+  is_inside = aligned.places.mark_within([folder])
+  pairs.filter(pair => {
+    pair is :both(was, now)
+      and route_of(was, now, aligned) is some(route)
+      and (was_inside[route.from] or is_inside[route.to])
+  })
+}
+
 // Counts the items that would be moves, if there were birth times to show that they're the same.
 // An empty one makes no difference.
 pub fn count_doubtful(pairs: [Pair], aligned: Alignment) -> Int {

@@ -67,6 +67,16 @@ pub proof fn paths_nest(tree: Places, inner: Int, outer: Int) {
   if inner > top { paths_nest(tree, tree.all[inner].parent, outer) }
 }
 
+// Says of each place whether it's one of `roots`, or below one.
+pub fn Places.mark_within(self, roots: [Size]) -> List<Bool> {
+  var marks = List<Bool>()
+  for at, place in @all {
+    marks.push(roots.has(at) or (at != top and marks[place.parent]))
+  }
+
+  marks
+}
+
 // Returns the innermost place that holds both.
 pub fn Places.common_ancestor(self, a: Size, b: Size) -> Size {
   var (low, high) = (min(a, b), max(a, b))

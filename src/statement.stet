@@ -19,8 +19,8 @@ pub type Presence = in_both | new | gone
 // A folder that grew or shrank.
 pub data Change { names: List<Text>, extent: Extent, presence: Presence, bytes: Int }
 
-// A folder that only one of the surveys could see into.
-pub data BlindSpot { names: List<Text>, obstacle: Obstacle, bytes: Int }
+// A folder that only one of the surveys could see into. `folder` is its position in that one.
+pub data BlindSpot { folder: Size, names: List<Text>, obstacle: Obstacle, bytes: Int }
 
 // Each list of sizes has its largest entry first.
 pub data Statement {
@@ -171,7 +171,7 @@ pub fn compare(before: Survey, after: Survey, max_lines: Size) -> Statement {
   }
 }
 
-fn lost_spots(
+pub fn lost_spots(
   before: Survey,
   covers: [Cover?],
   amounts: [Int],
@@ -186,7 +186,7 @@ fn lost_spots(
   blind_spots(before, covers, amounts, tree, cover => cover.place)
 }
 
-fn revealed_spots(
+pub fn revealed_spots(
   after: Survey,
   covers: [Cover?],
   amounts: [Int],
@@ -231,6 +231,7 @@ fn blind_spots(
 
     cover = covers[at] else panic("bytes are only booked to a cover's folder")
     spots.push(BlindSpot {
+      folder: at,
       names: tree.names_to(place_for(cover)),
       obstacle: cover.obstacle,
       bytes,
@@ -241,7 +242,7 @@ fn blind_spots(
   spots
 }
 
-fn changes_for(shares: [Share], aligned: Alignment) -> List<Change> {
+pub fn changes_for(shares: [Share], aligned: Alignment) -> List<Change> {
   proved require blame.are_apart(shares, aligned.places)
   claim result.sum(change => change.bytes) == shares.sum(share => share.bytes)
   claim result.size == shares.size

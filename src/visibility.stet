@@ -117,7 +117,10 @@ fn covers_for(seen: Survey, side: Side, obstacles: Map<Size, Obstacle>) -> List<
 }
 
 // An item that's missing may still be there if any one of its links is hidden.
-pub fn cover_of(item: Item, covers: [Cover?]) -> Cover? {
-  if covers[item.folder] is some(cover) { return cover }
-  covers[try item.other_folders.first_where(folder => covers[folder] is not none)]
+pub fn cover_of(item: Item, covers: [Cover?]) -> Cover? { covers[try hidden_link(item, covers)] }
+
+// Returns the first hidden folder that the item has a link in.
+pub fn hidden_link(item: Item, covers: [Cover?]) -> Size? {
+  if covers[item.folder] is not none { return item.folder }
+  try item.other_folders.first_where(folder => covers[folder] is not none)
 }

@@ -1,0 +1,201 @@
+import ./samples { tree }
+import ./statement { Change }
+import ./wording
+import ./worlds { Seed, View, is_within, true_growth, true_moves, with_drawn_trees }
+
+fn look(before: Survey, after: Survey, written: Str, max_lines: Size = 5) -> Inside {
+  compare(before, after, written, max_lines) else panic("there's no folder {written}")
+}
+
+fn summary(written: Str, before: Str, after: Str) -> Text {
+  found = look(tree(before), tree(after), written).statement
+  expect found.remainder == 0
+  lines = found.changes.map(change => "{wording.path(change.names)} {change.bytes}")
+    + found.lost.map(spot => "lost {wording.path(spot.names)} {spot.bytes}")
+    + found.revealed.map(spot => "revealed {wording.path(spot.names)} {spot.bytes}")
+    + found.moves.map(move => "{wording.path(move.from)} -> {wording.path(move.to)} {move.bytes}")
+  lines.join(", ")
+}
+
+test "a change that's small for the tree gets a line inside its folder" {
+  expect summary("a", "a/", "a/x/f 7, a/y/f 2, ab/f 90000") == "a/x/ 7, a/y/ 2"
+}
+
+test "the folder is never named as a whole" {
+  changes = look(tree("a/"), tree("a/f 7"), "a").statement.changes
+  expect changes == [Change { names: ["a"], extent: :own_files, presence: :in_both, bytes: 7 }]
+}
+
+test "a renamed folder's changes are under its new name" {
+  (before, after) = ("a/ #1, a/f #2 10, a/x/f 5", "b/ #1, b/f #2 10")
+  expect summary("b", before, after) == "b/x/ -5, a/ -> b/ 10"
+  expect summary("b/x", before, after) == "b/x/ -5"
+  expect summary("a", before, after) == "a/ -> b/ 10"
+}
+
+test "a move in or out is no growth, and other moves are left out" {
+  (before, after) = ("a/f #1 30, b/g #2 20, b/h #3 10", "b/f #1 31, a/g #2 22, c/h #3 10")
+  expect summary("a", before, after) == "a/ 2, a/ -> b/ 30, b/ -> a/ 20"
+}
+
+test "just the folder's part of a larger move is counted" {
+  before = "a/ #1, a/f #2 10, a/x/f #3 5"
+  expect summary(each("a/x", "b/x"), before, before.replace("a/", "b/")) == "a/x/ -> b/x/ 5"
+}
+
+test "what left a folder before it was renamed was in it, but not in its new parent" {
+  (before, after) = ("a/ #1, a/x/ #2, a/x/f #3 10", "p/b/ #1, c/x/ #2, c/x/f #3 10")
+  expect summary("p/b", before, after) == "a/x/ -> c/x/ 10, a/ -> p/b/ 0"
+  expect summary("p", before, after) == "a/ -> p/b/ 0"
+}
+
+test "an obstacle above the folder counts only what's in the folder" {
+  (open, shut) = ("a/f 1, a/x/f 20, a/x/y/f 300, a/e/, b/f 4000", "a/ denied, b/ denied")
+  expect summary("a", open, shut) == "lost a/ -321"
+  expect summary("a/x", open, shut) == "lost a/ -320"
+  expect summary("a/e", open, shut) == "lost a/ 0"
+  expect summary("a/x", shut, open) == "revealed a/ 320"
+  expect summary("a/e", "a/ read_error, a/f 1, a/e/ #1", "a/ read_error, a/e/ #1") == "lost a/ 0"
+}
+
+test "what's lost from a renamed folder is on the side of its obstacle" {
+  before = "a/ #1, a/x/f 10"
+  expect summary("b/x", before, "b/ #1 denied") == "lost b/ -10"
+  expect summary("a/x", before, "b/ #1 denied") == ""
+  expect summary("a/x", before, "b/ #1, a/ #2 denied") == "lost a/ -10"
+  expect summary("b/x", before, "b/ #1, a/ #2 denied") == ""
+}
+
+test "a file with several links is lost where its first hidden one was" {
+  (open, shut) = ("a/f #1 10, b/x/f #1 10, b/y/f #1 10", "a/, b/ denied")
+  expect summary("a", open, shut) == "" and summary("b/y", open, shut) == "lost b/ 0"
+  expect summary("b/x", open, shut) == "lost b/ -10"
+  expect summary("b/x", shut, open) == "revealed b/ 10"
+}
+
+// What follows checks each folder of a drawn tree against the model in worlds.tests.
+
+fn paths_in(before: View, after: View) -> List<List<Text>> {
+  Set.of(
+    after.folders.map(folder => after.world.path(folder))
+      + before.folders.map(folder => before.world.path(folder))
+      + before.folders.map(folder => before.path_in(folder, after))
+  ).keys()
+}
+
+fn with_drawn_folders(seed: Seed, check: fn(View, View, Size, Inside)) {
+  with_drawn_trees(seed, (before, after, max_lines) => {
+    (was, now) = (before.survey(), after.survey())
+    for path in paths_in(before, after) {
+      found = look(was, now, wording.path(path), max_lines)
+      expect found.folder == path
+      check(before, after, max_lines, found)
+    }
+  })
+}
+
+test "inside the top, the statement is the usual one" (seed: Seed) {
+  with_drawn_trees(seed, (before, after, max_lines) => {
+    (was, now) = (before.survey(), after.survey())
+    found = look(was, now, ".", max_lines)
+    expect found.statement == statement.compare(was, now, max_lines)
+    expect found.unreadable_elsewhere == 0
+  })
+}
+
+test "the lines and the remainder share out the folder's growth, with none to spare" (seed: Seed) {
+  with_drawn_folders(seed, (before, after, max_lines, found) => {
+    var left = true_growth(before, after)
+    left.retain((path, _) => is_within(path, found.folder))
+    all_change = left.values().sum(bytes => bytes.abs())
+    for change in found.statement.changes {
+      expect is_within(change.names, found.folder)
+      covered = left.keys().filter(path => {
+        if change.extent is :whole { is_within(path, change.names) } else { path == change.names }
+      })
+
+      expect change.bytes == covered.sum(path => left[path])
+      for path in covered { _ = left.swap_remove(path) }
+    }
+
+    expect found.statement.remainder == left.values().sum()
+    expect found.statement.remainder_folders == left.values().count(bytes => bytes != 0)
+    expect found.statement.changes.size <= max_lines
+    expect found.statement.changes.size == max_lines
+      or 100 * left.values().sum(bytes => bytes.abs()) <= all_change
+  })
+}
+
+// Takes the whole tree's lines. `is_inside` takes a hidden folder, and the path of its line.
+fn expected_spots(
+  spots: [BlindSpot],
+  folder: [Text],
+  seen: View,
+  other: View,
+  is_inside: fn(Size, [Text]) -> Bool,
+) -> List<(List<Text>, Int)> {
+  kept = spots.filter(spot => is_within(spot.names, folder) or is_within(folder, spot.names))
+  kept.map(spot => {
+    if is_within(spot.names, folder) { return (copy spot.names, spot.bytes) }
+    bytes = seen.found_in.keys().sum(id => {
+      link = seen.found_in[id].first_where(at => seen.hidden_by(at, other) is not none)
+      counts = link is some(at)
+        and seen.twin(id, other) is none
+        and seen.hidden_by(at, other) == seen.folders[spot.folder]
+        and is_inside(at, spot.names)
+      if counts { seen.world.nodes[id].bytes } else { 0 }
+    })
+
+    (copy spot.names, bytes * spot.bytes.sign())
+  })
+}
+
+fn expect_spots(spots: [BlindSpot], expected: [(List<Text>, Int)]) {
+  expect spots.map(spot => (copy spot.names, spot.bytes)).sorted() == expected.sorted()
+  expect spots.map(spot => -spot.bytes.abs()).is_sorted()
+}
+
+test "obstacles keep their lines, and one above counts just the folder's contents" (seed: Seed) {
+  with_drawn_folders(seed, (before, after, max_lines, found) => {
+    whole = statement.compare(before.survey(), after.survey(), max_lines)
+    lost = expected_spots(whole.lost, found.folder, before, after, (at, line) => {
+      later = before.path_in(at, after)
+      is_within(if is_within(later, line) { later } else { before.world.path(at) }, found.folder)
+    })
+
+    revealed = expected_spots(whole.revealed, found.folder, after, before, (at, _) => {
+      is_within(after.world.path(at), found.folder)
+    })
+
+    expect_spots(found.statement.lost, lost)
+    expect_spots(found.statement.revealed, revealed)
+  })
+}
+
+test "just what was or is in the folder counts as moved" (seed: Seed) {
+  with_drawn_folders(seed, (before, after, _, found) => {
+    old_names = before.folders
+      .filter(folder => before.path_in(folder, after) == found.folder)
+      .map(folder => before.world.path(folder))
+    truth = true_moves(before, after).filter(move => {
+      is_within(move.to, found.folder)
+        or (old_names + [found.folder]).any(path => is_within(move.from, path))
+    })
+
+    expect found.statement.moves.sum(line => line.bytes) == truth.sum(move => move.bytes)
+    expect found.statement.moves.sum(line => line.files) == truth.sum(move => move.files)
+  })
+}
+
+test "each unreadable folder is lost from view, listed or counted as elsewhere" (seed: Seed) {
+  with_drawn_folders(seed, (before, after, max_lines, found) => {
+    is_near = Map.of(after.folders.filter(folder => after.is_unreadable(folder)), folder => {
+      path = after.world.path(folder)
+      (copy path, is_within(path, found.folder) or is_within(found.folder, path))
+    })
+
+    whole = statement.compare(before.survey(), after.survey(), max_lines)
+    expect found.statement.unreadable == whole.unreadable.filter(entry => is_near[entry.names])
+    expect found.unreadable_elsewhere == is_near.values().count(near => not near)
+  })
+}
