@@ -1,6 +1,7 @@
 import cli
 import io
 import system
+import ./inside
 import ./report
 import ./scan
 import ./statement
@@ -19,13 +20,14 @@ data SurveyOptions {
 }
 
 data CompareOptions {
-  lines: Lines = 5,  // how many changed folders to name at most, and how many moves
+  lines: Lines = 5,      // how many changed folders to name at most, and how many moves
+  folder: cli.AnyText?,  // look inside this folder, written as a statement prints it or in full
 }
 
 type Lines = Int where 1 <= it <= 100
 
 Command is cli.Cli
-CompareOptions is cli.Cli { lines as "-n --lines N" }
+CompareOptions is cli.Cli { lines as "-n --lines N", folder as "--in FOLDER" }
 SurveyOptions is cli.Cli { out as "-o --out FILE" }
 
 data Failure { message: Text }
@@ -67,16 +69,23 @@ fn load_survey(file: cli.File) -> Survey {
   }
 }
 
-fn print_comparison(before: Survey, after: Survey, max_lines: Lines) {
-  text = report.render(before, after, statement.compare(before, after, max_lines), max_lines)
-  io.with_stdout(add => add(text))
+fn comparison(before: Survey, after: Survey, options: CompareOptions) -> Text {
+  max_lines = options.lines
+  written = options.folder?.text()
+    else return report.render(before, after, statement.compare(before, after, max_lines), max_lines)
+
+  found = inside.compare(before, after, written, max_lines)
+    else fail Failure { message: "\"{written}\": neither survey has that folder" }
+
+  report.render_inside(before, after, found, max_lines)
 }
 
 fn run(command: Command) -> u8 {
   match command {
     :survey(folder, options) => save_survey(folder.path(), options.out.path())
     :compare(before, after, options) => {
-      print_comparison(load_survey(before), load_survey(after), options.lines)
+      text = comparison(load_survey(before), load_survey(after), options)
+      io.with_stdout(add => add(text))
       0
     }
   }

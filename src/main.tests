@@ -120,6 +120,52 @@ test "up to 100 lines can be asked for" with scenarios {
   })
 }
 
+// Two trees are surveyed, so that every file in one is new to the other.
+fn survey_monday_and_friday() {
+  for path in ["home/ann/a", "home/bo/a", "var/a"] {
+    write_file("mon/{path}", "x")
+    write_file("fri/{path}", "x")
+  }
+
+  write_file("mon/old/a", "x")
+  write_file("fri/home/ann/dl/b", "x")
+  expect run_command("survey mon -o mon.survey").exit_code == 0
+  expect run_command("survey fri -o fri.survey").exit_code == 0
+}
+
+test "a folder is looked inside" with scenarios {
+  with_tool(() => {
+    survey_monday_and_friday()
+    home = statement_for("mon.survey fri.survey --in home --lines 1")
+    expect home == """
+      Inside  home/
+
+      Grew          +4.5 KiB  +4,608  home/ann/dl/ (new)
+      Remainder          0 B       0
+      Total inside  +4.5 KiB  +4,608
+      Elsewhere     -4.5 KiB  -4,608
+      Total change       0 B       0
+
+      Note: The surveys are of different folders.
+
+      """
+    expect statement_for("mon.survey fri.survey --in {io.real_path("fri/home")}") == home
+    expect statement_for("mon.survey fri.survey --in old/")
+      .contains("-4,608  files directly in old/ (gone)\n")
+    expect statement_for("mon.survey fri.survey --in .").starts_with("Inside  ./\n")
+  })
+}
+
+test "a folder that neither survey has is refused" with scenarios {
+  with_tool(() => {
+    survey_monday_and_friday()
+    for written in ["home/an", "var/a", "/home/ann", "{io.real_path("mon/home")}", "-x"] {
+      expect run_command("compare mon.survey fri.survey --in {written}")
+        == failure("\"{written}\": neither survey has that folder")
+    }
+  })
+}
+
 test "a survey that can't be saved says why in one line" with scenarios {
   with_tool(() => {
     expect run_command("survey t -o nowhere/s") == failure(`"nowhere/s": no such file or folder`)

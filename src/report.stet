@@ -1,6 +1,7 @@
 // A statement as text. Sizes are exact as well as rounded, so that a reader can add them up.
 import time
 import unicode
+import ./inside { Inside }
 import ./moves { Move }
 import ./statement { BlindSpot, Change, Statement }
 import ./survey { Heading, Obstacle, Survey }
@@ -10,27 +11,55 @@ import ./wording
 type Row = List<Text>
 
 pub fn render(before: Survey, after: Survey, found: Statement, max_lines: Size) -> Text {
-  surveys = [survey_row("Before", before), survey_row("After", after)]
-  var text = unicode.format_table(surveys, [:left, :left, :right])
-  text.add("\n")
+  total = after.total_bytes() - before.total_bytes()
+  rows = statement_rows(found, [("Total change", total)], max_lines)
+  unreadable_list = unreadable_lines(found.unreadable, max_lines)
+  layout(before, after, [figures(rows)], notes(before, after, unreadable_list) + doubt_notes(found))
+}
 
+pub fn render_inside(before: Survey, after: Survey, found: Inside, max_lines: Size) -> Text {
+  total = after.total_bytes() - before.total_bytes()
+  totals = [
+    ("Total inside", found.total_bytes()),
+    ("Elsewhere", total - found.total_bytes()),
+    ("Total change", total),
+  ]
+  rows = statement_rows(found.statement, totals, max_lines)
+
+  var unreadable_list = unreadable_lines(found.statement.unreadable, max_lines)
+  if found.unreadable_elsewhere > 0 {
+    unreadable_list.push("and {found.unreadable_elsewhere.with_commas()} elsewhere")
+  }
+
+  layout(
+    before,
+    after,
+    ["Inside  {wording.path(found.folder)}\n", figures(rows)],
+    notes(before, after, unreadable_list) + doubt_notes(found.statement),
+  )
+}
+
+// Puts the heading first and the notes last, with a blank line between each two parts.
+fn layout(before: Survey, after: Survey, parts: [Text], all_notes: [Text]) -> Text {
+  surveys = [survey_row("Before", before), survey_row("After", after)]
+  heading = unicode.format_table(surveys, [:left, :left, :right])
+  ([heading] + parts + all_notes.map(note => "Note: {note}\n")).join("\n")
+}
+
+fn figures(rows: [Row]) -> Text { unicode.format_table(rows, [:left, :right, :right]) }
+
+// Each of the totals has a title and its bytes.
+fn statement_rows(found: Statement, totals: [(Str, Int)], max_lines: Size) -> List<Row> {
   var rows = List<Row>()
   add_section(edit rows, "Grew", found.changes.filter(change => change.bytes >= 0).map(change_row))
   add_section(edit rows, "Shrank", found.changes.filter(change => change.bytes < 0).map(change_row))
   add_section(edit rows, "Lost from view", blind_spot_rows(found.lost, "now", max_lines))
   add_section(edit rows, "Came into view", blind_spot_rows(found.revealed, "before", max_lines))
   add_section(edit rows, "Remainder", [remainder_row(found)])
-  add_section(edit rows, "Total change", [
-    signed_row(after.total_bytes() - before.total_bytes(), ""),
-  ])
+  for (title, bytes) in totals { add_section(edit rows, title, [signed_row(bytes, "")]) }
   if not found.moves.is_empty() { rows.push([]) }
   add_section(edit rows, "Moved", move_rows(found.moves, max_lines))
-  text.add(unicode.format_table(rows, [:left, :right, :right]))
-
-  unreadable_list = unreadable_lines(found.unreadable, max_lines)
-  for note in notes(before, after, unreadable_list) { text.add("\nNote: {note}\n") }
-  if found.doubtful_moves > 0 { text.add("\nNote: {doubt_note(found.doubtful_moves)}\n") }
-  text
+  rows
 }
 
 fn survey_row(label: Str, seen: Survey) -> Row {
@@ -133,11 +162,13 @@ fn remainder_row(found: Statement) -> Row {
   signed_row(found.remainder, if found.remainder_folders == 0 { "" } else { "in {folders}" })
 }
 
-fn doubt_note(count: Int) -> Text {
-  """
-    {count.with_noun("file or folder", "files or folders")} with no birth time may have been moved and modified.
+fn doubt_notes(found: Statement) -> List<Text> {
+  if found.doubtful_moves == 0 { return [] }
+  note = """
+    {found.doubtful_moves.with_noun("file or folder", "files or folders")} with no birth time may have been moved and modified.
     That looks like shrinkage in one folder and growth in another.
     """
+  [note]
 }
 
 fn notes(before: Survey, after: Survey, unreadable_list: [Text]) -> List<Text> {

@@ -1,5 +1,6 @@
 import system
 import ./samples { heading, tree }
+import ./worlds { Seed, with_drawn_trees }
 
 fn report_for(before: Survey, after: Survey, max_lines: Size = 5) -> Text {
   render(before, after, statement.compare(before, after, max_lines), max_lines)
@@ -196,6 +197,57 @@ test "a long list of unreadable folders is cut, if that saves a line" {
   expect listed("a/ denied", after, 3) == "b/ now, c/ now, d/ now, a/ still"
 }
 
+// Returns what's below the heading.
+fn inside_report(written: Str, before: Survey, after: Survey, max_lines: Size = 5) -> Text {
+  found = inside.compare(before, after, written, max_lines) else panic("there's no {written}")
+  render_inside(before, after, found, max_lines).cut_text("\n\n").1 else ""
+}
+
+test "inside a folder, the rest of the tree is one line, and the notes stay" {
+  before = tree("a/p/f 3000, a/m/f #1 50, b/q/f 100, c/ denied, a/s/ denied, d/f #2 @none 1")
+  after =
+    tree("a/p/ denied, a/n/f 20, b/f #1 50, b/q/ denied, c/ denied, a/s/ denied, e/f #2 @none 2")
+  expect inside_report("a", before, after) == """
+    Inside  a/
+
+    Grew               +20 B     +20  a/n/ (new)
+    Lost from view  -2.9 KiB  -3,000  a/p/ (now: permission denied)
+    Remainder            0 B       0
+    Total inside    -2.9 KiB  -2,980
+    Elsewhere          -99 B     -99
+    Total change    -3.0 KiB  -3,079
+
+    Moved               50 B      50  a/m/ -> b/ (1 file)
+
+    Note: Unreadable folders: 2 before, 4 after. What changed in them is unknown,
+    and a move into or out of one looks like shrinkage or growth.
+      a/s/ (still: permission denied)
+      and 2 elsewhere
+
+    Note: 1 file or folder with no birth time may have been moved and modified.
+    That looks like shrinkage in one folder and growth in another.
+
+    """
+}
+
+test "the line for the rest of the tree is printed even if it's zero" {
+  expect inside_report(".", tree(""), tree("")) == """
+    Inside  ./
+
+    Remainder     0 B  0
+    Total inside  0 B  0
+    Elsewhere     0 B  0
+    Total change  0 B  0
+
+    """
+}
+
+test "the count of unreadable folders elsewhere comes after that of the rest inside" {
+  seen = tree("./ read_error, a/ #1, a/x/ denied, a/y/ denied, ab/ denied")
+  expect inside_report("a", seen, seen, 1)
+    .ends_with("growth.\n  ./ (still: read error)\n  and 2 more\n  and 1 elsewhere\n")
+}
+
 // Adds up the exact figures under each title, as a reader would.
 fn printed_sums(report: Str) -> Map<Text, Int> {
   var sums = Map<Text, Int>(), title = ""
@@ -249,4 +301,19 @@ test "the printed figures add up, however few lines there are" (week: Week, max_
   expect (sums.get("Came into view") else 0) == revealed
   expect sums.get("Total change") == growth + lost + revealed
   expect (sums.get("Moved") else 0) == week.moved.sum(bytes => Int(bytes))
+}
+
+test "inside a folder, the printed figures add up to both totals" (seed: Seed) {
+  with_drawn_trees(seed, (before, after, max_lines) => {
+    (was, now) = (before.survey(), after.survey())
+    for folder in after.folders {
+      written = wording.path(after.world.path(folder))
+      found = inside.compare(was, now, written, max_lines) else panic("the later survey has it")
+      sums = printed_sums(render_inside(was, now, found, max_lines))
+      above = ["Grew", "Shrank", "Lost from view", "Came into view", "Remainder"]
+      expect above.sum(title => sums.get(title) else 0) == sums["Total inside"]
+      expect sums["Total inside"] + sums["Elsewhere"] == sums["Total change"]
+      expect sums["Total change"] == now.total_bytes() - was.total_bytes()
+    }
+  })
 }
