@@ -1,6 +1,7 @@
 // Compares two surveys, and says where the space went inside one folder.
 import ./alignment
 import ./blame
+import ./large_files { FileLists }
 import ./ledger
 import ./lookup
 import ./moves
@@ -15,6 +16,7 @@ pub data Inside {
   folder: List<Text>,
   statement: Statement,       // of just that folder, though its paths start from the real top
   unreadable_elsewhere: Int,  // the unreadable folders that the statement leaves out
+  files: FileLists?,          // none if either survey has no file names
 }
 
 pub fn Inside.total_bytes(self) -> Int {
@@ -60,6 +62,7 @@ pub fn compare(before: Survey, after: Survey, written: Str, max_lines: Size) -> 
       unreadable: listed,
     },
     unreadable_elsewhere: not_lost.size - listed.size,
+    files: large_files.list(before, after, own_pairs, aligned, covers, max_lines),
   }
 }
 

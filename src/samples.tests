@@ -13,11 +13,13 @@ pub const heading = Heading {
 
 // Each entry is a path and some words about it, with commas between entries:
 // - `a/f #7 100` is a file with inode 7 and 100 bytes. Without a `#`, its path decides its inode.
+// - `a/f 3M` is a file of 3 MiB.
 // - `a/ #8` gives a folder an inode. Without one, a folder has no item.
 // - `a/ denied` gives a folder an obstacle.
 // - `@5` is a birth time, which is otherwise 0, and `@none` leaves it out.
 pub fn tree(entries: Str) -> Survey {
   var folders: List<Folder> = [Folder { parent: 0, name: "" }], items = List<Item>()
+  var file_names = Map<Item, Text>()
   for entry in entries.split(',') {
     words = entry.words().list()
     path = words.first() else continue
@@ -44,15 +46,20 @@ pub fn tree(entries: Str) -> Survey {
         item.born = born.to_int()
       } else if Obstacle.from_name(word) is some(obstacle) {
         folders[folder].obstacle = obstacle
+      } else if word.strip_suffix("M") is some(mib) {
+        item.bytes = number(mib) << 20
       } else {
         item.bytes = number(word)
       }
     }
 
+    if not is_folder { _ = file_names.get_or_insert(item, names[names.size - 1]) }
     if not is_folder or entry.contains("#") { items.push(item) }
   }
 
-  Survey.from_sightings(heading, folders, items) catch e { panic("a bad sample: {e}") }
+  var seen = Survey.from_sightings(heading, folders, items) catch e { panic("a bad sample: {e}") }
+  seen.name_files(file_names)
+  seen
 }
 
 fn number(word: Str) -> Int { word.to_int() else panic("a bad sample: {word}") }

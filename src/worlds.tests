@@ -149,6 +149,11 @@ pub fn World.path(self, folder: Size) -> List<Text> {
   @chain(folder)[1..].map(id => copy @nodes[id].name)
 }
 
+// Scales the sizes up, so that most files are large and some aren't.
+pub fn World.enlarged(self) -> World {
+  World { ..self, nodes: @nodes.map(node => Node { ..node, bytes: node.bytes * 4096 }) }
+}
+
 pub fn World.shows_birth(self, id: Size) -> Bool { @keeps_births and @nodes[id].shows_birth }
 
 // What a walk sees, in the order that it sees it.
@@ -189,7 +194,7 @@ pub fn View.survey(self) -> Survey {
     }
   })
 
-  var sightings = List<Item>()
+  var sightings = List<Item>(), file_names = Map<Item, Text>()
   for id, links in @found_in {
     node = @world.nodes[id]
     for folder in links {
@@ -201,10 +206,24 @@ pub fn View.survey(self) -> Survey {
         bytes: node.bytes,
         folder: @position(folder),
       })
+
+      if @file_name(id) is some(name) { file_names[sightings[sightings.size - 1]] = name }
     }
   }
 
-  Survey.from_sightings(heading, folders, sightings) catch e { panic("a bad world: {e}") }
+  var seen = Survey.from_sightings(heading, folders, sightings) catch e {
+    panic("a bad world: {e}")
+  }
+
+  seen.name_files(file_names)
+  seen
+}
+
+// A large file is named by its position in its first folder, so files often take each other's
+// names.
+pub fn View.file_name(self, id: Size) -> Text? {
+  if @world.nodes[id].bytes < 1 << 20 { return none }
+  "f{try @world.inside(@found_in[id][0], :file).find(id)}"
 }
 
 fn View.position(self, folder: Size) -> Size {
