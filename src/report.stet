@@ -2,6 +2,7 @@
 import time
 import unicode
 import ./inside { Inside }
+import ./large_files { FileChange }
 import ./moves { Move }
 import ./statement { BlindSpot, Change, Statement }
 import ./survey { Heading, Obstacle, Survey }
@@ -24,7 +25,12 @@ pub fn render_inside(before: Survey, after: Survey, found: Inside, max_lines: Si
     ("Elsewhere", total - found.total_bytes()),
     ("Total change", total),
   ]
-  rows = statement_rows(found.statement, totals, max_lines)
+  var rows = statement_rows(found.statement, totals, max_lines)
+  if found.files is some(files) and files.grew.size + files.shrank.size > 0 {
+    rows.push([])
+    add_section(edit rows, "Files grew", files.grew.map(file_row))
+    add_section(edit rows, "Files shrank", files.shrank.map(file_row))
+  }
 
   var unreadable_list = unreadable_lines(found.statement.unreadable, max_lines)
   if found.unreadable_elsewhere > 0 {
@@ -35,7 +41,9 @@ pub fn render_inside(before: Survey, after: Survey, found: Inside, max_lines: Si
     before,
     after,
     ["Inside  {wording.path(found.folder)}\n", figures(rows)],
-    notes(before, after, unreadable_list) + doubt_notes(found.statement),
+    naming_notes(before, after)
+      + notes(before, after, unreadable_list)
+      + doubt_notes(found.statement),
   )
 }
 
@@ -107,6 +115,18 @@ fn change_row(change: Change) -> Row {
   signed_row(change.bytes, "{extent}{wording.path(change.names)}{presence}")
 }
 
+fn file_row(file: FileChange) -> Row {
+  fate = match file.fate {
+    :resized => ""
+    :earlier_name => " (earlier name)"
+    :new => " (new)"
+    :gone => " (gone)"
+    :replaced => " (replaced)"
+  }
+
+  signed_row(file.bytes, "{wording.file_path(file.folder, file.name)}{fate}")
+}
+
 fn blind_spot_rows(spots: [BlindSpot], when: Str, max_lines: Size) -> List<Row> {
   shortened(
     spots,
@@ -160,6 +180,17 @@ fn shortened<T, R: Copy>(
 fn remainder_row(found: Statement) -> Row {
   folders = found.remainder_folders.with_noun("other folder", "other folders")
   signed_row(found.remainder, if found.remainder_folders == 0 { "" } else { "in {folders}" })
+}
+
+fn naming_notes(before: Survey, after: Survey) -> List<Text> {
+  subject = match (before.file_names is none, after.file_names is none) {
+    (false, false) => return []
+    (true, false) => "The first survey"
+    (false, true) => "The second survey"
+    (true, true) => "Each survey"
+  }
+
+  ["{subject} is from an older version and has no file names, so no files are listed."]
 }
 
 fn doubt_notes(found: Statement) -> List<Text> {

@@ -248,6 +248,63 @@ test "the count of unreadable folders elsewhere comes after that of the rest ins
     .ends_with("growth.\n  ./ (still: read error)\n  and 2 more\n  and 1 elsewhere\n")
 }
 
+test "the ticket's download is found" {
+  var before = "var/f 20M", after = "var/, home/u7/dl/ #1 8192, home/u7/dl/iso 300M"
+  for i in 0..60 {
+    before.add(", home/u{i}/")
+    after.add(", home/u{i}/f 3M")
+  }
+
+  expect inside_report("home", tree(before), tree(after), 1) == """
+    Inside  home/
+
+    Grew          +300.0 MiB  +314,580,992  home/u7/dl/ (new)
+    Remainder     +180.0 MiB  +188,743,680  in 60 other folders
+    Total inside  +480.0 MiB  +503,324,672
+    Elsewhere      -20.0 MiB   -20,971,520
+    Total change  +460.0 MiB  +482,353,152
+
+    Files grew    +300.0 MiB  +314,572,800  home/u7/dl/iso (new)
+
+    """
+}
+
+test "files come between the moves and the notes, with their names escaped" {
+  before = tree("dump #1 500M, log 1M, a/f #2 9M, old 2M, m/ mount_point")
+  after = tree("dump #3 510M, log 4M, b/g #2 10, b/\u{1b}\\ 1M, m/ mount_point")
+  expect inside_report(".", before, after).cut_text("\n\nMoved").1?.trim_start() == """
+    10 B           10  a/ -> b/ (1 file)
+
+    Files grew    +10.0 MiB  +10,485,760  dump (replaced)
+                   +3.0 MiB   +3,145,728  log
+                   +1.0 MiB   +1,048,576  b/\\x1b\\\\ (new)
+    Files shrank   -9.0 MiB   -9,437,174  b/f (earlier name)
+                   -2.0 MiB   -2,097,152  old (gone)
+
+    Note: Mount points: 1 before, 1 after. What they cover is unknown,
+    and a move to or from under one looks like shrinkage or growth.
+
+    """
+  expect not report_for(before, after).contains("Files")
+}
+
+fn without_names(seen: Survey) -> Survey {
+  Survey(seen.heading, seen.folders, seen.items) catch _ { panic("it was a survey") }
+}
+
+test "a note takes the place of the files if a survey has no names" {
+  (was, now) = (tree("a/f 5M"), tree("a/g 7M"))
+  (before, after, subject) = each(
+    (without_names(was), copy now, "The first survey"),
+    (copy was, without_names(now), "The second survey"),
+    (without_names(was), without_names(now), "Each survey"),
+  )
+  expect inside_report("a", before, after)
+    == inside_report("a", was, now).cut_text("Files grew").0
+      + "Note: {subject} is from an older version and has no file names, so no files are listed.\n"
+  expect report_for(before, after) == report_for(was, now)
+}
+
 // Adds up the exact figures under each title, as a reader would.
 fn printed_sums(report: Str) -> Map<Text, Int> {
   var sums = Map<Text, Int>(), title = ""

@@ -7,6 +7,8 @@ pub fn path(names: [Text]) -> Text {
   if names.is_empty() { "./" } else { "{escaped(names.join("/"))}/" }
 }
 
+pub fn file_path(folder: [Text], name: Text) -> Text { escaped((folder + [name]).join("/")) }
+
 // Anyone can name a folder, so a name mustn't be able to forge a line or drive the terminal.
 pub fn escaped(name: Str) -> Text {
   var shown = ""

@@ -38,9 +38,9 @@ def survey(name, exit_code=0, top="t"):
     time.sleep(0.02)  # Files that are made after this get a later birth time.
 
 
-def compare(before, after):
+def compare(before, after, *options):
     """Returns each section's lines as {subject: bytes}, having checked that they add up."""
-    text = run("compare", before, after)
+    text = run("compare", before, after, *options)
     print(text[:2000])
     sections = {}
     for line in text.split("\n")[3:]:
@@ -48,7 +48,10 @@ def compare(before, after):
         if row:
             section = sections.setdefault(row[1], {}) if row[1] else section
             section[row[3]] = int(row[2].replace(",", ""))
-    sums = {title: sum(lines.values()) for title, lines in sections.items() if title != "Moved"}
+    apart = ["Moved", "Files grew", "Files shrank"]
+    sums = {title: sum(lines.values()) for title, lines in sections.items() if title not in apart}
+    if "--in" in options:
+        assert sums.pop("Total inside") == sums["Total change"] - sums["Elsewhere"]
     assert sums.pop("Total change") == sum(sums.values())
     return sections
 
@@ -73,6 +76,60 @@ def test_a_week_of_changes():
     assert found["Shrank"] == {"tmp/build/ (gone)": -build}
     assert found["Moved"] == {"home/downloads/films/ -> home/videos/films/ (1 file)": films}
     assert found["Total change"] == {"": du("t") - total_before}
+
+
+def test_looking_inside_a_folder():
+    write("t/home/db/dump", 5 * MIB)
+    write("t/home/log", MIB)
+    write("t/home/cut", 3 * MIB)
+    write("t/home/old", 2 * MIB)
+    write("t/home/film", 4 * MIB)
+    write("t/var/cache", MIB)
+    survey("mon")
+    total_before, home_before = du("t"), du("t/home")
+
+    os.remove("t/home/db/dump")
+    write("t/home/db/dump", 7 * MIB)
+    write("t/home/log", 4 * MIB)
+    os.rename("t/home/log", "t/home/db/log.1")
+    os.truncate("t/home/cut", 0)
+    os.rename("t/home/cut", "t/home/short")
+    os.remove("t/home/old")
+    os.rename("t/home/film", "t/var/film")
+    os.remove("t/var/cache")
+    write("t/home/dl/iso", 6 * MIB)
+    os.link("t/home/dl/iso", "t/home/dl/Iso")
+    os.link("t/home/dl/iso", "t/var/a")
+    with open("t/home/sparse", "wb") as file:
+        file.truncate(1000 * MIB)
+    survey("fri")
+
+    found = compare("mon", "fri", "--in", "home")
+    assert found["Total inside"] == {"": du("t/home") - home_before + 4 * MIB}
+    assert found["Total change"] == {"": du("t") - total_before}
+    assert found["Moved"]["home/ -> var/ (1 file)"] == 4 * MIB
+    assert list(found["Files grew"].items()) == [
+        ("home/dl/Iso (new)", 6 * MIB),
+        ("home/db/log.1", 3 * MIB),
+        ("home/db/dump (replaced)", 2 * MIB),
+    ]
+    assert found["Files shrank"] == {"home/cut (earlier name)": -3 * MIB, "home/old (gone)": -2 * MIB}
+    assert "Files grew" not in compare("mon", "fri", "--in", os.path.realpath("t/var"))
+    with open("fri", "rb") as saved:
+        assert b"sparse" not in saved.read()
+
+
+def test_looking_inside_a_folder_with_an_odd_name():
+    os.mkdir(b"\xfe")
+    survey("mon", top=b"\xfe")
+    write(b"\xfe/-a\n\xff\\/b\t\xfd", MIB)
+    survey("fri", top=b"\xfe")
+    printed = r"-a\x0a\xff\\/"
+    for written in [printed, os.path.realpath(b"\xfe/-a\n\xff\\")]:
+        found = compare("mon", "fri", "--in", written)
+        assert found["Files grew"] == {printed + r"b\x09\xfd (new)": MIB}
+    done = subprocess.run(PROGRAM + ["compare", "mon", "fri", "--in", "a\nb"], capture_output=True)
+    assert done.returncode == 1 and done.stdout == b"" and done.stderr.count(b"\n") == 1, done
 
 
 def test_a_reused_inode_is_not_a_move():
