@@ -17,6 +17,9 @@ pub data FileLists { grew: List<FileChange>, shrank: List<FileChange> }
 // The same as a FileChange, before its folder's path is spelled out.
 data Entry { place: Size, name: Text, fate: Fate, bytes: Int }
 
+// In a deep tree, the paths of all the files would take gigabytes.
+const paths_at_a_time = 200
+
 // It's none if either survey has no file names.
 pub fn list(
   before: Survey,
@@ -110,15 +113,19 @@ fn entry_for(
 }
 
 fn largest(entries: [Entry], tree: Places, max_lines: Size) -> List<FileChange> {
-  var files = entries.map(entry => FileChange {
-    folder: tree.names_to(entry.place),
-    name: entry.name,
-    fate: entry.fate,
-    bytes: entry.bytes,
-  })
+  var files = List<FileChange>()
+  for batch in entries.chunks(paths_at_a_time) {
+    files += batch.map(entry => FileChange {
+      folder: tree.names_to(entry.place),
+      name: entry.name,
+      fate: entry.fate,
+      bytes: entry.bytes,
+    })
 
-  files.sort_by(file => (-file.bytes.abs(), path_bytes(file)))
-  files.truncate(max_lines)
+    files.sort_by(file => (-file.bytes.abs(), path_bytes(file)))
+    files.truncate(max_lines)
+  }
+
   files
 }
 

@@ -88,6 +88,11 @@ test "each list has its own lines, and ties are in byte order" {
   expect listed("", "{high} 1M, é 1M, {low} 1M", max_lines: 2) == `\x80 1 new, é 1 new`
 }
 
+test "the largest are found among many files" {
+  after = List.filled_by(500, i => "f{i} #{i} {if i % 240 == 5 { 2 } else { 1 }}M").join(",")
+  expect listed("", after, max_lines: 4) == "f245 2 new, f485 2 new, f5 2 new, f0 1 new"
+}
+
 // What follows works out the lists from the model in worlds.tests, by the ticket's words.
 
 fn true_files(before: View, after: View) -> List<FileChange> {
