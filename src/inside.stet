@@ -1,11 +1,17 @@
 // Compares two surveys, and says where the space went inside one folder.
+part proofs/inside
+
 import ./alignment
 import ./blame
+import ./choice { Extent }
+import ./harm
 import ./large_files { FileLists }
 import ./ledger
 import ./lookup
 import ./moves
 import ./pairing
+import ./places { Places }
+import ./rules
 import ./scope
 import ./statement { BlindSpot, Statement }
 import ./survey { Survey }
@@ -28,6 +34,39 @@ pub fn Inside.total_bytes(self) -> Int {
 
 // `written` is the folder's path as a person gave it. It's none if neither survey has that folder.
 pub fn compare(before: Survey, after: Survey, written: Str, max_lines: Size) -> Inside? {
+  // Growth, shrinkage and the remainder add up to the figure of a line for the whole folder.
+  claim if result is some(found) {
+    found.statement.changes.sum(change => change.bytes) + found.statement.remainder
+      == rules.growth(found.folder, :whole, before, after)
+  }
+
+  // A line in the folder has the figure that it would have in a statement of the whole tree.
+  claim if result is some(found) {
+    every change in found.statement.changes {
+      if found.folder.is_prefix_of(change.names) {
+        change.bytes == rules.growth(change.names, change.extent, before, after)
+      }
+    }
+  }
+
+  // Each file is listed for what it added or freed, which leaves out what moved or was hidden.
+  claim if result is some(found) and found.files is some(files) { files.are_true(before, after) }
+
+  // If things were only moved, hidden, added or enlarged, nothing shrinks, even if it left the
+  // folder.
+  claim if harm.is_all_kept(before, after) and result is some(found) {
+    found.statement.remainder >= 0
+      and (every change in found.statement.changes { change.bytes >= 0 })
+      and if found.files is some(files) { files.shrank.is_empty() }
+  }
+
+  // If they were only moved, uncovered, deleted or cut short, nothing grows, even if it came in.
+  claim if harm.is_all_kept(after, before) and result is some(found) {
+    found.statement.remainder <= 0
+      and (every change in found.statement.changes { change.bytes <= 0 })
+      and if found.files is some(files) { files.grew.is_empty() }
+  }
+
   pairs = pairing.pair_up(before, after)
   aligned = alignment.align(before, after, pairs)
   tree = aligned.places
@@ -40,10 +79,36 @@ pub fn compare(before: Survey, after: Survey, written: Str, max_lines: Size) -> 
   books = ledger.book(own_pairs, aligned, covers)
   blamed = blame.explain(tree, books.growth, max_lines, root)
 
+  prove is_part(books.growth, whole_books.growth, root, tree)
+  proof part_adds_up(books.growth, whole_books.growth, root, tree, tree.all.size)
+  proof ledger.growth_adds_up(
+    whole_books.growth, root, :whole, pairs, aligned, covers, before, after,
+  )
+  proof ledger.kept_pairs_do_no_harm(pairs, aligned, covers, before, after)
+  prove every share in blamed.shares {
+    if folder.is_prefix_of(tree.path(share.place)) {
+      share.bytes == rules.growth(tree.path(share.place), share.extent, before, after)
+    }
+  } by {
+    places.paths_nest(tree, share.place, root)
+    part_is_due(
+      books.growth, whole_books.growth, root, tree, share.place, share.extent, tree.all.size,
+    )
+    ledger.growth_adds_up(
+      whole_books.growth, share.place, share.extent, pairs, aligned, covers, before, after,
+    )
+  }
+
   all_lost = statement.lost_spots(before, covers.before, whole_books.lost, tree, proof_only(after))
   all_revealed =
     statement.revealed_spots(after, covers.after, whole_books.revealed, tree, proof_only(before))
   lost = narrowed(all_lost, folder, books.lost)
+
+  proof ledger.pairs_agree_on_sight(pairs, aligned, covers, before, after)
+  files = large_files.list(before, after, own_pairs, aligned, covers, max_lines)
+  if files is some(lists) {
+    proof large_files.kept_files_do_no_harm(lists, before, after)
+  }
 
   // These take in what's lost from view elsewhere, which has no line here.
   not_lost =
@@ -62,7 +127,7 @@ pub fn compare(before: Survey, after: Survey, written: Str, max_lines: Size) -> 
       unreadable: listed,
     },
     unreadable_elsewhere: not_lost.size - listed.size,
-    files: large_files.list(before, after, own_pairs, aligned, covers, max_lines),
+    files,
   }
 }
 

@@ -1,9 +1,14 @@
 // Lists the large files that grew or shrank the most.
+part proofs/large_files
+
 import system
 import ./alignment { Alignment }
+import ./harm
+import ./ledger
 import ./pairing { Pair }
 import ./places { Places }
-import ./survey { Survey, large_file_bytes }
+import ./rules
+import ./survey { Item, Survey, large_file_bytes }
 import ./visibility { Covers, cover_of }
 
 // A file has its `earlier_name` if it's now too small for the later survey to name.
@@ -13,6 +18,69 @@ pub data FileChange { folder: List<Text>, name: Text, fate: Fate, bytes: Int }
 
 // Each list has its largest change first.
 pub data FileLists { grew: List<FileChange>, shrank: List<FileChange> }
+
+// Each file changed by at least 1 MiB, the way that its list says.
+pub spec fn FileLists.are_true(self, before: Survey, after: Survey) -> Bool {
+  (every file in @grew { file.bytes >= 1 << 20 and file.is_true(before, after) })
+    and every file in @shrank { file.bytes <= -(1 << 20) and file.is_true(before, after) }
+}
+
+spec fn FileChange.is_true(self, before: Survey, after: Survey) -> Bool {
+  is_due(@folder, @name, @fate, @bytes, before, after)
+}
+
+// The surveys have such a file at that path, and the figure is what it added less what it freed.
+spec fn is_due(
+  folder: [Text],
+  name: Text,
+  fate: Fate,
+  bytes: Int,
+  before: Survey,
+  after: Survey,
+) -> Bool {
+  match fate {
+    :resized | :earlier_name | :new => any now in after.items {
+      is_later_file(now, folder, name, fate, before, after)
+        and bytes == rules.added_bytes(after, now, before)
+    }
+    :gone => any was in before.items {
+      is_gone_file(was, folder, name, before, after)
+        and bytes == -rules.freed_bytes(before, was, after)
+    }
+    :replaced => any now in after.items {
+      is_later_file(now, folder, name, :new, before, after) and any was in before.items {
+        is_gone_file(was, folder, name, before, after)
+          and bytes == rules.added_bytes(after, now, before) - rules.freed_bytes(before, was, after)
+      }
+    }
+  }
+}
+
+spec fn is_later_file(
+  now: Item,
+  folder: [Text],
+  name: Text,
+  fate: Fate,
+  before: Survey,
+  after: Survey,
+) -> Bool {
+  folder == rules.path(after, now.folder) and match rules.twin(after, now, before) {
+    none =>
+      fate is :new and after.name_of(now) == name and not rules.is_out_of_sight(after, now, before)
+    some(was) => if after.name_of(now) is some(later) {
+      fate is :resized and name == later
+    } else {
+      fate is :earlier_name and before.name_of(was) == name
+    }
+  }
+}
+
+spec fn is_gone_file(was: Item, folder: [Text], name: Text, before: Survey, after: Survey) -> Bool {
+  folder == rules.followed_path(before, was.folder, after)
+    and before.name_of(was) == name
+    and rules.twin(before, was, after) is none
+    and not rules.is_out_of_sight(before, was, after)
+}
 
 // The same as a FileChange, before its folder's path is spelled out.
 data Entry { place: Size, name: Text, fate: Fate, bytes: Int }
@@ -29,6 +97,9 @@ pub fn list(
   covers: Covers,
   max_lines: Size,
 ) -> FileLists? {
+  proved require are_prepared(pairs, aligned, covers, before, after)
+  claim if result is some(files) { files.are_true(before, after) }
+
   if before.file_names is none or after.file_names is none { return none }
 
   entries = entries_for(before, after, pairs, aligned, covers)
@@ -54,8 +125,14 @@ fn entries_for(
   aligned: Alignment,
   covers: Covers,
 ) -> List<Entry> {
+  proved require are_prepared(pairs, aligned, covers, before, after)
+  claim every entry in result { entry.is_true(aligned.places, before, after) }
+
   var entries = List<Entry>(), gone = Map<(Size, Text), Entry>()
   for pair in pairs {
+    invariant every done in entries { done.is_true(aligned.places, before, after) }
+    invariant lists_gone(gone, aligned.places, before, after)
+
     entry = entry_for(before, after, pair, aligned, covers) else continue
     :only_before(was) = pair else {
       entries.push(entry)
@@ -74,6 +151,9 @@ fn entries_for(
   }
 
   for edit entry in entries {
+    invariant every done in entries { done.is_true(aligned.places, before, after) }
+    invariant lists_gone(gone, aligned.places, before, after)
+
     if entry.fate is :new and gone.swap_remove((entry.place, entry.name)) is some(earlier) {
       entry.fate = :replaced
       entry.bytes += earlier.bytes
@@ -91,6 +171,13 @@ fn entry_for(
   aligned: Alignment,
   covers: Covers,
 ) -> Entry? {
+  proved require aligned.has_paths_of(before, after),
+    ledger.agrees_on_sight(pair, covers, before, after)
+  claim if result is some(entry) {
+    entry.is_true(aligned.places, before, after)
+      and (entry.fate is :gone) == (pair is :only_before(_))
+  }
+
   bytes = pair.change()
   if bytes == 0 { return none }
   match pair {
@@ -113,8 +200,16 @@ fn entry_for(
 }
 
 fn largest(entries: [Entry], tree: Places, max_lines: Size) -> List<FileChange> {
+  claim every file in result {
+    any entry in entries { describes(file, entry, tree) }
+  }
+
   var files = List<FileChange>()
   for batch in entries.chunks(paths_at_a_time) {
+    invariant every file in files {
+      any entry in entries { describes(file, entry, tree) }
+    }
+
     files += batch.map(entry => FileChange {
       folder: tree.names_to(entry.place),
       name: entry.name,

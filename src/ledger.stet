@@ -44,7 +44,7 @@ spec fn growth_place(pair: Pair, aligned: Alignment, covers: Covers) -> Size? {
   }
 }
 
-spec fn growth_at(place: Int, pair: Pair, aligned: Alignment, covers: Covers) -> Int {
+pub spec fn growth_at(place: Int, pair: Pair, aligned: Alignment, covers: Covers) -> Int {
   if growth_place(pair, aligned, covers) is some(own) and own == place { pair.change() } else { 0 }
 }
 

@@ -69,6 +69,11 @@ pub proof fn paths_nest(tree: Places, inner: Int, outer: Int) {
 
 // Says of each place whether it's one of `roots`, or below one.
 pub fn Places.mark_within(self, roots: [Size]) -> List<Bool> {
+  claim result.size == @all.size
+  claim every at, mark in result {
+    mark == any root in roots { @is_within(at, root) }
+  }
+
   var marks = List<Bool>()
   for at, place in @all {
     marks.push(roots.has(at) or (at != top and marks[place.parent]))

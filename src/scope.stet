@@ -1,5 +1,6 @@
 // Says which changes belong to one folder, along with all that's below it.
 import ./alignment { Alignment }
+import ./ledger { growth_at }
 import ./pairing { Pair }
 import ./visibility { Cover, Covers, hidden_link }
 
@@ -11,6 +12,16 @@ pub fn booked_within(
   aligned: Alignment,
   covers: Covers,
 ) -> List<Pair> {
+  claim every pair in result { pairs.has(pair) }
+  claim every place in 0..aligned.places.all.size {
+    result.sum(pair => growth_at(place, pair, aligned, covers))
+      == if aligned.places.is_within(place, folder) {
+        pairs.sum(pair => growth_at(place, pair, aligned, covers))
+      } else {
+        0
+      }
+  }
+
   is_inside = aligned.places.mark_within([folder])
   lost_places = List.filled_by(covers.before.size, at => lost_place(at, covers.before[at], aligned))
   pairs.filter(

@@ -14,7 +14,7 @@ pub spec fn is_prepared(
     and covers.mark_hidden(before, after, aligned.places)
 }
 
-spec fn agrees_on_sight(pair: Pair, covers: Covers, before: Survey, after: Survey) -> Bool {
+pub spec fn agrees_on_sight(pair: Pair, covers: Covers, before: Survey, after: Survey) -> Bool {
   pair.joins_twins(before, after) and match pair {
     :both(_, _) => true
     :only_before(was) => is_out_of_sight(pair, covers) == rules.is_out_of_sight(before, was, after)
@@ -22,7 +22,7 @@ spec fn agrees_on_sight(pair: Pair, covers: Covers, before: Survey, after: Surve
   }
 }
 
-proof fn pairs_agree_on_sight(
+pub proof fn pairs_agree_on_sight(
   pairs: [Pair],
   aligned: Alignment,
   covers: Covers,
