@@ -79,6 +79,7 @@ pub fn compare(before: Survey, after: Survey, written: Str, max_lines: Size) -> 
   books = ledger.book(own_pairs, aligned, covers)
   blamed = blame.explain(tree, books.growth, max_lines, root)
 
+  // The folder's books are a part of the whole tree's, so what's proved of those carries over.
   prove is_part(books.growth, whole_books.growth, root, tree)
   proof part_adds_up(books.growth, whole_books.growth, root, tree, tree.all.size)
   proof ledger.growth_adds_up(

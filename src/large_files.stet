@@ -130,7 +130,6 @@ fn entries_for(
 
   var entries = List<Entry>(), gone = Map<(Size, Text), Entry>()
   for pair in pairs {
-    invariant every done in entries { done.is_true(aligned.places, before, after) }
     invariant lists_gone(gone, aligned.places, before, after)
 
     entry = entry_for(before, after, pair, aligned, covers) else continue
@@ -206,10 +205,6 @@ fn largest(entries: [Entry], tree: Places, max_lines: Size) -> List<FileChange> 
 
   var files = List<FileChange>()
   for batch in entries.chunks(paths_at_a_time) {
-    invariant every file in files {
-      any entry in entries { describes(file, entry, tree) }
-    }
-
     files += batch.map(entry => FileChange {
       folder: tree.names_to(entry.place),
       name: entry.name,

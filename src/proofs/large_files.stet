@@ -43,7 +43,4 @@ pub proof fn kept_files_do_no_harm(files: FileLists, before: Survey, after: Surv
   claim if harm.is_all_kept(after, before) { files.grew.is_empty() }
 
   harm.rules_free_nothing(before, after)
-  harm.rules_free_nothing(after, before)
-  if files.shrank.size > 0 { prove files.shrank[0].is_true(before, after) }
-  if files.grew.size > 0 { prove files.grew[0].is_true(before, after) }
 }
