@@ -20,7 +20,7 @@ data SurveyOptions {
 }
 
 data CompareOptions {
-  lines: Lines = 5,      // how many changed folders to name at most, and how many moves
+  lines: Lines = 5,      // how many changed folders to name at most, and how many moves and files
   folder: cli.AnyText?,  // look inside this folder, written as a statement prints it or in full
 }
 

@@ -24,18 +24,18 @@ pub fn booked_within(
 
   is_inside = aligned.places.mark_within([folder])
   lost_places = List.filled_by(covers.before.size, at => lost_place(at, covers.before[at], aligned))
-  pairs.filter(
-    pair => is_inside[
-      match pair {
-        :both(_, now) => aligned.after.place[now.folder]
-        :only_after(now) => aligned.after.place[hidden_link(now, covers.after) else now.folder]
-        :only_before(was) => match hidden_link(was, covers.before) {
-          some(link) => lost_places[link]
-          none => aligned.before.counterpart[was.folder]
-        }
+  pairs.filter(pair => {
+    place = match pair {
+      :both(_, now) => aligned.after.place[now.folder]
+      :only_after(now) => aligned.after.place[hidden_link(now, covers.after) else now.folder]
+      :only_before(was) => match hidden_link(was, covers.before) {
+        some(link) => lost_places[link]
+        none => aligned.before.counterpart[was.folder]
       }
-    ]
-  )
+    }
+
+    is_inside[place]
+  })
 }
 
 // Where the files that are missing from an earlier folder count. If it's hidden, that has to be at
