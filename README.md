@@ -9,6 +9,7 @@ The disk was half full on Monday and is nearly full on Friday. `spacewent` saves
     spacewent survey data -o friday.survey
     spacewent compare monday.survey friday.survey
     spacewent compare monday.survey friday.survey --lines 10
+    spacewent compare monday.survey friday.survey --in home
 
 A statement looks like this:
 
@@ -38,15 +39,39 @@ A statement looks like this:
 
 A survey of a million files on tmpfs took 7 s and 180 MB of memory, and saved 10 MB. Comparing two took under a second. A survey isn't a snapshot, so it can miss what moves while it runs. It opens each file, without reading it, to learn its birth time, and that makes a file server give up any write lease on it, for which it waits up to 100 ms. The helper finds the birth time of a file that can't be opened, which takes about twice as long. Time grows with the square of the depth, so 5,000 levels take 3 to 8 s.
 
+## Looking inside a folder
+`--in FOLDER` explains just one folder, down to its large files. With `--in home --lines 1`, this follows the heading:
+
+    Inside  home/
+
+    Grew          +300.0 MiB  +314,580,992  home/u7/dl/ (new)
+    Remainder     +180.0 MiB  +188,743,680  in 60 other folders
+    Total inside  +480.0 MiB  +503,324,672
+    Elsewhere      -20.0 MiB   -20,971,520
+    Total change  +460.0 MiB  +482,353,152
+
+    Files grew    +300.0 MiB  +314,572,800  home/u7/dl/iso (new)
+
+- Write FOLDER as a statement prints it, escapes included, or as a full path at or below the later survey's top. Its last slash is optional, and `.` is the top. If neither survey has it, the exit code is 1.
+- Lines are chosen as if FOLDER were the top, and those above `Total inside` add up to it. An obstacle above FOLDER keeps its line, and counts only FOLDER's contents. `Moved` has only what was or is in FOLDER, and a move in or out is no growth or shrinkage.
+- The note lists the unreadable folders at, below or above FOLDER, and counts the others.
+- `Files grew` and `Files shrank` each have up to `--lines` files that changed by at least 1 MiB, largest first. They're no part of the sum. A file that's `(new)` or `(gone)` counts in full, and any other by its change in size, under its later path. What's lost from view or came into it isn't listed.
+- `(replaced)` is a new file at a gone one's path, with the difference. `(earlier name)` is one that has shrunk below 1 MiB, in the folder that it's in now. A file with several hard links is listed once, by its first name in the folder that it's booked to.
+- A survey has the names of just the files that take at least 1 MiB on disk. One from an older version has none, and a note then replaces both lists. Older versions can't read a new survey.
+
+Looking inside half a million folders, where a million large files were deleted and as many were new, took 5 s and 900 MB.
+
 ## Limits
 Two kinds of move look like shrinkage in one place or growth in another, and the statement has a note on each:
 - A move into or out of a folder that's unreadable, or that a mount covers.
 - A file that's both moved and modified, where there are no birth times.
 
+With `--in`, such a file is listed as `(gone)` or `(new)`. With no birth times, so is one that's renamed inside its folder and modified, and that gets no note.
+
 A survey runs as two `spacewent` processes and the helper. Killing either of the two can end it with nothing saved.
 
 ## What's proved
-These hold of the statement that `compare` returns, for any two surveys. src/rules.stet defines their terms, by the rules in NOTES.md. A folder is *hidden* if the other survey met an obstacle at its path or at the path that it moved to, or if its parent is hidden and the other survey didn't find it at the same path.
+These hold of the statement that `compare` returns without `--in`, for any two surveys. src/rules.stet defines their terms, by the rules in NOTES.md. A folder is *hidden* if the other survey met an obstacle at its path or at the path that it moved to, or if its parent is hidden and the other survey didn't find it at the same path.
 - The changes, what's lost from view, what came into view and the remainder add up exactly to the change in total bytes.
 - Each line of growth or shrinkage has exactly what was added there, less what was freed there. A file that's recognized in both surveys adds only its change in size, wherever it went.
 - No folder has two such lines, and none is inside a folder that's blamed as a whole.
@@ -57,9 +82,14 @@ These hold of the statement that `compare` returns, for any two surveys. src/rul
 - The total that moved is exactly that of the recognized items that have no link left where they had one, each at its smaller size. A file whose birth time differs from that of its inode's earlier owner counts as new in full.
 - If every earlier item is still somewhere and no smaller, or its inode is missing and an obstacle stopped the later survey on the way to where it was, then no line shrinks and the remainder isn't negative. The same goes in reverse for growth. So if things were only moved, every such figure is zero. Here an item has to have the same birth time in both surveys, or else none in either, and the same size and modification time.
 
+With `--in`, of whichever folder was found:
+- Growth, shrinkage and the remainder add up to exactly the figure that a line for that whole folder would have. Each line in or below it has the figure that it would have without `--in`.
+- Each listed file is at that path by the surveys' names, is new, gone, replaced or resized as it says, and changed by at least 1 MiB. Its figure is exactly what it added less what it freed, so it has no bytes that were recognized as moved, were lost from view or came into view. That no file is missing or listed twice is only tested.
+- If every earlier item is kept, in the sense above, then no line shrinks, the remainder isn't negative and no file is listed as shrunk, whatever moved in or out. The same goes in reverse for growth.
+
 Of a survey:
 - Each inode that the walk saw is counted once, at a size that it was seen to have, and nothing else is counted. Every link's folder is kept, unless an inode was reused during the walk.
-- Its bytes decode to the very survey that was encoded.
+- Its bytes decode to the very survey that was encoded, file names included.
 
 The proofs cover the calls that return, so they don't rule out a panic. They start from what the walk saw, and stop before printing. They don't say which folders are chosen, how the bytes that were lost, came into view or moved are split between lines, or what a move's two ends are.
 
@@ -72,6 +102,7 @@ The compiler also checks that a survey changes files only by the call that saves
 - Whether an unreadable folder is `now` or `still` so, the order of that list, and that each is printed or counted.
 - That the printed figures add up, however few lines are asked for.
 - The choice of folders, against trying every choice on small trees, and that spare lines go to the largest changes that are left.
+- With `--in`, against the same model for each folder: that lines stay inside it and none goes unused, what's lost from view, came into view or moved, the unreadable folders, and which files are listed in what order. Also that lines are chosen as if the folder were the top, how its path is read, and which names a survey saves.
 - The walk, on a simulated disk with faults, mounts, bind mounts, listings without kinds, changes during the walk and a device whose number changes, and on real files against `du`. No test makes a real mount.
 - That a file which is leased or can't be opened is followed by its birth time, on real files.
 - That a survey is saved though the helper crashes, hangs, is deleted or is short of open files.
@@ -81,4 +112,4 @@ The compiler also checks that a survey changes files only by the call that saves
 A survey's checksum and structure are checked each time that it's read, arithmetic is checked for overflow, and a birth time is used only if it came from the same device and inode as the file's size.
 
 ## The code
-src/scan.stet makes a survey, and src/survey_file.stet saves it. `compare` in src/statement.stet runs the steps of a comparison, which are a module each, and src/report.stet prints the result. Its claims are written in the words of src/rules.stet and src/harm.stet, and src/proofs/ has the lemmas. NOTES.md has the open questions and the finer rules.
+src/scan.stet makes a survey, and src/survey_file.stet saves it. `compare` in src/statement.stet runs the steps of a comparison, which are a module each, and src/report.stet prints the result. src/inside.stet runs the same steps for one folder. Their claims are written in the words of src/rules.stet and src/harm.stet, and src/proofs/ has the lemmas. NOTES.md has the open questions and the finer rules.
