@@ -1,8 +1,7 @@
 # Notes
 
 ## Open questions
-- **Should a file be listed if we can't tell whether it moved?** That's one that was renamed or moved, and also modified, where there are no birth times, or one that moved into or out of an unreadable or covered folder. We list it as `(gone)` or `(new)`, as its folder's line has it, since rule 5 outranks rule 12. Leaving it out would also hide files that really are new or deleted.
-- **Was something in FOLDER, for `Moved`, if it left while FOLDER had another name?** We say yes, so after `a/` became `b/`, `--in b` shows `a/ -> c/`. The alternative is to go by the path alone.
+- **With `--growth-first`, is growth inside a `Grew` line if a cleanup in the same folder cancels some of it?** We say yes. If `mail/` gained 50 MiB in many subfolders and `mail/trash/` lost 10 MiB, the line is `mail/` with +40 MiB, none of that growth is outside it, and rule 4 leaves `mail/trash/` unnamed. The alternative is to name the subfolders one by one, which uses up the lines on a change that's spread out.
 
 ## Rules that must always hold
 1. The listed changes and the remainder add up exactly to the change in total bytes.
@@ -17,6 +16,8 @@
 10. No line goes unused while more than 1% of the change is unexplained. That adds up the change in what's directly in each folder, without its sign, for the remainder's folders and for all. With `--in`, only the folders in or below FOLDER count.
 11. Inside a folder, growth, shrinkage and the remainder add up to exactly the figure that a line for that whole folder would have.
 12. No file is listed for bytes that only moved, were lost from view or came into view.
+13. With `--growth-first`, there's no `Shrank` line while more than 1% of the growth is outside the `Grew` lines. The growth is the change in what's directly in each folder, added up where it's positive. With `--in`, only the folders in or below FOLDER count.
+14. Without `--growth-first`, every statement is what it was before there was such an option.
 
 ## Other rules
 - Two items are the same if they have the same device, inode and birth time. If either has no birth time, the size and modification time have to match instead, except that an unreadable folder is known by its inode alone.
@@ -51,7 +52,15 @@
 - FOLDER is a path that either survey has, or that a folder which is gone would have under its parent's new name. A full path is taken as it stands, or if there's no such folder, as having a statement's escapes.
 - Lines are chosen as if FOLDER were the top, so it's never named as a whole. A renamed folder's old name shows its move, and none of its changes.
 - An obstacle above FOLDER keeps any line that it has without `--in`, even if that now counts 0 bytes. What it hides is under its folder's new name if that's behind the obstacle too, and else under the old one. A file with several links is where its first hidden one is.
+- Something was in FOLDER, for `Moved`, even if it left while FOLDER had another name. So after `a/` became `b/`, `--in b` shows `a/ -> c/`.
+- A file is listed as `(gone)` or `(new)` if we can't tell whether it moved, as its folder's line has it, since rule 5 outranks rule 12. That's one that was renamed or moved, and also modified, where there are no birth times, or one that moved into or out of an unreadable or covered folder.
 - A file with several links counts in `Moved` only if an end of its one move is in or below FOLDER.
 - `and N elsewhere` counts each unreadable folder that isn't at, below or above FOLDER, even one that's lost from view, to keep rule 8. The notes' other counts are of the whole tree.
 - A gone file and a new one count as one if they're booked to the same path, and are listed only if they differ by at least 1 MiB. If two gone files are booked there, one that really had that path is the one replaced. With no birth times, a file that's modified in place says `(replaced)` too.
 - Ties between files go by their paths before any escaping. Past `--lines`, files are left out with no line for the rest.
+
+### With `--growth-first`
+These take the place of the rules on the best lines and on spare lines, if some folder's own contents grew and another's shrank.
+- The best lines for growth are chosen as usual, except that what shrank is never a folder's largest part. They're taken in order of the growth that they cover, and only until at most 1% of it is left. If they leave more, the best lines for the rest are chosen in the same way, so even a small change that's spread out goes to the folder that holds it.
+- Shrinkage then gets lines in the same way, until at most 1% of the shrinkage is left, however small it is beside the growth.
+- A whole folder is named for growth only if it grew on balance, and for shrinkage only if it shrank on balance and holds no `Grew` line. Otherwise its parts are named.
