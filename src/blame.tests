@@ -1,3 +1,4 @@
+import crc
 import random
 
 fn drawn_growth(edit rng: random.Rng) -> (Places, List<Int>) {
@@ -66,4 +67,17 @@ test "a folder's lines are those that it would have as the top" (seed: Seed) {
   expect explain(tree, growth, max_lines, root).shares
     == explain(alone, growth_alone, max_lines).shares
       .map(share => Share { ..share, place: grafted[share.place] })
+}
+
+// The checksum was taken before there was a --growth-first, and covers how ties are broken.
+test "the usual lines stay as they were" {
+  var rng = random.new(1), lines = ""
+  for _ in 0..2000 {
+    (tree, growth) = drawn_growth(edit rng)
+    for share in explain(tree, growth, 1 + rng.below(12)).shares {
+      lines.add("{share.place} {share.extent.name} {share.bytes}\n")
+    }
+  }
+
+  expect crc.crc32(0, lines) == 3_296_367_791
 }
