@@ -10,6 +10,18 @@ pub type Extent = whole | own_files
 
 pub data Pick { place: Size, extent: Extent }
 
+// Which change the lines are to explain.
+pub type Aim = any_change | growth | shrinkage
+
+// How much of a change counts toward the aim.
+pub fn Aim.amount(self, bytes: Int) -> Int {
+  match self {
+    :any_change => bytes.abs()
+    :growth => max(bytes, 0)
+    :shrinkage => max(-bytes, 0)
+  }
+}
+
 // Each line has to add more than this fraction of the best line's worth, which keeps noise out.
 const line_cost_divisor = 100
 
@@ -26,15 +38,21 @@ type Plans = List<Plan>
 
 // `growth` has the change in what's directly in each place, and none outside `root`. That place is
 // treated as the top.
-pub fn choose(tree: Places, growth: [Int], max_lines: Size, root: Size = top) -> List<Pick> {
+pub fn choose(
+  tree: Places,
+  growth: [Int],
+  max_lines: Size,
+  root: Size = top,
+  aim: Aim = :any_change,
+) -> List<Pick> {
   require growth.size == tree.all.size, root < growth.size
 
-  changes = add_up(tree, growth)
+  changes = add_up(tree, growth, aim)
   var best_worth = 0
   for place in root..changes.size {  // Those above the root have lower numbers.
     for extent in Extent.all {
       best_worth =
-        max(best_worth, worth(Pick { place, extent }, growth[place], changes[place], root))
+        max(best_worth, worth(Pick { place, extent }, growth[place], changes[place], root, aim))
     }
   }
 
@@ -47,12 +65,12 @@ pub fn choose(tree: Places, growth: [Int], max_lines: Size, root: Size = top) ->
     whole = Pick { place, extent: :whole }
     var plans = plans_below.swap_remove(place) else [Plan {}]
 
-    own_worth = worth(own, growth[place], changes[place], root) - line_cost
+    own_worth = worth(own, growth[place], changes[place], root, aim) - line_cost
     if own_worth > 0 {
       plans = combine(plans, [Plan {}, Plan { worth: own_worth, picks: [own] }], max_lines)
     }
 
-    whole_worth = worth(whole, growth[place], changes[place], root) - line_cost
+    whole_worth = worth(whole, growth[place], changes[place], root, aim) - line_cost
     if whole_worth > 0 {
       offer(edit plans, Plan { worth: whole_worth, picks: [whole] }, max_lines)
     }
@@ -69,20 +87,20 @@ pub fn choose(tree: Places, growth: [Int], max_lines: Size, root: Size = top) ->
 
 // For each place, returns the line that covers just the change directly in it.
 pub fn own_picks(tree: Places, growth: [Int], root: Size) -> List<Pick> {
-  changes = add_up(tree, growth)
+  changes = add_up(tree, growth, :any_change)
   List.filled_by(changes.size, place => Pick {
     place,
     extent: if is_leaf(place, changes[place], root) { :whole } else { :own_files },
   })
 }
 
-fn add_up(tree: Places, growth: [Int]) -> List<Change> {
+fn add_up(tree: Places, growth: [Int], aim: Aim) -> List<Change> {
   var changes = growth.map(own => Change { net: own })
   for place in reverse 1..changes.size {
     change = changes[place]
     edit parent = changes[tree.all[place].parent]
     parent.net += change.net
-    parent.largest_subfolder = max(parent.largest_subfolder, change.net.abs())
+    parent.largest_subfolder = max(parent.largest_subfolder, aim.amount(change.net))
     if growth[place] != 0 or change.has_change_below { parent.has_change_below = true }
   }
 
@@ -94,12 +112,12 @@ fn is_leaf(place: Size, change: Change, root: Size) -> Bool {
   place != root and not change.has_change_below
 }
 
-fn worth(pick: Pick, own: Int, change: Change, root: Size) -> Int {
+fn worth(pick: Pick, own: Int, change: Change, root: Size, aim: Aim) -> Int {
   match pick.extent {
-    :own_files => if is_leaf(pick.place, change, root) { 0 } else { own.abs() }
-    :whole if is_leaf(pick.place, change, root) => own.abs()
+    :own_files => if is_leaf(pick.place, change, root) { 0 } else { aim.amount(own) }
+    :whole if is_leaf(pick.place, change, root) => aim.amount(own)
     :whole if pick.place == root => 0  // That would only repeat the total.
-    :whole => change.net.abs() - max(own.abs(), change.largest_subfolder) / 2
+    :whole => aim.amount(change.net) - max(aim.amount(own), change.largest_subfolder) / 2
   }
 }
 

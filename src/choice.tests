@@ -1,7 +1,7 @@
 import random
 
 // Takes the change in each folder's own files. A `*` in the answer stands for a folder's own files.
-fn chosen(changes: [(Text, Int)], max_lines: Size = 5) -> Text {
+fn chosen(changes: [(Text, Int)], max_lines: Size = 5, aim: Aim = :any_change) -> Text {
   var tree = Places(), own = Map<Size, Int>()
   for (path, bytes) in changes {
     var place = top
@@ -13,7 +13,7 @@ fn chosen(changes: [(Text, Int)], max_lines: Size = 5) -> Text {
   }
 
   growth = List.filled_by(tree.all.size, place => own.get(place) else 0)
-  choose(tree, growth, max_lines)
+  choose(tree, growth, max_lines, top, aim)
     .map(pick => tree.names_to(pick.place).join("/") + if pick.extent is :whole { "" } else { "*" })
     .sorted()
     .join(" ")
@@ -57,13 +57,29 @@ test "the whole tree is never the answer, and no change has none" {
   expect chosen([("a/b", 0)]) == "" and chosen([("a", 1)]) == "a"
 }
 
+test "lines for growth pass over what shrank, and the reverse" {
+  changes = spread("cache", 6, -600) + [("mail", 500), ("a", 40), ("a/x", -90)]
+  expect chosen(changes, 3, :growth) == "a* mail"
+  expect chosen(changes, 3, :shrinkage) == "a/x cache"
+}
+
+test "spread growth goes to its folder only if that grew on balance" {
+  growth = spread("mail", 40, 100)
+  expect chosen(growth + [("mail/trash", -3000)], 5, :growth) == "mail"
+  expect chosen(growth + [("mail/trash", each(-4000, -9000))], 5, :growth).count("mail/") == 5
+}
+
 // What follows works out the best worth by trying every set of lines.
 
 fn is_within(tree: Places, inner: Size, outer: Size) -> Bool {
   inner == outer or (inner != top and is_within(tree, tree.all[inner].parent, outer))
 }
 
-fn plain_worth(tree: Places, growth: [Int], pick: Pick) -> Int {
+fn counted(bytes: Int, aim: Aim) -> Int {
+  if aim == (if bytes > 0 { :shrinkage } else { :growth }) { 0 } else { bytes.abs() }
+}
+
+fn plain_worth(tree: Places, growth: [Int], pick: Pick, aim: Aim) -> Int {
   var net = growth[pick.place], parts = Map<Size, Int>(), is_leaf = pick.place != top
   for child in 1..growth.size {
     if tree.all[child].parent != pick.place { continue }
@@ -75,14 +91,14 @@ fn plain_worth(tree: Places, growth: [Int], pick: Pick) -> Int {
     }
   }
 
-  own = growth[pick.place].abs()
+  own = counted(growth[pick.place], aim)
   if is_leaf {
     return if pick.extent is :whole { own } else { 0 }
   }
 
   if pick.extent is :own_files { return own }
   if pick.place == top { return 0 }
-  net.abs() - max(own, parts.values().map(part => part.abs()).max() else 0) / 2
+  counted(net, aim) - max(own, parts.values().map(part => counted(part, aim)).max() else 0) / 2
 }
 
 fn overlaps(tree: Places, picks: [Pick]) -> Bool {
@@ -107,13 +123,14 @@ test "no set of lines is worth more than the chosen one" (seed: Seed) {
   for i in 0..rng.below(9) { _ = tree.child(rng.below(tree.all.size), "{i}") }
   growth = List.filled_by(tree.all.size, _ => rng.below(3) * (rng.below(1500) - 400))
   max_lines = rng.below(5)
+  aim = each(Aim.all)
 
   all_picks = List.filled_by(growth.size * 2, i => Pick { place: i / 2, extent: Extent.all[i % 2] })
-  cost = (all_picks.map(pick => plain_worth(tree, growth, pick)).max() else 0) / 100
-  offers = all_picks.map(pick => (pick, plain_worth(tree, growth, pick) - cost))
+  cost = (all_picks.map(pick => plain_worth(tree, growth, pick, aim)).max() else 0) / 100
+  offers = all_picks.map(pick => (pick, plain_worth(tree, growth, pick, aim) - cost))
 
-  picks = choose(tree, growth, max_lines)
+  picks = choose(tree, growth, max_lines, top, aim)
   expect picks.size <= max_lines and not overlaps(tree, picks)
-  expect picks.sum(pick => plain_worth(tree, growth, pick) - cost)
+  expect picks.sum(pick => plain_worth(tree, growth, pick, aim) - cost)
     == best_total(tree, offers, [], max_lines)
 }
