@@ -31,28 +31,34 @@ data Change {
   has_change_below: Bool = false,
 }
 
+// For each place, whether a line there would overlap one that's already taken.
+data Clashes { for_any_line: List<Bool>, for_whole: List<Bool> }
+
 data Plan { worth: Int = 0, picks: List<Pick> = [] }
 
 // The best plan with no lines, the best with at most one, and so on.
 type Plans = List<Plan>
 
 // `growth` has the change in what's directly in each place, and none outside `root`. That place is
-// treated as the top.
+// treated as the top. No line will be at, inside or around one of `taken`.
 pub fn choose(
   tree: Places,
   growth: [Int],
   max_lines: Size,
   root: Size = top,
   aim: Aim = :any_change,
+  taken: [Pick] = [],
 ) -> List<Pick> {
   require growth.size == tree.all.size, root < growth.size
 
   changes = add_up(tree, growth, aim)
+  clashes = find_clashes(tree, taken)
   var best_worth = 0
   for place in root..changes.size {  // Those above the root have lower numbers.
     for extent in Extent.all {
-      best_worth =
-        max(best_worth, worth(Pick { place, extent }, growth[place], changes[place], root, aim))
+      pick = Pick { place, extent }
+      if clashes.has(pick) { continue }
+      best_worth = max(best_worth, worth(pick, growth[place], changes[place], root, aim))
     }
   }
 
@@ -66,12 +72,12 @@ pub fn choose(
     var plans = plans_below.swap_remove(place) else [Plan {}]
 
     own_worth = worth(own, growth[place], changes[place], root, aim) - line_cost
-    if own_worth > 0 {
+    if own_worth > 0 and not clashes.has(own) {
       plans = combine(plans, [Plan {}, Plan { worth: own_worth, picks: [own] }], max_lines)
     }
 
     whole_worth = worth(whole, growth[place], changes[place], root, aim) - line_cost
-    if whole_worth > 0 {
+    if whole_worth > 0 and not clashes.has(whole) {
       offer(edit plans, Plan { worth: whole_worth, picks: [whole] }, max_lines)
     }
 
@@ -105,6 +111,17 @@ fn add_up(tree: Places, growth: [Int], aim: Aim) -> List<Change> {
   }
 
   changes
+}
+
+fn find_clashes(tree: Places, taken: [Pick]) -> Clashes {
+  whole_folders = taken.filter(pick => pick.extent is :whole).map(pick => pick.place)
+  var for_any_line = tree.mark_within(whole_folders)
+  for pick in taken { for_any_line[pick.place] = true }
+  Clashes { for_any_line, for_whole: tree.mark_above(taken.map(pick => pick.place)) }
+}
+
+fn Clashes.has(self, pick: Pick) -> Bool {
+  @for_any_line[pick.place] or (pick.extent is :whole and @for_whole[pick.place])
 }
 
 // If nothing changed below a folder, its plain name says as much as "files directly in" does.

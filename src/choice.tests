@@ -126,11 +126,17 @@ test "no set of lines is worth more than the chosen one" (seed: Seed) {
   aim = each(Aim.all)
 
   all_picks = List.filled_by(growth.size * 2, i => Pick { place: i / 2, extent: Extent.all[i % 2] })
-  cost = (all_picks.map(pick => plain_worth(tree, growth, pick, aim)).max() else 0) / 100
-  offers = all_picks.map(pick => (pick, plain_worth(tree, growth, pick, aim) - cost))
+  taken = List.filled_by(each(0..3), _ => all_picks[rng.below(all_picks.size)])
+  free = all_picks.filter(pick => {
+    taken.all(other => other.place != pick.place and not overlaps(tree, [pick, other]))
+  })
 
-  picks = choose(tree, growth, max_lines, top, aim)
+  cost = (free.map(pick => plain_worth(tree, growth, pick, aim)).max() else 0) / 100
+  offers = free.map(pick => (pick, plain_worth(tree, growth, pick, aim) - cost))
+
+  picks = choose(tree, growth, max_lines, top, aim, taken)
   expect picks.size <= max_lines and not overlaps(tree, picks)
+  expect picks.all(pick => free.has(pick))
   expect picks.sum(pick => plain_worth(tree, growth, pick, aim) - cost)
     == best_total(tree, offers, [], max_lines)
 }

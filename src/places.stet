@@ -82,6 +82,17 @@ pub fn Places.mark_within(self, roots: [Size]) -> List<Bool> {
   marks
 }
 
+// Says of each place whether it's one of `inner`, or above one.
+pub fn Places.mark_above(self, inner: [Size]) -> List<Bool> {
+  var marks = List.filled(@all.size, false)
+  for at in inner { marks[at] = true }
+  for at in reverse 1..marks.size {
+    if marks[at] { marks[@all[at].parent] = true }
+  }
+
+  marks
+}
+
 // Returns the innermost place that holds both.
 pub fn Places.common_ancestor(self, a: Size, b: Size) -> Size {
   var (low, high) = (min(a, b), max(a, b))
