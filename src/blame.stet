@@ -1,5 +1,5 @@
 // Shares the growth out between the chosen folders and a remainder, so that each byte goes to one.
-import ./choice { Extent, Pick }
+import ./choice { Aim, Extent, Pick }
 import ./places { Places, top }
 
 pub data Share { place: Size, extent: Extent, bytes: Int }
@@ -10,6 +10,9 @@ pub data Blame {
   remainder_folders: Int,  // how many folders have a change in the remainder
   unexplained: List<Int>,  // for each place, its part of the remainder without its sign
 }
+
+// Which changes have the first claim on the lines.
+pub type Priority = largest_first | growth_first
 
 // Lines may go unused only if at most this fraction of all the change is left in the remainder.
 const unexplained_divisor = 100
@@ -62,15 +65,28 @@ spec fn Blame.shares_out(self, tree: Places, growth: [Int]) -> Bool {
     and @lists_unexplained(tree, growth)
 }
 
-// Shares out `growth`, the change in what's directly in each place, between the best lines. While
-// too much is left, each spare line goes to the largest change that is. All of the change has to be
-// in or below `root`, which is treated as the top.
-pub fn explain(tree: Places, growth: [Int], max_lines: Size, root: Size = top) -> Blame {
+// Shares out `growth`, the change in what's directly in each place, between the best lines. All of
+// the change has to be in or below `root`, which is treated as the top.
+pub fn explain(
+  tree: Places,
+  growth: [Int],
+  max_lines: Size,
+  root: Size = top,
+  priority: Priority = :largest_first,
+) -> Blame {
   require growth.size == tree.all.size
   claim result.shares_out(tree, growth)
   claim result.shares.size >= max_lines
     or 100 * result.unexplained.sum() <= growth.sum(bytes => max(bytes, -bytes))
 
+  is_mixed = growth.any(bytes => bytes > 0) and growth.any(bytes => bytes < 0)
+  if priority is :growth_first and is_mixed {
+    grew = add_lines(tree, growth, [], :growth, max_lines, root)
+    if grew.shares.size >= max_lines { return grew }
+    return add_lines(tree, growth, grew.shares, :shrinkage, max_lines, root)
+  }
+
+  // While too much is left, each spare line goes to the largest change that is.
   max_unexplained = growth.sum(bytes => bytes.abs()) / unexplained_divisor
   own_picks = choice.own_picks(tree, growth, root)
   var picks = choice.choose(tree, growth, max_lines, root)
@@ -83,6 +99,45 @@ pub fn explain(tree: Places, growth: [Int], max_lines: Size, root: Size = top) -
     largest = blamed.unexplained.find_max_by(bytes => bytes) else panic("every tree has a top")
     picks.push(own_picks[largest])
   }
+}
+
+// Adds the best lines for one kind of change to `kept`, largest first, until little of it is left.
+// If they aren't enough, it chooses again for the rest. Giving spare lines to the largest changes
+// would spend them all on the pieces of a small change that's spread out.
+fn add_lines(
+  tree: Places,
+  growth: [Int],
+  kept: [Share],
+  aim: Aim,
+  max_lines: Size,
+  root: Size,
+) -> Blame {
+  amounts = growth.map(bytes => aim.amount(bytes))
+  max_left = amounts.sum() / unexplained_divisor
+  var picks = kept.map(share => share.pick()), offers = List<Share>()
+  loop {
+    blamed = assign(tree, growth, picks)
+    if blamed.shares.size >= max_lines or blamed.left_of(amounts) <= max_left { return blamed }
+
+    if offers.is_empty() {
+      best = choice.choose(tree, growth, max_lines - blamed.shares.size, root, aim, picks)
+      offers = assign(tree, amounts, best).shares.sorted_by(offer => -offer.bytes)
+    }
+
+    picks.push(offers.remove(0).pick())
+  }
+}
+
+fn Share.pick(self) -> Pick { Pick { place: @place, extent: @extent } }
+
+// Adds up the amounts of the places that have a change in the remainder.
+fn Blame.left_of(self, amounts: [Int]) -> Int {
+  var left = 0
+  for place, amount in amounts {
+    if @unexplained[place] != 0 { left += amount }
+  }
+
+  left
 }
 
 // A pick inside another gets no share.

@@ -1,5 +1,6 @@
 import crc
 import random
+import ./samples { spread }
 
 fn drawn_growth(edit rng: random.Rng) -> (Places, List<Int>) {
   var tree = Places()
@@ -64,8 +65,9 @@ test "a folder's lines are those that it would have as the top" (seed: Seed) {
   var growth = List.filled(tree.all.size, 0)
   for place, bytes in growth_alone { growth[grafted[place]] = bytes }
 
-  expect explain(tree, growth, max_lines, root).shares
-    == explain(alone, growth_alone, max_lines).shares
+  priority = each(Priority.all)
+  expect explain(tree, growth, max_lines, root, priority).shares
+    == explain(alone, growth_alone, max_lines, top, priority).shares
       .map(share => Share { ..share, place: grafted[share.place] })
 }
 
@@ -80,4 +82,104 @@ test "the usual lines stay as they were" {
   }
 
   expect crc.crc32(0, lines) == 3_296_367_791
+}
+
+// What follows is about growth first.
+
+// Takes the change in each folder's own files. A `*` in the answer stands for a folder's own files.
+fn growth_first(changes: [(Text, Int)], max_lines: Size = 5) -> Text {
+  (tree, growth) = samples.changed_places(changes)
+  explain(tree, growth, max_lines, top, :growth_first).shares
+    .sorted_by(share => (share.bytes < 0, -share.bytes.abs()))
+    .map(share => {
+      mark = if share.extent is :whole { "" } else { "*" }
+      "{tree.names_to(share.place).join("/")}{mark} {share.bytes}"
+    })
+    .join(", ")
+}
+
+test "growth may take every line, and shrinkage gets those that are left" {
+  changes: List<(Text, Int)> = [("a", -900), ("b", -800), ("x", 2), ("y", 1)]
+  expect growth_first(changes, 1) == "x 2"
+  expect growth_first(changes, 2) == "x 2, y 1"
+  expect growth_first(changes, 3) == "x 2, y 1, a -900"
+  expect growth_first([("a", -1), ("x", 9000)]) == "x 9000, a -1"
+}
+
+test "shrinkage gets a line as soon as just 1% of the growth is left" {
+  expect growth_first([("a", -7), ("x", 9900), ("y", 100)], 2) == "x 9900, a -7"
+  expect growth_first([("a", -7), ("x", 9899), ("y", 100)], 2) == "x 9899, y 100"
+}
+
+test "growth and shrinkage that are spread out each go to their folder" {
+  expect growth_first(spread("cache", 6, -60) + spread("home/mail", 25, 2), 3)
+    == "home/mail 50, cache -360"
+}
+
+test "so does a change that's too small for the best lines" {
+  sign = each(1, -1)
+  changes = spread("s", 40, 2 * sign) + spread("t", 30, 2 * sign) + [("big", 10_000 * sign)]
+  expect growth_first(changes + [("other", -7 * sign)])
+    == if sign > 0 { "big 10000, s 80, other -7" } else { "other 7, big -10000, s -80" }
+}
+
+test "a cleanup around some growth doesn't take it in" {
+  cleanup = spread("cache", 6, -60)
+  expect growth_first(cleanup + [("cache/new", 50)], 2) == "cache/new 50, cache/0 -60"
+  expect growth_first(cleanup + [("cache", 50)], 2) == "cache* 50, cache/0 -60"
+  expect growth_first([("a", -60), ("a/x", 50)]) == "a/x 50, a* -60"
+  expect growth_first([("a", 50), ("a/x", -60)]) == "a* 50, a/x -60"
+}
+
+test "a cleanup takes in growth that's too small to name" {
+  expect growth_first(spread("cache", 6, -600) + [("cache", 5), ("mail", 500)])
+    == "mail 500, cache -3595"
+}
+
+test "a line for spread growth has its folder's whole change" {
+  growth = spread("mail", 25, 2) + [("tmp", -5)]
+  expect growth_first(growth + [("mail/trash", -10)]) == "mail 40, tmp -5"
+  expect growth_first(growth + [("mail/trash", each(-50, -90))], 2) == "mail/0 2, mail/1 2"
+}
+
+// Adds up the changes of that sign in the places that none of the lines takes in.
+fn outside(shares: [Share], tree: Places, growth: [Int], sign: Int) -> Int {
+  List
+    .filled_by(growth.size, place => place)
+    .filter(place => not shares.any(share => {
+      place == share.place or (share.extent is :whole and is_below(tree, place, share.place))
+    }))
+    .sum(place => max(growth[place] * sign, 0))
+}
+
+test "each sign in turn gets lines until at most 1% of it is left, and no more" (seed: Seed) {
+  var rng = random.new(seed)
+  for _ in 0..10 {
+    (tree, growth) = drawn_growth(edit rng)
+    if growth.all(bytes => bytes >= 0) or growth.all(bytes => bytes <= 0) { continue }
+
+    max_lines = 1 + rng.below(25)
+    shares = explain(tree, growth, max_lines, top, :growth_first).shares
+    expect shares.size <= max_lines and shares.all(share => share.bytes != 0)
+
+    grew = shares.filter(share => share.bytes > 0)
+    for (sign, lines) in [(1, copy grew), (-1, copy shares)] {
+      all_of_it = outside([], tree, growth, sign)
+      expect lines.size == max_lines or 100 * outside(lines, tree, growth, sign) <= all_of_it
+
+      own = lines.filter(share => share.bytes.sign() == sign)
+      expect own.is_empty() or own.any(last => {
+        100 * outside(lines.filter(share => share != last), tree, growth, sign) > all_of_it
+      })
+    }
+  }
+}
+
+test "if nothing shrank, or nothing grew, growth first changes nothing" (seed: Seed) {
+  var rng = random.new(seed)
+  (tree, mixed) = drawn_growth(edit rng)
+  sign = each(1, 0, -1)
+  growth = mixed.map(bytes => bytes.abs() * sign)
+  max_lines = 1 + rng.below(12)
+  expect explain(tree, growth, max_lines, top, :growth_first) == explain(tree, growth, max_lines)
 }

@@ -1,26 +1,13 @@
 import random
+import ./samples { spread }
 
 // Takes the change in each folder's own files. A `*` in the answer stands for a folder's own files.
 fn chosen(changes: [(Text, Int)], max_lines: Size = 5, aim: Aim = :any_change) -> Text {
-  var tree = Places(), own = Map<Size, Int>()
-  for (path, bytes) in changes {
-    var place = top
-    for name in path.split('/') {
-      if not name.is_empty() { place = tree.child(place, name) }
-    }
-
-    own[place] = bytes
-  }
-
-  growth = List.filled_by(tree.all.size, place => own.get(place) else 0)
+  (tree, growth) = samples.changed_places(changes)
   choose(tree, growth, max_lines, top, aim)
     .map(pick => tree.names_to(pick.place).join("/") + if pick.extent is :whole { "" } else { "*" })
     .sorted()
     .join(" ")
-}
-
-fn spread(folder: Str, count: Size, bytes: Int) -> List<(Text, Int)> {
-  List.filled_by(count, i => ("{folder}/{i}", bytes))
 }
 
 test "one culprit is named at its own depth, and noise is left out" {

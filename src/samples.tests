@@ -1,7 +1,8 @@
-// Builds small surveys for tests.
+// Builds small surveys and trees of changes for tests.
 import crc
 import grants
 import ./births { Births }
+import ./places { Places, top }
 import ./survey { ByteCount, Folder, Heading, Item, Obstacle, Survey }
 
 pub const heading = Heading {
@@ -71,6 +72,26 @@ fn subfolder(edit folders: List<Folder>, parent: Size, name: Str) -> Size {
 
   folders.push(Folder { parent, name })
   folders.size - 1
+}
+
+// Takes the change in each folder's own files, and returns their places and the change in each.
+pub fn changed_places(changes: [(Text, Int)]) -> (Places, List<Int>) {
+  var folders = Places(), own = Map<Size, Int>()
+  for (path, bytes) in changes {
+    var place = top
+    for name in path.split('/') {
+      if not name.is_empty() { place = folders.child(place, name) }
+    }
+
+    own[place] = bytes
+  }
+
+  growth = List.filled_by(folders.all.size, place => own.get(place) else 0)
+  (folders, growth)
+}
+
+pub fn spread(folder: Str, count: Size, bytes: Int) -> List<(Text, Int)> {
+  List.filled_by(count, i => ("{folder}/{i}", bytes))
 }
 
 // The real helper would look at the real disk, and not at a test's.
