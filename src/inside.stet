@@ -2,7 +2,7 @@
 part proofs/inside
 
 import ./alignment
-import ./blame
+import ./blame { Priority }
 import ./choice { Extent }
 import ./harm
 import ./large_files { FileLists }
@@ -33,7 +33,13 @@ pub fn Inside.total_bytes(self) -> Int {
 }
 
 // `written` is the folder's path as a person gave it. It's none if neither survey has that folder.
-pub fn compare(before: Survey, after: Survey, written: Str, max_lines: Size) -> Inside? {
+pub fn compare(
+  before: Survey,
+  after: Survey,
+  written: Str,
+  max_lines: Size,
+  priority: Priority = :largest_first,
+) -> Inside? {
   // Growth, shrinkage and the remainder add up to the figure of a line for the whole folder.
   claim if result is some(found) {
     found.statement.changes.sum(change => change.bytes) + found.statement.remainder
@@ -77,7 +83,7 @@ pub fn compare(before: Survey, after: Survey, written: Str, max_lines: Size) -> 
   whole_books = ledger.book(pairs, aligned, covers)
   own_pairs = scope.booked_within(root, pairs, aligned, covers)
   books = ledger.book(own_pairs, aligned, covers)
-  blamed = blame.explain(tree, books.growth, max_lines, root)
+  blamed = blame.explain(tree, books.growth, max_lines, root, priority)
 
   // The folder's books are a part of the whole tree's, so what's proved of those carries over.
   prove is_part(books.growth, whole_books.growth, root, tree)

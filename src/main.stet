@@ -1,6 +1,7 @@
 import cli
 import io
 import system
+import ./blame { Priority }
 import ./inside
 import ./report
 import ./scan
@@ -22,12 +23,17 @@ data SurveyOptions {
 data CompareOptions {
   lines: Lines = 5,      // how many changed folders to name at most, and how many moves and files
   folder: cli.AnyText?,  // look inside this folder, written as a statement prints it or in full
+  growth_first: Bool,    // name what grew first, and give what shrank the lines that are left
 }
 
 type Lines = Int where 1 <= it <= 100
 
 Command is cli.Cli
-CompareOptions is cli.Cli { lines as "-n --lines N", folder as "--in FOLDER" }
+
+CompareOptions is cli.Cli {
+  lines as "-n --lines N", folder as "--in FOLDER", growth_first as "--growth-first"
+}
+
 SurveyOptions is cli.Cli { out as "-o --out FILE" }
 
 data Failure { message: Text }
@@ -71,10 +77,13 @@ fn load_survey(file: cli.File) -> Survey {
 
 fn comparison(before: Survey, after: Survey, options: CompareOptions) -> Text {
   max_lines = options.lines
-  written = options.folder?.text()
-    else return report.render(before, after, statement.compare(before, after, max_lines), max_lines)
+  priority: Priority = if options.growth_first { :growth_first } else { :largest_first }
+  written = options.folder?.text() else {
+    whole = statement.compare(before, after, max_lines, priority)
+    return report.render(before, after, whole, max_lines)
+  }
 
-  found = inside.compare(before, after, written, max_lines)
+  found = inside.compare(before, after, written, max_lines, priority)
     else fail Failure { message: "\"{written}\": neither survey has that folder" }
 
   report.render_inside(before, after, found, max_lines)

@@ -166,6 +166,53 @@ test "a folder that neither survey has is refused" with scenarios {
   })
 }
 
+// Three folders each lose two files, and mail gains one.
+fn survey_a_cleanup() {
+  for folder in ["c0", "c1", "c2", "mail"] {
+    write_file("mon/{folder}/a", "x")
+    write_file("fri/{folder}/a", "x")
+  }
+
+  for path in ["c0/b", "c0/c", "c1/b", "c1/c", "c2/b", "c2/c"] { write_file("mon/{path}", "x") }
+  write_file("fri/mail/b", "x")
+  expect run_command("survey mon -o mon.survey").exit_code == 0
+  expect run_command("survey fri -o fri.survey").exit_code == 0
+}
+
+test "growth is named first if that's asked for" with scenarios {
+  with_tool(() => {
+    survey_a_cleanup()
+    expect not statement_for("mon.survey fri.survey --lines 3").contains("mail/")
+    expect statement_for("mon.survey fri.survey --growth-first").count("/\n") == 4
+    expect statement_for("--growth-first mon.survey fri.survey --lines 1") == """
+      Grew            +512 B    +512  mail/
+      Remainder     -3.0 KiB  -3,072  in 3 other folders
+      Total change  -2.5 KiB  -2,560
+
+      Note: The surveys are of different folders.
+
+      """
+    expect statement_for("mon.survey fri.survey --growth-first --in . -n 1").contains("  mail/\n")
+    expect statement_for("mon.survey fri.survey --growth-first --in c1")
+      == statement_for("mon.survey fri.survey --in c1")
+  })
+}
+
+test "a wrong command line is still refused with --growth-first" with scenarios {
+  with_tool(() => {
+    survey_a_cleanup()
+    (command, exit_code, culprit) = each(
+      ("compare mon.survey fri.survey --growth-first --in c9", 1, "c9"),
+      ("compare mon.survey fri.survey --growth-first --lines 0", 2, "--lines"),
+      ("survey fri -o sat.survey --growth-first", 2, "--growth-first"),
+    )
+
+    refusal = run_command(command)
+    expect refusal.exit_code == exit_code and refusal.stdout == ""
+    expect refusal.stderr.contains(culprit)
+  })
+}
+
 test "a survey that can't be saved says why in one line" with scenarios {
   with_tool(() => {
     expect run_command("survey t -o nowhere/s") == failure(`"nowhere/s": no such file or folder`)

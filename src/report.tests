@@ -23,6 +23,39 @@ test "growth, shrinkage and a remainder" {
     """
 }
 
+// Six folders each lose 60 MiB, while mail gains 50.
+fn cleanup_report(parent: Str, max_lines: Size) -> Text {
+  folders = List.filled_by(6, i => "{parent}c{i}/")
+  before = tree(folders.map(folder => "{folder}f 60M, ").join("") + "mail/")
+  after = tree(folders.join(", ") + ", mail/f 50M")
+  found = statement.compare(before, after, max_lines, :growth_first)
+  render(before, after, found, max_lines).cut_text("\n\n").1 else ""
+}
+
+test "growth comes before a larger cleanup" {
+  expect cleanup_report("", 3) == """
+    Grew           +50.0 MiB   +52,428,800  mail/
+    Shrank         -60.0 MiB   -62,914,560  c0/
+                   -60.0 MiB   -62,914,560  c1/
+    Remainder     -240.0 MiB  -251,658,240  in 4 other folders
+    Total change  -310.0 MiB  -325,058,560
+
+    """
+  expect cleanup_report("", 1) == """
+    Grew           +50.0 MiB   +52,428,800  mail/
+    Remainder     -360.0 MiB  -377,487,360  in 6 other folders
+    Total change  -310.0 MiB  -325,058,560
+
+    """
+  expect cleanup_report("cache/", each(2, 3, 5)) == """
+    Grew           +50.0 MiB   +52,428,800  mail/
+    Shrank        -360.0 MiB  -377,487,360  cache/
+    Remainder            0 B             0
+    Total change  -310.0 MiB  -325,058,560
+
+    """
+}
+
 test "no change" {
   expect report_for(tree("a/f 1"), tree("a/f 1")) == """
     Before  1970-01-01 00:00:00 UTC  1 B  in /t  (disk 50% full)

@@ -2,7 +2,7 @@
 part proofs/statement
 
 import ./alignment { Alignment }
-import ./blame { Blame, Share }
+import ./blame { Blame, Priority, Share }
 import ./choice { Extent }
 import ./harm
 import ./ledger
@@ -69,7 +69,12 @@ spec fn unexplained(changes: [Change], folder: [Text], before: Survey, after: Su
   if is_explained { 0 } else { rules.own_change(folder, before, after) }
 }
 
-pub fn compare(before: Survey, after: Survey, max_lines: Size) -> Statement {
+pub fn compare(
+  before: Survey,
+  after: Survey,
+  max_lines: Size,
+  priority: Priority = :largest_first,
+) -> Statement {
   // The listed changes and the remainder add up exactly to the change in total bytes.
   claim result.changes.sum(change => change.bytes)
       + result.lost.sum(spot => spot.bytes)
@@ -135,7 +140,7 @@ pub fn compare(before: Survey, after: Survey, max_lines: Size) -> Statement {
   prove books.growth.sum() + books.lost.sum() + books.revealed.sum()
     == after.items.sum(item => item.bytes) - before.items.sum(item => item.bytes)
 
-  blamed = blame.explain(aligned.places, books.growth, max_lines)
+  blamed = blame.explain(aligned.places, books.growth, max_lines, priority: priority)
 
   proof moves.moved_adds_up(pairs, aligned, before, after)
   proof ledger.kept_pairs_do_no_harm(pairs, aligned, covers, before, after)
