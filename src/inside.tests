@@ -1,10 +1,18 @@
 import ./samples { tree }
 import ./statement { Change }
 import ./wording
-import ./worlds { Seed, View, is_within, true_growth, true_moves, with_drawn_trees }
+import ./worlds {
+  Seed, View, expect_growth_first, is_within, true_growth, true_moves, with_drawn_trees,
+}
 
-fn look(before: Survey, after: Survey, written: Str, max_lines: Size = 5) -> Inside {
-  compare(before, after, written, max_lines) else panic("there's no folder {written}")
+fn look(
+  before: Survey,
+  after: Survey,
+  written: Str,
+  max_lines: Size = 5,
+  priority: Priority = :largest_first,
+) -> Inside {
+  compare(before, after, written, max_lines, priority) else panic("there's no folder {written}")
 }
 
 fn summary(written: Str, before: Str, after: Str) -> Text {
@@ -19,6 +27,12 @@ fn summary(written: Str, before: Str, after: Str) -> Text {
 
 test "a change that's small for the tree gets a line inside its folder" {
   expect summary("a", "a/", "a/x/f 7, a/y/f 2, ab/f 90000") == "a/x/ 7, a/y/ 2"
+}
+
+test "only the growth in the folder has to come first" {
+  (before, after) = (tree("a/old/f 900, b/"), tree("a/old/, a/new/f 7, b/f 90000"))
+  expect look(before, after, "a", 1, :growth_first).statement.changes.map(line => line.bytes) == [7]
+  expect look(before, after, "a", 2, :growth_first).statement.remainder == 0
 }
 
 test "the folder is never named as a whole" {
@@ -83,11 +97,11 @@ fn paths_in(before: View, after: View) -> List<List<Text>> {
   ).keys()
 }
 
-fn with_drawn_folders(seed: Seed, check: fn(View, View, Size, Inside)) {
+fn with_drawn_folders(seed: Seed, priority: Priority, check: fn(View, View, Size, Inside)) {
   with_drawn_trees(seed, (before, after, max_lines) => {
     (was, now) = (before.survey(), after.survey())
     for path in paths_in(before, after) {
-      found = look(was, now, wording.path(path), max_lines)
+      found = look(was, now, wording.path(path), max_lines, priority)
       expect found.folder == path
       check(before, after, max_lines, found)
     }
@@ -95,16 +109,17 @@ fn with_drawn_folders(seed: Seed, check: fn(View, View, Size, Inside)) {
 }
 
 test "inside the top, the statement is the usual one" (seed: Seed) {
+  priority = each(Priority.all)
   with_drawn_trees(seed, (before, after, max_lines) => {
     (was, now) = (before.survey(), after.survey())
-    found = look(was, now, ".", max_lines)
-    expect found.statement == statement.compare(was, now, max_lines)
+    found = look(was, now, ".", max_lines, priority)
+    expect found.statement == statement.compare(was, now, max_lines, priority)
     expect found.unreadable_elsewhere == 0
   })
 }
 
 test "the lines and the remainder share out the folder's growth, with none to spare" (seed: Seed) {
-  with_drawn_folders(seed, (before, after, max_lines, found) => {
+  with_drawn_folders(seed, each(Priority.all), (before, after, max_lines, found) => {
     var left = true_growth(before, after)
     left.retain((path, _) => is_within(path, found.folder))
     all_change = left.values().sum(bytes => bytes.abs())
@@ -123,6 +138,21 @@ test "the lines and the remainder share out the folder's growth, with none to sp
     expect found.statement.changes.size <= max_lines
     expect found.statement.changes.size == max_lines
       or 100 * left.values().sum(bytes => bytes.abs()) <= all_change
+  })
+}
+
+test "growth first changes only which of the folder's parts are named" (seed: Seed) {
+  with_drawn_trees(seed, (earlier, later, max_lines) => {
+    (before, after) = (View(earlier.world.enlarged()), View(later.world.enlarged()))
+    (was, now) = (before.survey(), after.survey())
+    for folder in paths_in(before, after) {
+      usual = look(was, now, wording.path(folder), max_lines)
+      found = look(was, now, wording.path(folder), max_lines, :growth_first)
+      var growth = true_growth(before, after)
+      growth.retain((path, _) => is_within(path, folder))
+      expect_growth_first(found.statement, usual.statement, growth)
+      expect usual == Inside { ..found, statement: usual.statement }
+    }
   })
 }
 
@@ -156,7 +186,7 @@ fn expect_spots(spots: [BlindSpot], expected: [(List<Text>, Int)]) {
 }
 
 test "obstacles keep their lines, and one above counts just the folder's contents" (seed: Seed) {
-  with_drawn_folders(seed, (before, after, max_lines, found) => {
+  with_drawn_folders(seed, :largest_first, (before, after, max_lines, found) => {
     whole = statement.compare(before.survey(), after.survey(), max_lines)
     lost = expected_spots(whole.lost, found.folder, before, after, (at, line) => {
       later = before.path_in(at, after)
@@ -173,7 +203,7 @@ test "obstacles keep their lines, and one above counts just the folder's content
 }
 
 test "just what was or is in the folder counts as moved" (seed: Seed) {
-  with_drawn_folders(seed, (before, after, _, found) => {
+  with_drawn_folders(seed, :largest_first, (before, after, _, found) => {
     old_names = before.folders
       .filter(folder => before.path_in(folder, after) == found.folder)
       .map(folder => before.world.path(folder))
@@ -188,7 +218,7 @@ test "just what was or is in the folder counts as moved" (seed: Seed) {
 }
 
 test "each unreadable folder is lost from view, listed or counted as elsewhere" (seed: Seed) {
-  with_drawn_folders(seed, (before, after, max_lines, found) => {
+  with_drawn_folders(seed, :largest_first, (before, after, max_lines, found) => {
     is_near = Map.of(after.folders.filter(folder => after.is_unreadable(folder)), folder => {
       path = after.world.path(folder)
       (copy path, is_within(path, found.folder) or is_within(found.folder, path))

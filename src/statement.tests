@@ -2,7 +2,9 @@ import random
 import ./report
 import ./samples { tree }
 import ./wording
-import ./worlds { Seed, View, is_within, true_growth, true_moves, with_drawn_trees }
+import ./worlds {
+  Seed, View, expect_growth_first, is_within, true_growth, true_moves, with_drawn_trees,
+}
 
 fn summary(before: Str, after: Str) -> Text {
   found = compare(tree(before), tree(after), 5)
@@ -108,8 +110,9 @@ fn Change.covers(self, path: [Text]) -> Bool {
 }
 
 test "each line of growth or shrinkage, and the remainder, agree with the model" (seed: Seed) {
+  priority = each(Priority.all)
   with_drawn_trees(seed, (before, after, max_lines) => {
-    found = compare(before.survey(), after.survey(), max_lines)
+    found = compare(before.survey(), after.survey(), max_lines, priority)
     expect found.changes.size <= max_lines
     expect found.changes.map(change => -change.bytes.abs()).is_sorted()
 
@@ -140,8 +143,9 @@ fn expect_no_line_to_spare(found: Statement, max_lines: Size, growth: Map<List<T
 }
 
 test "no line goes unused while more than 1% of the change is unexplained" (seed: Seed) {
+  priority = each(Priority.all)
   with_drawn_trees(seed, (before, after, max_lines) => {
-    found = compare(before.survey(), after.survey(), 3 * max_lines)
+    found = compare(before.survey(), after.survey(), 3 * max_lines, priority)
     expect_no_line_to_spare(found, 3 * max_lines, true_growth(before, after))
   })
 }
@@ -158,7 +162,16 @@ test "no line goes unused so, however unequal the changes are" (seed: Seed) {
   }
 
   max_lines = 1 + rng.below(40)
-  expect_no_line_to_spare(compare(tree(before), tree(after), max_lines), max_lines, growth)
+  found = compare(tree(before), tree(after), max_lines, each(Priority.all))
+  expect_no_line_to_spare(found, max_lines, growth)
+}
+
+test "growth first changes only which folders are named" (seed: Seed) {
+  with_drawn_trees(seed, (before, after, max_lines) => {
+    usual = compare(before.survey(), after.survey(), max_lines)
+    found = compare(before.survey(), after.survey(), max_lines, :growth_first)
+    expect_growth_first(found, usual, true_growth(before, after))
+  })
 }
 
 fn spot_line(path: [Text], obstacle: Obstacle?, bytes: Int) -> Text {

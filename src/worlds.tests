@@ -2,6 +2,7 @@
 import random { Rng }
 import ./moves { Move }
 import ./samples { heading }
+import ./statement { Statement }
 import ./survey { Folder, Item, Kind, Obstacle, Survey }
 
 // A file or a folder. Its id is its position in the world, and serves as its birth time.
@@ -318,6 +319,27 @@ pub fn true_growth(before: View, after: View) -> Map<List<Text>, Int> {
   }
 
   growth
+}
+
+// Checks a statement with growth first against the usual one, given the change at each path.
+pub fn expect_growth_first(found: Statement, usual: Statement, growth: Map<List<Text>, Int>) {
+  grown = growth.keys().filter(path => growth[path] > 0)
+  outside = grown.filter(path => not found.changes.any(line => {
+    line.bytes >= 0
+      and if line.extent is :whole { is_within(path, line.names) } else { path == line.names }
+  }))
+
+  if 100 * outside.sum(path => growth[path]) > grown.sum(path => growth[path]) {
+    expect found.changes.all(line => line.bytes > 0)
+  }
+
+  if grown.is_empty() or growth.values().all(bytes => bytes >= 0) { expect found == usual }
+  expect usual == Statement {
+    ..found,
+    changes: usual.changes,
+    remainder: usual.remainder,
+    remainder_folders: usual.remainder_folders,
+  }
 }
 
 pub fn is_within(inner: [Text], outer: [Text]) -> Bool { inner.first_items(outer.size) == outer }

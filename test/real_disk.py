@@ -78,6 +78,26 @@ def test_a_week_of_changes():
     assert found["Total change"] == {"": du("t") - total_before}
 
 
+def test_growth_comes_before_a_cleanup():
+    for i in range(6):
+        write(f"t/c{i}/f", 2 * MIB)
+    os.mkdir("t/mail")
+    survey("mon")
+    mail_before = du("t/mail")
+
+    for i in range(6):
+        os.remove(f"t/c{i}/f")
+    for i in range(16):
+        write(f"t/mail/{i}", MIB // 16)
+    survey("fri")
+
+    assert "Grew" not in compare("mon", "fri")
+    for scope in [[], ["--in", "."]]:
+        found = compare("mon", "fri", "--growth-first", "--lines", "3", *scope)
+        assert found["Grew"] == {"mail/": du("t/mail") - mail_before}
+        assert found["Shrank"] == {"c0/": -2 * MIB, "c1/": -2 * MIB}
+
+
 def test_looking_inside_a_folder():
     write("t/home/db/dump", 5 * MIB)
     write("t/home/log", MIB)
