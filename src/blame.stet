@@ -1,4 +1,6 @@
 // Shares the growth out between the chosen folders and a remainder, so that each byte goes to one.
+part proofs/blame
+
 import ./choice { Aim, Extent, Pick }
 import ./places { Places, top }
 
@@ -27,6 +29,14 @@ pub spec fn due(tree: Places, place: Int, extent: Extent, growth: [Int], count: 
     .sum(at => if takes_in(tree, place, extent, at) { growth.get(at) else 0 } else { 0 })
 }
 
+pub proof fn own_files_are_due(tree: Places, place: Size, growth: [Int], count: Int) {
+  require 0 <= count <= growth.size
+  decreases count
+  claim due(tree, place, :own_files, growth, count) == if place < count { growth[place] } else { 0 }
+
+  if count > 0 { own_files_are_due(tree, place, growth, count - 1) }
+}
+
 // No folder has two shares, and none is inside a folder that's blamed as a whole.
 pub spec fn are_apart(shares: [Share], tree: Places) -> Bool {
   every a, outer in shares {
@@ -47,6 +57,31 @@ pub spec fn Blame.lists_unexplained(self, tree: Places, growth: [Int]) -> Bool {
   @unexplained.size == growth.size and every at, bytes in growth {
     @unexplained[at] == if is_explained(@shares, tree, at) { 0 } else { max(bytes, -bytes) }
   }
+}
+
+// How much of one kind of change is in those of the first `count` places that no share takes in.
+spec fn left_out(shares: [Share], tree: Places, growth: [Int], aim: Aim, count: Int) -> Int {
+  range_list(0, count)
+    .sum(at => if is_explained(shares, tree, at) { 0 } else { aim.part_of(growth.get(at) else 0) })
+}
+
+// A place's growth, unless a share that grew takes it in.
+pub spec fn growth_outside(shares: [Share], tree: Places, growth: [Int], at: Int) -> Int {
+  is_inside = any share in shares {
+    share.bytes > 0 and takes_in(tree, share.place, share.extent, at)
+  }
+
+  if is_inside { 0 } else { max(growth.get(at) else 0, 0) }
+}
+
+pub spec fn outside_grew(shares: [Share], tree: Places, growth: [Int]) -> Int {
+  range_list(0, growth.size).sum(at => growth_outside(shares, tree, growth, at))
+}
+
+// No share shrinks while more than 1% of the growth is outside those that grew.
+pub spec fn has_growth_first(shares: [Share], tree: Places, growth: [Int]) -> Bool {
+  (every share in shares { share.bytes >= 0 })
+    or 100 * outside_grew(shares, tree, growth) <= growth.sum(bytes => max(bytes, 0))
 }
 
 // Each byte goes to the one share that takes in its place, or else to the remainder.
@@ -78,12 +113,21 @@ pub fn explain(
   claim result.shares_out(tree, growth)
   claim result.shares.size >= max_lines
     or 100 * result.unexplained.sum() <= growth.sum(bytes => max(bytes, -bytes))
+  claim if priority is :growth_first { has_growth_first(result.shares, tree, growth) }
 
   is_mixed = growth.any(bytes => bytes > 0) and growth.any(bytes => bytes < 0)
   if priority is :growth_first and is_mixed {
     grew = add_lines(tree, growth, [], :growth, max_lines, root)
     if grew.shares.size >= max_lines { return grew }
-    return add_lines(tree, growth, grew.shares, :shrinkage, max_lines, root)
+
+    both = add_lines(tree, growth, grew.shares, :shrinkage, max_lines, root)
+    proof more_lines_leave_less(grew.shares, both.shares, tree, growth)
+    proof signs_add_up(both, tree, growth, growth.size)
+    prove growth.sum(bytes => Aim.growth.part_of(bytes)) == growth.sum(bytes => max(bytes, 0))
+    prove growth.sum(bytes => Aim.growth.part_of(bytes))
+        + growth.sum(bytes => Aim.shrinkage.part_of(bytes))
+      == growth.sum(bytes => max(bytes, -bytes))
+    return both
   }
 
   // While too much is left, each spare line goes to the largest change that is.
@@ -112,11 +156,36 @@ fn add_lines(
   max_lines: Size,
   root: Size,
 ) -> Blame {
+  proved require are_apart(kept, tree),
+    every share in kept {
+      share.bytes == due(tree, share.place, share.extent, growth, growth.size)
+    }
+
+  claim result.shares_out(tree, growth)
+  claim every share in kept { result.shares.has(share) }
+  claim every share in result.shares { kept.has(share) or aim.part_of(share.bytes) > 0 }
+  claim result.shares.size >= max_lines
+    or 100 * left_out(result.shares, tree, growth, aim, growth.size)
+      <= growth.sum(bytes => aim.part_of(bytes))
+
   amounts = growth.map(bytes => aim.amount(bytes))
   max_left = amounts.sum() / unexplained_divisor
   var picks = kept.map(share => share.pick()), offers = List<Share>()
+  spec first = picks
   loop {
+    invariant first.is_prefix_of(picks)
+    invariant every at in first.size..picks.size { picks[at].fits(tree, growth, aim, first) }
+    invariant every offer in offers { offer.pick().fits(tree, growth, aim, first) }
+
     blamed = assign(tree, growth, picks)
+    prove every a, share in kept {
+      picks[a] == share.pick() and is_outermost(picks[a], picks, tree)
+    }
+
+    prove every share in kept { blamed.shares.has(share) }
+    prove every share in blamed.shares { kept.has(share) or aim.part_of(share.bytes) > 0 }
+    prove amounts.sum() == growth.sum(bytes => aim.part_of(bytes))
+    proof remainder_is_left_out(blamed, tree, growth, aim, amounts, growth.size)
     if blamed.shares.size >= max_lines or blamed.left_of(amounts) <= max_left { return blamed }
 
     if offers.is_empty() {
@@ -132,6 +201,9 @@ fn Share.pick(self) -> Pick { Pick { place: @place, extent: @extent } }
 
 // Adds up the amounts of the places that have a change in the remainder.
 fn Blame.left_of(self, amounts: [Int]) -> Int {
+  claim result == range_list(0, amounts.size)
+    .sum(at => if @unexplained.get(at) == 0 { 0 } else { amounts[at] })
+
   var left = 0
   for place, amount in amounts {
     if @unexplained[place] != 0 { left += amount }
@@ -140,10 +212,22 @@ fn Blame.left_of(self, amounts: [Int]) -> Int {
   left
 }
 
+spec fn is_outermost(pick: Pick, picks: [Pick], tree: Places) -> Bool {
+  every other in picks {
+    other == pick or not takes_in(tree, other.place, other.extent, pick.place)
+  }
+}
+
 // A pick inside another gets no share.
 fn assign(tree: Places, growth: [Int], picks: [Pick]) -> Blame {
   require growth.size == tree.all.size
   claim result.shares_out(tree, growth)
+  claim every share in result.shares { picks.has(share.pick()) }
+  claim every pick in picks {
+    if pick.place < growth.size and is_outermost(pick, picks, tree) {
+      any share in result.shares { share.pick() == pick }
+    }
+  }
 
   extents = Map.of(picks, pick => (pick.place, pick.extent))
   var shares = List<Share>(), remainder = 0, remainder_folders = 0
@@ -173,6 +257,13 @@ fn assign(tree: Places, growth: [Int], picks: [Pick]) -> Blame {
     invariant unexplained.size == growth.size and every at, own in growth {
       unexplained[at]
         == if at >= place or is_explained(shares, tree, at) { 0 } else { max(own, -own) }
+    }
+
+    invariant every share in shares { picks.has(share.pick()) }
+    invariant every pick in picks {
+      if pick.place < place and is_outermost(pick, picks, tree) {
+        any share in shares { share.pick() == pick }
+      }
     }
 
     above = if place == top { none } else { covered_by[tree.all[place].parent] }

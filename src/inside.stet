@@ -55,6 +55,12 @@ pub fn compare(
     }
   }
 
+  // With growth first, nothing shrinks while more than 1% of the folder's growth is outside what
+  // grew.
+  claim if priority is :growth_first and result is some(found) {
+    statement.put_growth_first(found.statement.changes, found.folder, before, after)
+  }
+
   // Each file is listed for what it added or freed, which leaves out what moved or was hidden.
   claim if result is some(found) and found.files is some(files) { files.are_true(before, after) }
 
@@ -106,6 +112,18 @@ pub fn compare(
     )
   }
 
+  changes = statement.changes_for(blamed.shares, aligned)
+  proof statement.books_by_paths(whole_books.growth, pairs, aligned, covers, before, after)
+  prove every at, bytes in books.growth {
+    max(bytes, 0) == rules.own_growth(tree.path(at), folder, before, after)
+  } by {
+    places.paths_nest(tree, at, root)
+  }
+
+  proof statement.growth_first_by_paths(
+    changes, blamed.shares, books.growth, folder, aligned, before, after,
+  )
+
   all_lost = statement.lost_spots(before, covers.before, whole_books.lost, tree, proof_only(after))
   all_revealed =
     statement.revealed_spots(after, covers.after, whole_books.revealed, tree, proof_only(before))
@@ -124,7 +142,7 @@ pub fn compare(
   Inside {
     folder,
     statement: Statement {
-      changes: statement.changes_for(blamed.shares, aligned),
+      changes,
       lost,
       revealed: narrowed(all_revealed, folder, books.revealed),
       remainder: blamed.remainder,

@@ -84,13 +84,46 @@ pub fn Places.mark_within(self, roots: [Size]) -> List<Bool> {
 
 // Says of each place whether it's one of `inner`, or above one.
 pub fn Places.mark_above(self, inner: [Size]) -> List<Bool> {
+  claim result.size == @all.size
+  claim every place in inner {
+    every at, mark in result {
+      if @is_within(place, at) { mark }
+    }
+  }
+
   var marks = List.filled(@all.size, false)
   for at in inner { marks[at] = true }
   for at in reverse 1..marks.size {
+    invariant marks.size == @all.size
+      and every place in inner { place < marks.size and marks[place] }
+    invariant every done in at..marks.size {
+      if marks[done] { marks[@all[done].parent] }
+    }
+
     if marks[at] { marks[@all[at].parent] = true }
   }
 
+  prove every place in inner {
+    every at, mark in marks {
+      if @is_within(place, at) { mark }
+    }
+  } by {
+    marks_reach_up(self, marks, place, at)
+  }
+
   marks
+}
+
+proof fn marks_reach_up(tree: Places, marks: [Bool], inner: Int, outer: Int) {
+  require marks.size == tree.all.size, 0 <= inner < marks.size, 0 <= outer < marks.size
+  require every at in 1..marks.size {
+    if marks[at] { marks[tree.all[at].parent] }
+  }
+
+  decreases inner
+  claim if marks[inner] and tree.is_within(inner, outer) { marks[outer] }
+
+  if inner > top { marks_reach_up(tree, marks, tree.all[inner].parent, outer) }
 }
 
 // Returns the innermost place that holds both.

@@ -148,6 +148,11 @@ pub spec fn own_change(folder: [Text], before: Survey, after: Survey) -> Int {
   max(bytes, -bytes)
 }
 
+// The same change if it's positive, and if the folder is in or below `scope`.
+pub spec fn own_growth(folder: [Text], scope: [Text], before: Survey, after: Survey) -> Int {
+  if scope.is_prefix_of(folder) { max(growth(folder, :own_files, before, after), 0) } else { 0 }
+}
+
 pub spec data Census { paths: [[Text]] }
 
 // Has each path that a change can be booked to, and none twice. Any other path has no change, so

@@ -69,6 +69,34 @@ spec fn unexplained(changes: [Change], folder: [Text], before: Survey, after: Su
   if is_explained { 0 } else { rules.own_change(folder, before, after) }
 }
 
+// No line shrinks while more than 1% of the growth in or below `scope` is outside those that grew.
+pub spec fn put_growth_first(
+  changes: [Change],
+  scope: [Text],
+  before: Survey,
+  after: Survey,
+) -> Bool {
+  (every change in changes { change.bytes >= 0 }) or any census: rules.Census {
+    census.is_complete(before, after)
+      and 100 * census.paths.sum(folder => growth_outside(changes, folder, scope, before, after))
+        <= census.paths.sum(folder => rules.own_growth(folder, scope, before, after))
+  }
+}
+
+spec fn growth_outside(
+  changes: [Change],
+  folder: [Text],
+  scope: [Text],
+  before: Survey,
+  after: Survey,
+) -> Int {
+  is_inside = any change in changes {
+    change.bytes > 0 and rules.blames(change.names, change.extent, folder)
+  }
+
+  if is_inside { 0 } else { rules.own_growth(folder, scope, before, after) }
+}
+
 pub fn compare(
   before: Survey,
   after: Survey,
@@ -131,6 +159,9 @@ pub fn compare(
   // No line goes unused while more than 1% of the change is unexplained.
   claim result.changes.size >= max_lines or explain_most(result.changes, before, after)
 
+  // With growth first, nothing shrinks while more than 1% of the growth is outside what grew.
+  claim if priority is :growth_first { put_growth_first(result.changes, [], before, after) }
+
   pairs = pairing.pair_up(before, after)
   aligned = alignment.align(before, after, pairs)
   covers = visibility.find_covers(before, after, aligned)
@@ -155,6 +186,8 @@ pub fn compare(
 
   changes = changes_for(blamed.shares, aligned)
   proof explained_by_paths(changes, blamed, books.growth, pairs, aligned, covers, before, after)
+  proof books_by_paths(books.growth, pairs, aligned, covers, before, after)
+  proof growth_first_by_paths(changes, blamed.shares, books.growth, [], aligned, before, after)
 
   lost = lost_spots(before, covers.before, books.lost, aligned.places, proof_only(after))
   lost_paths = lost.map(spot => copy spot.names)

@@ -25,13 +25,15 @@ proof fn all_paths_are_a_census(aligned: Alignment, before: Survey, after: Surve
   }
 }
 
-proof fn own_files_are_due(tree: Places, place: Size, growth: [Int], count: Int) {
-  require 0 <= count <= growth.size
-  decreases count
-  claim blame.due(tree, place, :own_files, growth, count)
-    == if place < count { growth[place] } else { 0 }
-
-  if count > 0 { own_files_are_due(tree, place, growth, count - 1) }
+proof fn shares_by_paths(shares: [Share], tree: Places, at: Size) {
+  require at < tree.all.size, every share in shares { share.place < tree.all.size }
+  claim every share in shares {
+    blame.takes_in(tree, share.place, share.extent, at)
+      == rules.blames(tree.path(share.place), share.extent, tree.path(at))
+  } by {
+    places.paths_differ(tree, at, share.place)
+    places.paths_nest(tree, at, share.place)
+  }
 }
 
 proof fn lines_explain_place(changes: [Change], shares: [Share], aligned: Alignment, at: Size) {
@@ -42,13 +44,7 @@ proof fn lines_explain_place(changes: [Change], shares: [Share], aligned: Alignm
     rules.blames(change.names, change.extent, aligned.places.path(at))
   }
 
-  prove every share in shares {
-    blame.takes_in(aligned.places, share.place, share.extent, at)
-      == rules.blames(aligned.places.path(share.place), share.extent, aligned.places.path(at))
-  } by {
-    places.paths_differ(aligned.places, at, share.place)
-    places.paths_nest(aligned.places, at, share.place)
-  }
+  shares_by_paths(shares, aligned.places, at)
 }
 
 spec fn describe_all(changes: [Change], shares: [Share], aligned: Alignment) -> Bool {
@@ -58,6 +54,24 @@ spec fn describe_all(changes: [Change], shares: [Share], aligned: Alignment) -> 
     and every share in shares {
       any change in changes { describes(change, share, aligned) }
     }
+}
+
+pub proof fn books_by_paths(
+  growth: [Int],
+  pairs: [Pair],
+  aligned: Alignment,
+  covers: Covers,
+  before: Survey,
+  after: Survey,
+) {
+  require ledger.is_prepared(pairs, aligned, covers, before, after)
+  require ledger.is_booked(growth, pairs, aligned, covers)
+  claim every at, bytes in growth {
+    bytes == rules.growth(aligned.places.path(at), :own_files, before, after)
+  } by {
+    ledger.growth_adds_up(growth, at, :own_files, pairs, aligned, covers, before, after)
+    blame.own_files_are_due(aligned.places, at, growth, growth.size)
+  }
 }
 
 proof fn explained_by_paths(
@@ -81,11 +95,9 @@ proof fn explained_by_paths(
 
   paths = all_paths(aligned.places)
   all_paths_are_a_census(aligned, before, after)
+  books_by_paths(growth, pairs, aligned, covers, before, after)
   prove every at, bytes in growth {
     rules.own_change(paths[at], before, after) == max(bytes, -bytes)
-  } by {
-    ledger.growth_adds_up(growth, at, :own_files, pairs, aligned, covers, before, after)
-    own_files_are_due(aligned.places, at, growth, growth.size)
   }
 
   prove every at, bytes in blamed.unexplained {
@@ -95,4 +107,38 @@ proof fn explained_by_paths(
   }
 
   prove paths.sum(folder => unexplained(changes, folder, before, after)) == blamed.unexplained.sum()
+}
+
+pub proof fn growth_first_by_paths(
+  changes: [Change],
+  shares: [Share],
+  growth: [Int],
+  scope: [Text],
+  aligned: Alignment,
+  before: Survey,
+  after: Survey,
+) {
+  require aligned.has_paths_of(before, after), growth.size == aligned.places.all.size
+  require blame.are_apart(shares, aligned.places), describe_all(changes, shares, aligned)
+  require every at, bytes in growth {
+    max(bytes, 0) == rules.own_growth(aligned.places.path(at), scope, before, after)
+  }
+
+  claim if blame.has_growth_first(shares, aligned.places, growth) {
+    put_growth_first(changes, scope, before, after)
+  }
+
+  paths = all_paths(aligned.places)
+  all_paths_are_a_census(aligned, before, after)
+  prove every at, folder in paths {
+    growth_outside(changes, folder, scope, before, after)
+      == blame.growth_outside(shares, aligned.places, growth, at)
+  } by {
+    shares_by_paths(shares, aligned.places, at)
+  }
+
+  prove paths.sum(folder => growth_outside(changes, folder, scope, before, after))
+    == blame.outside_grew(shares, aligned.places, growth)
+  prove paths.sum(folder => rules.own_growth(folder, scope, before, after))
+    == growth.sum(bytes => max(bytes, 0))
 }

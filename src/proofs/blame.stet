@@ -1,0 +1,39 @@
+// Why the lines for growth still do their job once those for shrinkage have joined them.
+part of blame
+
+proof fn more_lines_leave_less(kept: [Share], shares: [Share], tree: Places, growth: [Int]) {
+  require every share in kept { share.bytes > 0 and shares.has(share) }
+  claim outside_grew(shares, tree, growth) <= left_out(kept, tree, growth, :growth, growth.size)
+  claim left_out(shares, tree, growth, :growth, growth.size)
+    <= left_out(kept, tree, growth, :growth, growth.size)
+}
+
+proof fn signs_add_up(blamed: Blame, tree: Places, growth: [Int], count: Int) {
+  require blamed.lists_unexplained(tree, growth), 0 <= count <= growth.size
+  decreases count
+  claim blamed.unexplained[..count].sum()
+    == left_out(blamed.shares, tree, growth, :growth, count)
+      + left_out(blamed.shares, tree, growth, :shrinkage, count)
+
+  if count > 0 { signs_add_up(blamed, tree, growth, count - 1) }
+}
+
+proof fn remainder_is_left_out(
+  blamed: Blame,
+  tree: Places,
+  growth: [Int],
+  aim: Aim,
+  amounts: [Int],
+  count: Int,
+) {
+  require blamed.lists_unexplained(tree, growth), 0 <= count <= growth.size == amounts.size
+  require every at, bytes in growth { amounts[at] == aim.part_of(bytes) }
+  decreases count
+  claim range_list(0, count)
+      .sum(at => if blamed.unexplained.get(at) == 0 { 0 } else { amounts[at] })
+    == left_out(blamed.shares, tree, growth, aim, count)
+
+  if count > 0 {
+    remainder_is_left_out(blamed, tree, growth, aim, amounts, count - 1)
+  }
+}
