@@ -114,6 +114,9 @@ pub fn explain(
   claim result.shares.size >= max_lines
     or 100 * result.unexplained.sum() <= growth.sum(bytes => max(bytes, -bytes))
   claim if priority is :growth_first { has_growth_first(result.shares, tree, growth) }
+  claim if priority is :growth_first and max_lines > 0 and any bytes in growth { bytes > 0 } {
+    any share in result.shares { share.bytes >= 0 }
+  }
 
   is_mixed = growth.any(bytes => bytes > 0) and growth.any(bytes => bytes < 0)
   if priority is :growth_first and is_mixed {
@@ -127,6 +130,9 @@ pub fn explain(
     prove growth.sum(bytes => Aim.growth.part_of(bytes))
         + growth.sum(bytes => Aim.shrinkage.part_of(bytes))
       == growth.sum(bytes => max(bytes, -bytes))
+    proof no_lines_leave_all(grew.shares, tree, growth)
+    prove grew.shares.size > 0
+    prove grew.shares[0].bytes > 0 and both.shares.has(grew.shares[0])
     return both
   }
 
@@ -137,6 +143,10 @@ pub fn explain(
   loop {
     blamed = assign(tree, growth, picks)
     if blamed.shares.size >= max_lines or blamed.unexplained.sum() <= max_unexplained {
+      prove if blamed.shares.size == 0 and any bytes in growth { bytes > 0 } {
+        blamed.unexplained.sum() == growth.sum(bytes => max(bytes, -bytes)) > 0
+      }
+
       return blamed
     }
 

@@ -97,6 +97,12 @@ spec fn growth_outside(
   if is_inside { 0 } else { rules.own_growth(folder, scope, before, after) }
 }
 
+spec fn has_growth(before: Survey, after: Survey) -> Bool {
+  any at in 0..after.folders.size {
+    rules.growth(rules.path(after, at), :own_files, before, after) > 0
+  }
+}
+
 pub fn compare(
   before: Survey,
   after: Survey,
@@ -162,6 +168,11 @@ pub fn compare(
   // With growth first, nothing shrinks while more than 1% of the growth is outside what grew.
   claim if priority is :growth_first { put_growth_first(result.changes, [], before, after) }
 
+  // However large a cleanup was, it doesn't take every line from a folder that grew.
+  claim if priority is :growth_first and max_lines > 0 and has_growth(before, after) {
+    any change in result.changes { change.bytes >= 0 }
+  }
+
   pairs = pairing.pair_up(before, after)
   aligned = alignment.align(before, after, pairs)
   covers = visibility.find_covers(before, after, aligned)
@@ -187,6 +198,11 @@ pub fn compare(
   changes = changes_for(blamed.shares, aligned)
   proof explained_by_paths(changes, blamed, books.growth, pairs, aligned, covers, before, after)
   proof books_by_paths(books.growth, pairs, aligned, covers, before, after)
+  prove every at in 0..after.folders.size {
+    books.growth[aligned.after.place[at]]
+      == rules.growth(rules.path(after, at), :own_files, before, after)
+  }
+
   proof growth_first_by_paths(changes, blamed.shares, books.growth, [], aligned, before, after)
 
   lost = lost_spots(before, covers.before, books.lost, aligned.places, proof_only(after))
