@@ -106,15 +106,12 @@ pub fn choose(
     whole_worth = worth(whole, growth[place], changes[place], root, aim) - line_cost
     prove all_fit(plans, tree, growth, aim, taken)
     if whole_worth > 0 and not clashes.has(whole) {
-      prove whole.fits(tree, growth, aim, taken)
       offer(edit plans, Plan { worth: whole_worth, picks: [whole] }, max_lines)
     }
 
-    prove all_fit(plans, tree, growth, aim, taken)
     if place == root { return plans[plans.size - 1].picks }
     if plans.size > 1 {
       edit siblings = plans_below.get_or_insert(tree.all[place].parent, [Plan {}])
-      prove all_fit(siblings, tree, growth, aim, taken)
       siblings = combine(siblings, plans, max_lines)
       prove all_fit(siblings, tree, growth, aim, taken)
     }
@@ -141,6 +138,8 @@ fn add_up(tree: Places, growth: [Int], aim: Aim) -> List<Change> {
   }
 
   var changes = growth.map(own => Change { net: own })
+
+  // Each place starts with just its own change.
   prove every at, own in growth { own == gathered(tree, growth, at, growth.size, growth.size) } by {
     gathers_all(tree, growth, at, growth.size)
   }

@@ -96,6 +96,8 @@ pub fn Places.mark_above(self, inner: [Size]) -> List<Bool> {
   for at in reverse 1..marks.size {
     invariant marks.size == @all.size
       and every place in inner { place < marks.size and marks[place] }
+
+    // Each place that's done has passed its mark on to its parent.
     invariant every done in at..marks.size {
       if marks[done] { marks[@all[done].parent] }
     }

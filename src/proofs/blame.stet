@@ -41,8 +41,5 @@ proof fn remainder_is_left_out(
 proof fn no_lines_leave_all(shares: [Share], tree: Places, growth: [Int]) {
   claim if shares.size == 0 and any bytes in growth { bytes > 0 } {
     100 * left_out(shares, tree, growth, :growth, growth.size) > growth.sum(bytes => max(bytes, 0))
-  } by {
-    prove growth.sum(bytes => max(bytes, 0)) > 0
-    prove left_out(shares, tree, growth, :growth, growth.size) == growth.sum(bytes => max(bytes, 0))
   }
 }

@@ -31,8 +31,8 @@ proof fn shares_by_paths(shares: [Share], tree: Places, at: Size) {
     blame.takes_in(tree, share.place, share.extent, at)
       == rules.blames(tree.path(share.place), share.extent, tree.path(at))
   } by {
-    places.paths_differ(tree, at, share.place)
-    places.paths_nest(tree, at, share.place)
+    places.paths_differ(tree, at, share.place)  // for a folder's own files
+    places.paths_nest(tree, at, share.place)    // for a whole folder
   }
 }
 
@@ -105,8 +105,6 @@ proof fn explained_by_paths(
   } by {
     lines_explain_place(changes, blamed.shares, aligned, at)
   }
-
-  prove paths.sum(folder => unexplained(changes, folder, before, after)) == blamed.unexplained.sum()
 }
 
 pub proof fn growth_first_by_paths(
@@ -137,8 +135,6 @@ pub proof fn growth_first_by_paths(
     shares_by_paths(shares, aligned.places, at)
   }
 
-  prove paths.sum(folder => growth_outside(changes, folder, scope, before, after))
-    == blame.outside_grew(shares, aligned.places, growth)
   prove paths.sum(folder => rules.own_growth(folder, scope, before, after))
     == growth.sum(bytes => max(bytes, 0))
 }
