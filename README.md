@@ -10,6 +10,7 @@ The disk was half full on Monday and is nearly full on Friday. `spacewent` saves
     spacewent compare monday.survey friday.survey
     spacewent compare monday.survey friday.survey --lines 10
     spacewent compare monday.survey friday.survey --in home
+    spacewent compare monday.survey friday.survey --growth-first
 
 A statement looks like this:
 
@@ -61,6 +62,21 @@ A survey of a million files on tmpfs took 7 s and 180 MB of memory, and saved 10
 
 Looking inside half a million folders, where a million large files were deleted and as many were new, took 5 s and 900 MB.
 
+## Seeing growth before a cleanup
+If you deleted something before you asked why the disk was full, your own cleanup may take every line. `--growth-first` chooses the `Grew` lines first. With `--lines 3`:
+
+    Grew           +50.0 MiB   +52,428,800  mail/
+    Shrank         -60.0 MiB   -62,914,560  c0/
+                   -60.0 MiB   -62,914,560  c1/
+    Remainder     -240.0 MiB  -251,658,240  in 4 other folders
+    Total change  -310.0 MiB  -325,058,560
+
+- Growth may take all of `--lines`. Shrinkage gets those that are left once at most 1% of the growth is outside the `Grew` lines. The growth is the change in what's directly in each folder, added up where it's positive. With `--in`, only that in or below FOLDER counts.
+- A change that's spread out still goes to the folder that holds it, and a line still has its folder's whole change. So a `Grew` line is net of any cleanup inside it. A folder that shrank on balance is never a `Grew` line as a whole, and one that holds a `Grew` line is never a `Shrank` line as a whole. Their parts are named instead.
+- If no folder's own contents shrank, or none grew, the option changes nothing. Nor does it change the other sections, the file lists or the notes.
+
+Comparing half a million changed folders this way, with `--lines 100`, took up to 3 s and 290 MB.
+
 ## Limits
 Two kinds of move look like shrinkage in one place or growth in another, and the statement has a note on each:
 - A move into or out of a folder that's unreadable, or that a mount covers.
@@ -71,11 +87,12 @@ With `--in`, such a file is listed as `(gone)` or `(new)`. With no birth times, 
 A survey runs as two `spacewent` processes and the helper. Killing either of the two can end it with nothing saved.
 
 ## What's proved
-These hold of the statement that `compare` returns without `--in`, for any two surveys. src/rules.stet defines their terms, by the rules in NOTES.md. A folder is *hidden* if the other survey met an obstacle at its path or at the path that it moved to, or if its parent is hidden and the other survey didn't find it at the same path.
+These hold of the statement that `compare` returns without `--in`, for any two surveys, with or without `--growth-first`. src/rules.stet defines their terms, by the rules in NOTES.md. A folder is *hidden* if the other survey met an obstacle at its path or at the path that it moved to, or if its parent is hidden and the other survey didn't find it at the same path.
 - The changes, what's lost from view, what came into view and the remainder add up exactly to the change in total bytes.
 - Each line of growth or shrinkage has exactly what was added there, less what was freed there. A file that's recognized in both surveys adds only its change in size, wherever it went.
 - No folder has two such lines, and none is inside a folder that's blamed as a whole.
 - If there are fewer such lines than were asked for, the folders that they leave out hold at most 1% of the change. Lines are added until that's so, and it's only tested that this ends.
+- With `--growth-first`, if any line shrinks, at most 1% of the growth is in folders that no line of growth takes in. If what's directly in any folder of the later survey grew, there's a `Grew` line.
 - The total that's lost from view is exactly that of the missing items that had a link in a hidden folder. Each of its lines names a path where the later survey met that obstacle. A readable folder that became unreadable has a line at the path that it moved to. One that became hidden in any other way has a line too, unless its parent is hidden.
 - Each unreadable folder of the later survey is either at the path of a line that's lost from view, or else in the list for the note, with its path and reason. Nothing else is in that list.
 - The total that came into view is exactly that of the new items that have a link in a folder that was hidden. Each of its lines names such a folder.
@@ -84,6 +101,7 @@ These hold of the statement that `compare` returns without `--in`, for any two s
 
 With `--in`, of whichever folder was found:
 - Growth, shrinkage and the remainder add up to exactly the figure that a line for that whole folder would have. Each line in or below it has the figure that it would have without `--in`.
+- With `--growth-first`, if any line shrinks, at most 1% of the growth in or below the folder is in folders that no line of growth takes in.
 - Each listed file is at that path by the surveys' names, is new, gone, replaced or resized as it says, and changed by at least 1 MiB. Its figure is exactly what it added less what it freed, so it has no bytes that were recognized as moved, were lost from view or came into view. That no file is missing or listed twice is only tested.
 - If every earlier item is kept, in the sense above, then no line shrinks, the remainder isn't negative and no file is listed as shrunk, whatever moved in or out. The same goes in reverse for growth.
 
@@ -102,6 +120,7 @@ The compiler also checks that a survey changes files only by the call that saves
 - Whether an unreadable folder is `now` or `still` so, the order of that list, and that each is printed or counted.
 - That the printed figures add up, however few lines are asked for.
 - The choice of folders, against trying every choice on small trees, and that spare lines go to the largest changes that are left.
+- With `--growth-first`: that shrinkage gets its lines as soon as growth allows, that a change which is spread out goes to its folder, and that nothing else in the statement changes. Without it, that the lines for 2,000 drawn trees are those of the version before it.
 - With `--in`, against the same model for each folder: that lines stay inside it and none goes unused, what's lost from view, came into view or moved, the unreadable folders, and which files are listed in what order. Also that lines are chosen as if the folder were the top, how its path is read, and which names a survey saves.
 - The walk, on a simulated disk with faults, mounts, bind mounts, listings without kinds, changes during the walk and a device whose number changes, and on real files against `du`. No test makes a real mount.
 - That a file which is leased or can't be opened is followed by its birth time, on real files.
