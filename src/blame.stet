@@ -65,6 +65,10 @@ spec fn left_out(shares: [Share], tree: Places, growth: [Int], aim: Aim, count: 
     .sum(at => if is_explained(shares, tree, at) { 0 } else { aim.part_of(growth.get(at) else 0) })
 }
 
+spec fn is_little_left(shares: [Share], tree: Places, growth: [Int], aim: Aim) -> Bool {
+  100 * left_out(shares, tree, growth, aim, growth.size) <= growth.sum(bytes => aim.part_of(bytes))
+}
+
 // A place's growth, unless a share that grew takes it in.
 pub spec fn growth_outside(shares: [Share], tree: Places, growth: [Int], at: Int) -> Int {
   is_inside = any share in shares {
@@ -124,15 +128,7 @@ pub fn explain(
     if grew.shares.size >= max_lines { return grew }
 
     both = add_lines(tree, growth, grew.shares, :shrinkage, max_lines, root)
-    proof more_lines_leave_less(grew.shares, both.shares, tree, growth)
-    proof signs_add_up(both, tree, growth, growth.size)
-    prove growth.sum(bytes => Aim.growth.part_of(bytes)) == growth.sum(bytes => max(bytes, 0))
-    prove growth.sum(bytes => Aim.growth.part_of(bytes))
-        + growth.sum(bytes => Aim.shrinkage.part_of(bytes))
-      == growth.sum(bytes => max(bytes, -bytes))
-    proof no_lines_leave_all(grew.shares, tree, growth)
-    prove grew.shares.size > 0
-    prove grew.shares[0].bytes > 0 and both.shares.has(grew.shares[0])
+    proof growth_stays_explained(grew.shares, both, tree, growth)
     return both
   }
 
@@ -174,9 +170,7 @@ fn add_lines(
   claim result.shares_out(tree, growth)
   claim every share in kept { result.shares.has(share) }
   claim every share in result.shares { kept.has(share) or aim.part_of(share.bytes) > 0 }
-  claim result.shares.size >= max_lines
-    or 100 * left_out(result.shares, tree, growth, aim, growth.size)
-      <= growth.sum(bytes => aim.part_of(bytes))
+  claim result.shares.size >= max_lines or is_little_left(result.shares, tree, growth, aim)
 
   amounts = growth.map(bytes => aim.amount(bytes))
   max_left = amounts.sum() / unexplained_divisor

@@ -3,6 +3,7 @@
 // A line that names a folder is worth the folder's net change, less half that of its largest part.
 // So a folder is named when its change is spread out, and is passed over when a few of its parts
 // tell the story. The choice is the set of lines that's worth most, with none inside another.
+// If the aim is only growth or only shrinkage, a change of the other sign counts as none here.
 part proofs/choice
 
 import ./blame { due, takes_in }

@@ -1,6 +1,27 @@
 // Why the lines for growth still do their job once those for shrinkage have joined them.
 part of blame
 
+proof fn growth_stays_explained(grew: [Share], both: Blame, tree: Places, growth: [Int]) {
+  require both.lists_unexplained(tree, growth), any bytes in growth { bytes > 0 }
+  require every share in grew { share.bytes > 0 and both.shares.has(share) }
+  require is_little_left(grew, tree, growth, :growth)
+  claim has_growth_first(both.shares, tree, growth)
+  claim any share in both.shares { share.bytes > 0 }
+  claim if is_little_left(both.shares, tree, growth, :shrinkage) {
+    100 * both.unexplained.sum() <= growth.sum(bytes => max(bytes, -bytes))
+  }
+
+  more_lines_leave_less(grew, both.shares, tree, growth)
+  signs_add_up(both, tree, growth, growth.size)
+  prove growth.sum(bytes => Aim.growth.part_of(bytes)) == growth.sum(bytes => max(bytes, 0))
+  prove growth.sum(bytes => Aim.growth.part_of(bytes))
+      + growth.sum(bytes => Aim.shrinkage.part_of(bytes))
+    == growth.sum(bytes => max(bytes, -bytes))
+  no_lines_leave_all(grew, tree, growth)
+  prove grew.size > 0
+  prove grew[0].bytes > 0 and both.shares.has(grew[0])
+}
+
 proof fn more_lines_leave_less(kept: [Share], shares: [Share], tree: Places, growth: [Int]) {
   require every share in kept { share.bytes > 0 and shares.has(share) }
   claim outside_grew(shares, tree, growth) <= left_out(kept, tree, growth, :growth, growth.size)
