@@ -87,31 +87,42 @@ With `--in`, such a file is listed as `(gone)` or `(new)`. With no birth times, 
 A survey runs as two `spacewent` processes and the helper. Killing either of the two can end it with nothing saved.
 
 ## What's proved
-These hold of the statement that `compare` returns without `--in`, for any two surveys, with or without `--growth-first`. src/rules.stet defines their terms, by the rules in NOTES.md. A folder is *hidden* if the other survey met an obstacle at its path or at the path that it moved to, or if its parent is hidden and the other survey didn't find it at the same path.
+The proofs start from what the walk saw, and stop before printing. They cover the calls that return, so they don't rule out a panic or an endless loop. They use three terms, which src/rules.stet and src/harm.stet define exactly:
+- A file or folder is *recognized* if both surveys found it, by the rule in NOTES.md on when two items are the same. Otherwise it counts as new or gone, even if it really moved (see Limits).
+- A folder is *hidden* if the other survey found it unreadable or covered by a mount, at its path or at the one that it moved to. So are its subfolders, unless that survey found them at the same path anyway.
+- A file or folder is *kept* if the later survey found it anywhere, with the same birth time and no smaller. If neither survey has its birth time, its size and modification time have to be the same. It's also kept if its inode is missing, and that survey was stopped on the way to where it was.
+
+Of a statement without `--in`, for any two surveys, with or without `--growth-first`:
 - The changes, what's lost from view, what came into view and the remainder add up exactly to the change in total bytes.
-- Each line of growth or shrinkage has exactly what was added there, less what was freed there. A file that's recognized in both surveys adds only its change in size, wherever it went.
-- No folder has two such lines, and none is inside a folder that's blamed as a whole.
-- If there are fewer such lines than were asked for, the folders that they leave out hold at most 1% of the change. Lines are added until that's so, and it's only tested that this ends.
-- With `--growth-first`, if any line shrinks, at most 1% of the growth is in folders that no line of growth takes in. If what's directly in any folder of the later survey grew, there's a `Grew` line.
-- The total that's lost from view is exactly that of the missing items that had a link in a hidden folder. Each of its lines names a path where the later survey met that obstacle. A readable folder that became unreadable has a line at the path that it moved to. One that became hidden in any other way has a line too, unless its parent is hidden.
-- Each unreadable folder of the later survey is either at the path of a line that's lost from view, or else in the list for the note, with its path and reason. Nothing else is in that list.
-- The total that came into view is exactly that of the new items that have a link in a folder that was hidden. Each of its lines names such a folder.
-- The total that moved is exactly that of the recognized items that have no link left where they had one, each at its smaller size. A file whose birth time differs from that of its inode's earlier owner counts as new in full.
-- If every earlier item is still somewhere and no smaller, or its inode is missing and an obstacle stopped the later survey on the way to where it was, then no line shrinks and the remainder isn't negative. The same goes in reverse for growth. So if things were only moved, every such figure is zero. Here an item has to have the same birth time in both surveys, or else none in either, and the same size and modification time.
+- Each `Grew` or `Shrank` line has exactly what was added there, less what was freed there. A recognized file adds only its change in size, wherever it went.
+- No folder has two such lines, and none is inside a folder that's named as a whole.
+- If there are fewer such lines than were asked for, the folders that they leave out hold at most 1% of the change.
+- If everything is kept, no line shrinks and the remainder isn't negative. The same goes in reverse for growth. So if both surveys found the same things unchanged, in whatever folders, every such figure is zero.
+- The total that's lost from view is exactly what's missing and had a link in a hidden folder. Each of its lines names a path where the later survey was stopped, and why.
+- A readable folder that became unreadable has such a line, under its later path. One that became hidden in another way has one too, unless its parent is hidden.
+- The note's list has every other unreadable folder of the later survey, with its path and reason, and nothing else.
+- The total that came into view is exactly what only the later survey found, with a link in a folder that was hidden. Each of its lines names such a folder.
+- The total that moved is exactly what's recognized and has no link left in a folder where it had one, each at its smaller size.
+- A file with a reused inode and a different birth time is never a move. It counts in full, as growth or as having come into view.
+
+With `--growth-first`:
+- If any line shrinks, at most 1% of the growth is in folders that no `Grew` line covers. With `--in`, that's of the growth in or below the folder. A line's figure is net of any cleanup inside it, so it may be far less than the growth that it covers.
+- Without `--in`, if any folder of the later survey grew in what's directly in it, there's a `Grew` line.
 
 With `--in`, of whichever folder was found:
-- Growth, shrinkage and the remainder add up to exactly the figure that a line for that whole folder would have. Each line in or below it has the figure that it would have without `--in`.
-- With `--growth-first`, if any line shrinks, at most 1% of the growth in or below the folder is in folders that no line of growth takes in.
-- Each listed file is at that path by the surveys' names, is new, gone, replaced or resized as it says, and changed by at least 1 MiB. Its figure is exactly what it added less what it freed, so it has no bytes that were recognized as moved, were lost from view or came into view. That no file is missing or listed twice is only tested.
-- If every earlier item is kept, in the sense above, then no line shrinks, the remainder isn't negative and no file is listed as shrunk, whatever moved in or out. The same goes in reverse for growth.
+- Growth, shrinkage and the remainder add up to exactly the figure that a line for that whole folder would have. Each `Grew` or `Shrank` line in or below it has the figure that it would have without `--in`.
+- Each listed file has the path and the label that the surveys give it. Its figure is at least 1 MiB, and is exactly what it added less what it freed. So it has no bytes that were recognized as moved, were lost from view or came into view.
+- If everything is kept, no line shrinks, the remainder isn't negative and no file is listed as shrunk, whatever moved in or out. The same goes in reverse for growth.
 
 Of a survey:
-- Each inode that the walk saw is counted once, at a size that it was seen to have, and nothing else is counted. Every link's folder is kept, unless an inode was reused during the walk.
+- Each inode that the walk saw is counted once, at a size that it was seen to have, and nothing else is counted. Every link's folder is recorded, unless an inode was reused during the walk.
 - Its bytes decode to the very survey that was encoded, file names included.
 
-The proofs cover the calls that return, so they don't rule out a panic. They start from what the walk saw, and stop before printing. They don't say which folders are chosen, how the bytes that were lost, came into view or moved are split between lines, or what a move's two ends are.
-
-The compiler also checks that a survey changes files only by the call that saves a new one. Nothing is proved of the helper, src/births.c, but its sandbox lets it write no file.
+The proofs don't say:
+- Which folders are chosen, or whether one is `(new)` or `(gone)`.
+- How the bytes that were lost, came into view or moved are split between lines, how many of them count for `--in`, or what a move's two ends are.
+- That the file lists have just the folder's files, with none missing or listed twice.
+- That a `(gone)` or `(new)` file had nothing at its path in the other survey. A file under 1 MiB may have been there, since its name isn't saved.
 
 ## What's only tested
 - Each line of a statement, with `(new)`, `(gone)` and both ends of each move, against a plain model of a tree that changes at random. The model has hard links, mounts, unreadable folders, reused inodes, missing birth times, and folders that are made, renamed, deleted and made again.
