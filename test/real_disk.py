@@ -1,5 +1,6 @@
 #!/usr/bin/env python3
 """Runs the built program, $PROGRAM, on real files. It starts in an empty folder."""
+import contextlib
 import fcntl
 import os
 import re
@@ -395,6 +396,64 @@ def test_a_tree_deeper_than_a_path_can_name():
     survey("fri")
     assert sum(compare("mon", "tue")["Total change"].values()) == du("t/e")
     assert compare("tue", "fri")["Moved"] == {"d/ -> e/ (1 file)": du("t/e")}
+
+
+@contextlib.contextmanager
+def working_in(path):
+    """Makes that folder and enters it a name at a time, so that its path can be of any length."""
+    start = os.getcwd()
+    try:
+        for name in path.strip("/").split("/"):
+            os.makedirs(name, exist_ok=True)
+            os.chdir(name)
+        yield
+    finally:
+        os.chdir(start)
+
+
+LONG_PATH = ("d" * 200 + "/") * 21
+
+
+def test_a_new_folder_at_a_long_path_is_not_a_deleted_unreadable_one():
+    with working_in(f"t/{LONG_PATH}"):
+        os.mkdir("locked", 0)
+    survey("mon", exit_code=3)
+    with working_in(f"t/{LONG_PATH}"):
+        os.rmdir("locked")
+        write("fresh/f", 50 * MIB)  # On ext4 the folder usually gets the same inode.
+        fresh = du("fresh")
+    survey("fri")
+    found = compare("mon", "fri")
+    assert "Moved" not in found and found["Grew"] == {f"{LONG_PATH}fresh/ (new)": fresh}
+
+
+def test_a_deleted_folder_at_a_long_path_is_not_a_new_unreadable_one():
+    with working_in(f"t/{LONG_PATH}"):
+        write("old/f", 20 * MIB)
+        old = du("old")
+    survey("mon")
+    with working_in(f"t/{LONG_PATH}"):
+        shutil.rmtree("old")
+        os.mkdir("secret", 0)
+    survey("fri", exit_code=3)
+    found = compare("mon", "fri")
+    assert "Moved" not in found and found["Shrank"] == {f"{LONG_PATH}old/ (gone)": -old}
+
+
+def test_a_folder_that_is_renamed_and_locked_at_a_long_path_has_moved():
+    with working_in(f"t/{LONG_PATH}"):
+        write("old/f", MIB)
+        own_blocks = du("old") - MIB
+    survey("mon")
+    with working_in(f"t/{LONG_PATH}"):
+        os.rename("old", "secret")
+        os.chmod("secret", 0)
+    survey("fri", exit_code=3)
+    with working_in(f"t/{LONG_PATH}"):
+        os.chmod("secret", 0o700)
+    found = compare("mon", "fri")
+    assert found["Moved"] == {f"{LONG_PATH}old/ -> {LONG_PATH}secret/ (0 files)": own_blocks}
+    assert found["Lost from view"] == {f"{LONG_PATH}secret/ (now: permission denied)": -MIB}
 
 
 def test_what_is_not_a_survey_is_refused_before_it_ends():
