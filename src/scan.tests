@@ -385,6 +385,58 @@ test "every folder has its birth time, even the top and one that can't be read" 
   expect seen.items.count(item => item.kind is :folder and item.born == 7) == 3
 }
 
+// A helper that, like the real one, finds a name however long its path is.
+data KnownNames { by_name: Map<Text, Metadata>, kernel: Kernel }
+
+fn KnownNames.examine(self, below: [u8]) -> Metadata {
+  @by_name[(below.cut_last('/').1 else below).utf8_lossy()]
+}
+
+KnownNames is Births {
+  fn look_up(self, _grant: grants.Readable, _top: [u8], below: [u8]) -> Births.look_up {
+    file = @examine(below)
+    :ok(@kernel.births.get(file.inode).map(born => {
+      Birth { device: file.device, inode: file.inode, seconds: 0, subsecond_nanos: u32(born) }
+    }))
+  }
+
+  fn is_mounted(self, _grant: grants.Readable, _top: [u8], below: [u8]) -> Births.is_mounted {
+    :ok(@kernel.bind_mounts.has(@examine(below).inode))
+  }
+}
+
+// Puts that many bytes in front of the path of all that's in t.
+fn lengthen_paths(bytes: Size) {
+  for done in 0..bytes by 250 {
+    io.make_folders("outer")
+    io.rename("t", "outer/{"d".repeat(max(min(bytes - done, 250) - 1, 1))}")
+    io.rename("outer", "t")
+  }
+}
+
+type ExtraBytes = Int where 0 <= it <= 9000
+
+test "a path's length changes nothing that a survey knows an item by" (drawn: ExtraBytes) {
+  make_files(["file", "folder/f", "empty/f", "bound/f"])
+  by_name =
+    Map.of(["file", "folder", "empty", "bound"], name => ("{name}", metadata_at("t/{name}")))
+  mode = each(0o700, 0o400, 0o100, 0o000)
+  for name, _ in by_name { file_details.chmod("t/{name}", mode) }
+
+  inodes = by_name.values().map(file => file.inode)
+  empty = by_name["empty"]  // On tmpfs, no folder has blocks.
+  kernel = Kernel {
+    births: Map.of(inodes, inode => (inode, 7)),
+    bind_mounts: [by_name["bound"].inode],
+    stand_ins: Map.of_pairs([(empty.inode, Metadata { ..empty, blocks: 0 })]),
+  }
+
+  lengthen_paths(each(drawn, 4096))
+  seen = with Births = KnownNames { by_name, kernel } { survey_under(kernel) }
+  expect seen.mount_count() == 1
+  expect seen.items.filter(item => inodes.has(item.inode)).map(item => item.born) == [7, 7, 7]
+}
+
 test "files that share an inode number on two layers of an overlay both count" {
   make_files(["a/f", "b/f"])
   upper = metadata_at("t/a/f")
