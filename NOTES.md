@@ -18,12 +18,14 @@
 12. No file is listed for bytes that only moved, were lost from view or came into view.
 13. With `--growth-first`, there's no `Shrank` line while more than 1% of the growth is outside the `Grew` lines. The growth is the change in what's directly in each folder, added up where it's positive. With `--in`, only the folders in or below FOLDER count.
 14. Without `--growth-first`, every statement is what it was before there was such an option.
+15. A path's length never changes what counts as a move.
 
 ## Other rules
 - Two items are the same if they have the same device, inode and birth time. If either has no birth time, the size and modification time have to match instead, except that an unreadable folder is known by its inode alone.
 - With no birth times, a file that's moved and modified looks like shrinkage and growth, since rule 5 outranks rule 2. A note counts such files and folders, apart from empty ones. There, new data does pass for a move if it has a deleted file's inode, size and modification time.
 - The helper keeps its sandbox, which drops root's rights. So in another user's private folder, root's survey gets no birth time for a long symbolic link or a leased file.
-- The helper has failed if it takes over 5 s to answer. After three failures in a row, it isn't asked again in that walk. Nor is it first asked while fewer than six more files can be opened. A file that it doesn't answer for is taken not to be a mount.
+- The helper has failed if it takes over 5 s to answer. After three failures in a row, it isn't asked again in that walk. Nor is it first asked while fewer than six more files can be opened. What it doesn't answer for is taken not to be a mount.
+- Only the helper can find the birth time of an unreadable folder whose path is over about 4,096 bytes. If it fails, that folder has none, since rule 9 outranks rule 15.
 - The second `spacewent` process, which Stet's runtime forks to start the helper, is part of the program and isn't the helper of rule 9.
 - The top's device number isn't compared, since a reboot may change it.
 - A copy is new data, and so is a file that's moved in from outside the tree. Files that share blocks, as reflinks do, each count in full.

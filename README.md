@@ -35,10 +35,10 @@ A statement looks like this:
 - Up to five changed folders are named, or `--lines N`, which goes up to 100. A change that's spread out goes to the folder that holds it, and one that isn't goes to the culprit, however deep. Lines go unused only if at most 1% of the change is left in the remainder, counting each folder's own change without its sign.
 - The note lists the unreadable folders that aren't under `Lost from view`, since the space may be in them. It says `still` of those that the earlier survey couldn't read either.
 - A survey follows no symbolic link below the top, and stays on one file system. It needs a new file to save to, which only you can read.
-- If the helper fails during a walk, the survey goes on, and counts that file as one with no birth time. Stet's runtime prints a report of a crash. A survey that can't be saved says why in one line, and exits with 1.
+- If the helper fails during a walk, the survey goes on, and counts that file or folder as one with no birth time. Stet's runtime prints a report of a crash. A survey that can't be saved says why in one line, and exits with 1.
 - The exit code is 0 for success, 1 for a failure, 2 for a wrong command line or a helper that can't start, and 3 if a survey was saved but some folders couldn't be read. A closed pipe ends it quietly with 141.
 
-A survey of a million files on tmpfs took 7 s and 180 MB of memory, and saved 10 MB. Comparing two took under a second. A survey isn't a snapshot, so it can miss what moves while it runs. It opens each file, without reading it, to learn its birth time, and that makes a file server give up any write lease on it, for which it waits up to 100 ms. The helper finds the birth time of a file that can't be opened, which takes about twice as long. Time grows with the square of the depth, so 5,000 levels take 3 to 8 s.
+A survey of a million files on tmpfs took 7 s and 180 MB of memory, and saved 10 MB. Comparing two took under a second. A survey isn't a snapshot, so it can miss what moves while it runs. It opens each file, without reading it, to learn its birth time, and that makes a file server give up any write lease on it, for which it waits up to 100 ms. The helper finds the birth time of a file that can't be opened, which takes about twice as long, and of an unreadable folder whose path is over about 4,096 bytes. Time grows with the square of the depth, so 5,000 levels take 3 to 8 s.
 
 ## Looking inside a folder
 `--in FOLDER` explains just one folder, down to its large files. With `--in home --lines 1`, this follows the heading:
@@ -135,6 +135,7 @@ The proofs don't say:
 - With `--in`, against the same model for each folder: that lines stay inside it and none goes unused, what's lost from view, came into view or moved, the unreadable folders, and which files are listed in what order. Also that lines are chosen as if the folder were the top, how its path is read, and which names a survey saves.
 - The walk, on a simulated disk with faults, mounts, bind mounts, listings without kinds, changes during the walk and a device whose number changes, and on real files against `du`. No test makes a real mount.
 - That a file which is leased or can't be opened is followed by its birth time, on real files.
+- That a path's length doesn't change what counts as a move, on a simulated disk and on real files.
 - That a survey is saved though the helper crashes, hangs, is deleted or is short of open files.
 - That a survey is saved whole or not at all through kills and power cuts, that a damaged one is refused, and that one from the first version is still read.
 

@@ -1,6 +1,6 @@
-// Finds the birth time of a file that can't be opened, and whether it's mounted. That takes the
-// statx system call on a name, which std doesn't offer, so births.c makes it, in a sandbox that
-// can't write.
+// Finds the birth time of a file or folder that can't be opened, and whether it's mounted. That
+// takes the statx system call on a name, which std doesn't offer, so births.c makes it, in a
+// sandbox that can't write.
 import grants
 import runtime
 import system

@@ -76,32 +76,27 @@ fn Scan.visit_file(edit self, entry: WalkEntry) {
   identity = if metadata.kind is :file { open_for_identity(entry, metadata) } else { none }
 
   // The device alone doesn't tell, since a file in an overlay may have its layer's.
-  if metadata.device != @top_device and @is_mounted_file(entry, identity) { return }
+  if metadata.device != @top_device and @is_mounted(entry, identity) { return }
 
-  born = if identity is some(opened) { opened.created } else { @birth_by_name(entry, metadata) }
-  @add_item(folder, metadata, born)
+  @add_item(folder, metadata, @birth_of(entry, metadata, identity))
 
   // The walk goes in byte order, so the first of a file's names in a folder is the one to keep.
   sighting = @sightings[@sightings.size - 1]
   if sighting.is_large_file() { _ = @file_names.get_or_insert(sighting, name_of(entry)) }
 }
 
-fn Scan.is_mounted_file(edit self, entry: WalkEntry, identity: FileIdentity?) -> Bool {
-  if identity is none {
-    @helper.is_mounted(@top, entry.relative_path)
-  } else {
-    @has_other_mount(identity)
-  }
+// `identity` is none if the entry couldn't be opened, and the helper is then asked.
+fn Scan.is_mounted(edit self, entry: WalkEntry, identity: FileIdentity?) -> Bool {
+  opened = identity else return @helper.is_mounted(@top, entry.relative_path)
+  @top_mount is not none and opened.mount != @top_mount
 }
 
-fn Scan.has_other_mount(self, identity: FileIdentity?) -> Bool {
-  identity is not none and @top_mount is not none and identity?.mount != @top_mount
-}
+// Without a birth time, an item is still counted, and is recognized by weaker evidence.
+fn Scan.birth_of(edit self, entry: WalkEntry, metadata: Metadata, identity: FileIdentity?) -> Int? {
+  if identity is some(opened) { return opened.created }
 
-// Without a birth time, a file is still counted, and is recognized by weaker evidence.
-fn Scan.birth_by_name(edit self, entry: WalkEntry, metadata: Metadata) -> Int? {
-  // This is slow, so it isn't spent on a short link, a pipe or a device.
-  if metadata.kind is not :file and metadata.blocks == 0 { return none }
+  // The helper is slow, so it isn't asked about a short link, a pipe or a device.
+  if metadata.kind is not :file | :folder and metadata.blocks == 0 { return none }
   @helper.time_of(@top, entry.relative_path, metadata)
 }
 
@@ -113,8 +108,8 @@ fn Scan.visit_folder(edit self, entry: WalkEntry) -> WalkAction {
   // same device, and only its mount differs.
   if metadata.device == @top_device {
     identity = open_for_identity(entry, metadata) else @identity_of_closed_folder(entry, metadata)
-    if not @has_other_mount(identity) {
-      @add_item(folder, metadata, identity?.created)
+    if not @is_mounted(entry, identity) {
+      @add_item(folder, metadata, @birth_of(entry, metadata, identity))
       @unfinished.add(folder)
       return :enter
     }
@@ -201,7 +196,8 @@ fn open_for_identity(entry: WalkEntry, metadata: Metadata) -> FileIdentity? {
   identity_of(file, metadata)
 }
 
-// A folder that can't be opened to read can still be opened as the parent of a name.
+// A folder that can't be opened to read can still be opened as the parent of a name, unless its
+// path is too long for the system. That's quicker than the helper, and works if the helper fails.
 fn Scan.identity_of_closed_folder(self, entry: WalkEntry, metadata: Metadata) -> FileIdentity? {
   below = try @top.inside("{system.decode_file_name(entry.relative_path)}/any name")
   :ok(folder) = FileInfo.open_parent(below, :read) else return none

@@ -100,11 +100,13 @@ test "a file that can't be examined marks its folder" {
 test "a file that can't be examined doesn't hide the folders beside it" {
   make_files(["stuck", "var/log/f", "tmp/f", "tmp/g"])
   Fs.denied = ["t/stuck"]
-  before = take_survey("t")
+  changing = [metadata_at("t/var/log").inode, metadata_at("t/tmp").inode]
+  kernel = Kernel { births: Map.of(changing, inode => (inode, 1)) }
+  before = survey_under(kernel)
   make_files(["var/log/g"])
   io.remove("t/tmp/g")
 
-  found = statement.compare(before, take_survey("t"), 5)
+  found = statement.compare(before, survey_under(kernel), 5)
   lines = found.changes.map(change => "{change.names.join("/")} {change.bytes}")
   expect found.lost == [] and found.revealed == []
   expect lines.sorted() == ["tmp -8192", "var/log 8192"]
@@ -306,8 +308,8 @@ test "a file that can't be opened gets its birth time by name, unless another ha
   answer = each(own, Birth { ..own, inode: own.inode + 1 }, Birth { ..own, device: own.device + 1 })
   Births.look_up.answer_next(:ok(answer))
 
-  times =
-    take_survey("t").items.filter_map(item => if item.kind is :file { item.born } else { none })
+  seen = survey_under(Kernel {})
+  times = seen.items.filter_map(item => if item.kind is :file { item.born } else { none })
   expect times == if answer == own { [3_000_000_004] } else { [] }
   expect Births.look_up.calls[0].args.below == "a/f".bytes
 }
