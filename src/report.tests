@@ -132,6 +132,16 @@ test "folders that one survey couldn't see into" {
     """
 }
 
+test "a folder that came into view isn't called new" {
+  before = tree("backup/ #1 denied, logs/x #3 2M")
+  (after, line) = each(
+    ("backup/old/x #3 9M, logs/x #3 9M", "Grew +7.0 MiB +7,340,032 backup/old/"),
+    ("backup/old/x #3 1M, logs/", "Shrank -1.0 MiB -1,048,576 backup/old/"),
+  )
+  report = report_for(before, tree("backup/ #1, backup/old/ #2 4096, {after}"))
+  expect report.lines()[3].words().list().join(" ") == line
+}
+
 test "moves stand apart from the sum, and long sections are summed up" {
   before = tree("a/f #1 30, b/f #2 20, c/f #3 10, p/f 3, q/f 2, r/f 1")
   after = tree("x/f #1 30, y/f #2 20, z/f #3 10, p/ mount_point, q/ mount_point, r/ mount_point")
