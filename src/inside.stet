@@ -55,6 +55,11 @@ pub fn compare(
     }
   }
 
+  // A folder that was hidden from the other survey is never called new or gone.
+  claim if result is some(found) {
+    every change in found.statement.changes { change.has_sure_label(before, after) }
+  }
+
   // With growth first, nothing shrinks while more than 1% of the folder's growth is outside what
   // grew.
   claim if priority is :growth_first and result is some(found) {

@@ -2,7 +2,8 @@ import ./samples { tree }
 import ./statement { Change }
 import ./wording
 import ./worlds {
-  Seed, View, expect_growth_first, is_within, true_growth, true_moves, with_drawn_trees,
+  Seed, View, expect_growth_first, expect_presence, is_within, true_growth, true_moves,
+  with_drawn_trees,
 }
 
 fn look(
@@ -131,6 +132,7 @@ test "the lines and the remainder share out the folder's growth, with none to sp
 
       expect change.bytes == covered.sum(path => left[path])
       for path in covered { _ = left.swap_remove(path) }
+      expect_presence(change, before, after)
     }
 
     expect found.statement.remainder == left.values().sum()

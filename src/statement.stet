@@ -55,6 +55,16 @@ spec fn follows_lost_folders(lost: [BlindSpot], before: Survey, after: Survey) -
   }
 }
 
+// If the line is called new or gone, no folder at its path was hidden from the other survey.
+pub spec fn Change.has_sure_label(self, before: Survey, after: Survey) -> Bool {
+  (if @presence is :new { not rules.has_hidden_folder(after, @names, before) })
+    and if @presence is :gone {
+      every at in 0..before.folders.size {
+        if rules.is_path_of(@names, before, at, after) { not rules.is_hidden(before, at, after) }
+      }
+    }
+}
+
 // The folders that no line takes in hold at most 1% of the change in all of them.
 spec fn explain_most(changes: [Change], before: Survey, after: Survey) -> Bool {
   any census: rules.Census {
@@ -121,6 +131,9 @@ pub fn compare(
   claim every change in result.changes {
     change.bytes == rules.growth(change.names, change.extent, before, after)
   }
+
+  // A folder that was hidden from the other survey is never called new or gone.
+  claim every change in result.changes { change.has_sure_label(before, after) }
 
   // However things are moved about, nothing grows or shrinks.
   claim if pairing.is_rearrangement(before, after) {

@@ -3,7 +3,8 @@ import ./report
 import ./samples { tree }
 import ./wording
 import ./worlds {
-  Seed, View, expect_growth_first, is_within, true_growth, true_moves, with_drawn_trees,
+  Seed, View, expect_growth_first, expect_presence, is_within, true_growth, true_moves,
+  with_drawn_trees,
 }
 
 fn summary(before: Str, after: Str) -> Text {
@@ -122,11 +123,7 @@ test "each line of growth or shrinkage, and the remainder, agree with the model"
       covered = growth.keys().filter(path => change.covers(path))
       expect change.bytes == covered.sum(path => growth[path])
       for path in covered { expect unlisted.swap_remove(path) is not none }
-
-      is_there = after.folders.any(folder => after.world.path(folder) == change.names)
-      was_there = before.folders.any(folder => before.path_in(folder, after) == change.names)
-      expect change.presence
-        == if not is_there { :gone } else if was_there { :in_both } else { :new }
+      expect_presence(change, before, after)
     }
 
     expect found.remainder == unlisted.values().sum()

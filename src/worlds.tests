@@ -2,7 +2,7 @@
 import random { Rng }
 import ./moves { Move }
 import ./samples { heading }
-import ./statement { Statement }
+import ./statement { Change, Statement }
 import ./survey { Folder, Item, Kind, Obstacle, Survey }
 
 // A file or a folder. Its id is its position in the world, and serves as its birth time.
@@ -319,6 +319,17 @@ pub fn true_growth(before: View, after: View) -> Map<List<Text>, Int> {
   }
 
   growth
+}
+
+// A line is new or gone if one walk lacks its folder, and would have seen it if it had been there.
+pub fn expect_presence(line: Change, before: View, after: View) {
+  later = after.folders.filter(folder => after.world.path(folder) == line.names)
+  followed = before.folders.filter(folder => before.path_in(folder, after) == line.names)
+  earlier = followed + before.folders.filter(folder => before.world.path(folder) == line.names)
+  expect (line.presence is :new)
+    == (followed.is_empty() and later.all(folder => after.hidden_by(folder, before) is none))
+  expect (line.presence is :gone)
+    == (later.is_empty() and earlier.all(folder => before.hidden_by(folder, after) is none))
 }
 
 // Checks a statement with growth first against the usual one, given the change at each path.
