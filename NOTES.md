@@ -19,6 +19,7 @@
 13. With `--growth-first`, there's no `Shrank` line while more than 1% of the growth is outside the `Grew` lines. The growth is the change in what's directly in each folder, added up where it's positive. With `--in`, only the folders in or below FOLDER count.
 14. Without `--growth-first`, every statement is what it was before there was such an option.
 15. A path's length never changes what counts as a move.
+16. A folder that was hidden from the other survey is never `(new)` or `(gone)`.
 
 ## Other rules
 - Two items are the same if they have the same device, inode and birth time. If either has no birth time, the size and modification time have to match instead, except that an unreadable folder is known by its inode alone.
@@ -42,6 +43,7 @@
 - What appears in a folder that couldn't be seen before "came into view", whenever it was born, and isn't growth.
 - A move into or out of an unreadable or covered folder looks like shrinkage or growth, despite rule 2. A note says so whenever a survey has an unreadable folder or a mount point.
 - What left a renamed folder is lost from view if an unreadable one took its name. The reverse came into view.
+- After a rename, two earlier folders may share a line's path. It isn't `(gone)` if either was hidden.
 - A folder that became unreadable is listed even if it was empty. Past `--lines`, such folders are summed up in one line of their section, and so are moves.
 - The note on unreadable folders lists each one in the later survey, by its path and reason there, except those that `Lost from view` names or sums up. Mount points are only counted.
 - That list says `still` if the earlier survey couldn't read the folder either, even under another name, or couldn't read the folder around it. Otherwise it says `now`. So it's `now` for a new folder that took an unreadable one's name, and for one that a mount covered. A folder that couldn't even be examined is known by its path.

@@ -95,6 +95,7 @@ The proofs start from what the walk saw, and stop before printing. They cover th
 Of a statement without `--in`, for any two surveys, with or without `--growth-first`:
 - The changes, what's lost from view, what came into view and the remainder add up exactly to the change in total bytes.
 - Each `Grew` or `Shrank` line has exactly what was added there, less what was freed there. A recognized file adds only its change in size, wherever it went.
+- No such line is `(new)` or `(gone)` if a folder at its path is hidden. That holds with `--in` too.
 - No folder has two such lines, and none is inside a folder that's named as a whole.
 - If there are fewer such lines than were asked for, the folders that they leave out hold at most 1% of the change.
 - If everything is kept, no line shrinks and the remainder isn't negative. The same goes in reverse for growth. So if both surveys found the same things unchanged, in whatever folders, every such figure is zero.
@@ -119,7 +120,7 @@ Of a survey:
 - Its bytes decode to the very survey that was encoded, file names included.
 
 The proofs don't say:
-- Which folders are chosen, or whether one is `(new)` or `(gone)`.
+- Which folders are chosen, or whether one that isn't hidden is `(new)` or `(gone)`.
 - How the bytes that were lost, came into view or moved are split between lines, how many of them count for `--in`, or what a move's two ends are.
 - That the file lists have just the folder's files, with none missing or listed twice.
 - That a `(gone)` or `(new)` file had nothing at its path in the other survey. A file under 1 MiB may have been there, since its name isn't saved.

@@ -117,7 +117,8 @@ pub fn compare(
     )
   }
 
-  changes = statement.changes_for(blamed.shares, aligned)
+  changes =
+    statement.changes_for(blamed.shares, aligned, covers, proof_only(before), proof_only(after))
   proof statement.books_by_paths(whole_books.growth, pairs, aligned, covers, before, after)
   prove every at, bytes in books.growth {
     max(bytes, 0) == rules.own_growth(tree.path(at), folder, before, after)

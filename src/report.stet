@@ -107,7 +107,7 @@ fn change_row(change: Change) -> Row {
   }
 
   presence = match change.presence {
-    :in_both => ""
+    :in_both | :unknown => ""
     :new => " (new)"
     :gone => " (gone)"
   }

@@ -12,9 +12,10 @@ import ./places { Places }
 import ./rules
 import ./survey { Obstacle, Survey }
 import ./unreadable { UnreadableFolder }
-import ./visibility { Cover, Covers }
+import ./visibility { Cover, Covers, has_cover_at }
 
-pub type Presence = in_both | new | gone
+// It's `unknown` if one survey lacks the folder, but couldn't have seen it.
+pub type Presence = in_both | new | gone | unknown
 
 // A folder that grew or shrank.
 pub data Change { names: List<Text>, extent: Extent, presence: Presence, bytes: Int }
@@ -208,7 +209,7 @@ pub fn compare(
     )
   }
 
-  changes = changes_for(blamed.shares, aligned)
+  changes = changes_for(blamed.shares, aligned, covers, proof_only(before), proof_only(after))
   proof explained_by_paths(changes, blamed, books.growth, pairs, aligned, covers, before, after)
   proof books_by_paths(books.growth, pairs, aligned, covers, before, after)
   prove every at in 0..after.folders.size {
@@ -309,8 +310,17 @@ fn blind_spots(
   spots
 }
 
-pub fn changes_for(shares: [Share], aligned: Alignment) -> List<Change> {
+pub fn changes_for(
+  shares: [Share],
+  aligned: Alignment,
+  covers: Covers,
+  before: ProofOnly<Survey>,
+  after: ProofOnly<Survey>,
+) -> List<Change> {
   proved require blame.are_apart(shares, aligned.places)
+  proved require aligned.has_paths_of(before, after),
+    covers.mark_hidden(before, after, aligned.places)
+  claim every change in result { change.has_sure_label(before, after) }
   claim result.sum(change => change.bytes) == shares.sum(share => share.bytes)
   claim result.size == shares.size
   claim every change in result {
@@ -327,7 +337,7 @@ pub fn changes_for(shares: [Share], aligned: Alignment) -> List<Change> {
     }
   }
 
-  var changes = shares.map(share => describe(share, aligned))
+  var changes = shares.map(share => describe(share, aligned, covers, before, after))
   prove every a, outer in changes {
     every b, inner in changes {
       if a != b { not rules.blames(outer.names, outer.extent, inner.names) }
@@ -347,21 +357,41 @@ spec fn describes(change: Change, share: Share, aligned: Alignment) -> Bool {
     and change.bytes == share.bytes
 }
 
-fn describe(share: Share, aligned: Alignment) -> Change {
+fn describe(
+  share: Share,
+  aligned: Alignment,
+  covers: Covers,
+  before: ProofOnly<Survey>,
+  after: ProofOnly<Survey>,
+) -> Change {
+  proved require share.place < aligned.places.all.size,
+    aligned.has_paths_of(before, after),
+    covers.mark_hidden(before, after, aligned.places)
   claim describes(result, share, aligned)
+  claim result.has_sure_label(before, after)
 
-  presence: Presence = if not aligned.after.place.has(share.place) {
-    :gone
-  } else if not aligned.before.counterpart.has(share.place) {
-    :new
-  } else {
-    :in_both
+  prove every at in 0..aligned.places.all.size {
+    (aligned.places.path(at) == aligned.places.path(share.place)) == (at == share.place)
+  } by {
+    places.paths_differ(aligned.places, at, share.place)
   }
 
   Change {
     names: aligned.places.names_to(share.place),
     extent: share.extent,
-    presence,
+    presence: presence_at(share.place, aligned, covers),
     bytes: share.bytes,
+  }
+}
+
+fn presence_at(place: Size, aligned: Alignment, covers: Covers) -> Presence {
+  if not aligned.after.place.has(place) {
+    is_hidden = has_cover_at(place, aligned.before.place, covers.before)
+      or has_cover_at(place, aligned.before.counterpart, covers.before)
+    if is_hidden { :unknown } else { :gone }
+  } else if not aligned.before.counterpart.has(place) {
+    if has_cover_at(place, aligned.after.place, covers.after) { :unknown } else { :new }
+  } else {
+    :in_both
   }
 }

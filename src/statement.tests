@@ -85,6 +85,11 @@ test "a renamed folder isn't new, and one that's made under its old name is" {
   expect presences("a/ #1, a/x/f 10", "b/ #1") == "b/x/ gone"
 }
 
+test "a path where a hidden folder was isn't gone, though another folder there is" {
+  expect presences("a/ #1, a/x/ #2, b/ #3, b/x/f 10", "c/ #1 denied, a/ #3") == "a/x/ unknown"
+  expect presences("a/ #1, a/x/f 10, b/ #2, b/x/ #3", "a/ #2, b/ #4 denied") == "a/x/ unknown"
+}
+
 test "spare lines are used while much of the change is unexplained" {
   var before = "big/", after = "big/f {100 << 20}"
   for i in 0..500 {

@@ -116,6 +116,19 @@ fn covers_for(seen: Survey, side: Side, obstacles: Map<Size, Obstacle>) -> List<
   covers
 }
 
+// Whether a hidden folder is at `place`. Both lists have an entry for each folder of one survey.
+pub fn has_cover_at(place: Size, folder_places: [Size], covers: [Cover?]) -> Bool {
+  claim result == any at in 0..folder_places.size {
+    folder_places[at] == place and at < covers.size and covers[at] is not none
+  }
+
+  for at, own in folder_places {
+    if own == place and covers[at] is not none { return true }
+  }
+
+  false
+}
+
 // An item that's missing may still be there if any one of its links is hidden.
 pub fn cover_of(item: Item, covers: [Cover?]) -> Cover? { covers[try hidden_link(item, covers)] }
 
