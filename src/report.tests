@@ -142,6 +142,15 @@ test "a folder that came into view isn't called new" {
   expect report.lines()[3].words().list().join(" ") == line
 }
 
+test "a folder that's replaced by another and then locked is lost from view once" {
+  before = tree("app/ #1 4096, app/f 3M, next/ #2 4096, next/f 2M")
+  after = tree("app/ #2 4096 denied")
+  for report in [report_for(before, after), inside_report("app", before, after)] {
+    expect report.count("app/ (now") == 1
+    expect report.contains("Lost from view  -5.0 MiB  -5,246,976  app/ (now: permission denied)\n")
+  }
+}
+
 test "moves stand apart from the sum, and long sections are summed up" {
   before = tree("a/f #1 30, b/f #2 20, c/f #3 10, p/f 3, q/f 2, r/f 1")
   after = tree("x/f #1 30, y/f #2 20, z/f #3 10, p/ mount_point, q/ mount_point, r/ mount_point")
