@@ -60,6 +60,12 @@ pub fn compare(
     every change in found.statement.changes { change.has_sure_label(before, after) }
   }
 
+  // No path is lost from view twice, or comes into it twice.
+  claim if result is some(found) {
+    statement.has_no_path_twice(found.statement.lost)
+      and statement.has_no_path_twice(found.statement.revealed)
+  }
+
   // With growth first, nothing shrinks while more than 1% of the folder's growth is outside what
   // grew.
   claim if priority is :growth_first and result is some(found) {

@@ -158,12 +158,14 @@ test "growth first changes only which of the folder's parts are named" (seed: Se
   })
 }
 
-// Takes the whole tree's lines. `is_inside` takes a hidden folder, and the path of its line.
+// Takes the whole tree's lines. `line_for` gives the path of the line for a folder that hides
+// others. `is_inside` takes a hidden folder, and the path of its line.
 fn expected_spots(
   spots: [BlindSpot],
   folder: [Text],
   seen: View,
   other: View,
+  line_for: fn(Size) -> List<Text>,
   is_inside: fn(Size, [Text]) -> Bool,
 ) -> List<(List<Text>, Int)> {
   kept = spots.filter(spot => is_within(spot.names, folder) or is_within(folder, spot.names))
@@ -173,7 +175,8 @@ fn expected_spots(
       link = seen.found_in[id].first_where(at => seen.hidden_by(at, other) is not none)
       counts = link is some(at)
         and seen.twin(id, other) is none
-        and seen.hidden_by(at, other) == seen.folders[spot.folder]
+        and seen.hidden_by(at, other) is some(outer)
+        and line_for(outer) == spot.names
         and is_inside(at, spot.names)
       if counts { seen.world.nodes[id].bytes } else { 0 }
     })
@@ -190,14 +193,26 @@ fn expect_spots(spots: [BlindSpot], expected: [(List<Text>, Int)]) {
 test "obstacles keep their lines, and one above counts just the folder's contents" (seed: Seed) {
   with_drawn_folders(seed, :largest_first, (before, after, max_lines, found) => {
     whole = statement.compare(before.survey(), after.survey(), max_lines)
-    lost = expected_spots(whole.lost, found.folder, before, after, (at, line) => {
-      later = before.path_in(at, after)
-      is_within(if is_within(later, line) { later } else { before.world.path(at) }, found.folder)
-    })
+    lost = expected_spots(
+      whole.lost,
+      found.folder,
+      before,
+      after,
+      outer => before.blocked_path(outer, after),
+      (at, line) => {
+        later = before.path_in(at, after)
+        is_within(if is_within(later, line) { later } else { before.world.path(at) }, found.folder)
+      },
+    )
 
-    revealed = expected_spots(whole.revealed, found.folder, after, before, (at, _) => {
-      is_within(after.world.path(at), found.folder)
-    })
+    revealed = expected_spots(
+      whole.revealed,
+      found.folder,
+      after,
+      before,
+      outer => after.world.path(outer),
+      (at, _) => is_within(after.world.path(at), found.folder),
+    )
 
     expect_spots(found.statement.lost, lost)
     expect_spots(found.statement.revealed, revealed)

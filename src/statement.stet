@@ -56,6 +56,14 @@ spec fn follows_lost_folders(lost: [BlindSpot], before: Survey, after: Survey) -
   }
 }
 
+pub spec fn has_no_path_twice(spots: [BlindSpot]) -> Bool {
+  every a, one in spots {
+    every b, other in spots {
+      if a != b { one.names != other.names }
+    }
+  }
+}
+
 // If the line is called new or gone, no folder at its path was hidden from the other survey.
 pub spec fn Change.has_sure_label(self, before: Survey, after: Survey) -> Bool {
   (if @presence is :new { not rules.has_hidden_folder(after, @names, before) })
@@ -164,6 +172,9 @@ pub fn compare(
   claim result.revealed.sum(spot => spot.bytes)
     == after.items.sum(now => rules.unseen_bytes(after, now, before))
   claim every spot in result.revealed { rules.has_hidden_folder(after, spot.names, before) }
+
+  // No path is lost from view twice, or comes into it twice.
+  claim has_no_path_twice(result.lost) and has_no_path_twice(result.revealed)
 
   // The moves add up to what's in both surveys and changed folders, so no new data is among them.
   claim result.moves.sum(move => move.bytes)

@@ -187,11 +187,12 @@ fn spot_lines(spots: [BlindSpot]) -> List<Text> {
 test "each folder that's lost from view, or came into it, agrees with the model" (seed: Seed) {
   with_drawn_trees(seed, (before, after, max_lines) => {
     found = compare(before.survey(), after.survey(), max_lines)
-    lost = before.surplus_over(after).hidden.map((folder, bytes) => {
-      path = before.blocked_path(folder, after)
-      spot_line(path, after.obstacle_at(path), -bytes)
-    })
+    var lost_at = Map<List<Text>, Int>()
+    for folder, bytes in before.surplus_over(after).hidden {
+      lost_at.get_or_insert(before.blocked_path(folder, after), 0) -= bytes
+    }
 
+    lost = lost_at.map((path, bytes) => spot_line(path, after.obstacle_at(path), bytes))
     revealed = after.surplus_over(before).hidden.map((folder, bytes) => {
       obstacle = before.obstacle_at(after.blocked_path(folder, before))
       spot_line(after.world.path(folder), obstacle, bytes)

@@ -33,6 +33,7 @@ table Step     | weight: Size {
   move_folder  | 3
   remove_tree  | 1
   make_again   | 1
+  take_over    | 2
   set_obstacle | 2
   make_file    | 8
   move_file    | 3
@@ -86,6 +87,12 @@ fn World.step(edit self, step: Step, edit rng: Rng) {
       was = copy @nodes[folder]
       @remove_tree(folder)
       @make(:folder, was.parents[0], was.name, bytes)
+    }
+    (:take_over, _) if not @chain(folder).has(target) and not @chain(target).has(folder) => {
+      was = copy @nodes[target]
+      @remove_tree(target)
+      @nodes[folder].parents = was.parents
+      @nodes[folder].name = was.name
     }
     (:set_obstacle, _) if @nodes[folder].obstacle is not none => @nodes[folder].obstacle = none
     (:set_obstacle, _) if folder == 0 => if rng.below(4) == 0 { @nodes[0].obstacle = :read_error }
