@@ -20,6 +20,7 @@
 14. Without `--growth-first`, every statement is what it was before there was such an option.
 15. A path's length never changes what counts as a move.
 16. A folder that was hidden from the other survey is never `(new)` or `(gone)`.
+17. No path comes twice in `Lost from view`, or twice in `Came into view`.
 
 ## Other rules
 - Two items are the same if they have the same device, inode and birth time. If either has no birth time, the size and modification time have to match instead, except that an unreadable folder is known by its inode alone.

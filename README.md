@@ -103,6 +103,7 @@ Of a statement without `--in`, for any two surveys, with or without `--growth-fi
 - A readable folder that became unreadable has such a line, under its later path. One that became hidden in another way has one too, unless its parent is hidden.
 - The note's list has every other unreadable folder of the later survey, with its path and reason, and nothing else.
 - The total that came into view is exactly what only the later survey found, with a link in a folder that was hidden. Each of its lines names such a folder.
+- No path has two lines in `Lost from view`, or two in `Came into view`. That holds with `--in` too.
 - The total that moved is exactly what's recognized and has no link left in a folder where it had one, each at its smaller size.
 - A file with a reused inode and a different birth time is never a move. It counts in full, as growth or as having come into view.
 

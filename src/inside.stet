@@ -170,9 +170,11 @@ pub fn compare(
 
 // Keeps the lines that are at, below or above a folder. `amounts` has the folder's part of each.
 fn narrowed(spots: [BlindSpot], folder: [Text], amounts: [Int]) -> List<BlindSpot> {
+  claim if statement.has_no_path_twice(spots) { statement.has_no_path_twice(result) }
+
   var kept = spots
     .filter(spot => scope.is_in_line(spot.names, folder))
-    .map(spot => BlindSpot { ..spot, bytes: amounts[spot.folder] })
+    .map(spot => BlindSpot { ..spot, bytes: spot.folders.sum(at => amounts[at]) })
   kept.sort_by_int(spot => -spot.bytes.abs())
   kept
 }

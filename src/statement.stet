@@ -20,8 +20,14 @@ pub type Presence = in_both | new | gone | unknown
 // A folder that grew or shrank.
 pub data Change { names: List<Text>, extent: Extent, presence: Presence, bytes: Int }
 
-// A folder that only one of the surveys could see into. `folder` is its position in that one.
-pub data BlindSpot { folder: Size, names: List<Text>, obstacle: Obstacle, bytes: Int }
+// A path that only one of the surveys could see into. `folders` has the positions in that one of
+// what the obstacle shut, which may be several if a folder took another's name.
+pub data BlindSpot {
+  names: List<Text>,
+  obstacle: Obstacle,
+  folders: List<Size> = [],
+  bytes: Int = 0,
+}
 
 // Each list of sizes has its largest entry first.
 pub data Statement {
@@ -261,6 +267,7 @@ pub fn lost_spots(
   claim result.sum(spot => spot.bytes) == amounts.sum()
   claim names_lost_folders(result, before, after)
   claim follows_lost_folders(result, before, after)
+  claim has_no_path_twice(result)
 
   blind_spots(before, covers, amounts, tree, cover => cover.place)
 }
@@ -275,6 +282,7 @@ pub fn revealed_spots(
   proved require visibility.marks_hidden(covers, after, before, tree)
   claim result.sum(spot => spot.bytes) == amounts.sum()
   claim every spot in result { rules.has_hidden_folder(after, spot.names, before) }
+  claim has_no_path_twice(result)
 
   blind_spots(after, covers, amounts, tree, cover => cover.own_place)
 }
@@ -288,6 +296,7 @@ fn blind_spots(
   place_for: fn(Cover) -> Size,
 ) -> List<BlindSpot> {
   claim result.sum(spot => spot.bytes) == amounts.sum()
+  claim has_no_path_twice(result)
   claim every spot in result {
     any found in covers {
       found is some(cover)
@@ -302,21 +311,29 @@ fn blind_spots(
     }
   }
 
-  var spots = List<BlindSpot>()
+  var by_path = Map<List<Text>, BlindSpot>()
   for at, bytes in amounts {
+    invariant by_path.values().sum(each => each.bytes) == amounts[..at].sum()
+    invariant every path, each in by_path {
+      each.names == path and any found in covers {
+        found is some(cover)
+          and path == tree.path(place_for(cover))
+          and each.obstacle == cover.obstacle
+      }
+    }
+
     // Even an empty folder is listed, since it may have filled up out of sight.
     is_newly_hidden = covers[at]?.folder == at and seen.folders[at].obstacle is none
     if bytes == 0 and not is_newly_hidden { continue }
 
     cover = covers[at] else panic("bytes are only booked to a cover's folder")
-    spots.push(BlindSpot {
-      folder: at,
-      names: tree.names_to(place_for(cover)),
-      obstacle: cover.obstacle,
-      bytes,
-    })
+    names = tree.names_to(place_for(cover))
+    edit spot = by_path.get_or_insert(names, BlindSpot { names, obstacle: cover.obstacle })
+    spot.folders.push(at)
+    spot.bytes += bytes
   }
 
+  var spots = by_path.values()
   spots.sort_by_int(spot => -spot.bytes.abs())
   spots
 }
