@@ -156,6 +156,30 @@ test "a folder is looked inside" with scenarios {
   })
 }
 
+test "a mount point that's looked inside is said to be one" with scenarios {
+  with_tool(() => {
+    write_kib("t/shm/a", 4)
+    scenarios.main_host().edit_disk(disk => disk.mount("t/shm"))
+    survey_as("mon")
+    write_kib("t/shm/b", 50)
+    survey_as("fri")
+    expect statement_for("mon fri --in shm") == """
+      Inside  shm/
+
+      Remainder     0 B  0
+      Total inside  0 B  0
+      Elsewhere     0 B  0
+      Total change  0 B  0
+
+      Note: Mount points: 1 before, 1 after. What they cover is unknown,
+      and a move to or from under one looks like shrinkage or growth.
+        shm/ (still: another file system)
+
+      """
+    expect not statement_for("mon fri").contains("shm")
+  })
+}
+
 test "a folder that neither survey has is refused" with scenarios {
   with_tool(() => {
     survey_monday_and_friday()
