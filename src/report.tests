@@ -1,6 +1,6 @@
 import system
 import ./samples { heading, tree }
-import ./worlds { Seed, with_drawn_trees }
+import ./worlds { Seed, View, is_within, with_drawn_trees }
 
 fn report_for(before: Survey, after: Survey, max_lines: Size = 5) -> Text {
   render(before, after, statement.compare(before, after, max_lines), max_lines)
@@ -423,6 +423,49 @@ test "inside a folder, the printed figures add up to both totals" (seed: Seed) {
       expect above.sum(title => sums.get(title) else 0) == sums["Total inside"]
       expect sums["Total inside"] + sums["Elsewhere"] == sums["Total change"]
       expect sums["Total change"] == now.total_bytes() - was.total_bytes()
+    }
+  })
+}
+
+// Returns the lines that go on from the note on mount points.
+fn listed_mounts(report: Str) -> List<Text> {
+  note = report.cut_text("Note: Mount points").1 else return []
+  note.cut_text("\n\n").0.lines()[2..].map(line => "{line.trim()}")
+}
+
+fn View.mount_paths(self) -> List<List<Text>> {
+  @folders
+    .filter(folder => @world.nodes[folder].obstacle == :mount_point)
+    .map(folder => @world.path(folder))
+}
+
+// Takes the paths that are mount points in each walk. Returns a line for each one in the folder.
+fn true_mounts(folder: [Text], earlier: [List<Text>], later: [List<Text>]) -> List<Text> {
+  var lines = List<Text>()
+  for path in Set.of(earlier + later) {
+    when = if not later.has(path) { "before" } else if earlier.has(path) { "still" } else { "now" }
+    if is_within(path, folder) {
+      lines.push("{wording.path(path)} ({when}: another file system)")
+    }
+  }
+
+  lines.sorted()
+}
+
+test "each mount point in a folder is named once, or counted in a line for the rest" (seed: Seed) {
+  with_drawn_trees(seed, (before, after, max_lines) => {
+    (was, now) = (before.survey(), after.survey())
+    expect listed_mounts(report_for(was, now, max_lines)).is_empty()
+
+    for view in [before, after] {
+      for folder in view.folders.map(id => view.world.path(id)) {
+        var lines = true_mounts(folder, before.mount_paths(), after.mount_paths())
+        if lines.size > max_lines + 1 {
+          lines = lines[..max_lines] + ["and {lines.size - max_lines} more"]
+        }
+
+        expect listed_mounts(inside_report(wording.path(folder), was, now, max_lines)) == lines
+      }
     }
   })
 }
