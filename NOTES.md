@@ -21,6 +21,7 @@
 15. A path's length never changes what counts as a move.
 16. A folder that was hidden from the other survey is never `(new)` or `(gone)`.
 17. No path comes twice in `Lost from view`, or twice in `Came into view`.
+18. With `--in`, each mount point at or below FOLDER is named, or counted in `and N more`.
 
 ## Other rules
 - Two items are the same if they have the same device, inode and birth time. If either has no birth time, the size and modification time have to match instead, except that an unreadable folder is known by its inode alone.
@@ -46,7 +47,7 @@
 - What left a renamed folder is lost from view if an unreadable one took its name. The reverse came into view.
 - After a rename, two earlier folders may share a line's path. It isn't `(gone)` if either was hidden.
 - A folder that became unreadable is listed even if it was empty. Past `--lines`, such folders are summed up in one line of their section, and so are moves.
-- The note on unreadable folders lists each one in the later survey, by its path and reason there, except those that `Lost from view` names or sums up. Mount points are only counted.
+- The note on unreadable folders lists each one in the later survey, by its path and reason there, except those that `Lost from view` names or sums up. Without `--in`, mount points are only counted.
 - That list says `still` if the earlier survey couldn't read the folder either, even under another name, or couldn't read the folder around it. Otherwise it says `now`. So it's `now` for a new folder that took an unreadable one's name, and for one that a mount covered. A folder that couldn't even be examined is known by its path.
 - All of `now` come first, and each group is in byte order of its paths, with their last slashes and before any escaping. Past `--lines` it ends with `and N more`, if that saves a line.
 - If the top can't be opened, or the sizes add up to more than 1 EiB, no survey is saved.
@@ -61,6 +62,7 @@
 - A file is listed as `(gone)` or `(new)` if we can't tell whether it moved, as its folder's line has it, since rule 5 outranks rule 12. That's one that was renamed or moved, and also modified, where there are no birth times, or one that moved into or out of an unreadable or covered folder.
 - A file with several links counts in `Moved` only if an end of its one move is in or below FOLDER.
 - `and N elsewhere` counts each unreadable folder that isn't at, below or above FOLDER, even one that's lost from view, to keep rule 8. The notes' other counts are of the whole tree.
+- The note on mount points goes by their paths, so one whose parent was renamed is `before` at its old path and `now` at its new one. It lists one that's lost from view too, and is sorted like one group of unreadable folders. A single mounted file isn't a mount point here, since surveys don't record it.
 - A gone file and a new one count as one if they're booked to the same path, and are listed only if they differ by at least 1 MiB. If two gone files are booked there, one that really had that path is the one replaced. With no birth times, a file that's modified in place says `(replaced)` too.
 - Ties between files go by their paths before any escaping. Past `--lines`, files are left out with no line for the rest.
 

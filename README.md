@@ -56,6 +56,7 @@ A survey of a million files on tmpfs took 7 s and 180 MB of memory, and saved 10
 - Write FOLDER as a statement prints it, escapes included, or as a full path at or below the later survey's top. Its last slash is optional, and `.` is the top. If neither survey has it, the exit code is 1.
 - Lines are chosen as if FOLDER were the top, and those above `Total inside` add up to it. An obstacle above FOLDER keeps its line, and counts only FOLDER's contents. `Moved` has only what was or is in FOLDER, and a move in or out is no growth or shrinkage.
 - The note lists the unreadable folders at, below or above FOLDER, and counts the others.
+- The note on mount points lists each path at or below FOLDER that's one, as in `shm/ (still: another file system)`, since what's under it wasn't surveyed. It says `still` if it's one in both surveys, `now` if only in the later, and `before` if only in the earlier. Past `--lines` it ends with `and N more`, if that saves a line.
 - `Files grew` and `Files shrank` each have up to `--lines` files that changed by at least 1 MiB, largest first. They're no part of the sum. A file that's `(new)` or `(gone)` counts in full, and any other by its change in size, under its later path. What's lost from view or came into it isn't listed.
 - `(replaced)` is a new file at a gone one's path, with the difference. `(earlier name)` is one that has shrunk below 1 MiB, in the folder that it's in now. A file with several hard links is listed once, by its first name in the folder that it's booked to.
 - A survey has the names of just the files that take at least 1 MiB on disk. One from an older version has none, and a note then replaces both lists. Older versions can't read a new survey.
@@ -113,6 +114,7 @@ With `--growth-first`:
 
 With `--in`, of whichever folder was found:
 - Growth, shrinkage and the remainder add up to exactly the figure that a line for that whole folder would have. Each `Grew` or `Shrank` line in or below it has the figure that it would have without `--in`.
+- The list of mount points has each path at or below it that's one in either survey, with the right one of `still`, `now` and `before`, and nothing else.
 - Each listed file has the path and the label that the surveys give it. Its figure is at least 1 MiB, and is exactly what it added less what it freed. So it has no bytes that were recognized as moved, were lost from view or came into view.
 - If everything is kept, no line shrinks, the remainder isn't negative and no file is listed as shrunk, whatever moved in or out. The same goes in reverse for growth.
 
@@ -134,7 +136,7 @@ The proofs don't say:
 - That the printed figures add up, however few lines are asked for.
 - The choice of folders, against trying every choice on small trees, and that spare lines go to the largest changes that are left.
 - With `--growth-first`: that shrinkage gets its lines as soon as growth allows, that a change which is spread out goes to its folder, and that nothing else in the statement changes. Without it, that the lines for 2,000 drawn trees are those of the version before it.
-- With `--in`, against the same model for each folder: that lines stay inside it and none goes unused, what's lost from view, came into view or moved, the unreadable folders, and which files are listed in what order. Also that lines are chosen as if the folder were the top, how its path is read, and which names a survey saves.
+- With `--in`, against the same model for each folder: that lines stay inside it and none goes unused, what's lost from view, came into view or moved, the unreadable folders, that each mount point is printed once and in order or else counted, and which files are listed in what order. Also that lines are chosen as if the folder were the top, how its path is read, and which names a survey saves.
 - The walk, on a simulated disk with faults, mounts, bind mounts, listings without kinds, changes during the walk and a device whose number changes, and on real files against `du`. No test makes a real mount.
 - That a file which is leased or can't be opened is followed by its birth time, on real files.
 - That a path's length doesn't change what counts as a move, on a simulated disk and on real files.

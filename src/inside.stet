@@ -8,6 +8,7 @@ import ./harm
 import ./large_files { FileLists }
 import ./ledger
 import ./lookup
+import ./mounts { MountPoint }
 import ./moves
 import ./pairing
 import ./places { Places }
@@ -22,7 +23,8 @@ pub data Inside {
   folder: List<Text>,
   statement: Statement,       // of just that folder, though its paths start from the real top
   unreadable_elsewhere: Int,  // the unreadable folders that the statement leaves out
-  files: FileLists?,          // none if either survey has no file names
+  mounts: List<MountPoint>,
+  files: FileLists?,  // none if either survey has no file names
 }
 
 pub fn Inside.total_bytes(self) -> Int {
@@ -71,6 +73,9 @@ pub fn compare(
   claim if priority is :growth_first and result is some(found) {
     statement.put_growth_first(found.statement.changes, found.folder, before, after)
   }
+
+  // Each mount point at or below the folder is listed, with the surveys that it's one in.
+  claim if result is some(found) { mounts.lists_all(found.mounts, found.folder, before, after) }
 
   // Each file is listed for what it added or freed, which leaves out what moved or was hidden.
   claim if result is some(found) and found.files is some(files) { files.are_true(before, after) }
@@ -164,6 +169,7 @@ pub fn compare(
       unreadable: listed,
     },
     unreadable_elsewhere: not_lost.size - listed.size,
+    mounts: mounts.list(root, before, after, aligned),
     files,
   }
 }

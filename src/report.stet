@@ -3,6 +3,7 @@ import time
 import unicode
 import ./inside { Inside }
 import ./large_files { FileChange }
+import ./mounts { MountPoint }
 import ./moves { Move }
 import ./statement { BlindSpot, Change, Statement }
 import ./survey { Heading, Obstacle, Survey }
@@ -42,7 +43,7 @@ pub fn render_inside(before: Survey, after: Survey, found: Inside, max_lines: Si
     after,
     ["Inside  {wording.path(found.folder)}\n", figures(rows)],
     naming_notes(before, after)
-      + notes(before, after, unreadable_list)
+      + notes(before, after, unreadable_list, mount_lines(found.mounts, max_lines))
       + doubt_notes(found.statement),
   )
 }
@@ -147,6 +148,15 @@ fn unreadable_lines(folders: [UnreadableFolder], max_lines: Size) -> List<Text> 
   )
 }
 
+fn mount_lines(mounts: [MountPoint], max_lines: Size) -> List<Text> {
+  shortened(
+    mounts,
+    max_lines,
+    mount => obstructed_path(mount.names, mount.when.name, :mount_point),
+    rest => "and {rest.size.with_commas()} more",
+  )
+}
+
 fn obstructed_path(names: [Text], when: Str, obstacle: Obstacle) -> Text {
   "{wording.path(names)} ({when}: {obstacle.description})"
 }
@@ -202,7 +212,12 @@ fn doubt_notes(found: Statement) -> List<Text> {
   [note]
 }
 
-fn notes(before: Survey, after: Survey, unreadable_list: [Text]) -> List<Text> {
+fn notes(
+  before: Survey,
+  after: Survey,
+  unreadable_list: [Text],
+  mount_list: [Text] = [],
+) -> List<Text> {
   var found = List<Text>()
   if before.heading.top != after.heading.top {
     found.push("The surveys are of different folders.")
@@ -228,10 +243,11 @@ fn notes(before: Survey, after: Survey, unreadable_list: [Text]) -> List<Text> {
 
   (mounts_before, mounts_after) = (before.mount_count(), after.mount_count())
   if mounts_before > 0 or mounts_after > 0 {
-    found.push("""
+    warning = """
       Mount points: {mounts_before} before, {mounts_after} after. What they cover is unknown,
       and a move to or from under one looks like shrinkage or growth.
-      """)
+      """
+    found.push(([warning] + mount_list).join("\n  "))
   }
 
   found

@@ -335,6 +335,7 @@ test "files come between the moves and the notes, with their names escaped" {
 
     Note: Mount points: 1 before, 1 after. What they cover is unknown,
     and a move to or from under one looks like shrinkage or growth.
+      m/ (still: another file system)
 
     """
   expect not report_for(before, after).contains("Files")
@@ -431,6 +432,31 @@ test "inside a folder, the printed figures add up to both totals" (seed: Seed) {
 fn listed_mounts(report: Str) -> List<Text> {
   note = report.cut_text("Note: Mount points").1 else return []
   note.cut_text("\n\n").0.lines()[2..].map(line => "{line.trim()}")
+}
+
+// Takes the paths of each survey's mount points.
+fn mounts_in(written: Str, before: Str, after: Str, max_lines: Size = 9) -> Text {
+  [was, now] = [before, after].map(paths => tree(paths.replace(",", " mount_point,")))
+    else panic("there are two")
+  listed_mounts(inside_report(written, was, now, max_lines))
+    .map(line => line.cut(':').0.replace("(", ""))
+    .join(", ")
+}
+
+test "mount points are in byte order whenever they were ones, and a long list is cut" {
+  (before, after) = ("a/c/, a/Z/, ab/,", "a/c-d/, a/Z/, b/,")
+  expect mounts_in("a", before, after, each(2, 3)) == "a/Z/ still, a/c-d/ now, a/c/ before"
+  expect mounts_in("a", before, after, 1) == "a/Z/ still, and 2 more"
+
+  high = system.decode_file_name([0xff])
+  expect mounts_in(".", "{high}/,", "é/,") == `é/ now, \xff/ before`
+}
+
+test "a mount point goes by its path, and one above the folder isn't listed" {
+  renamed = inside_report(".", tree("a/ #1, a/m/ mount_point"), tree("b/ #1, b/m/ mount_point"))
+  expect listed_mounts(renamed)
+    == ["a/m/ (before: another file system)", "b/m/ (now: another file system)"]
+  expect listed_mounts(inside_report("m/x", tree("m/x/"), tree("m/ mount_point"))).is_empty()
 }
 
 fn View.mount_paths(self) -> List<List<Text>> {

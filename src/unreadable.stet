@@ -1,9 +1,9 @@
 // Lists the folders that the later survey couldn't read, since the space may have gone there.
-import system
 import ./alignment { Alignment }
 import ./rules
 import ./survey { Obstacle, Survey }
 import ./visibility { Cover }
+import ./wording
 
 // `is_still` says that the earlier survey couldn't read it either.
 pub data UnreadableFolder { names: List<Text>, obstacle: Obstacle, is_still: Bool }
@@ -62,7 +62,7 @@ pub fn list(
     found.push(UnreadableFolder { names, obstacle, is_still: still.has(at) })
   }
 
-  found.sort_by(folder => (folder.is_still, path_bytes(folder.names)))
+  found.sort_by(folder => (folder.is_still, wording.path_bytes(folder.names)))
   found
 }
 
@@ -104,9 +104,4 @@ fn with_known_inodes(seen: Survey) -> Set<Size> {
     is_known = item.kind is :folder and seen.folders[item.folder].why_unreadable() is not none
     if is_known { item.folder } else { none }
   }))
-}
-
-// Text would sort the bytes that aren't UTF-8 out of their order.
-fn path_bytes(names: [Text]) -> List<u8> {
-  system.raw_name_bytes(if names.is_empty() { "./" } else { "{names.join("/")}/" })
 }

@@ -7,6 +7,11 @@ pub fn path(names: [Text]) -> Text {
   if names.is_empty() { "./" } else { "{escaped(names.join("/"))}/" }
 }
 
+// What folders are sorted by. Text would sort the bytes that aren't UTF-8 out of their order.
+pub fn path_bytes(names: [Text]) -> List<u8> {
+  system.raw_name_bytes(if names.is_empty() { "./" } else { "{names.join("/")}/" })
+}
+
 pub fn file_path(folder: [Text], name: Text) -> Text { escaped((folder + [name]).join("/")) }
 
 // Anyone can name a folder, so a name mustn't be able to forge a line or drive the terminal.
