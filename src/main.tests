@@ -222,6 +222,34 @@ test "growth is named first if that's asked for" with scenarios {
   })
 }
 
+// The trash loses five files and c0 two, while three folders of mail gain one each.
+fn survey_a_cleanup_in_mail() {
+  for folder in ["c0", "mail/trash", "mail/u1", "mail/u2", "mail/u3"] {
+    write_kib("mon/{folder}/a", 4)
+    write_kib("fri/{folder}/a", 4)
+  }
+
+  for name in ["b", "c", "d", "e", "f"] { write_kib("mon/mail/trash/{name}", 4) }
+  for name in ["b", "c"] { write_kib("mon/c0/{name}", 4) }
+  for name in ["u1", "u2", "u3"] { write_kib("fri/mail/{name}/b", 4) }
+  expect run_command("survey mon -o mon.survey").exit_code == 0
+  expect run_command("survey fri -o fri.survey").exit_code == 0
+}
+
+test "the last note says where most of the growth outside the lines is" with scenarios {
+  with_tool(() => {
+    survey_a_cleanup_in_mail()
+    command = "mon.survey fri.survey --growth-first"
+    expect statement_for("{command} --lines 1")
+      .ends_with("\n\nNote: 8.0 KiB of growth is outside the Grew lines, most of it in mail/.\n")
+    expect statement_for("{command} --lines 2 --in mail")
+      .ends_with("\n\nNote: 4.0 KiB of growth is outside the Grew lines, most of it in mail/u3/.\n")
+    expect not statement_for("{command} --in mail/trash").contains("outside")
+    expect run_command("compare {command} --in mail/u4")
+      == failure(`"mail/u4": neither survey has that folder`)
+  })
+}
+
 test "a wrong command line is still refused with --growth-first" with scenarios {
   with_tool(() => {
     survey_a_cleanup()

@@ -56,6 +56,34 @@ test "growth comes before a larger cleanup" {
     """
 }
 
+test "growth that a cleanup in its folder keeps out of the lines gets a note" {
+  var before = "mail/trash/f 60M", after = "mail/trash/"
+  for i in 0..6 {
+    before.add(", c{i}/f 60M")
+    after.add(", c{i}/")
+  }
+
+  for i in 0..200 {
+    before.add(", mail/u{i}/")
+    after.add(", mail/u{i}/f {256 << 10}")
+  }
+
+  (was, now) = (tree(before), tree(after))
+  report = render(was, now, statement.compare(was, now, 5, :growth_first), 5)
+  expect report.cut_text("\n\n").1 == """
+    Grew          +256.0 KiB      +262,144  mail/u0/
+                  +256.0 KiB      +262,144  mail/u1/
+                  +256.0 KiB      +262,144  mail/u2/
+                  +256.0 KiB      +262,144  mail/u3/
+                  +256.0 KiB      +262,144  mail/u4/
+    Remainder     -371.3 MiB  -389,283,840  in 202 other folders
+    Total change  -370.0 MiB  -387,973,120
+
+    Note: 48.8 MiB of growth is outside the Grew lines, most of it in mail/.
+
+    """
+}
+
 test "no change" {
   expect report_for(tree("a/f 1"), tree("a/f 1")) == """
     Before  1970-01-01 00:00:00 UTC  1 B  in /t  (disk 50% full)
