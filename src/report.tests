@@ -1,6 +1,6 @@
 import system
 import ./samples { heading, tree }
-import ./worlds { Seed, View, is_within, with_drawn_trees }
+import ./worlds { Seed, View, is_within, true_growth, with_drawn_trees }
 
 fn report_for(before: Survey, after: Survey, max_lines: Size = 5) -> Text {
   render(before, after, statement.compare(before, after, max_lines), max_lines)
@@ -520,6 +520,52 @@ test "each mount point in a folder is named once, or counted in a line for the r
 
         expect listed_mounts(inside_report(wording.path(folder), was, now, max_lines)) == lines
       }
+    }
+  })
+}
+
+// Takes the change in what's directly at each path that counts. Returns the note that's due, if
+// any.
+fn true_growth_note(lines: [Change], growth: Map<List<Text>, Int>) -> List<Text> {
+  outside = worlds.grown_outside(lines, growth)
+  bytes = outside.sum(path => growth[path])
+  changes = growth.values()
+  if changes.all(own => own >= 0) or 100 * bytes <= changes.sum(own => max(own, 0)) { return [] }
+
+  folders = outside.flat_map(path => List.filled_by(path.size + 1, depth => copy path[..depth]))
+  holders = folders.filter(folder => {
+    2 * outside.filter(path => is_within(path, folder)).sum(path => growth[path]) > bytes
+  })
+
+  deepest = holders.max_by(folder => folder.size) else panic("the top holds it all")
+  (size, path) = (wording.size(bytes), wording.path(deepest))
+  ["Note: {size} of growth is outside the Grew lines, most of it in {path}."]
+}
+
+fn expect_growth_note(report: Str, due: [Text]) {
+  expect report.count("outside the Grew lines") == due.size
+  expect due.all(note => report.ends_with("\n\n{note}\n"))
+}
+
+test "growth first has nearly all growth in its lines, or says where the rest is" (seed: Seed) {
+  with_drawn_trees(seed, (before, after, max_lines) => {
+    (was, now) = (before.survey(), after.survey())
+    expect_growth_note(report_for(was, now, max_lines), [])
+
+    whole = statement.compare(was, now, max_lines, :growth_first)
+    growth = true_growth(before, after)
+    expect_growth_note(render(was, now, whole, max_lines), true_growth_note(whole.changes, growth))
+
+    for folder in after.folders.map(id => after.world.path(id)) {
+      written = wording.path(folder)
+      expect_growth_note(inside_report(written, was, now, max_lines), [])
+
+      found = inside.compare(was, now, written, max_lines, :growth_first)
+        else panic("the later survey has it")
+      var own = copy growth
+      own.retain((path, _) => is_within(path, folder))
+      due = true_growth_note(found.statement.changes, own)
+      expect_growth_note(render_inside(was, now, found, max_lines), due)
     }
   })
 }

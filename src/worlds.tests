@@ -339,14 +339,20 @@ pub fn expect_presence(line: Change, before: View, after: View) {
     == (later.is_empty() and earlier.all(folder => before.hidden_by(folder, after) is none))
 }
 
+// Takes the change at each path, and returns the paths that grew and that no Grew line covers.
+pub fn grown_outside(lines: [Change], growth: Map<List<Text>, Int>) -> List<List<Text>> {
+  growth.keys().filter(
+    path => growth[path] > 0 and not lines.any(line => {
+      line.bytes >= 0
+        and if line.extent is :whole { is_within(path, line.names) } else { path == line.names }
+    })
+  )
+}
+
 // Checks a statement with growth first against the usual one, given the change at each path.
 pub fn expect_growth_first(found: Statement, usual: Statement, growth: Map<List<Text>, Int>) {
   grown = growth.keys().filter(path => growth[path] > 0)
-  outside = grown.filter(path => not found.changes.any(line => {
-    line.bytes >= 0
-      and if line.extent is :whole { is_within(path, line.names) } else { path == line.names }
-  }))
-
+  outside = grown_outside(found.changes, growth)
   if 100 * outside.sum(path => growth[path]) > grown.sum(path => growth[path]) {
     expect found.changes.all(line => line.bytes > 0)
   }
