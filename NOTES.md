@@ -1,7 +1,7 @@
 # Notes
 
 ## Open questions
-- **With `--growth-first`, is growth inside a `Grew` line if a cleanup in the same folder cancels some of it?** We say yes. If `mail/` gained 50 MiB in many subfolders and `mail/trash/` lost 10 MiB, the line is `mail/` with +40 MiB, none of that growth is outside it, and rule 4 leaves `mail/trash/` unnamed. The alternative is to name the subfolders one by one, which uses up the lines on a change that's spread out.
+None.
 
 ## Rules that must always hold
 1. The listed changes and the remainder add up exactly to the change in total bytes.
@@ -17,11 +17,12 @@
 11. Inside a folder, growth, shrinkage and the remainder add up to exactly the figure that a line for that whole folder would have.
 12. No file is listed for bytes that only moved, were lost from view or came into view.
 13. With `--growth-first`, there's no `Shrank` line while more than 1% of the growth is outside the `Grew` lines. The growth is the change in what's directly in each folder, added up where it's positive. With `--in`, only the folders in or below FOLDER count.
-14. Without `--growth-first`, every statement is what it was before there was such an option.
+14. Without `--growth-first`, every statement is what it was before there was such an option, except where rules 15 to 18 say otherwise.
 15. A path's length never changes what counts as a move.
 16. A folder that was hidden from the other survey is never `(new)` or `(gone)`.
 17. No path comes twice in `Lost from view`, or twice in `Came into view`.
 18. With `--in`, each mount point at or below FOLDER is named, or counted in `and N more`.
+19. With `--growth-first`, if some folder's own contents shrank and more than 1% of the growth is outside the `Grew` lines, the statement ends with a note of how much, and of the deepest folder that holds more than half of it. With `--in`, only the folders in or below FOLDER count.
 
 ## Other rules
 - Two items are the same if they have the same device, inode and birth time. If either has no birth time, the size and modification time have to match instead, except that an unreadable folder is known by its inode alone.
@@ -70,4 +71,5 @@
 These take the place of the rules on the best lines and on spare lines, if some folder's own contents grew and another's shrank.
 - The best lines for growth are chosen as usual, except that what shrank is never a folder's largest part. They're taken in order of the growth that they cover, and only until at most 1% of it is left. If they leave more, the best lines for the rest are chosen in the same way, so even a small change that's spread out goes to the folder that holds it.
 - Shrinkage then gets lines in the same way, until at most 1% of the shrinkage is left, however small it is beside the growth.
+- Growth is inside a `Grew` line even if a cleanup in the same folder cancels some of it. If `mail/` gained 50 MiB in many subfolders and `mail/trash/` lost 10 MiB, the line is `mail/` with +40 MiB, none of that growth is outside it, and rule 4 leaves `mail/trash/` unnamed.
 - A whole folder is named for growth only if it grew on balance, and for shrinkage only if it shrank on balance and holds no `Grew` line. Otherwise its parts are named.

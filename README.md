@@ -74,7 +74,8 @@ If you deleted something before you asked why the disk was full, your own cleanu
 
 - Growth may take all of `--lines`. Shrinkage gets those that are left once at most 1% of the growth is outside the `Grew` lines. The growth is the change in what's directly in each folder, added up where it's positive. With `--in`, only that in or below FOLDER counts.
 - A change that's spread out still goes to the folder that holds it, and a line still has its folder's whole change. So a `Grew` line is net of any cleanup inside it. A folder that shrank on balance is never a `Grew` line as a whole, and one that holds a `Grew` line is never a `Shrank` line as a whole. Their parts are named instead.
-- If no folder's own contents shrank, or none grew, the option changes nothing. Nor does it change the other sections, the file lists or the notes.
+- If the lines run out while more than 1% of the growth is outside them, and some folder's own contents shrank, the statement ends with a note such as `48.8 MiB of growth is outside the Grew lines, most of it in mail/.` That's the deepest folder with more than half of that amount, and may be `./`.
+- If no folder's own contents shrank, or none grew, the option changes nothing. Nor does it change the other sections, the file lists or the other notes.
 
 Comparing half a million changed folders this way, with `--lines 100`, took up to 3 s and 290 MB.
 
@@ -110,6 +111,7 @@ Of a statement without `--in`, for any two surveys, with or without `--growth-fi
 
 With `--growth-first`:
 - If any line shrinks, at most 1% of the growth is in folders that no `Grew` line covers. With `--in`, that's of the growth in or below the folder. A line's figure is net of any cleanup inside it, so it may be far less than the growth that it covers.
+- There's a note on the growth that no `Grew` line covers just if that's more than 1% of the growth and some folder's own contents shrank, and it has exactly that amount. With `--in`, only the folder and what's below it count. Without the option, there's no such note. Which folder it names is only tested.
 - Without `--in`, if any folder of the later survey grew in what's directly in it, there's a `Grew` line.
 
 With `--in`, of whichever folder was found:
@@ -135,7 +137,7 @@ The proofs don't say:
 - Whether an unreadable folder is `now` or `still` so, the order of that list, and that each is printed or counted.
 - That the printed figures add up, however few lines are asked for.
 - The choice of folders, against trying every choice on small trees, and that spare lines go to the largest changes that are left.
-- With `--growth-first`: that shrinkage gets its lines as soon as growth allows, that a change which is spread out goes to its folder, and that nothing else in the statement changes. Without it, that the lines for 2,000 drawn trees are those of the version before it.
+- With `--growth-first`: that shrinkage gets its lines as soon as growth allows, that a change which is spread out goes to its folder, the note as it's printed, and that nothing else in the statement changes. Without it, that the lines for 2,000 drawn trees are those of the version before it.
 - With `--in`, against the same model for each folder: that lines stay inside it and none goes unused, what's lost from view, came into view or moved, the unreadable folders, that each mount point is printed once and in order or else counted, and which files are listed in what order. Also that lines are chosen as if the folder were the top, how its path is read, and which names a survey saves.
 - The walk, on a simulated disk with faults, mounts, bind mounts, listings without kinds, changes during the walk and a device whose number changes, and on real files against `du`. No test makes a real mount.
 - That a file which is leased or can't be opened is followed by its birth time, on real files.

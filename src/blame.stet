@@ -17,7 +17,7 @@ pub data Blame {
 pub type Priority = largest_first | growth_first
 
 // Lines may go unused only if at most this fraction of all the change is left in the remainder.
-const unexplained_divisor = 100
+pub const unexplained_divisor = 100
 
 pub spec fn takes_in(tree: Places, place: Int, extent: Extent, inner: Int) -> Bool {
   if extent is :whole { tree.is_within(inner, place) } else { inner == place }

@@ -8,6 +8,7 @@ import ./harm
 import ./large_files { FileLists }
 import ./ledger
 import ./lookup
+import ./missed_growth
 import ./mounts { MountPoint }
 import ./moves
 import ./pairing
@@ -74,6 +75,16 @@ pub fn compare(
     statement.put_growth_first(found.statement.changes, found.folder, before, after)
   }
 
+  // With growth first, and only then, growth that a cleanup may hide is in the lines or is told of.
+  claim if result is some(found) {
+    missed = found.statement.missed_growth
+    if priority is :growth_first {
+      statement.tells_missed_growth(missed, found.statement.changes, found.folder, before, after)
+    } else {
+      missed is none
+    }
+  }
+
   // Each mount point at or below the folder is listed, with the surveys that it's one in.
   claim if result is some(found) { mounts.lists_all(found.mounts, found.folder, before, after) }
 
@@ -133,12 +144,14 @@ pub fn compare(
   proof statement.books_by_paths(whole_books.growth, pairs, aligned, covers, before, after)
   prove every at, bytes in books.growth {
     max(bytes, 0) == rules.own_growth(tree.path(at), folder, before, after)
+      and (bytes < 0) == rules.has_shrunk(tree.path(at), folder, before, after)
   } by {
     places.paths_nest(tree, at, root)
   }
 
+  missed = missed_growth.find(tree, books.growth, blamed.shares, priority)
   proof statement.growth_first_by_paths(
-    changes, blamed.shares, books.growth, folder, aligned, before, after,
+    changes, missed, blamed.shares, books.growth, folder, aligned, before, after,
   )
 
   all_lost = statement.lost_spots(before, covers.before, whole_books.lost, tree, proof_only(after))
@@ -164,6 +177,7 @@ pub fn compare(
       revealed: narrowed(all_revealed, folder, books.revealed),
       remainder: blamed.remainder,
       remainder_folders: blamed.remainder_folders,
+      missed_growth: missed,
       moves: moves.find(moves.to_or_from(root, pairs, aligned), aligned, max_lines),
       doubtful_moves: moves.count_doubtful(pairs, aligned),
       unreadable: listed,

@@ -16,7 +16,8 @@ pub fn render(before: Survey, after: Survey, found: Statement, max_lines: Size) 
   total = after.total_bytes() - before.total_bytes()
   rows = statement_rows(found, [("Total change", total)], max_lines)
   unreadable_list = unreadable_lines(found.unreadable, max_lines)
-  layout(before, after, [figures(rows)], notes(before, after, unreadable_list) + doubt_notes(found))
+  all_notes = notes(before, after, unreadable_list) + doubt_notes(found) + growth_notes(found)
+  layout(before, after, [figures(rows)], all_notes)
 }
 
 pub fn render_inside(before: Survey, after: Survey, found: Inside, max_lines: Size) -> Text {
@@ -44,7 +45,8 @@ pub fn render_inside(before: Survey, after: Survey, found: Inside, max_lines: Si
     ["Inside  {wording.path(found.folder)}\n", figures(rows)],
     naming_notes(before, after)
       + notes(before, after, unreadable_list, mount_lines(found.mounts, max_lines))
-      + doubt_notes(found.statement),
+      + doubt_notes(found.statement)
+      + growth_notes(found.statement),
   )
 }
 
@@ -210,6 +212,12 @@ fn doubt_notes(found: Statement) -> List<Text> {
     That looks like shrinkage in one folder and growth in another.
     """
   [note]
+}
+
+fn growth_notes(found: Statement) -> List<Text> {
+  missed = found.missed_growth else return []
+  (size, folder) = (wording.size(missed.bytes), wording.path(missed.folder))
+  ["{size} of growth is outside the Grew lines, most of it in {folder}."]
 }
 
 fn notes(

@@ -153,6 +153,11 @@ pub spec fn own_growth(folder: [Text], scope: [Text], before: Survey, after: Sur
   if scope.is_prefix_of(folder) { max(growth(folder, :own_files, before, after), 0) } else { 0 }
 }
 
+// Whether what's directly in a folder shrank, and the folder is in or below `scope`.
+pub spec fn has_shrunk(folder: [Text], scope: [Text], before: Survey, after: Survey) -> Bool {
+  scope.is_prefix_of(folder) and growth(folder, :own_files, before, after) < 0
+}
+
 pub spec data Census { paths: [[Text]] }
 
 // Has each path that a change can be booked to, and none twice. Any other path has no change, so

@@ -6,6 +6,7 @@ import ./blame { Blame, Priority, Share }
 import ./choice { Extent }
 import ./harm
 import ./ledger
+import ./missed_growth { MissedGrowth }
 import ./moves { Move }
 import ./pairing { Pair }
 import ./places { Places }
@@ -36,8 +37,9 @@ pub data Statement {
   revealed: List<BlindSpot>,
   remainder: Int,
   remainder_folders: Int,
-  moves: List<Move>,    // These are no part of the sum.
-  doubtful_moves: Int,  // items that are booked as deleted and new, but may have moved
+  missed_growth: MissedGrowth?,  // only with growth first
+  moves: List<Move>,             // These are no part of the sum.
+  doubtful_moves: Int,           // items that are booked as deleted and new, but may have moved
   // The later survey's unreadable folders that aren't in `lost`.
   unreadable: List<UnreadableFolder>,
 }
@@ -105,6 +107,25 @@ pub spec fn put_growth_first(
     census.is_complete(before, after)
       and 100 * census.paths.sum(folder => growth_outside(changes, folder, scope, before, after))
         <= census.paths.sum(folder => rules.own_growth(folder, scope, before, after))
+  }
+}
+
+// If something in or below `scope` shrank, and more than 1% of the growth there is outside the
+// lines that grew, `missed` has just that amount. Otherwise it's none.
+pub spec fn tells_missed_growth(
+  missed: MissedGrowth?,
+  changes: [Change],
+  scope: [Text],
+  before: Survey,
+  after: Survey,
+) -> Bool {
+  any census: rules.Census {
+    outside = census.paths.sum(folder => growth_outside(changes, folder, scope, before, after))
+    all_growth = census.paths.sum(folder => rules.own_growth(folder, scope, before, after))
+    has_shrinkage = any folder in census.paths { rules.has_shrunk(folder, scope, before, after) }
+    census.is_complete(before, after)
+      and (missed is not none) == (has_shrinkage and 100 * outside > all_growth)
+      and if missed is some(told) { told.bytes == outside }
   }
 }
 
@@ -199,6 +220,13 @@ pub fn compare(
   // With growth first, nothing shrinks while more than 1% of the growth is outside what grew.
   claim if priority is :growth_first { put_growth_first(result.changes, [], before, after) }
 
+  // With growth first, and only then, growth that a cleanup may hide is in the lines or is told of.
+  claim if priority is :growth_first {
+    tells_missed_growth(result.missed_growth, result.changes, [], before, after)
+  } else {
+    result.missed_growth is none
+  }
+
   // However large a cleanup was, it doesn't take every line from a folder that grew.
   claim if priority is :growth_first and max_lines > 0 and has_growth(before, after) {
     any change in result.changes { change.bytes >= 0 }
@@ -234,7 +262,17 @@ pub fn compare(
       == rules.growth(rules.path(after, at), :own_files, before, after)
   }
 
-  proof growth_first_by_paths(changes, blamed.shares, books.growth, [], aligned, before, after)
+  missed = missed_growth.find(aligned.places, books.growth, blamed.shares, priority)
+  proof growth_first_by_paths(
+    changes,
+    missed,
+    blamed.shares,
+    books.growth,
+    [],
+    aligned,
+    before,
+    after,
+  )
 
   lost = lost_spots(before, covers.before, books.lost, aligned.places, proof_only(after))
   lost_paths = lost.map(spot => copy spot.names)
@@ -250,6 +288,7 @@ pub fn compare(
     ),
     remainder: blamed.remainder,
     remainder_folders: blamed.remainder_folders,
+    missed_growth: missed,
     moves: moves.find(pairs, aligned, max_lines),
     doubtful_moves: moves.count_doubtful(pairs, aligned),
     unreadable: unreadable.list(before, after, aligned, covers.after, lost_paths),

@@ -363,6 +363,7 @@ pub fn expect_growth_first(found: Statement, usual: Statement, growth: Map<List<
     changes: usual.changes,
     remainder: usual.remainder,
     remainder_folders: usual.remainder_folders,
+    missed_growth: none,
   }
 }
 

@@ -109,6 +109,7 @@ proof fn explained_by_paths(
 
 pub proof fn growth_first_by_paths(
   changes: [Change],
+  missed: MissedGrowth?,
   shares: [Share],
   growth: [Int],
   scope: [Text],
@@ -120,6 +121,11 @@ pub proof fn growth_first_by_paths(
   require blame.are_apart(shares, aligned.places), describe_all(changes, shares, aligned)
   require every at, bytes in growth {
     max(bytes, 0) == rules.own_growth(aligned.places.path(at), scope, before, after)
+      and (bytes < 0) == rules.has_shrunk(aligned.places.path(at), scope, before, after)
+  }
+
+  claim if missed_growth.is_told(missed, shares, aligned.places, growth) {
+    tells_missed_growth(missed, changes, scope, before, after)
   }
 
   claim if blame.has_growth_first(shares, aligned.places, growth) {
