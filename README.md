@@ -86,6 +86,12 @@ Two kinds of move look like shrinkage in one place or growth in another, and the
 
 With `--in`, such a file is listed as `(gone)` or `(new)`. With no birth times, so is one that's renamed inside its folder and modified, and that gets no note.
 
+These may mislead too:
+- A deleted file that's still open looks freed.
+- A hard-linked file's growth shows in only one of its folders.
+- A folder that changes during a survey may be lost from view, if it has over about 64 levels below it.
+- Growth may "come into view" in a folder that moved into one that was unreadable, or took its name.
+
 A survey runs as two `spacewent` processes and the helper. Killing either of the two can end it with nothing saved.
 
 ## What's proved
@@ -149,4 +155,4 @@ The proofs don't say:
 A survey's checksum and structure are checked each time that it's read, arithmetic is checked for overflow, and a birth time is used only if it came from the same device and inode as the file's size.
 
 ## The code
-src/scan.stet makes a survey, and src/survey_file.stet saves it. `compare` in src/statement.stet runs the steps of a comparison, which are a module each, and src/report.stet prints the result. src/inside.stet runs the same steps for one folder. Their claims are written in the words of src/rules.stet and src/harm.stet, and src/proofs/ has the lemmas. NOTES.md has the open questions and the finer rules.
+src/scan.stet makes a survey, and src/survey_file.stet saves it. `compare` in src/statement.stet runs the steps of a comparison, which are a module each, and src/report.stet prints the result. src/inside.stet runs the same steps for one folder. Their claims are written in the words of src/rules.stet and src/harm.stet, and src/proofs/ has the lemmas. NOTES.md has the finer rules.
