@@ -141,9 +141,7 @@ fn add_up(tree: Places, growth: [Int], aim: Aim) -> List<Change> {
   var changes = growth.map(own => Change { net: own })
 
   // Each place starts with just its own change.
-  prove every at, own in growth { own == gathered(tree, growth, at, growth.size, growth.size) } by {
-    gathers_all(tree, growth, at, growth.size)
-  }
+  prove every at, own in growth { own == gathered(tree, growth, at, growth.size, growth.size) }
 
   for place in reverse 1..changes.size {
     invariant changes.size == growth.size and every at, so_far in changes {

@@ -130,6 +130,7 @@ fn entries_for(
 
   var entries = List<Entry>(), gone = Map<(Size, Text), Entry>()
   for pair in pairs {
+    // Each file in `gone` is really gone, and is kept under the path that it's booked to.
     invariant lists_gone(gone, aligned.places, before, after)
 
     entry = entry_for(before, after, pair, aligned, covers) else continue

@@ -18,7 +18,6 @@ proof fn growth_stays_explained(grew: [Share], both: Blame, tree: Places, growth
       + growth.sum(bytes => Aim.shrinkage.part_of(bytes))
     == growth.sum(bytes => max(bytes, -bytes))
   no_lines_leave_all(grew, tree, growth)
-  prove grew.size > 0
   prove grew[0].bytes > 0 and both.shares.has(grew[0])
 }
 
