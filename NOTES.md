@@ -29,7 +29,7 @@ None.
 - With no birth times, a file that's moved and modified looks like shrinkage and growth, since rule 5 outranks rule 2. A note counts such files and folders, apart from empty ones. There, new data does pass for a move if it has a deleted file's inode, size and modification time.
 - The helper keeps its sandbox, which drops root's rights. So in another user's private folder, root's survey gets no birth time for a long symbolic link or a leased file.
 - The helper has failed if it takes over 5 s to answer. After three failures in a row, it isn't asked again in that walk. Nor is it first asked while fewer than six more files can be opened. What it doesn't answer for is taken not to be a mount.
-- Only the helper can find the birth time of an unreadable folder whose path is over about 4,096 bytes. If it fails, that folder has none, since rule 9 outranks rule 15.
+- Only the helper can find the birth time of an unreadable folder whose path is over about 4,096 bytes. If it fails, that folder has none, since rule 9 outranks rule 15. Nor has it one in a survey that an older version saved.
 - The second `spacewent` process, which Stet's runtime forks to start the helper, is part of the program and isn't the helper of rule 9.
 - The top's device number isn't compared, since a reboot may change it.
 - A copy is new data, and so is a file that's moved in from outside the tree. Files that share blocks, as reflinks do, each count in full.

@@ -103,7 +103,7 @@ The proofs start from what the walk saw, and stop before printing. They cover th
 Of a statement without `--in`, for any two surveys, with or without `--growth-first`:
 - The changes, what's lost from view, what came into view and the remainder add up exactly to the change in total bytes.
 - Each `Grew` or `Shrank` line has exactly what was added there, less what was freed there. A recognized file adds only its change in size, wherever it went.
-- No such line is `(new)` or `(gone)` if a folder at its path is hidden. That holds with `--in` too.
+- No such line is `(new)` if the later survey's folder there is hidden, or `(gone)` if one of the earlier survey's is. That holds with `--in` too.
 - No folder has two such lines, and none is inside a folder that's named as a whole.
 - If there are fewer such lines than were asked for, the folders that they leave out hold at most 1% of the change.
 - If everything is kept, no line shrinks and the remainder isn't negative. The same goes in reverse for growth. So if both surveys found the same things unchanged, in whatever folders, every such figure is zero.

@@ -72,7 +72,7 @@ pub spec fn has_no_path_twice(spots: [BlindSpot]) -> Bool {
   }
 }
 
-// If the line is called new or gone, no folder at its path was hidden from the other survey.
+// A new line's folder isn't hidden from the earlier survey, or a gone one's from the later.
 pub spec fn Change.has_sure_label(self, before: Survey, after: Survey) -> Bool {
   (if @presence is :new { not rules.has_hidden_folder(after, @names, before) })
     and if @presence is :gone {
