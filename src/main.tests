@@ -120,22 +120,26 @@ test "up to 100 lines can be asked for" with scenarios {
   })
 }
 
-// Two trees are surveyed, so that every file in one is new to the other.
-fn survey_monday_and_friday() {
-  for path in ["home/ann/a", "home/bo/a", "var/a"] {
-    write_file("mon/{path}", "x")
-    write_file("fri/{path}", "x")
+// Surveys the trees mon and fri, so that every file in one is new to the other. Both have the files
+// in `kept`, only mon has those in `deleted`, and only fri has those in `added`.
+fn survey_monday_and_friday(kept: Str, deleted: Str, added: Str, file_bytes: Size = 1) {
+  for (day, own) in [("mon", deleted), ("fri", added)] {
+    for path in "{kept} {own}".words() { write_file("{day}/{path}", "x".repeat(file_bytes)) }
+    expect run_command("survey {day} -o {day}.survey").exit_code == 0
   }
+}
 
-  write_file("mon/old/a", "x")
-  write_file("fri/home/ann/dl/b", "x")
-  expect run_command("survey mon -o mon.survey").exit_code == 0
-  expect run_command("survey fri -o fri.survey").exit_code == 0
+fn survey_a_download() {
+  survey_monday_and_friday(
+    kept: "home/ann/a home/bo/a var/a",
+    deleted: "old/a",
+    added: "home/ann/dl/b",
+  )
 }
 
 test "a folder is looked inside" with scenarios {
   with_tool(() => {
-    survey_monday_and_friday()
+    survey_a_download()
     home = statement_for("mon.survey fri.survey --in home --lines 1")
     expect home == """
       Inside  home/
@@ -182,7 +186,7 @@ test "a mount point that's looked inside is said to be one" with scenarios {
 
 test "a folder that neither survey has is refused" with scenarios {
   with_tool(() => {
-    survey_monday_and_friday()
+    survey_a_download()
     for written in ["home/an", "var/a", "/home/ann", "{io.real_path("mon/home")}", "-x"] {
       expect run_command("compare mon.survey fri.survey --in {written}")
         == failure("\"{written}\": neither survey has that folder")
@@ -190,17 +194,12 @@ test "a folder that neither survey has is refused" with scenarios {
   })
 }
 
-// Three folders each lose two files, and mail gains one.
 fn survey_a_cleanup() {
-  for folder in ["c0", "c1", "c2", "mail"] {
-    write_file("mon/{folder}/a", "x")
-    write_file("fri/{folder}/a", "x")
-  }
-
-  for path in ["c0/b", "c0/c", "c1/b", "c1/c", "c2/b", "c2/c"] { write_file("mon/{path}", "x") }
-  write_file("fri/mail/b", "x")
-  expect run_command("survey mon -o mon.survey").exit_code == 0
-  expect run_command("survey fri -o fri.survey").exit_code == 0
+  survey_monday_and_friday(
+    kept: "c0/a c1/a c2/a mail/a",
+    deleted: "c0/b c0/c c1/b c1/c c2/b c2/c",
+    added: "mail/b",
+  )
 }
 
 test "growth is named first if that's asked for" with scenarios {
@@ -222,18 +221,13 @@ test "growth is named first if that's asked for" with scenarios {
   })
 }
 
-// The trash loses five files and c0 two, while three folders of mail gain one each.
 fn survey_a_cleanup_in_mail() {
-  for folder in ["c0", "mail/trash", "mail/u1", "mail/u2", "mail/u3"] {
-    write_kib("mon/{folder}/a", 4)
-    write_kib("fri/{folder}/a", 4)
-  }
-
-  for name in ["b", "c", "d", "e", "f"] { write_kib("mon/mail/trash/{name}", 4) }
-  for name in ["b", "c"] { write_kib("mon/c0/{name}", 4) }
-  for name in ["u1", "u2", "u3"] { write_kib("fri/mail/{name}/b", 4) }
-  expect run_command("survey mon -o mon.survey").exit_code == 0
-  expect run_command("survey fri -o fri.survey").exit_code == 0
+  survey_monday_and_friday(
+    kept: "c0/a mail/trash/a mail/u1/a mail/u2/a mail/u3/a",
+    deleted: "c0/b c0/c mail/trash/b mail/trash/c mail/trash/d mail/trash/e mail/trash/f",
+    added: "mail/u1/b mail/u2/b mail/u3/b",
+    file_bytes: 4096,
+  )
 }
 
 test "the last note says where most of the growth outside the lines is" with scenarios {
