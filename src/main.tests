@@ -275,6 +275,52 @@ test "a file that isn't a whole survey is refused" with scenarios {
   })
 }
 
+test "surveys in reverse order are compared inside a folder whose name has an escape"
+    with scenarios {
+  with_tool(() => {
+    for path in [`mon/a\b/f`, `fri/a\b/f`, `fri/a\b/g`] { write_kib(path, 4) }
+    expect run_command("survey mon --out mon.survey").exit_code == 0
+    expect run_command("survey --out fri.survey fri/").exit_code == 0
+    expect statement_for(`fri.survey mon.survey -n 1 --in 'a\\b'`) == """
+      Inside  a\\\\b/
+
+      Shrank        -4.0 KiB  -4,096  files directly in a\\\\b/
+      Remainder          0 B       0
+      Total inside  -4.0 KiB  -4,096
+      Elsewhere          0 B       0
+      Total change  -4.0 KiB  -4,096
+
+      Note: The surveys are of different folders.
+
+      Note: The second survey is the older one, so growth is shown as shrinkage.
+
+      """
+    expect run_command(`compare mon.survey fri.survey --in 'a\b'`)
+      == failure(`"a\b": neither survey has that folder`)
+  })
+}
+
+test "a survey that's cut short is told from one of another version" with scenarios {
+  with_tool(() => {
+    survey_as("mon")
+    write_file("cut", "spacewent survey\nlayout 28 Vw9")
+    write_file("other", "spacewent survey\nlayout 28 Vw9Q")
+    expect run_command("compare mon cut") == failure(`"cut": the survey is damaged`)
+    expect run_command("compare mon other")
+      == failure(`"other": the survey was saved by another version of this program`)
+  })
+}
+
+test "a short text file is neither a survey nor a folder to survey" with scenarios {
+  with_tool(() => {
+    survey_as("fri")
+    write_file("notes.txt", "not a survey\n")
+    expect run_command("compare notes.txt fri") == failure(`"notes.txt": it isn't a survey`)
+    expect run_command("survey notes.txt -o sat") == failure(`"notes.txt": it isn't a folder`)
+    expect read_file("sat") is none
+  })
+}
+
 test "whatever fails, a survey is saved whole or not at all" with scenarios {
   with_tool(() => {
     // A survey records how full the disk is, rounded up. On an empty disk, the draft that a killed

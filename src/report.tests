@@ -386,6 +386,26 @@ test "a note takes the place of the files if a survey has no names" {
   expect report_for(before, after) == report_for(was, now)
 }
 
+// Returns the first two words of each note.
+fn note_openings(report: Str) -> Text {
+  first_lines = report.lines().filter(line => line.starts_with("Note: "))
+  first_lines.map(line => line.words().list()[1..3].join(" ")).join(", ")
+}
+
+test "the notes come in one order, with or without a folder to look inside" {
+  obstacles = "u/ denied, m/ mount_point"
+  was = tree("{obstacles}, old/f 900, a/f #1 @none 1")
+  after = tree("{obstacles}, x/f 50, y/f 40, b/f #1 @none 2")
+  before =
+    Survey(Heading { ..heading, top: "/u", taken: heading.taken + 1s }, was.folders, was.items)
+
+  whole = statement.compare(before, after, 1, :growth_first)
+  found = inside.compare(before, after, ".", 1, :growth_first) else panic("there's a top")
+  order = "The surveys, The second, Unreadable folders:, Mount points:, 1 file, 42 B"
+  expect note_openings(render(before, after, whole, 1)) == order
+  expect note_openings(render_inside(before, after, found, 1)) == "The first, {order}"
+}
+
 // Adds up the exact figures under each title, as a reader would.
 fn printed_sums(report: Str) -> Map<Text, Int> {
   var sums = Map<Text, Int>(), title = ""
