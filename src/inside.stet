@@ -3,10 +3,13 @@ part proofs/inside
 
 import ./alignment
 import ./blame { Priority }
+import ./blind_spots
 import ./choice { Extent }
 import ./harm
+import ./labels
 import ./large_files { FileLists }
 import ./ledger
+import ./line_rules
 import ./lookup
 import ./missed_growth
 import ./mounts { MountPoint }
@@ -15,7 +18,7 @@ import ./pairing
 import ./places { Places }
 import ./rules
 import ./scope
-import ./statement { BlindSpot, Statement }
+import ./statement { Statement }
 import ./survey { Survey }
 import ./unreadable
 import ./visibility
@@ -65,21 +68,21 @@ pub fn compare(
 
   // No path is lost from view twice, or comes into it twice.
   claim if result is some(found) {
-    statement.has_no_path_twice(found.statement.lost)
-      and statement.has_no_path_twice(found.statement.revealed)
+    blind_spots.has_no_path_twice(found.statement.lost)
+      and blind_spots.has_no_path_twice(found.statement.revealed)
   }
 
   // With growth first, nothing shrinks while more than 1% of the folder's growth is outside what
   // grew.
   claim if priority is :growth_first and result is some(found) {
-    statement.put_growth_first(found.statement.changes, found.folder, before, after)
+    line_rules.put_growth_first(found.statement.changes, found.folder, before, after)
   }
 
   // With growth first, and only then, growth that a cleanup may hide is in the lines or is told of.
   claim if result is some(found) {
     missed = found.statement.missed_growth
     if priority is :growth_first {
-      statement.tells_missed_growth(missed, found.statement.changes, found.folder, before, after)
+      line_rules.tells_missed_growth(missed, found.statement.changes, found.folder, before, after)
     } else {
       missed is none
     }
@@ -140,7 +143,7 @@ pub fn compare(
   }
 
   changes =
-    statement.changes_for(blamed.shares, aligned, covers, proof_only(before), proof_only(after))
+    labels.changes_for(blamed.shares, aligned, covers, proof_only(before), proof_only(after))
   proof statement.books_by_paths(whole_books.growth, pairs, aligned, covers, before, after)
   prove every at, bytes in books.growth {
     max(bytes, 0) == rules.own_growth(tree.path(at), folder, before, after)
@@ -154,10 +157,10 @@ pub fn compare(
     changes, missed, blamed.shares, books.growth, folder, aligned, before, after,
   )
 
-  all_lost = statement.lost_spots(before, covers.before, whole_books.lost, tree, proof_only(after))
+  all_lost = blind_spots.list_lost(before, covers.before, whole_books.lost, tree, proof_only(after))
   all_revealed =
-    statement.revealed_spots(after, covers.after, whole_books.revealed, tree, proof_only(before))
-  lost = narrowed(all_lost, folder, books.lost)
+    blind_spots.list_revealed(after, covers.after, whole_books.revealed, tree, proof_only(before))
+  lost = blind_spots.narrowed(all_lost, folder, books.lost)
 
   proof ledger.pairs_agree_on_sight(pairs, aligned, covers, before, after)
   files = large_files.list(before, after, own_pairs, aligned, covers, max_lines)
@@ -174,7 +177,7 @@ pub fn compare(
     statement: Statement {
       changes,
       lost,
-      revealed: narrowed(all_revealed, folder, books.revealed),
+      revealed: blind_spots.narrowed(all_revealed, folder, books.revealed),
       remainder: blamed.remainder,
       remainder_folders: blamed.remainder_folders,
       missed_growth: missed,
@@ -186,15 +189,4 @@ pub fn compare(
     mounts: mounts.list(root, before, after, aligned),
     files,
   }
-}
-
-// Keeps the lines that are at, below or above a folder. `amounts` has the folder's part of each.
-fn narrowed(spots: [BlindSpot], folder: [Text], amounts: [Int]) -> List<BlindSpot> {
-  claim if statement.has_no_path_twice(spots) { statement.has_no_path_twice(result) }
-
-  var kept = spots
-    .filter(spot => scope.is_in_line(spot.names, folder))
-    .map(spot => BlindSpot { ..spot, bytes: spot.folders.sum(at => amounts[at]) })
-  kept.sort_by_int(spot => -spot.bytes.abs())
-  kept
 }

@@ -1,8 +1,9 @@
+import ./blind_spots { BlindSpot }
+import ./labels { Change }
 import ./samples { tree }
-import ./statement { Change }
 import ./wording
 import ./worlds {
-  Seed, View, expect_growth_first, expect_presence, is_within, true_growth, true_moves,
+  Seed, View, expect_growth_first, expect_presence, is_within, line_covers, true_growth, true_moves,
   with_drawn_trees,
 }
 
@@ -126,10 +127,7 @@ test "the lines and the remainder share out the folder's growth, with none to sp
     all_change = left.values().sum(bytes => bytes.abs())
     for change in found.statement.changes {
       expect is_within(change.names, found.folder)
-      covered = left.keys().filter(path => {
-        if change.extent is :whole { is_within(path, change.names) } else { path == change.names }
-      })
-
+      covered = left.keys().filter(path => line_covers(change, path))
       expect change.bytes == covered.sum(path => left[path])
       for path in covered { _ = left.swap_remove(path) }
       expect_presence(change, before, after)

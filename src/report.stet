@@ -1,11 +1,13 @@
 // A statement as text. Sizes are exact as well as rounded, so that a reader can add them up.
 import time
 import unicode
+import ./blind_spots { BlindSpot }
 import ./inside { Inside }
+import ./labels { Change }
 import ./large_files { FileChange }
 import ./mounts { MountPoint }
 import ./moves { Move }
-import ./statement { BlindSpot, Change, Statement }
+import ./statement { Statement }
 import ./survey { Heading, Obstacle, Survey }
 import ./unreadable { UnreadableFolder }
 import ./wording

@@ -1,9 +1,10 @@
 import random
 import ./report
 import ./samples { tree }
+import ./survey { Obstacle }
 import ./wording
 import ./worlds {
-  Seed, View, expect_growth_first, expect_presence, is_within, true_growth, true_moves,
+  Seed, View, expect_growth_first, expect_presence, is_within, line_covers, true_growth, true_moves,
   with_drawn_trees,
 }
 
@@ -111,10 +112,6 @@ test "a little is still left in the remainder" {
 
 // What follows checks a statement against the model in worlds.tests.
 
-fn Change.covers(self, path: [Text]) -> Bool {
-  if @extent is :whole { is_within(path, @names) } else { path == @names }
-}
-
 test "each line of growth or shrinkage, and the remainder, agree with the model" (seed: Seed) {
   priority = each(Priority.all)
   with_drawn_trees(seed, (before, after, max_lines) => {
@@ -125,7 +122,7 @@ test "each line of growth or shrinkage, and the remainder, agree with the model"
     growth = true_growth(before, after)
     var unlisted = copy growth
     for change in found.changes {
-      covered = growth.keys().filter(path => change.covers(path))
+      covered = growth.keys().filter(path => line_covers(change, path))
       expect change.bytes == covered.sum(path => growth[path])
       for path in covered { expect unlisted.swap_remove(path) is not none }
       expect_presence(change, before, after)
@@ -138,7 +135,8 @@ test "each line of growth or shrinkage, and the remainder, agree with the model"
 
 // Takes the change in what's directly at each path.
 fn expect_no_line_to_spare(found: Statement, max_lines: Size, growth: Map<List<Text>, Int>) {
-  unexplained = growth.keys().filter(path => not found.changes.any(change => change.covers(path)))
+  unexplained =
+    growth.keys().filter(path => not found.changes.any(change => line_covers(change, path)))
   expect found.changes.size == max_lines
     or 100 * unexplained.sum(path => growth[path].abs())
       <= growth.values().sum(bytes => bytes.abs())

@@ -1,8 +1,9 @@
 // A plain model of a tree on disk, which takes random steps and knows which file is which.
 import random { Rng }
+import ./labels { Change }
 import ./moves { Move }
 import ./samples { heading }
-import ./statement { Change, Statement }
+import ./statement { Statement }
 import ./survey { Folder, Item, Kind, Obstacle, Survey }
 
 // A file or a folder. Its id is its position in the world, and serves as its birth time.
@@ -339,14 +340,15 @@ pub fn expect_presence(line: Change, before: View, after: View) {
     == (later.is_empty() and earlier.all(folder => before.hidden_by(folder, after) is none))
 }
 
+// Whether a line takes the blame for what's directly at a path.
+pub fn line_covers(line: Change, path: [Text]) -> Bool {
+  if line.extent is :whole { is_within(path, line.names) } else { path == line.names }
+}
+
 // Takes the change at each path, and returns the paths that grew and that no Grew line covers.
 pub fn grown_outside(lines: [Change], growth: Map<List<Text>, Int>) -> List<List<Text>> {
-  growth.keys().filter(
-    path => growth[path] > 0 and not lines.any(line => {
-      line.bytes >= 0
-        and if line.extent is :whole { is_within(path, line.names) } else { path == line.names }
-    })
-  )
+  grew = lines.filter(line => line.bytes >= 0)
+  growth.keys().filter(path => growth[path] > 0 and not grew.any(line => line_covers(line, path)))
 }
 
 // Checks a statement with growth first against the usual one, given the change at each path.

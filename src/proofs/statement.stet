@@ -49,10 +49,10 @@ proof fn lines_explain_place(changes: [Change], shares: [Share], aligned: Alignm
 
 spec fn describe_all(changes: [Change], shares: [Share], aligned: Alignment) -> Bool {
   (every change in changes {
-    any share in shares { describes(change, share, aligned) }
+    any share in shares { labels.describes(change, share, aligned) }
   })
     and every share in shares {
-      any change in changes { describes(change, share, aligned) }
+      any change in changes { labels.describes(change, share, aligned) }
     }
 }
 
@@ -90,7 +90,7 @@ proof fn explained_by_paths(
     blamed.lists_unexplained(aligned.places, growth)
   require describe_all(changes, blamed.shares, aligned)
   claim if 100 * blamed.unexplained.sum() <= growth.sum(bytes => max(bytes, -bytes)) {
-    explain_most(changes, before, after)
+    line_rules.explain_most(changes, before, after)
   }
 
   paths = all_paths(aligned.places)
@@ -101,7 +101,7 @@ proof fn explained_by_paths(
   }
 
   prove every at, bytes in blamed.unexplained {
-    unexplained(changes, paths[at], before, after) == bytes
+    line_rules.unexplained(changes, paths[at], before, after) == bytes
   } by {
     lines_explain_place(changes, blamed.shares, aligned, at)
   }
@@ -125,17 +125,17 @@ pub proof fn growth_first_by_paths(
   }
 
   claim if missed_growth.is_told(missed, shares, aligned.places, growth) {
-    tells_missed_growth(missed, changes, scope, before, after)
+    line_rules.tells_missed_growth(missed, changes, scope, before, after)
   }
 
   claim if blame.has_growth_first(shares, aligned.places, growth) {
-    put_growth_first(changes, scope, before, after)
+    line_rules.put_growth_first(changes, scope, before, after)
   }
 
   paths = all_paths(aligned.places)
   all_paths_are_a_census(aligned, before, after)
   prove every at, folder in paths {
-    growth_outside(changes, folder, scope, before, after)
+    line_rules.growth_outside(changes, folder, scope, before, after)
       == blame.growth_outside(shares, aligned.places, growth, at)
   } by {
     shares_by_paths(shares, aligned.places, at)
