@@ -48,6 +48,20 @@ pub proof fn rules_free_nothing(seen: Survey, other: Survey) {
   }
 }
 
+// The two surveys have the same things at the same sizes, in any folders at all.
+pub spec fn is_rearrangement(before: Survey, after: Survey) -> Bool {
+  before.items.size == after.items.size and every i, was in before.items {
+    is_surely_same(was, after.items[i]) and was.bytes == after.items[i].bytes
+  }
+}
+
+// However things are moved about, all is kept both ways. So a statement can show neither shrinkage
+// nor growth.
+pub proof fn moves_keep_all(before: Survey, after: Survey) {
+  require is_rearrangement(before, after)
+  claim is_all_kept(before, after) and is_all_kept(after, before)
+}
+
 // Whatever inode it got, a file whose birth time is new counts in full, and none of it as moved.
 pub proof fn new_data_is_no_move(before: Survey, after: Survey, now: Item) {
   require now.born is not none

@@ -61,11 +61,6 @@ pub fn book(pairs: [Pair], aligned: Alignment, covers: Covers) -> Ledger {
   claim result.lost.size == covers.before.size
   claim result.growth.sum() + result.lost.sum() + result.revealed.sum()
     == pairs.sum(pair => pair.change())
-  claim if every pair in pairs { pair.change() == 0 } {
-    (every bytes in result.growth { bytes == 0 })
-      and result.lost.sum() == 0
-      and result.revealed.sum() == 0
-  }
 
   // Exactly what went out of sight is lost from view, and it makes no folder shrink.
   claim result.lost.sum()

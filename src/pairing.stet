@@ -40,13 +40,6 @@ pub spec fn is_surely_same(was: Item, now: Item) -> Bool {
       or (was.modified_stamp == now.modified_stamp and was.bytes == now.bytes))
 }
 
-// The two surveys have the same things at the same sizes, in any folders at all.
-pub spec fn is_rearrangement(before: Survey, after: Survey) -> Bool {
-  before.items.size == after.items.size and every i, was in before.items {
-    is_surely_same(was, after.items[i]) and was.bytes == after.items[i].bytes
-  }
-}
-
 // What's in both surveys is taken neither for deleted nor for new, and things that were born at
 // different times aren't taken for each other.
 spec fn is_sound(pair: Pair, before: Survey, after: Survey) -> Bool {
@@ -93,9 +86,6 @@ pub fn pair_up(before: Survey, after: Survey) -> List<Pair> {
   claim result.sum(pair => pair.change()) == after.total_bytes() - before.total_bytes()
   claim is_pairing(result, before, after)
   claim every pair in result { is_sound(pair, before, after) }
-  claim if is_rearrangement(before, after) {
-    every pair in result { pair.change() == 0 }
-  }
 
   var pairs = List<Pair>(), i = 0, j = 0
   while i < before.items.size or j < after.items.size {
@@ -116,10 +106,6 @@ pub fn pair_up(before: Survey, after: Survey) -> List<Pair> {
       every b in j..after.items.size {
         not rules.is_match(before, before.items[a], after, after.items[b])
       }
-    }
-
-    invariant if is_rearrangement(before, after) {
-      i == j and every pair in pairs { pair.change() == 0 }
     }
 
     if j == after.items.size

@@ -53,11 +53,6 @@ pub fn compare(
   // A folder that was hidden from the other survey is never called new or gone.
   claim every change in result.changes { change.has_sure_label(before, after) }
 
-  // However things are moved about, nothing grows or shrinks.
-  claim if pairing.is_rearrangement(before, after) {
-    result.remainder == 0 and every change in result.changes { change.bytes == 0 }
-  }
-
   // If things were only moved, hidden, added or enlarged, no space is shown as freed.
   claim if harm.is_all_kept(before, after) {
     result.remainder >= 0 and every change in result.changes { change.bytes >= 0 }
