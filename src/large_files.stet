@@ -1,7 +1,6 @@
 // Lists the large files that grew or shrank the most.
 part proofs/large_files
 
-import system
 import ./alignment { Alignment }
 import ./harm
 import ./ledger
@@ -10,6 +9,7 @@ import ./places { Places }
 import ./rules
 import ./survey { Item, Survey, large_file_bytes }
 import ./visibility { Covers, cover_of }
+import ./wording
 
 // A file has its `earlier_name` if it's now too small for the later survey to name.
 pub type Fate = resized | earlier_name | new | gone | replaced
@@ -213,14 +213,9 @@ fn largest(entries: [Entry], tree: Places, max_lines: Size) -> List<FileChange> 
       bytes: entry.bytes,
     })
 
-    files.sort_by(file => (-file.bytes.abs(), path_bytes(file)))
+    files.sort_by(file => (-file.bytes.abs(), wording.file_sort_key(file.folder, file.name)))
     files.truncate(max_lines)
   }
 
   files
-}
-
-// Text would sort the bytes that aren't UTF-8 out of their order.
-fn path_bytes(file: FileChange) -> List<u8> {
-  system.raw_name_bytes((file.folder + [file.name]).join("/"))
 }

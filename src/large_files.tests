@@ -1,7 +1,7 @@
 import random
+import system
 import ./inside
 import ./samples { tree }
-import ./wording
 import ./worlds { Seed, View, is_within }
 
 const mib = 1 << 20

@@ -68,7 +68,7 @@ pub fn list(folder: Size, before: Survey, after: Survey, aligned: Alignment) -> 
     found.push(MountPoint { names: tree.names_to(place), when })
   }
 
-  found.sort_by(entry => wording.path_bytes(entry.names))
+  found.sort_by(entry => wording.folder_sort_key(entry.names))
   found
 }
 

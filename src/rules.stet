@@ -10,7 +10,7 @@ pub spec fn path(seen: Survey, folder: Int) -> [Text] {
   path(seen, seen.folders[folder].parent) + [seen.folders[folder].name]
 }
 
-spec fn is_unreadable_folder(seen: Survey, item: Item) -> Bool {
+spec fn is_folder_with_obstacle(seen: Survey, item: Item) -> Bool {
   item.kind is :folder and seen.folders.get(item.folder)?.obstacle is not none
 }
 
@@ -22,8 +22,8 @@ pub spec fn is_match(seen: Survey, own: Item, other: Survey, theirs: Item) -> Bo
       own.born == theirs.born
     } else {
       (own.modified_stamp == theirs.modified_stamp and own.bytes == theirs.bytes)
-        or is_unreadable_folder(seen, own)
-        or is_unreadable_folder(other, theirs)
+        or is_folder_with_obstacle(seen, own)
+        or is_folder_with_obstacle(other, theirs)
     }
 }
 

@@ -62,7 +62,7 @@ pub fn list(
     found.push(UnreadableFolder { names, obstacle, is_still: still.has(at) })
   }
 
-  found.sort_by(folder => (folder.is_still, wording.path_bytes(folder.names)))
+  found.sort_by(folder => (folder.is_still, wording.folder_sort_key(folder.names)))
   found
 }
 

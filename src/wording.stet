@@ -7,12 +7,17 @@ pub fn path(names: [Text]) -> Text {
   if names.is_empty() { "./" } else { "{escaped(names.join("/"))}/" }
 }
 
-// What folders are sorted by. Text would sort the bytes that aren't UTF-8 out of their order.
-pub fn path_bytes(names: [Text]) -> List<u8> {
+pub fn file_path(folder: [Text], name: Text) -> Text { escaped((folder + [name]).join("/")) }
+
+// Paths are sorted by their bytes before any escaping. As text, the bytes that aren't UTF-8 would
+// be out of their order. A folder's key ends with a slash, as its path does, and a file's doesn't.
+pub fn folder_sort_key(names: [Text]) -> List<u8> {
   system.raw_name_bytes(if names.is_empty() { "./" } else { "{names.join("/")}/" })
 }
 
-pub fn file_path(folder: [Text], name: Text) -> Text { escaped((folder + [name]).join("/")) }
+pub fn file_sort_key(folder: [Text], name: Text) -> List<u8> {
+  system.raw_name_bytes((folder + [name]).join("/"))
+}
 
 // Anyone can name a folder, so a name mustn't be able to forge a line or drive the terminal.
 pub fn escaped(name: Str) -> Text {
