@@ -10,14 +10,24 @@ pub data Blame {
   shares: List<Share>,
   remainder: Int,
   remainder_folders: Int,  // how many folders have a change in the remainder
-  unexplained: List<Int>,  // for each place, its part of the remainder without its sign
+  unexplained: List<Int>,  // for each place, its part of the remainder
 }
 
 // Which changes have the first claim on the lines.
 pub type Priority = largest_first | growth_first
 
-// Lines may go unused only if at most this fraction of all the change is left in the remainder.
-pub const unexplained_divisor = 100
+// A change is small enough to pass over if it's at most this fraction of all of its kind. That
+// decides three things:
+// - When lines may go unused, by all of the change.
+// - With growth first, when growth has had enough lines, and then when shrinkage has.
+// - Whether the growth outside the lines gets a note, in missed_growth.stet.
+const unexplained_divisor = 100
+
+pub fn max_unexplained(growth: [Int], aim: Aim) -> Int {
+  claim result == growth.sum(bytes => aim.part_of(bytes)) / 100
+
+  growth.sum(bytes => aim.amount(bytes)) / unexplained_divisor
+}
 
 pub spec fn takes_in(tree: Places, place: Int, extent: Extent, inner: Int) -> Bool {
   if extent is :whole { tree.is_within(inner, place) } else { inner == place }
@@ -55,7 +65,7 @@ pub spec fn is_explained(shares: [Share], tree: Places, at: Int) -> Bool {
 
 pub spec fn Blame.lists_unexplained(self, tree: Places, growth: [Int]) -> Bool {
   @unexplained.size == growth.size and every at, bytes in growth {
-    @unexplained[at] == if is_explained(@shares, tree, at) { 0 } else { max(bytes, -bytes) }
+    @unexplained[at] == if is_explained(@shares, tree, at) { 0 } else { bytes }
   }
 }
 
@@ -104,6 +114,13 @@ spec fn Blame.shares_out(self, tree: Places, growth: [Int]) -> Bool {
     and @lists_unexplained(tree, growth)
 }
 
+// Lines go unused only if at most 1% of the change is in the remainder.
+pub spec fn Blame.spares_no_line(self, growth: [Int], max_lines: Int) -> Bool {
+  @shares.size >= max_lines
+    or 100 * @unexplained.sum(bytes => max(bytes, -bytes))
+      <= growth.sum(bytes => max(bytes, -bytes))
+}
+
 // Shares out `growth`, the change in what's directly in each place, between the best lines. All of
 // the change has to be in or below `root`, which is treated as the top.
 pub fn explain(
@@ -114,41 +131,64 @@ pub fn explain(
   priority: Priority = :largest_first,
 ) -> Blame {
   require growth.size == tree.all.size
-  claim result.shares_out(tree, growth)
-  claim result.shares.size >= max_lines
-    or 100 * result.unexplained.sum() <= growth.sum(bytes => max(bytes, -bytes))
+  claim result.shares_out(tree, growth) and result.spares_no_line(growth, max_lines)
   claim if priority is :growth_first { has_growth_first(result.shares, tree, growth) }
   claim if priority is :growth_first and max_lines > 0 and any bytes in growth { bytes > 0 } {
     any share in result.shares { share.bytes >= 0 }
   }
 
+  // If all of the change goes one way, there's nothing for growth to come before.
   is_mixed = growth.any(bytes => bytes > 0) and growth.any(bytes => bytes < 0)
   if priority is :growth_first and is_mixed {
-    grew = add_lines(tree, growth, [], :growth, max_lines, root)
-    if grew.shares.size >= max_lines { return grew }
-
-    both = add_lines(tree, growth, grew.shares, :shrinkage, max_lines, root)
-    proof growth_stays_explained(grew.shares, both, tree, growth)
-    return both
+    explain_growth_first(tree, growth, max_lines, root)
+  } else {
+    explain_largest_first(tree, growth, max_lines, root)
   }
+}
 
-  // While too much is left, each spare line goes to the largest change that is.
-  max_unexplained = growth.sum(bytes => bytes.abs()) / unexplained_divisor
+// Takes the best lines for any change. While too much is left, each spare line then goes to the
+// largest change that is.
+fn explain_largest_first(tree: Places, growth: [Int], max_lines: Size, root: Size) -> Blame {
+  require growth.size == tree.all.size
+  claim result.shares_out(tree, growth) and result.spares_no_line(growth, max_lines)
+  claim if max_lines > 0 and any bytes in growth { bytes > 0 } { result.shares.size > 0 }
+
+  max_left = max_unexplained(growth, :any_change)
   own_picks = choice.own_picks(tree, growth, root)
   var picks = choice.choose(tree, growth, max_lines, root)
   loop {
     blamed = assign(tree, growth, picks)
-    if blamed.shares.size >= max_lines or blamed.unexplained.sum() <= max_unexplained {
+    if blamed.shares.size >= max_lines or blamed.left_of(:any_change) <= max_left {
       prove if blamed.shares.size == 0 and any bytes in growth { bytes > 0 } {
-        blamed.unexplained.sum() == growth.sum(bytes => max(bytes, -bytes)) > 0
+        blamed.unexplained.sum(bytes => max(bytes, -bytes))
+          == growth.sum(bytes => max(bytes, -bytes))
+          > 0
       }
 
       return blamed
     }
 
-    largest = blamed.unexplained.find_max_by(bytes => bytes) else panic("every tree has a top")
+    largest =
+      blamed.unexplained.find_max_by(bytes => bytes.abs()) else panic("every tree has a top")
     picks.push(own_picks[largest])
   }
+}
+
+// Gives growth all the lines that it needs, and shrinkage those that are left.
+fn explain_growth_first(tree: Places, growth: [Int], max_lines: Size, root: Size) -> Blame {
+  proved require any bytes in growth { bytes > 0 }
+  claim result.shares_out(tree, growth) and result.spares_no_line(growth, max_lines)
+  claim has_growth_first(result.shares, tree, growth)
+  claim if max_lines > 0 {
+    any share in result.shares { share.bytes >= 0 }
+  }
+
+  grew = add_lines(tree, growth, [], :growth, max_lines, root)
+  if grew.shares.size >= max_lines { return grew }
+
+  both = add_lines(tree, growth, grew.shares, :shrinkage, max_lines, root)
+  proof growth_stays_explained(grew.shares, both, tree, growth)
+  both
 }
 
 // Adds the best lines for one kind of change to `kept`, largest first, until little of it is left.
@@ -173,7 +213,7 @@ fn add_lines(
   claim result.shares.size >= max_lines or is_little_left(result.shares, tree, growth, aim)
 
   amounts = growth.map(bytes => aim.amount(bytes))
-  max_left = amounts.sum() / unexplained_divisor
+  max_left = max_unexplained(growth, aim)
   var picks = kept.map(share => share.pick()), offers = List<Share>()
   spec first = picks
   loop {
@@ -188,9 +228,8 @@ fn add_lines(
 
     prove every share in kept { blamed.shares.has(share) }
     prove every share in blamed.shares { kept.has(share) or aim.part_of(share.bytes) > 0 }
-    prove amounts.sum() == growth.sum(bytes => aim.part_of(bytes))
-    proof remainder_is_left_out(blamed, tree, growth, aim, amounts, growth.size)
-    if blamed.shares.size >= max_lines or blamed.left_of(amounts) <= max_left { return blamed }
+    proof remainder_is_left_out(blamed, tree, growth, aim, growth.size)
+    if blamed.shares.size >= max_lines or blamed.left_of(aim) <= max_left { return blamed }
 
     if offers.is_empty() {
       best = choice.choose(tree, growth, max_lines - blamed.shares.size, root, aim, picks)
@@ -203,17 +242,21 @@ fn add_lines(
 
 fn Share.pick(self) -> Pick { Pick { place: @place, extent: @extent } }
 
-// Adds up the amounts of the places that have a change in the remainder.
-fn Blame.left_of(self, amounts: [Int]) -> Int {
-  claim result == range_list(0, amounts.size)
-    .sum(at => if @unexplained.get(at) == 0 { 0 } else { amounts[at] })
+// How much of one kind of change is in the remainder.
+pub fn Blame.left_of(self, aim: Aim) -> Int {
+  claim result == @unexplained.sum(bytes => aim.part_of(bytes))
 
-  var left = 0
-  for place, amount in amounts {
-    if @unexplained[place] != 0 { left += amount }
-  }
+  @unexplained.sum(bytes => aim.amount(bytes))
+}
 
-  left
+// Shares `growth` out again between just the shares that grew, so the rest is in the remainder.
+pub fn keep_grown(shares: [Share], tree: Places, growth: [Int]) -> Blame {
+  proved require are_apart(shares, tree)
+  claim result.unexplained.sum(bytes => Aim.growth.part_of(bytes))
+    == outside_grew(shares, tree, growth)
+
+  grew = shares.filter(share => share.bytes > 0)
+  assign(tree, growth, grew.map(share => share.pick()))
 }
 
 spec fn is_outermost(pick: Pick, picks: [Pick], tree: Places) -> Bool {
@@ -259,8 +302,7 @@ fn assign(tree: Places, growth: [Int], picks: [Pick]) -> Blame {
     }
 
     invariant unexplained.size == growth.size and every at, own in growth {
-      unexplained[at]
-        == if at >= place or is_explained(shares, tree, at) { 0 } else { max(own, -own) }
+      unexplained[at] == if at >= place or is_explained(shares, tree, at) { 0 } else { own }
     }
 
     invariant every share in shares { picks.has(share.pick()) }
@@ -280,7 +322,7 @@ fn assign(tree: Places, growth: [Int], picks: [Pick]) -> Blame {
     } else {
       remainder += bytes
       if bytes != 0 { remainder_folders += 1 }
-      unexplained[place] = bytes.abs()
+      unexplained[place] = bytes
       covered_by.push(none)
     }
   }
@@ -307,6 +349,6 @@ test "each change goes to the outermost pick that covers it, or else to the rema
     ],
     remainder: -49_999,
     remainder_folders: 2,
-    unexplained: [1, 0, 0, 0, 50_000],
+    unexplained: [1, 0, 0, 0, -50_000],
   }
 }

@@ -1,5 +1,5 @@
 // Finds the growth that the lines leave out, which a cleanup may hide in the remainder.
-import ./blame { Priority, Share, growth_outside, outside_grew, unexplained_divisor }
+import ./blame { Priority, Share, outside_grew }
 import ./places { Places }
 
 // `folder` is the deepest that holds more than half of it.
@@ -16,6 +16,7 @@ pub spec fn is_told(missed: MissedGrowth?, shares: [Share], tree: Places, growth
 // `growth` has the change in what's directly in each place.
 pub fn find(tree: Places, growth: [Int], shares: [Share], priority: Priority) -> MissedGrowth? {
   require growth.size == tree.all.size
+  proved require blame.are_apart(shares, tree)
   claim if priority is :growth_first {
     is_told(result, shares, tree, growth)
   } else {
@@ -24,24 +25,12 @@ pub fn find(tree: Places, growth: [Int], shares: [Share], priority: Priority) ->
 
   if priority is not :growth_first or growth.all(bytes => bytes >= 0) { return none }
 
-  outside = outside_by_place(tree, growth, shares)
-  missed = outside.sum()
-  if missed <= growth.sum(bytes => max(bytes, 0)) / unexplained_divisor { return none }
-  MissedGrowth { bytes: missed, folder: tree.names_to(deepest_with_most(tree, outside)) }
-}
+  grown = blame.keep_grown(shares, tree, growth)
+  missed = grown.left_of(:growth)
+  if missed <= blame.max_unexplained(growth, :growth) { return none }
 
-fn outside_by_place(tree: Places, growth: [Int], shares: [Share]) -> List<Int> {
-  require growth.size == tree.all.size
-  claim result.size == growth.size
-  claim every at, bytes in result { bytes == growth_outside(shares, tree, growth, at) }
-
-  grew = shares.filter(share => share.bytes > 0)
-  whole_folders = grew.filter(share => share.extent is :whole).map(share => share.place)
-  is_within_one = tree.mark_within(whole_folders)
-  named = Set.of(grew.map(share => share.place))
-  List.filled_by(growth.size, at => {
-    if is_within_one[at] or named.has(at) { 0 } else { max(growth[at], 0) }
-  })
+  folder = deepest_with_most(tree, grown.unexplained.map(bytes => max(bytes, 0)))
+  MissedGrowth { bytes: missed, folder: tree.names_to(folder) }
 }
 
 // Returns the deepest place that holds more than half of the amounts, counting those below it.

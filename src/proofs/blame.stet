@@ -8,7 +8,8 @@ proof fn growth_stays_explained(grew: [Share], both: Blame, tree: Places, growth
   claim has_growth_first(both.shares, tree, growth)
   claim any share in both.shares { share.bytes > 0 }
   claim if is_little_left(both.shares, tree, growth, :shrinkage) {
-    100 * both.unexplained.sum() <= growth.sum(bytes => max(bytes, -bytes))
+    100 * both.unexplained.sum(bytes => max(bytes, -bytes))
+      <= growth.sum(bytes => max(bytes, -bytes))
   }
 
   more_lines_leave_less(grew, both.shares, tree, growth)
@@ -31,31 +32,20 @@ proof fn more_lines_leave_less(kept: [Share], shares: [Share], tree: Places, gro
 proof fn signs_add_up(blamed: Blame, tree: Places, growth: [Int], count: Int) {
   require blamed.lists_unexplained(tree, growth), 0 <= count <= growth.size
   decreases count
-  claim blamed.unexplained[..count].sum()
+  claim blamed.unexplained[..count].sum(bytes => max(bytes, -bytes))
     == left_out(blamed.shares, tree, growth, :growth, count)
       + left_out(blamed.shares, tree, growth, :shrinkage, count)
 
   if count > 0 { signs_add_up(blamed, tree, growth, count - 1) }
 }
 
-proof fn remainder_is_left_out(
-  blamed: Blame,
-  tree: Places,
-  growth: [Int],
-  aim: Aim,
-  amounts: [Int],
-  count: Int,
-) {
-  require blamed.lists_unexplained(tree, growth), 0 <= count <= growth.size == amounts.size
-  require every at, bytes in growth { amounts[at] == aim.part_of(bytes) }
+proof fn remainder_is_left_out(blamed: Blame, tree: Places, growth: [Int], aim: Aim, count: Int) {
+  require blamed.lists_unexplained(tree, growth), 0 <= count <= growth.size
   decreases count
-  claim range_list(0, count)
-      .sum(at => if blamed.unexplained.get(at) == 0 { 0 } else { amounts[at] })
+  claim blamed.unexplained[..count].sum(bytes => aim.part_of(bytes))
     == left_out(blamed.shares, tree, growth, aim, count)
 
-  if count > 0 {
-    remainder_is_left_out(blamed, tree, growth, aim, amounts, count - 1)
-  }
+  if count > 0 { remainder_is_left_out(blamed, tree, growth, aim, count - 1) }
 }
 
 proof fn no_lines_leave_all(shares: [Share], tree: Places, growth: [Int]) {

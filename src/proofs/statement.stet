@@ -89,7 +89,8 @@ proof fn explained_by_paths(
   require blame.are_apart(blamed.shares, aligned.places),
     blamed.lists_unexplained(aligned.places, growth)
   require describe_all(changes, blamed.shares, aligned)
-  claim if 100 * blamed.unexplained.sum() <= growth.sum(bytes => max(bytes, -bytes)) {
+  claim if 100 * blamed.unexplained.sum(bytes => max(bytes, -bytes))
+      <= growth.sum(bytes => max(bytes, -bytes)) {
     line_rules.explain_most(changes, before, after)
   }
 
@@ -101,7 +102,7 @@ proof fn explained_by_paths(
   }
 
   prove every at, bytes in blamed.unexplained {
-    line_rules.unexplained(changes, paths[at], before, after) == bytes
+    line_rules.unexplained(changes, paths[at], before, after) == max(bytes, -bytes)
   } by {
     lines_explain_place(changes, blamed.shares, aligned, at)
   }
