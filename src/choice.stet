@@ -42,11 +42,8 @@ pub spec fn Pick.fits(self, tree: Places, growth: [Int], aim: Aim, taken: [Pick]
 // Each line has to add more than this fraction of the best line's worth, which keeps noise out.
 const line_cost_divisor = 100
 
-data Change {
-  net: Int,  // of the folder and all that's below it
-  largest_subfolder: Int = 0,
-  has_change_below: Bool = false,
-}
+// The change in a folder and all that's below it.
+data Subtree { net: Int, largest_subfolder: Int = 0, has_change_below: Bool = false }
 
 // For each place, whether a line there would overlap one that's already taken.
 data Clashes { for_any_line: List<Bool>, for_whole: List<Bool> }
@@ -75,14 +72,14 @@ pub fn choose(
   require growth.size == tree.all.size, root < growth.size
   claim every pick in result { pick.fits(tree, growth, aim, taken) }
 
-  changes = add_up(tree, growth, aim)
+  subtrees = add_up(tree, growth, aim)
   clashes = find_clashes(tree, taken)
   var best_worth = 0
-  for place in root..changes.size {  // Those above the root have lower numbers.
+  for place in root..subtrees.size {  // Those above the root have lower numbers.
     for extent in Extent.all {
       pick = Pick { place, extent }
       if clashes.has(pick) { continue }
-      best_worth = max(best_worth, worth(pick, growth[place], changes[place], root, aim))
+      best_worth = max(best_worth, worth(pick, growth[place], subtrees[place], root, aim))
     }
   }
 
@@ -90,7 +87,7 @@ pub fn choose(
 
   // Children come after their parents, so going backward finishes each place before its parent.
   var plans_below = Map<Size, Plans>()
-  for place in reverse root..changes.size {
+  for place in reverse root..subtrees.size {
     invariant every _, below in plans_below { all_fit(below, tree, growth, aim, taken) }
 
     proof blame.own_files_are_due(tree, place, growth, growth.size)
@@ -98,13 +95,13 @@ pub fn choose(
     whole = Pick { place, extent: :whole }
     var plans = plans_below.swap_remove(place) else [Plan {}]
 
-    own_worth = worth(own, growth[place], changes[place], root, aim) - line_cost
+    own_worth = worth(own, growth[place], subtrees[place], root, aim) - line_cost
     if own_worth > 0 and not clashes.has(own) {
       prove own.fits(tree, growth, aim, taken)
       plans = combine(plans, [Plan {}, Plan { worth: own_worth, picks: [own] }], max_lines)
     }
 
-    whole_worth = worth(whole, growth[place], changes[place], root, aim) - line_cost
+    whole_worth = worth(whole, growth[place], subtrees[place], root, aim) - line_cost
     prove all_fit(plans, tree, growth, aim, taken)
     if whole_worth > 0 and not clashes.has(whole) {
       offer(edit plans, Plan { worth: whole_worth, picks: [whole] }, max_lines)
@@ -123,53 +120,53 @@ pub fn choose(
 
 // For each place, returns the line that covers just the change directly in it.
 pub fn own_picks(tree: Places, growth: [Int], root: Size) -> List<Pick> {
-  changes = add_up(tree, growth, :any_change)
-  List.filled_by(changes.size, place => Pick {
+  subtrees = add_up(tree, growth, :any_change)
+  List.filled_by(subtrees.size, place => Pick {
     place,
-    extent: if is_leaf(place, changes[place], root) { :whole } else { :own_files },
+    extent: if is_leaf(place, subtrees[place], root) { :whole } else { :own_files },
   })
 }
 
-fn add_up(tree: Places, growth: [Int], aim: Aim) -> List<Change> {
+fn add_up(tree: Places, growth: [Int], aim: Aim) -> List<Subtree> {
   require growth.size == tree.all.size
   claim result.size == growth.size
-  claim every change in result { change.largest_subfolder >= 0 }
-  claim every place, change in result {
-    change.net == due(tree, place, :whole, growth, growth.size)
+  claim every subtree in result { subtree.largest_subfolder >= 0 }
+  claim every place, subtree in result {
+    subtree.net == due(tree, place, :whole, growth, growth.size)
   }
 
-  var changes = growth.map(own => Change { net: own })
+  var subtrees = growth.map(own => Subtree { net: own })
 
   // Each place starts with just its own change.
   prove every at, own in growth { own == gathered(tree, growth, at, growth.size, growth.size) }
 
-  for place in reverse 1..changes.size {
-    invariant changes.size == growth.size and every at, so_far in changes {
+  for place in reverse 1..subtrees.size {
+    invariant subtrees.size == growth.size and every at, so_far in subtrees {
       so_far.net == gathered(tree, growth, at, place, growth.size)
     }
 
     prove every at in 0..growth.size {
       gathered(tree, growth, at, place, growth.size)
         == gathered(tree, growth, at, place + 1, growth.size)
-          + if at == tree.all[place].parent { changes[place].net } else { 0 }
+          + if at == tree.all[place].parent { subtrees[place].net } else { 0 }
     } by {
       gathers_one_more(tree, growth, at, place, growth.size)
     }
 
-    change = changes[place]
-    edit parent = changes[tree.all[place].parent]
-    parent.net += change.net
-    parent.largest_subfolder = max(parent.largest_subfolder, aim.amount(change.net))
-    if growth[place] != 0 or change.has_change_below { parent.has_change_below = true }
+    subtree = subtrees[place]
+    edit parent = subtrees[tree.all[place].parent]
+    parent.net += subtree.net
+    parent.largest_subfolder = max(parent.largest_subfolder, aim.amount(subtree.net))
+    if growth[place] != 0 or subtree.has_change_below { parent.has_change_below = true }
   }
 
-  prove every at, change in changes {
-    change.net == due(tree, at, :whole, growth, growth.size)
+  prove every at, subtree in subtrees {
+    subtree.net == due(tree, at, :whole, growth, growth.size)
   } by {
     gathers_all(tree, growth, at, growth.size)
   }
 
-  changes
+  subtrees
 }
 
 fn find_clashes(tree: Places, taken: [Pick]) -> Clashes {
@@ -193,16 +190,16 @@ fn Clashes.has(self, pick: Pick) -> Bool {
 }
 
 // If nothing changed below a folder, its plain name says as much as "files directly in" does.
-fn is_leaf(place: Size, change: Change, root: Size) -> Bool {
-  place != root and not change.has_change_below
+fn is_leaf(place: Size, subtree: Subtree, root: Size) -> Bool {
+  place != root and not subtree.has_change_below
 }
 
-fn worth(pick: Pick, own: Int, change: Change, root: Size, aim: Aim) -> Int {
+fn worth(pick: Pick, own: Int, subtree: Subtree, root: Size, aim: Aim) -> Int {
   match pick.extent {
-    :own_files => if is_leaf(pick.place, change, root) { 0 } else { aim.amount(own) }
-    :whole if is_leaf(pick.place, change, root) => aim.amount(change.net)
+    :own_files => if is_leaf(pick.place, subtree, root) { 0 } else { aim.amount(own) }
+    :whole if is_leaf(pick.place, subtree, root) => aim.amount(subtree.net)
     :whole if pick.place == root => 0  // That would only repeat the total.
-    :whole => aim.amount(change.net) - max(aim.amount(own), change.largest_subfolder) / 2
+    :whole => aim.amount(subtree.net) - max(aim.amount(own), subtree.largest_subfolder) / 2
   }
 }
 
