@@ -12,8 +12,9 @@ import ./ledger
 import ./line_rules
 import ./lookup
 import ./missed_growth
-import ./mounts { MountPoint }
+import ./mounts
 import ./moves
+import ./obstruction { Obstruction }
 import ./pairing
 import ./places { Places }
 import ./rules
@@ -27,7 +28,7 @@ pub data Inside {
   folder: List<Text>,
   statement: Statement,       // of just that folder, though its paths start from the real top
   unreadable_elsewhere: Int,  // the unreadable folders that the statement leaves out
-  mounts: List<MountPoint>,
+  mounts: List<Obstruction>,
   files: FileLists?,  // none if either survey has no file names
 }
 

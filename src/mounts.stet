@@ -2,30 +2,27 @@
 part proofs/mounts
 
 import ./alignment { Alignment, Side }
+import ./obstruction { Obstruction, When }
 import ./places { Places }
 import ./rules
 import ./survey { Survey }
 import ./wording
 
-// A path is a mount point in both surveys, in just the later one, or in just the earlier one.
-pub type When = still | now | before
-
-pub data MountPoint { names: List<Text>, when: When }
-
 // Has each path in or below `folder` that's a mount point in either survey, and no other.
-pub spec fn lists_all(found: [MountPoint], folder: [Text], before: Survey, after: Survey) -> Bool {
+pub spec fn lists_all(found: [Obstruction], folder: [Text], before: Survey, after: Survey) -> Bool {
   has_those_of(found, folder, before)
     and has_those_of(found, folder, after)
-    and every entry in found { entry.is_true(folder, before, after) }
+    and every entry in found { is_true(entry, folder, before, after) }
 }
 
-spec fn MountPoint.is_true(self, folder: [Text], before: Survey, after: Survey) -> Bool {
-  folder.is_prefix_of(@names)
-    and rules.has_obstacle(before, @names, :mount_point) == (@when is not :now)
-    and rules.has_obstacle(after, @names, :mount_point) == (@when is not :before)
+spec fn is_true(entry: Obstruction, folder: [Text], before: Survey, after: Survey) -> Bool {
+  folder.is_prefix_of(entry.names)
+    and entry.obstacle is :mount_point
+    and rules.has_obstacle(before, entry.names, :mount_point) == (entry.when is not :now)
+    and rules.has_obstacle(after, entry.names, :mount_point) == (entry.when is not :before)
 }
 
-spec fn has_those_of(found: [MountPoint], folder: [Text], seen: Survey) -> Bool {
+spec fn has_those_of(found: [Obstruction], folder: [Text], seen: Survey) -> Bool {
   every at in 0..seen.folders.size {
     if seen.folders[at].obstacle == :mount_point and folder.is_prefix_of(rules.path(seen, at)) {
       any entry in found { entry.names == rules.path(seen, at) }
@@ -34,7 +31,7 @@ spec fn has_those_of(found: [MountPoint], folder: [Text], seen: Survey) -> Bool 
 }
 
 // Returns them in byte order.
-pub fn list(folder: Size, before: Survey, after: Survey, aligned: Alignment) -> List<MountPoint> {
+pub fn list(folder: Size, before: Survey, after: Survey, aligned: Alignment) -> List<Obstruction> {
   proved require aligned.has_paths_of(before, after), folder < aligned.places.all.size
   claim lists_all(result, aligned.places.path(folder), before, after)
 
@@ -48,9 +45,9 @@ pub fn list(folder: Size, before: Survey, after: Survey, aligned: Alignment) -> 
     places.paths_nest(tree, at, folder)
   }
 
-  var found = List<MountPoint>()
+  var found = List<Obstruction>()
   for place, is_inside in tree.mark_within([folder]) {
-    invariant every entry in found { entry.is_true(tree.path(folder), before, after) }
+    invariant every entry in found { is_true(entry, tree.path(folder), before, after) }
     invariant every done in 0..place {
       if tree.is_within(done, folder) and (earlier.has(done) or later.has(done)) {
         any entry in found { entry.names == tree.path(done) }
@@ -65,7 +62,7 @@ pub fn list(folder: Size, before: Survey, after: Survey, aligned: Alignment) -> 
       (false, false) => continue
     }
 
-    found.push(MountPoint { names: tree.names_to(place), when })
+    found.push(Obstruction { names: tree.names_to(place), obstacle: :mount_point, when })
   }
 
   found.sort_by(entry => wording.folder_sort_key(entry.names))

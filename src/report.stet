@@ -5,11 +5,10 @@ import ./blind_spots { BlindSpot }
 import ./inside { Inside }
 import ./labels { Change }
 import ./large_files { FileChange }
-import ./mounts { MountPoint }
 import ./moves { Move }
+import ./obstruction { Obstruction, When }
 import ./statement { Statement }
 import ./survey { Heading, Obstacle, Survey }
-import ./unreadable { UnreadableFolder }
 import ./wording
 
 type Row = List<Text>
@@ -17,7 +16,7 @@ type Row = List<Text>
 pub fn render(before: Survey, after: Survey, found: Statement, max_lines: Size) -> Text {
   total = after.total_bytes() - before.total_bytes()
   rows = statement_rows(found, [("Total change", total)], max_lines)
-  unreadable_list = unreadable_lines(found.unreadable, max_lines)
+  unreadable_list = obstruction_lines(found.unreadable, max_lines)
   all_notes = notes(before, after, unreadable_list) + doubt_notes(found) + growth_notes(found)
   layout(before, after, [figures(rows)], all_notes)
 }
@@ -36,7 +35,7 @@ pub fn render_inside(before: Survey, after: Survey, found: Inside, max_lines: Si
     add_section(edit rows, "Files shrank", files.shrank.map(file_row))
   }
 
-  var unreadable_list = unreadable_lines(found.statement.unreadable, max_lines)
+  var unreadable_list = obstruction_lines(found.statement.unreadable, max_lines)
   if found.unreadable_elsewhere > 0 {
     unreadable_list.push("and {found.unreadable_elsewhere.with_commas()} elsewhere")
   }
@@ -46,7 +45,7 @@ pub fn render_inside(before: Survey, after: Survey, found: Inside, max_lines: Si
     after,
     ["Inside  {wording.path(found.folder)}\n", figures(rows)],
     naming_notes(before, after)
-      + notes(before, after, unreadable_list, mount_lines(found.mounts, max_lines))
+      + notes(before, after, unreadable_list, obstruction_lines(found.mounts, max_lines))
       + doubt_notes(found.statement)
       + growth_notes(found.statement),
   )
@@ -66,8 +65,8 @@ fn statement_rows(found: Statement, totals: [(Str, Int)], max_lines: Size) -> Li
   var rows = List<Row>()
   add_section(edit rows, "Grew", found.changes.filter(change => change.bytes >= 0).map(change_row))
   add_section(edit rows, "Shrank", found.changes.filter(change => change.bytes < 0).map(change_row))
-  add_section(edit rows, "Lost from view", blind_spot_rows(found.lost, "now", max_lines))
-  add_section(edit rows, "Came into view", blind_spot_rows(found.revealed, "before", max_lines))
+  add_section(edit rows, "Lost from view", blind_spot_rows(found.lost, :now, max_lines))
+  add_section(edit rows, "Came into view", blind_spot_rows(found.revealed, :before, max_lines))
   add_section(edit rows, "Remainder", [remainder_row(found)])
   for (title, bytes) in totals { add_section(edit rows, title, [signed_row(bytes, "")]) }
   if not found.moves.is_empty() { rows.push([]) }
@@ -132,7 +131,7 @@ fn file_row(file: FileChange) -> Row {
   signed_row(file.bytes, "{wording.file_path(file.folder, file.name)}{fate}")
 }
 
-fn blind_spot_rows(spots: [BlindSpot], when: Str, max_lines: Size) -> List<Row> {
+fn blind_spot_rows(spots: [BlindSpot], when: When, max_lines: Size) -> List<Row> {
   shortened(
     spots,
     max_lines,
@@ -141,28 +140,17 @@ fn blind_spot_rows(spots: [BlindSpot], when: Str, max_lines: Size) -> List<Row> 
   )
 }
 
-fn unreadable_lines(folders: [UnreadableFolder], max_lines: Size) -> List<Text> {
+fn obstruction_lines(entries: [Obstruction], max_lines: Size) -> List<Text> {
   shortened(
-    folders,
+    entries,
     max_lines,
-    folder => {
-      obstructed_path(folder.names, if folder.is_still { "still" } else { "now" }, folder.obstacle)
-    },
+    entry => obstructed_path(entry.names, entry.when, entry.obstacle),
     rest => "and {rest.size.with_commas()} more",
   )
 }
 
-fn mount_lines(mounts: [MountPoint], max_lines: Size) -> List<Text> {
-  shortened(
-    mounts,
-    max_lines,
-    mount => obstructed_path(mount.names, mount.when.name, :mount_point),
-    rest => "and {rest.size.with_commas()} more",
-  )
-}
-
-fn obstructed_path(names: [Text], when: Str, obstacle: Obstacle) -> Text {
-  "{wording.path(names)} ({when}: {obstacle.description})"
+fn obstructed_path(names: [Text], when: When, obstacle: Obstacle) -> Text {
+  "{wording.path(names)} ({when.name}: {obstacle.description})"
 }
 
 fn move_rows(moves: [Move], max_lines: Size) -> List<Row> {

@@ -10,11 +10,12 @@ import ./ledger
 import ./line_rules
 import ./missed_growth { MissedGrowth }
 import ./moves { Move }
+import ./obstruction { Obstruction }
 import ./pairing { Pair }
 import ./places { Places }
 import ./rules
 import ./survey { Survey }
-import ./unreadable { UnreadableFolder }
+import ./unreadable
 import ./visibility { Covers }
 
 // Each list of sizes has its largest entry first.
@@ -28,7 +29,7 @@ pub data Statement {
   moves: List<Move>,             // These are no part of the sum.
   doubtful_moves: Int,           // items that are booked as deleted and new, but may have moved
   // The later survey's unreadable folders that aren't in `lost`.
-  unreadable: List<UnreadableFolder>,
+  unreadable: List<Obstruction>,
 }
 
 pub fn compare(

@@ -301,7 +301,7 @@ test "each unreadable folder is lost from view or listed, as the model says" (se
     }
 
     expect expected.sorted() == found.unreadable.map(
-      folder => (folder.is_still, wording.path(folder.names), "{folder.obstacle.name}")
+      folder => (folder.when is :still, wording.path(folder.names), "{folder.obstacle.name}")
     )
   })
 }

@@ -1,15 +1,13 @@
 // Lists the folders that the later survey couldn't read, since the space may have gone there.
 import ./alignment { Alignment }
+import ./obstruction { Obstruction }
 import ./rules
-import ./survey { Obstacle, Survey }
+import ./survey { Survey }
 import ./visibility { Cover }
 import ./wording
 
-// `is_still` says that the earlier survey couldn't read it either.
-pub data UnreadableFolder { names: List<Text>, obstacle: Obstacle, is_still: Bool }
-
 // Has each of the survey's unreadable folders that isn't at a path in `lost`, and no other.
-pub spec fn lists_rest(found: [UnreadableFolder], seen: Survey, lost: [List<Text>]) -> Bool {
+pub spec fn lists_rest(found: [Obstruction], seen: Survey, lost: [List<Text>]) -> Bool {
   (every at in 0..seen.folders.size {
     if is_due(seen, at, lost) {
       any entry in found { describes(entry, seen, at) }
@@ -26,7 +24,7 @@ spec fn is_due(seen: Survey, folder: Int, lost: [List<Text>]) -> Bool {
     and every names in lost { names != rules.path(seen, folder) }
 }
 
-spec fn describes(entry: UnreadableFolder, seen: Survey, folder: Int) -> Bool {
+spec fn describes(entry: Obstruction, seen: Survey, folder: Int) -> Bool {
   entry.names == rules.path(seen, folder) and seen.folders.get(folder)?.obstacle == entry.obstacle
 }
 
@@ -37,13 +35,13 @@ pub fn list(
   aligned: Alignment,
   covers: [Cover?],
   lost: [List<Text>],
-) -> List<UnreadableFolder> {
+) -> List<Obstruction> {
   proved require aligned.has_paths_of(before, after)
   claim lists_rest(result, after, lost)
 
   lost_paths = Set.of(lost)
   still = unread_both_times(before, after, aligned, covers)
-  var found = List<UnreadableFolder>()
+  var found = List<Obstruction>()
   for at, folder in after.folders {
     invariant every done in 0..at {
       if is_due(after, done, lost) {
@@ -59,10 +57,10 @@ pub fn list(
     names = aligned.places.names_to(aligned.after.place[at])
     if lost_paths.has(names) { continue }
 
-    found.push(UnreadableFolder { names, obstacle, is_still: still.has(at) })
+    found.push(Obstruction { names, obstacle, when: if still.has(at) { :still } else { :now } })
   }
 
-  found.sort_by(folder => (folder.is_still, wording.folder_sort_key(folder.names)))
+  found.sort_by(folder => (folder.when is :still, wording.folder_sort_key(folder.names)))
   found
 }
 
