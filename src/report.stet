@@ -6,19 +6,18 @@ import ./inside { Inside }
 import ./labels { Change }
 import ./large_files { FileChange }
 import ./moves { Move }
-import ./obstruction { Obstruction, When }
+import ./notes
+import ./obstruction { When }
 import ./statement { Statement }
-import ./survey { Heading, Obstacle, Survey }
-import ./wording
+import ./survey { Heading, Survey }
+import ./wording { obstructed_path, shortened }
 
 type Row = List<Text>
 
 pub fn render(before: Survey, after: Survey, found: Statement, max_lines: Size) -> Text {
   total = after.total_bytes() - before.total_bytes()
   rows = statement_rows(found, [("Total change", total)], max_lines)
-  unreadable_list = obstruction_lines(found.unreadable, max_lines)
-  all_notes = notes(before, after, unreadable_list) + doubt_notes(found) + growth_notes(found)
-  layout(before, after, [figures(rows)], all_notes)
+  layout(before, after, [figures(rows)], notes.list(before, after, found, max_lines))
 }
 
 pub fn render_inside(before: Survey, after: Survey, found: Inside, max_lines: Size) -> Text {
@@ -35,20 +34,8 @@ pub fn render_inside(before: Survey, after: Survey, found: Inside, max_lines: Si
     add_section(edit rows, "Files shrank", files.shrank.map(file_row))
   }
 
-  var unreadable_list = obstruction_lines(found.statement.unreadable, max_lines)
-  if found.unreadable_elsewhere > 0 {
-    unreadable_list.push("and {found.unreadable_elsewhere.with_commas()} elsewhere")
-  }
-
-  layout(
-    before,
-    after,
-    ["Inside  {wording.path(found.folder)}\n", figures(rows)],
-    naming_notes(before, after)
-      + notes(before, after, unreadable_list, obstruction_lines(found.mounts, max_lines))
-      + doubt_notes(found.statement)
-      + growth_notes(found.statement),
-  )
+  parts = ["Inside  {wording.path(found.folder)}\n", figures(rows)]
+  layout(before, after, parts, notes.list(before, after, found.statement, max_lines, found))
 }
 
 // Puts the heading first and the notes last, with a blank line between each two parts.
@@ -140,19 +127,6 @@ fn blind_spot_rows(spots: [BlindSpot], when: When, max_lines: Size) -> List<Row>
   )
 }
 
-fn obstruction_lines(entries: [Obstruction], max_lines: Size) -> List<Text> {
-  shortened(
-    entries,
-    max_lines,
-    entry => obstructed_path(entry.names, entry.when, entry.obstacle),
-    rest => "and {rest.size.with_commas()} more",
-  )
-}
-
-fn obstructed_path(names: [Text], when: When, obstacle: Obstacle) -> Text {
-  "{wording.path(names)} ({when.name}: {obstacle.description})"
-}
-
 fn move_rows(moves: [Move], max_lines: Size) -> List<Row> {
   shortened(
     moves,
@@ -168,85 +142,7 @@ fn moved_row(moves: [Move], subject: Str) -> Row {
   [wording.size(bytes), bytes.with_commas(), "{subject} ({files})"]
 }
 
-// Gives the first entries a row each, and sums up the rest in one, if that saves a row.
-fn shortened<T, R: Copy>(
-  entries: [T],
-  max_lines: Size,
-  row_for: fn(T) -> R,
-  row_for_rest: fn([T]) -> R,
-) -> List<R> {
-  if entries.size <= max_lines + 1 { return entries.map(row_for) }
-  entries[..max_lines].map(row_for) + [row_for_rest(entries[max_lines..])]
-}
-
 fn remainder_row(found: Statement) -> Row {
   folders = found.remainder_folders.with_noun("other folder", "other folders")
   signed_row(found.remainder, if found.remainder_folders == 0 { "" } else { "in {folders}" })
-}
-
-fn naming_notes(before: Survey, after: Survey) -> List<Text> {
-  subject = match (before.file_names is none, after.file_names is none) {
-    (false, false) => return []
-    (true, false) => "The first survey"
-    (false, true) => "The second survey"
-    (true, true) => "Each survey"
-  }
-
-  ["{subject} is from an older version and has no file names, so no files are listed."]
-}
-
-fn doubt_notes(found: Statement) -> List<Text> {
-  if found.doubtful_moves == 0 { return [] }
-  note = """
-    {found.doubtful_moves.with_noun("file or folder", "files or folders")} with no birth time may have been moved and modified.
-    That looks like shrinkage in one folder and growth in another.
-    """
-  [note]
-}
-
-fn growth_notes(found: Statement) -> List<Text> {
-  missed = found.missed_growth else return []
-  (size, folder) = (wording.size(missed.bytes), wording.path(missed.folder))
-  ["{size} of growth is outside the Grew lines, most of it in {folder}."]
-}
-
-fn notes(
-  before: Survey,
-  after: Survey,
-  unreadable_list: [Text],
-  mount_list: [Text] = [],
-) -> List<Text> {
-  var found = List<Text>()
-  if before.heading.top != after.heading.top {
-    found.push("The surveys are of different folders.")
-  } else if before.has_other_top_than(after) {
-    found.push("""
-      The top folder was replaced, or a disk was mounted or unmounted there.
-      What looks freed may only be out of view.
-      """)
-  }
-
-  if after.heading.taken < before.heading.taken {
-    found.push("The second survey is the older one, so growth is shown as shrinkage.")
-  }
-
-  (unread_before, unread_after) = (before.unreadable_count(), after.unreadable_count())
-  if unread_before > 0 or unread_after > 0 {
-    warning = """
-      Unreadable folders: {unread_before} before, {unread_after} after. What changed in them is unknown,
-      and a move into or out of one looks like shrinkage or growth.
-      """
-    found.push(([warning] + unreadable_list).join("\n  "))
-  }
-
-  (mounts_before, mounts_after) = (before.mount_count(), after.mount_count())
-  if mounts_before > 0 or mounts_after > 0 {
-    warning = """
-      Mount points: {mounts_before} before, {mounts_after} after. What they cover is unknown,
-      and a move to or from under one looks like shrinkage or growth.
-      """
-    found.push(([warning] + mount_list).join("\n  "))
-  }
-
-  found
 }

@@ -95,17 +95,21 @@ test "no change" {
     """
 }
 
+fn notes_on(before: Survey, after: Survey) -> List<Text> {
+  notes.list(before, after, statement.compare(before, after, 5), 5)
+}
+
 test "surveys that are out of order, or of different folders, get a note" {
   seen = tree("")
   later = Survey(Heading { ..heading, top: "/u", taken: heading.taken + 1s }, seen.folders, [])
-  expect notes(seen, later, []) == ["The surveys are of different folders."]
-  expect notes(later, seen, []).size == 2 and notes(later, seen, [])[1].contains("older")
+  expect notes_on(seen, later) == ["The surveys are of different folders."]
+  expect notes_on(later, seen).size == 2 and notes_on(later, seen)[1].contains("older")
 }
 
 test "another folder at the top's path gets a note" {
   before = tree("./ #2 @1, a/f 10")
-  expect notes(before, tree("./ #2 @1"), []).is_empty()
-  expect notes(before, tree(each("./ #3 @1", "./ #2 @5")), [])[0].contains("mounted or unmounted")
+  expect notes_on(before, tree("./ #2 @1")).is_empty()
+  expect notes_on(before, tree(each("./ #3 @1", "./ #2 @5")))[0].contains("mounted or unmounted")
 }
 
 test "a folder that's renamed and then covered by a mount gets a note" {

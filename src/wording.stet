@@ -1,6 +1,8 @@
-// How paths and sizes are shown to a person.
+// How paths, sizes and long lists are shown to a person.
 import printf
 import system
+import ./obstruction { When }
+import ./survey { Obstacle }
 
 // A folder's path from the top of the tree, such as var/log/. The top itself is ./
 pub fn path(names: [Text]) -> Text {
@@ -52,6 +54,21 @@ pub fn unescaped(shown: Str) -> Text? {
   }
 
   system.decode_file_name(name)
+}
+
+pub fn obstructed_path(names: [Text], when: When, obstacle: Obstacle) -> Text {
+  "{path(names)} ({when.name}: {obstacle.description})"
+}
+
+// Gives the first entries a row each, and sums up the rest in one, if that saves a row.
+pub fn shortened<T, R: Copy>(
+  entries: [T],
+  max_lines: Size,
+  row_for: fn(T) -> R,
+  row_for_rest: fn([T]) -> R,
+) -> List<R> {
+  if entries.size <= max_lines + 1 { return entries.map(row_for) }
+  entries[..max_lines].map(row_for) + [row_for_rest(entries[max_lines..])]
 }
 
 pub fn size(bytes: Int) -> Text { printf.format_size(bytes, :binary) }
