@@ -99,7 +99,7 @@ pub spec fn has_growth_first(shares: [Share], tree: Places, growth: [Int]) -> Bo
 }
 
 // Each byte goes to the one share that takes in its place, or else to the remainder.
-spec fn Blame.shares_out(self, tree: Places, growth: [Int]) -> Bool {
+pub spec fn Blame.shares_out(self, tree: Places, growth: [Int]) -> Bool {
   @shares.sum(share => share.bytes) + @remainder == growth.sum()
     and (if every bytes in growth { bytes >= 0 } {
       @remainder >= 0 and every share in @shares { share.bytes >= 0 }
@@ -255,8 +255,15 @@ pub fn keep_grown(shares: [Share], tree: Places, growth: [Int]) -> Blame {
   claim result.unexplained.sum(bytes => Aim.growth.part_of(bytes))
     == outside_grew(shares, tree, growth)
 
-  grew = shares.filter(share => share.bytes > 0)
-  assign(tree, growth, grew.map(share => share.pick()))
+  picks = shares.filter(share => share.bytes > 0).map(share => share.pick())
+  grown = assign(tree, growth, picks)
+  prove every pick in picks { pick.place < growth.size and is_outermost(pick, picks, tree) }
+  prove every share in shares {
+    if share.bytes > 0 { picks.has(share.pick()) }
+  }
+
+  proof growth_left_is_outside(grown, shares, tree, growth)
+  grown
 }
 
 spec fn is_outermost(pick: Pick, picks: [Pick], tree: Places) -> Bool {

@@ -1,4 +1,5 @@
 // Makes the lines for what was lost from view, and for what came into it.
+import ./comparison { Comparison }
 import ./places { Places }
 import ./rules
 import ./scope
@@ -42,35 +43,26 @@ pub spec fn has_no_path_twice(spots: [BlindSpot]) -> Bool {
   }
 }
 
-pub fn list_lost(
-  before: Survey,
-  covers: [Cover?],
-  amounts: [Int],
-  tree: Places,
-  after: ProofOnly<Survey>,
-) -> List<BlindSpot> {
-  proved require visibility.marks_hidden(covers, before, after, tree), amounts.size == covers.size
-  claim result.sum(spot => spot.bytes) == amounts.sum()
-  claim names_lost_folders(result, before, after)
-  claim follows_lost_folders(result, before, after)
+pub fn list_lost(compared: Comparison) -> List<BlindSpot> {
+  claim result.sum(spot => spot.bytes) == compared.books.lost.sum()
+  claim names_lost_folders(result, compared.before, compared.after)
+  claim follows_lost_folders(result, compared.before, compared.after)
   claim has_no_path_twice(result)
 
-  gather(before, covers, amounts, tree, cover => cover.place)
+  Comparison { before, aligned, covers, books, .. } = compared
+  gather(before, covers.before, books.lost, aligned.places, cover => cover.place)
 }
 
-pub fn list_revealed(
-  after: Survey,
-  covers: [Cover?],
-  amounts: [Int],
-  tree: Places,
-  before: ProofOnly<Survey>,
-) -> List<BlindSpot> {
-  proved require visibility.marks_hidden(covers, after, before, tree)
-  claim result.sum(spot => spot.bytes) == amounts.sum()
-  claim every spot in result { rules.has_hidden_folder(after, spot.names, before) }
+pub fn list_revealed(compared: Comparison) -> List<BlindSpot> {
+  claim result.sum(spot => spot.bytes) == compared.books.revealed.sum()
+  claim every spot in result {
+    rules.has_hidden_folder(compared.after, spot.names, compared.before)
+  }
+
   claim has_no_path_twice(result)
 
-  gather(after, covers, amounts, tree, cover => cover.own_place)
+  Comparison { after, aligned, covers, books, .. } = compared
+  gather(after, covers.after, books.revealed, aligned.places, cover => cover.own_place)
 }
 
 // `amounts` has the bytes that were booked to each of the survey's folders.
@@ -125,8 +117,11 @@ fn gather(
 }
 
 // Keeps the lines that are at, below or above a folder. `amounts` has the folder's part of each.
-pub fn narrowed(spots: [BlindSpot], folder: [Text], amounts: [Int]) -> List<BlindSpot> {
-  claim if has_no_path_twice(spots) { has_no_path_twice(result) }
+pub fn narrowed(take spots: List<BlindSpot>, folder: [Text], amounts: [Int]) -> List<BlindSpot> {
+  claim if folder.is_empty() { result == old spots }
+  claim if has_no_path_twice(old spots) { has_no_path_twice(result) }
+
+  if folder.is_empty() { return spots }  // The top has all of every line.
 
   var kept = spots
     .filter(spot => scope.is_in_line(spot.names, folder))

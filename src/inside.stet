@@ -1,28 +1,20 @@
 // Compares two surveys, and says where the space went inside one folder.
-part proofs/inside
-
-import ./alignment
 import ./blame { Priority }
 import ./blind_spots
-import ./choice { Extent }
+import ./comparison { Comparison }
 import ./harm
-import ./labels
 import ./large_files { FileLists }
 import ./ledger
 import ./line_rules
 import ./lookup
-import ./missed_growth
 import ./mounts
 import ./moves
 import ./obstruction { Obstruction }
-import ./pairing
-import ./places { Places }
 import ./rules
-import ./scope
+import ./scope { Scope }
 import ./statement { Statement }
 import ./survey { Survey }
 import ./unreadable
-import ./visibility
 
 pub data Inside {
   folder: List<Text>,
@@ -110,83 +102,23 @@ pub fn compare(
       and if found.files is some(files) { files.grew.is_empty() }
   }
 
-  pairs = pairing.pair_up(before, after)
-  aligned = alignment.align(before, after, pairs)
-  tree = aligned.places
+  compared = Comparison(before, after)
+  Comparison { pairs, aligned, covers, .. } = compared
   root = try lookup.find_folder(written, after.heading.top, aligned)
-  folder = tree.names_to(root)
 
-  covers = visibility.find_covers(before, after, aligned)
-  whole_books = ledger.book(pairs, aligned, covers)
   own_pairs = scope.booked_within(root, pairs, aligned, covers)
   books = ledger.book(own_pairs, aligned, covers)
-  blamed = blame.explain(tree, books.growth, max_lines, root, priority)
-
-  // The folder's books are a part of the whole tree's, so what's proved of those carries over.
-  prove is_part(books.growth, whole_books.growth, root, tree)
-  proof part_adds_up(books.growth, whole_books.growth, root, tree, tree.all.size)
-  proof ledger.growth_adds_up(
-    whole_books.growth, root, :whole, pairs, aligned, covers, before, after,
-  )
-  proof ledger.kept_pairs_do_no_harm(pairs, aligned, covers, before, after)
-  prove every share in blamed.shares {
-    if folder.is_prefix_of(tree.path(share.place)) {
-      share.bytes == rules.growth(tree.path(share.place), share.extent, before, after)
-    }
-  } by {
-    places.paths_nest(tree, share.place, root)
-    part_is_due(
-      books.growth, whole_books.growth, root, tree, share.place, share.extent, tree.all.size,
-    )
-    ledger.growth_adds_up(
-      whole_books.growth, share.place, share.extent, pairs, aligned, covers, before, after,
-    )
-  }
-
-  changes =
-    labels.changes_for(blamed.shares, aligned, covers, proof_only(before), proof_only(after))
-  proof statement.books_by_paths(whole_books.growth, pairs, aligned, covers, before, after)
-  prove every at, bytes in books.growth {
-    max(bytes, 0) == rules.own_growth(tree.path(at), folder, before, after)
-      and (bytes < 0) == rules.has_shrunk(tree.path(at), folder, before, after)
-  } by {
-    places.paths_nest(tree, at, root)
-  }
-
-  missed = missed_growth.find(tree, books.growth, blamed.shares, priority)
-  proof statement.growth_first_by_paths(
-    changes, missed, blamed.shares, books.growth, folder, aligned, before, after,
-  )
-
-  all_lost = blind_spots.list_lost(before, covers.before, whole_books.lost, tree, proof_only(after))
-  all_revealed =
-    blind_spots.list_revealed(after, covers.after, whole_books.revealed, tree, proof_only(before))
-  lost = blind_spots.narrowed(all_lost, folder, books.lost)
-
-  proof ledger.pairs_agree_on_sight(pairs, aligned, covers, before, after)
-  files = large_files.list(before, after, own_pairs, aligned, covers, max_lines)
-  if files is some(lists) {
-    proof large_files.kept_files_do_no_harm(lists, before, after)
-  }
-
-  // These take in what's lost from view elsewhere, which has no line here.
-  not_lost =
-    unreadable.list(before, after, aligned, covers.after, lost.map(spot => copy spot.names))
-  listed = not_lost.filter(entry => scope.is_in_line(entry.names, folder))
+  files = large_files.list(compared, own_pairs, max_lines)
+  move_candidates = moves.to_or_from(root, pairs, aligned)
   Inside {
-    folder,
-    statement: Statement {
-      changes,
-      lost,
-      revealed: blind_spots.narrowed(all_revealed, folder, books.revealed),
-      remainder: blamed.remainder,
-      remainder_folders: blamed.remainder_folders,
-      missed_growth: missed,
-      moves: moves.find(moves.to_or_from(root, pairs, aligned), aligned, max_lines),
-      doubtful_moves: moves.count_doubtful(pairs, aligned),
-      unreadable: listed,
-    },
-    unreadable_elsewhere: not_lost.size - listed.size,
+    folder: aligned.places.names_to(root),
+    statement: statement.draw_up(
+      compared,
+      Scope { root, books, move_candidates },
+      max_lines,
+      priority,
+    ),
+    unreadable_elsewhere: unreadable.count_elsewhere(compared, root),
     mounts: mounts.list(root, before, after, aligned),
     files,
   }

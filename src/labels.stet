@@ -2,6 +2,7 @@
 import ./alignment { Alignment }
 import ./blame { Share }
 import ./choice { Extent }
+import ./comparison { Comparison }
 import ./places
 import ./rules
 import ./survey { Survey }
@@ -23,17 +24,10 @@ pub spec fn Change.has_sure_label(self, before: Survey, after: Survey) -> Bool {
     }
 }
 
-pub fn changes_for(
-  shares: [Share],
-  aligned: Alignment,
-  covers: Covers,
-  before: ProofOnly<Survey>,
-  after: ProofOnly<Survey>,
-) -> List<Change> {
+pub fn changes_for(shares: [Share], compared: Comparison) -> List<Change> {
+  spec aligned = compared.aligned
   proved require blame.are_apart(shares, aligned.places)
-  proved require aligned.has_paths_of(before, after),
-    covers.mark_hidden(before, after, aligned.places)
-  claim every change in result { change.has_sure_label(before, after) }
+  claim every change in result { change.has_sure_label(compared.before, compared.after) }
   claim result.sum(change => change.bytes) == shares.sum(share => share.bytes)
   claim result.size == shares.size
   claim every change in result {
@@ -50,7 +44,7 @@ pub fn changes_for(
     }
   }
 
-  var changes = shares.map(share => describe(share, aligned, covers, before, after))
+  var changes = shares.map(share => describe(share, compared))
   prove every a, outer in changes {
     every b, inner in changes {
       if a != b { not rules.blames(outer.names, outer.extent, inner.names) }
@@ -70,19 +64,12 @@ pub spec fn describes(change: Change, share: Share, aligned: Alignment) -> Bool 
     and change.bytes == share.bytes
 }
 
-fn describe(
-  share: Share,
-  aligned: Alignment,
-  covers: Covers,
-  before: ProofOnly<Survey>,
-  after: ProofOnly<Survey>,
-) -> Change {
-  proved require share.place < aligned.places.all.size,
-    aligned.has_paths_of(before, after),
-    covers.mark_hidden(before, after, aligned.places)
-  claim describes(result, share, aligned)
-  claim result.has_sure_label(before, after)
+fn describe(share: Share, compared: Comparison) -> Change {
+  proved require share.place < compared.aligned.places.all.size
+  claim describes(result, share, compared.aligned)
+  claim result.has_sure_label(compared.before, compared.after)
 
+  Comparison { aligned, covers, .. } = compared
   prove every at in 0..aligned.places.all.size {
     (aligned.places.path(at) == aligned.places.path(share.place)) == (at == share.place)
   } by {

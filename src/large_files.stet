@@ -2,6 +2,7 @@
 part proofs/large_files
 
 import ./alignment { Alignment }
+import ./comparison { Comparison }
 import ./harm
 import ./ledger
 import ./pairing { Pair }
@@ -88,33 +89,28 @@ data Entry { place: Size, name: Text, fate: Fate, bytes: Int }
 // In a deep tree, the paths of all the files would take gigabytes.
 const paths_at_a_time = 200
 
-// It's none if either survey has no file names.
-pub fn list(
-  before: Survey,
-  after: Survey,
-  pairs: [Pair],
-  aligned: Alignment,
-  covers: Covers,
-  max_lines: Size,
-) -> FileLists? {
-  proved require are_prepared(pairs, aligned, covers, before, after)
-  claim if result is some(files) { files.are_true(before, after) }
+// Lists the files among `pairs`. It's none if either survey has no file names.
+pub fn list(compared: Comparison, pairs: [Pair], max_lines: Size) -> FileLists? {
+  proved require every pair in pairs { compared.pairs.has(pair) }
+  claim if result is some(files) {
+    files.are_true(compared.before, compared.after)
+      and (if harm.is_all_kept(compared.before, compared.after) { files.shrank.is_empty() })
+      and if harm.is_all_kept(compared.after, compared.before) { files.grew.is_empty() }
+  }
 
+  Comparison { before, after, aligned, covers, .. } = compared
   if before.file_names is none or after.file_names is none { return none }
 
+  proof ledger.pairs_agree_on_sight(compared.pairs, aligned, covers, before, after)
   entries = entries_for(before, after, pairs, aligned, covers)
-  FileLists {
-    grew: largest(
-      entries.filter(entry => entry.bytes >= large_file_bytes),
-      aligned.places,
-      max_lines,
-    ),
-    shrank: largest(
-      entries.filter(entry => entry.bytes <= -large_file_bytes),
-      aligned.places,
-      max_lines,
-    ),
+  tree = aligned.places
+  lists = FileLists {
+    grew: largest(entries.filter(entry => entry.bytes >= large_file_bytes), tree, max_lines),
+    shrank: largest(entries.filter(entry => entry.bytes <= -large_file_bytes), tree, max_lines),
   }
+
+  proof kept_files_do_no_harm(lists, before, after)
+  lists
 }
 
 // Joins each new file to any gone one that's booked to its path.

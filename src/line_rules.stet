@@ -1,8 +1,12 @@
-// The words for the claims on how much a statement's lines may leave out. Like those in rules.stet,
-// they share nothing with the code that chooses the lines.
+// The words for the claims on a statement's lines of growth and shrinkage. Like those in
+// rules.stet, they share nothing with the code that chooses the lines.
+import ./blame { Priority }
+import ./comparison { Comparison }
+import ./harm
 import ./labels { Change }
 import ./missed_growth { MissedGrowth }
 import ./rules
+import ./scope { Scope }
 import ./survey { Survey }
 
 // The folders that no line takes in hold at most 1% of the change in all of them.
@@ -70,4 +74,54 @@ pub spec fn has_growth(before: Survey, after: Survey) -> Bool {
   any at in 0..after.folders.size {
     rules.growth(rules.path(after, at), :own_files, before, after) > 0
   }
+}
+
+// What follows says as much of any scope, for `statement.draw_up` to pass on to its callers.
+
+// The lines and the remainder have the figures that the rules give them.
+pub spec fn have_true_figures(
+  changes: [Change],
+  remainder: Int,
+  compared: Comparison,
+  scope: Scope,
+) -> Bool {
+  (before, after) = (compared.before, compared.after)
+  folder = compared.aligned.places.path(scope.root)
+  changes.sum(change => change.bytes) + remainder == rules.growth(folder, :whole, before, after)
+    and (every change in changes {
+      if folder.is_prefix_of(change.names) {
+        change.bytes == rules.growth(change.names, change.extent, before, after)
+      }
+    })
+    and (if harm.is_all_kept(before, after) {
+      remainder >= 0 and every change in changes { change.bytes >= 0 }
+    })
+    and if harm.is_all_kept(after, before) {
+      remainder <= 0 and every change in changes { change.bytes <= 0 }
+    }
+}
+
+// The lines leave out no more than the rules above allow.
+pub spec fn leave_little_out(
+  changes: [Change],
+  missed: MissedGrowth?,
+  compared: Comparison,
+  scope: Scope,
+  max_lines: Int,
+  priority: Priority,
+) -> Bool {
+  (before, after) = (compared.before, compared.after)
+  folder = compared.aligned.places.path(scope.root)
+  (if scope.books.growth == compared.books.growth {
+    changes.size >= max_lines or explain_most(changes, before, after)
+  })
+    and if priority is :growth_first {
+      put_growth_first(changes, folder, before, after)
+        and tells_missed_growth(missed, changes, folder, before, after)
+        and if max_lines > 0 and any bytes in scope.books.growth { bytes > 0 } {
+          any change in changes { change.bytes >= 0 }
+        }
+    } else {
+      missed is none
+    }
 }

@@ -1,8 +1,29 @@
 // Says which changes belong to one folder, along with all that's below it.
 import ./alignment { Alignment }
-import ./ledger { growth_at }
+import ./comparison { Comparison }
+import ./ledger { Ledger, growth_at }
 import ./pairing { Pair }
+import ./places { Places }
 import ./visibility { Cover, Covers, hidden_link }
+
+// The part of a comparison that a statement is of. It borrows, so the whole tree's costs nothing.
+pub data Scope {
+  root: Size,               // the folder's place
+  books: read Ledger,       // of just the changes in or below it
+  move_candidates: [Pair],  // the pairs whose moves count
+}
+
+pub spec fn Scope.is_part_of(self, compared: Comparison) -> Bool {
+  @root < compared.aligned.places.all.size
+    and is_part(@books.growth, compared.books.growth, @root, compared.aligned.places)
+}
+
+// `own` has the whole tree's growth in and below `root`, and no other.
+pub spec fn is_part(own: [Int], growth: [Int], root: Int, tree: Places) -> Bool {
+  own.size == growth.size == tree.all.size and every at, bytes in own {
+    bytes == if tree.is_within(at, root) { growth[at] } else { 0 }
+  }
+}
 
 // Returns the pairs whose change is booked in or below `folder`, even as lost from view or as come
 // into it.

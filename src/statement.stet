@@ -1,9 +1,11 @@
 // Compares two surveys, and says where the space went.
-part proofs/statement
+part proofs/statement, proofs/folder_books
 
 import ./alignment { Alignment }
 import ./blame { Blame, Priority, Share }
-import ./blind_spots { BlindSpot }
+import ./blind_spots { BlindSpot, narrowed }
+import ./choice { Extent }
+import ./comparison { Comparison }
 import ./harm
 import ./labels { Change }
 import ./ledger
@@ -11,12 +13,11 @@ import ./line_rules
 import ./missed_growth { MissedGrowth }
 import ./moves { Move }
 import ./obstruction { Obstruction }
-import ./pairing { Pair }
-import ./places { Places }
+import ./places { Places, top }
 import ./rules
+import ./scope { Scope, is_part }
 import ./survey { Survey }
 import ./unreadable
-import ./visibility { Covers }
 
 // Each list of sizes has its largest entry first.
 pub data Statement {
@@ -113,66 +114,49 @@ pub fn compare(
     any change in result.changes { change.bytes >= 0 }
   }
 
-  pairs = pairing.pair_up(before, after)
-  aligned = alignment.align(before, after, pairs)
-  covers = visibility.find_covers(before, after, aligned)
-  books = ledger.book(pairs, aligned, covers)
+  compared = Comparison(before, after)
+  whole_tree = Scope { root: top, books: compared.books, move_candidates: compared.pairs }
+  proof whole_tree_by_paths(compared)
+  draw_up(compared, whole_tree, max_lines, priority)
+}
 
-  // The books balance, and what follows only shares them out.
-  prove books.growth.sum() + books.lost.sum() + books.revealed.sum()
-    == after.items.sum(item => item.bytes) - before.items.sum(item => item.bytes)
-
-  blamed = blame.explain(aligned.places, books.growth, max_lines, priority: priority)
-
-  proof moves.moved_adds_up(pairs, aligned, before, after)
-  proof ledger.kept_pairs_do_no_harm(pairs, aligned, covers, before, after)
-  proof ledger.unseen_adds_up(pairs, aligned, covers, before, after)
-  prove every share in blamed.shares {
-    share.bytes == rules.growth(aligned.places.path(share.place), share.extent, before, after)
-  } by {
-    ledger.growth_adds_up(
-      books.growth, share.place, share.extent, pairs, aligned, covers, before, after,
-    )
-  }
-
-  changes =
-    labels.changes_for(blamed.shares, aligned, covers, proof_only(before), proof_only(after))
-  proof explained_by_paths(changes, blamed, books.growth, pairs, aligned, covers, before, after)
-  proof books_by_paths(books.growth, pairs, aligned, covers, before, after)
-  prove every at in 0..after.folders.size {
-    books.growth[aligned.after.place[at]]
-      == rules.growth(rules.path(after, at), :own_files, before, after)
-  }
-
-  missed = missed_growth.find(aligned.places, books.growth, blamed.shares, priority)
-  proof growth_first_by_paths(
-    changes,
-    missed,
-    blamed.shares,
-    books.growth,
-    [],
-    aligned,
-    before,
-    after,
+// Makes every section of a statement, whether it's of the whole tree or of one folder.
+pub fn draw_up(
+  compared: Comparison,
+  scope: Scope,
+  max_lines: Size,
+  priority: Priority,
+) -> Statement {
+  proved require scope.is_part_of(compared)
+  claim result.changes.sum(change => change.bytes) + result.remainder == scope.books.growth.sum()
+  claim every change in result.changes { change.has_sure_label(compared.before, compared.after) }
+  claim blind_spots.has_no_path_twice(result.lost)
+    and blind_spots.has_no_path_twice(result.revealed)
+  claim line_rules.have_true_figures(result.changes, result.remainder, compared, scope)
+  claim line_rules.leave_little_out(
+    result.changes, result.missed_growth, compared, scope, max_lines, priority,
   )
 
-  lost = blind_spots.list_lost(before, covers.before, books.lost, aligned.places, proof_only(after))
+  tree = compared.aligned.places
+  folder = tree.names_to(scope.root)
+  blamed = blame.explain(tree, scope.books.growth, max_lines, scope.root, priority)
+  lost = narrowed(blind_spots.list_lost(compared), folder, scope.books.lost)
   lost_paths = lost.map(spot => copy spot.names)
-  Statement {
-    changes,
+  found = Statement {
+    changes: labels.changes_for(blamed.shares, compared),
     lost,
-    revealed: blind_spots.list_revealed(
-      after,
-      covers.after,
-      books.revealed,
-      aligned.places,
-      proof_only(before),
-    ),
+    revealed: narrowed(blind_spots.list_revealed(compared), folder, scope.books.revealed),
     remainder: blamed.remainder,
     remainder_folders: blamed.remainder_folders,
-    missed_growth: missed,
-    moves: moves.find(pairs, aligned, max_lines),
-    doubtful_moves: moves.count_doubtful(pairs, aligned),
-    unreadable: unreadable.list(before, after, aligned, covers.after, lost_paths),
+    missed_growth: missed_growth.find(tree, scope.books.growth, blamed.shares, priority),
+    moves: moves.find(scope.move_candidates, compared.aligned, max_lines),
+    doubtful_moves: moves.count_doubtful(compared.pairs, compared.aligned),
+    unreadable: unreadable.list(compared, folder, lost_paths),
   }
+
+  proof figures_by_paths(found.changes, blamed, compared, scope)
+  proof choice_by_paths(
+    found.changes, found.missed_growth, blamed, compared, scope, max_lines, priority,
+  )
+  found
 }

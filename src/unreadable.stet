@@ -1,7 +1,9 @@
 // Lists the folders that the later survey couldn't read, since the space may have gone there.
 import ./alignment { Alignment }
+import ./comparison { Comparison }
 import ./obstruction { Obstruction }
 import ./rules
+import ./scope
 import ./survey { Survey }
 import ./visibility { Cover }
 import ./wording
@@ -28,19 +30,13 @@ spec fn describes(entry: Obstruction, seen: Survey, folder: Int) -> Bool {
   entry.names == rules.path(seen, folder) and seen.folders.get(folder)?.obstacle == entry.obstacle
 }
 
-// Leaves out the paths in `lost`. `covers` says what hid each later folder from the earlier survey.
-pub fn list(
-  before: Survey,
-  after: Survey,
-  aligned: Alignment,
-  covers: [Cover?],
-  lost: [List<Text>],
-) -> List<Obstruction> {
-  proved require aligned.has_paths_of(before, after)
-  claim lists_rest(result, after, lost)
+// Returns those at, below or above `root`, apart from the paths in `lost`.
+pub fn list(compared: Comparison, root: [Text], lost: [List<Text>]) -> List<Obstruction> {
+  claim if root.is_empty() { lists_rest(result, compared.after, lost) }
 
+  Comparison { before, after, aligned, covers, .. } = compared
   lost_paths = Set.of(lost)
-  still = unread_both_times(before, after, aligned, covers)
+  still = unread_both_times(before, after, aligned, covers.after)
   var found = List<Obstruction>()
   for at, folder in after.folders {
     invariant every done in 0..at {
@@ -60,11 +56,28 @@ pub fn list(
     found.push(Obstruction { names, obstacle, when: if still.has(at) { :still } else { :now } })
   }
 
+  found.retain(entry => scope.is_in_line(entry.names, root))
   found.sort_by(folder => (folder.when is :still, wording.folder_sort_key(folder.names)))
   found
 }
 
+// Counts those that aren't at, below or above the place `root`, even if they're lost from view.
+pub fn count_elsewhere(compared: Comparison, root: Size) -> Int {
+  Comparison { after, aligned, .. } = compared
+  (is_below, is_above) = (aligned.places.mark_within([root]), aligned.places.mark_above([root]))
+  var count = 0
+  for at, folder in after.folders {
+    place = aligned.after.place[at]
+    if folder.why_unreadable() is not none and not (is_below[place] or is_above[place]) {
+      count += 1
+    }
+  }
+
+  count
+}
+
 // Returns the unreadable folders of the later survey that the earlier one couldn't read either.
+// `covers` says what hid each later folder from the earlier survey.
 fn unread_both_times(
   before: Survey,
   after: Survey,

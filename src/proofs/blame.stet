@@ -53,3 +53,23 @@ proof fn no_lines_leave_all(shares: [Share], tree: Places, growth: [Int]) {
     100 * left_out(shares, tree, growth, :growth, growth.size) > growth.sum(bytes => max(bytes, 0))
   }
 }
+
+proof fn growth_left_is_outside(grown: Blame, shares: [Share], tree: Places, growth: [Int]) {
+  require grown.lists_unexplained(tree, growth)
+  require every kept in grown.shares {
+    any share in shares { share.bytes > 0 and share.pick() == kept.pick() }
+  }
+
+  require every share in shares {
+    if share.bytes > 0 {
+      any kept in grown.shares { kept.pick() == share.pick() }
+    }
+  }
+
+  claim grown.unexplained.sum(bytes => Aim.growth.part_of(bytes))
+    == outside_grew(shares, tree, growth)
+
+  prove every at, bytes in grown.unexplained {
+    Aim.growth.part_of(bytes) == growth_outside(shares, tree, growth, at)
+  }
+}

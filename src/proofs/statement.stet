@@ -56,47 +56,136 @@ spec fn describe_all(changes: [Change], shares: [Share], aligned: Alignment) -> 
     }
 }
 
-pub proof fn books_by_paths(
-  growth: [Int],
-  pairs: [Pair],
-  aligned: Alignment,
-  covers: Covers,
-  before: Survey,
-  after: Survey,
-) {
-  require ledger.is_prepared(pairs, aligned, covers, before, after)
-  require ledger.is_booked(growth, pairs, aligned, covers)
-  claim every at, bytes in growth {
-    bytes == rules.growth(aligned.places.path(at), :own_files, before, after)
+proof fn due_by_paths(compared: Comparison, place: Size, extent: Extent) {
+  require place < compared.aligned.places.all.size
+  claim blame.due(
+    compared.aligned.places, place, extent, compared.books.growth, compared.books.growth.size,
+  ) == rules.growth(compared.aligned.places.path(place), extent, compared.before, compared.after)
+
+  ledger.growth_adds_up(
+    compared.books.growth, place, extent, compared.pairs, compared.aligned, compared.covers,
+    compared.before, compared.after,
+  )
+}
+
+proof fn books_by_paths(compared: Comparison) {
+  claim every at, bytes in compared.books.growth {
+    bytes
+      == rules.growth(compared.aligned.places.path(at), :own_files, compared.before, compared.after)
   } by {
-    ledger.growth_adds_up(growth, at, :own_files, pairs, aligned, covers, before, after)
-    blame.own_files_are_due(aligned.places, at, growth, growth.size)
+    due_by_paths(compared, at, :own_files)
+    blame.own_files_are_due(
+      compared.aligned.places, at, compared.books.growth, compared.books.growth.size,
+    )
   }
 }
 
-proof fn explained_by_paths(
+proof fn whole_tree_by_paths(compared: Comparison) {
+  claim is_part(compared.books.growth, compared.books.growth, top, compared.aligned.places)
+  claim if line_rules.has_growth(compared.before, compared.after) {
+    any bytes in compared.books.growth { bytes > 0 }
+  }
+
+  claim compared.pairs.sum(pair => moves.moved_bytes(pair, compared.aligned))
+    == compared.after.items.sum(now => rules.moved_bytes(compared.after, now, compared.before))
+
+  Comparison { before, after, pairs, aligned, books, .. } = compared
+  prove every at in 0..aligned.places.all.size { aligned.places.is_within(at, top) } by {
+    all_is_within_top(aligned.places, at)
+  }
+
+  books_by_paths(compared)
+  prove every at in 0..after.folders.size {
+    books.growth[aligned.after.place[at]]
+      == rules.growth(rules.path(after, at), :own_files, before, after)
+  }
+
+  moves.moved_adds_up(pairs, aligned, before, after)
+}
+
+proof fn figures_by_paths(changes: [Change], blamed: Blame, compared: Comparison, scope: Scope) {
+  require scope.is_part_of(compared), blamed.shares_out(compared.aligned.places, scope.books.growth)
+  require describe_all(changes, blamed.shares, compared.aligned)
+  require changes.sum(change => change.bytes) == blamed.shares.sum(share => share.bytes)
+  claim line_rules.have_true_figures(changes, blamed.remainder, compared, scope)
+
+  Comparison { before, after, aligned, books, .. } = compared
+  tree = aligned.places
+  part_adds_up(scope.books.growth, books.growth, scope.root, tree, tree.all.size)
+  due_by_paths(compared, scope.root, :whole)
+  prove every share in blamed.shares {
+    if tree.path(scope.root).is_prefix_of(tree.path(share.place)) {
+      share.bytes == rules.growth(tree.path(share.place), share.extent, before, after)
+    }
+  } by {
+    places.paths_nest(tree, share.place, scope.root)
+    part_is_due(
+      scope.books.growth, books.growth, scope.root, tree, share.place, share.extent, tree.all.size,
+    )
+    due_by_paths(compared, share.place, share.extent)
+  }
+}
+
+proof fn choice_by_paths(
   changes: [Change],
+  missed: MissedGrowth?,
   blamed: Blame,
-  growth: [Int],
-  pairs: [Pair],
-  aligned: Alignment,
-  covers: Covers,
-  before: Survey,
-  after: Survey,
+  compared: Comparison,
+  scope: Scope,
+  max_lines: Size,
+  priority: Priority,
 ) {
-  require ledger.is_prepared(pairs, aligned, covers, before, after)
-  require ledger.is_booked(growth, pairs, aligned, covers)
+  spec tree = compared.aligned.places
+  spec growth = scope.books.growth
+
+  require scope.is_part_of(compared),
+    blamed.shares_out(tree, growth),
+    blamed.spares_no_line(growth, max_lines)
+  require describe_all(changes, blamed.shares, compared.aligned), changes.size == blamed.shares.size
+  require if priority is :growth_first {
+    blame.has_growth_first(blamed.shares, tree, growth)
+      and missed_growth.is_told(missed, blamed.shares, tree, growth)
+      and if max_lines > 0 and any bytes in growth { bytes > 0 } {
+        any share in blamed.shares { share.bytes >= 0 }
+      }
+  } else {
+    missed is none
+  }
+
+  claim line_rules.leave_little_out(changes, missed, compared, scope, max_lines, priority)
+
+  Comparison { before, after, aligned, books, .. } = compared
+  if growth == books.growth { explained_by_paths(changes, blamed, compared) }
+
+  folder = tree.path(scope.root)
+  books_by_paths(compared)
+  prove every at, bytes in growth {
+    max(bytes, 0) == rules.own_growth(tree.path(at), folder, before, after)
+      and (bytes < 0) == rules.has_shrunk(tree.path(at), folder, before, after)
+  } by {
+    places.paths_nest(tree, at, scope.root)
+  }
+
+  growth_first_by_paths(changes, missed, blamed.shares, growth, folder, aligned, before, after)
+}
+
+proof fn explained_by_paths(changes: [Change], blamed: Blame, compared: Comparison) {
+  spec aligned = compared.aligned
+  spec growth = compared.books.growth
+
   require blame.are_apart(blamed.shares, aligned.places),
     blamed.lists_unexplained(aligned.places, growth)
   require describe_all(changes, blamed.shares, aligned)
+
   claim if 100 * blamed.unexplained.sum(bytes => max(bytes, -bytes))
       <= growth.sum(bytes => max(bytes, -bytes)) {
-    line_rules.explain_most(changes, before, after)
+    line_rules.explain_most(changes, compared.before, compared.after)
   }
 
+  Comparison { before, after, .. } = compared
   paths = all_paths(aligned.places)
   all_paths_are_a_census(aligned, before, after)
-  books_by_paths(growth, pairs, aligned, covers, before, after)
+  books_by_paths(compared)
   prove every at, bytes in growth {
     rules.own_change(paths[at], before, after) == max(bytes, -bytes)
   }
@@ -108,7 +197,7 @@ proof fn explained_by_paths(
   }
 }
 
-pub proof fn growth_first_by_paths(
+proof fn growth_first_by_paths(
   changes: [Change],
   missed: MissedGrowth?,
   shares: [Share],

@@ -1,12 +1,5 @@
 // Why a folder's own books have the figures of the whole tree's.
-part of inside
-
-// `own` has the whole tree's growth in and below `root`, and no other.
-spec fn is_part(own: [Int], growth: [Int], root: Int, tree: Places) -> Bool {
-  own.size == growth.size == tree.all.size and every at, bytes in own {
-    bytes == if tree.is_within(at, root) { growth[at] } else { 0 }
-  }
-}
+part of statement
 
 proof fn part_adds_up(own: [Int], growth: [Int], root: Int, tree: Places, count: Int) {
   require is_part(own, growth, root, tree), 0 <= count <= own.size
@@ -46,4 +39,12 @@ proof fn part_is_due(
     within_is_transitive(tree, count - 1, place, root)
     part_is_due(own, growth, root, tree, place, extent, count - 1)
   }
+}
+
+proof fn all_is_within_top(tree: Places, place: Int) {
+  require 0 <= place < tree.all.size
+  decreases place
+  claim tree.is_within(place, top)
+
+  if place > top { all_is_within_top(tree, tree.all[place].parent) }
 }
