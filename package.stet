@@ -5,4 +5,4 @@ limits src/main.stet
   may read args
   may edit $--out
 
-foreign src/births sandboxed
+foreign src/helper sandboxed

@@ -3,10 +3,10 @@ import file_details
 import unix
 import server/scenarios { CommandResult, check_all_or_nothing, check_concurrent }
 import server/scenarios { read_file, read_file_bytes, run_command, write_file }
-import ./births { Births }
-import ./samples { NoBirths }
+import ./helper { Statx }
+import ./samples { SilentHelper }
 
-with Births = NoBirths {}
+with Statx = SilentHelper {}
 
 fn write_kib(path: Str, kib: Size) { write_file(path, List.filled(kib * 1024, u8(1))) }
 

@@ -1,7 +1,7 @@
 // Builds small surveys and trees of changes for tests.
 import crc
 import grants
-import ./births { Births }
+import ./helper { Statx }
 import ./places { Places, top }
 import ./survey { ByteCount, Folder, Heading, Item, Obstacle, Survey }
 
@@ -95,14 +95,14 @@ pub fn spread(folder: Str, count: Size, bytes: Int) -> List<(Text, Int)> {
 }
 
 // The real helper would look at the real disk, and not at a test's.
-pub data NoBirths {}
+pub data SilentHelper {}
 
-pub NoBirths is Births {
-  fn look_up(self, _grant: grants.Readable, _top: [u8], _below: [u8]) -> Births.look_up {
+pub SilentHelper is Statx {
+  fn birth_of(self, _grant: grants.Readable, _top: [u8], _below: [u8]) -> Statx.birth_of {
     :ok(none)
   }
 
-  fn is_mounted(self, _grant: grants.Readable, _top: [u8], _below: [u8]) -> Births.is_mounted {
+  fn is_mounted(self, _grant: grants.Readable, _top: [u8], _below: [u8]) -> Statx.is_mounted {
     :ok(false)
   }
 }

@@ -5,7 +5,7 @@ import io
 import system { Disk, FileTime, FsError, OpenFile }
 import tasks
 import unix { FileIdentity, FileInfo, Metadata }
-import ./births { Helper }
+import ./helper { Helper }
 import ./survey { ByteCount, Folder, Heading, Invalid, Item, Obstacle, Survey }
 
 const bytes_per_block = 512
@@ -97,7 +97,7 @@ fn Scan.birth_of(edit self, entry: WalkEntry, metadata: Metadata, identity: File
 
   // The helper is slow, so it isn't asked about a short link, a pipe or a device.
   if metadata.kind is not :file | :folder and metadata.blocks == 0 { return none }
-  @helper.time_of(@top, entry.relative_path, metadata)
+  @helper.birth_of(@top, entry.relative_path, metadata)
 }
 
 fn Scan.visit_folder(edit self, entry: WalkEntry) -> WalkAction {

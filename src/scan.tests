@@ -2,12 +2,12 @@ import grants
 import sim
 import system { FakeDisk }
 import unix { FileControl }
-import ./births { Birth, Births }
+import ./helper { Birth, Statx }
 import ./moves { Move }
-import ./samples { NoBirths }
+import ./samples { SilentHelper }
 import ./statement
 
-with Fs, Disk, FileInfo, FileControl = FakeDisk.new(), Births = NoBirths {}
+with Fs, Disk, FileInfo, FileControl = FakeDisk.new(), Statx = SilentHelper {}
 
 fn make_files(paths: [Str]) {
   for path in paths { Fs.files["t/{path}"] = List.filled(8192, u8(1)) }
@@ -306,30 +306,30 @@ test "a file that can't be opened gets its birth time by name, unless another ha
   file = metadata_at("t/a/f")
   own = Birth { device: file.device, inode: file.inode, seconds: 3, subsecond_nanos: 4 }
   answer = each(own, Birth { ..own, inode: own.inode + 1 }, Birth { ..own, device: own.device + 1 })
-  Births.look_up.answer_next(:ok(answer))
+  Statx.birth_of.answer_next(:ok(answer))
 
   seen = survey_under(Kernel {})
   times = seen.items.filter_map(item => if item.kind is :file { item.born } else { none })
   expect times == if answer == own { [3_000_000_004] } else { [] }
-  expect Births.look_up.calls[0].args.below == "a/f".bytes
+  expect Statx.birth_of.calls[0].args.below == "a/f".bytes
 }
 
 // A helper that crashes when it's asked about some of the files.
-data FrailBirths { fatal_names: List<Text> }
+data FrailHelper { fatal_names: List<Text> }
 
-fn FrailBirths.examine(self, below: [u8]) -> Metadata {
+fn FrailHelper.examine(self, below: [u8]) -> Metadata {
   name = below.utf8_lossy()
   if @fatal_names.has(name) { panic("the helper crashed") }
   (file_details.metadata("t/{name}", false) catch _ { none }) else panic("the test made that file")
 }
 
-FrailBirths is Births {
-  fn look_up(self, _grant: grants.Readable, _top: [u8], below: [u8]) -> Births.look_up {
+FrailHelper is Statx {
+  fn birth_of(self, _grant: grants.Readable, _top: [u8], below: [u8]) -> Statx.birth_of {
     file = @examine(below)
     :ok(Birth { device: file.device, inode: file.inode, seconds: 0, subsecond_nanos: 7 })
   }
 
-  fn is_mounted(self, _grant: grants.Readable, _top: [u8], below: [u8]) -> Births.is_mounted {
+  fn is_mounted(self, _grant: grants.Readable, _top: [u8], below: [u8]) -> Statx.is_mounted {
     _ = @examine(below)
     :ok(false)
   }
@@ -339,10 +339,10 @@ test "whichever two files the helper crashes on, they lose only their birth time
   sim.allow_panics(2)
   make_files(["0", "1", "2", "3"])
   for i in 0..4 { file_details.chmod("t/{i}", 0) }
-  whole = with Births = FrailBirths { fatal_names: [] } { take_survey("t") }
+  whole = with Statx = FrailHelper { fatal_names: [] } { take_survey("t") }
 
   fatal_names: List<Text> = ["{each(0..5)}", "{each(0..5)}"]
-  seen = with Births = FrailBirths { fatal_names } { take_survey("t") }
+  seen = with Statx = FrailHelper { fatal_names } { take_survey("t") }
   var expected = copy whole.items
   for i in 0..4 {
     inode = metadata_at("t/{i}").inode
@@ -360,19 +360,19 @@ test "a file is counted if the helper crashes while finding out whether it's mou
   file_details.chmod("t/f", 0)
   file = metadata_at("t/f")
   stand_ins = Map.of_pairs([(file.inode, Metadata { ..file, device: file.device + 1 })])
-  seen = with Births = FrailBirths { fatal_names: ["f"] } { survey_under(Kernel { stand_ins }) }
+  seen = with Statx = FrailHelper { fatal_names: ["f"] } { survey_under(Kernel { stand_ins }) }
   expect files_in(seen) == [""]
 }
 
 test "a helper that fails three times in a row isn't asked again" {
   make_files(["0", "1", "2", "3", "4", "5", "6", "7"])
   for i in 0..8 { file_details.chmod("t/{i}", 0) }
-  failure: Births.look_up = each(:timed_out, :malformed)
+  failure: Statx.birth_of = each(:timed_out, :malformed)
   for answer in [failure, failure, :ok(none), failure, failure, failure] {
-    Births.look_up.answer_next(answer)
+    Statx.birth_of.answer_next(answer)
   }
 
-  expect files_in(take_survey("t")).size == 8 and Births.look_up.calls.size == 6
+  expect files_in(take_survey("t")).size == 8 and Statx.birth_of.calls.size == 6
 }
 
 test "a time's fingerprint stays as it is in surveys that are already saved" {
@@ -394,15 +394,15 @@ fn KnownNames.examine(self, below: [u8]) -> Metadata {
   @by_name[(below.cut_last('/').1 else below).utf8_lossy()]
 }
 
-KnownNames is Births {
-  fn look_up(self, _grant: grants.Readable, _top: [u8], below: [u8]) -> Births.look_up {
+KnownNames is Statx {
+  fn birth_of(self, _grant: grants.Readable, _top: [u8], below: [u8]) -> Statx.birth_of {
     file = @examine(below)
     :ok(@kernel.births.get(file.inode).map(born => {
       Birth { device: file.device, inode: file.inode, seconds: 0, subsecond_nanos: u32(born) }
     }))
   }
 
-  fn is_mounted(self, _grant: grants.Readable, _top: [u8], below: [u8]) -> Births.is_mounted {
+  fn is_mounted(self, _grant: grants.Readable, _top: [u8], below: [u8]) -> Statx.is_mounted {
     :ok(@kernel.bind_mounts.has(@examine(below).inode))
   }
 }
@@ -434,7 +434,7 @@ test "a path's length changes nothing that a survey knows an item by" (drawn: Ex
   }
 
   lengthen_paths(each(drawn, 4096))
-  seen = with Births = KnownNames { by_name, kernel } { survey_under(kernel) }
+  seen = with Statx = KnownNames { by_name, kernel } { survey_under(kernel) }
   expect seen.mount_count() == 1
   expect seen.items.filter(item => inodes.has(item.inode)).map(item => item.born) == [7, 7, 7]
 }
@@ -500,7 +500,7 @@ test "nothing that's mounted from another file system adds to the total" {
   stand_ins = Map.of_pairs([(mounted.inode, Metadata { ..mounted, device: mounted.device + 1 })])
   mode = each(0o700, 0o000)
   file_details.chmod(path, mode)
-  if mounted.kind is :file and mode == 0 { Births.is_mounted.answer_next(:ok(true)) }
+  if mounted.kind is :file and mode == 0 { Statx.is_mounted.answer_next(:ok(true)) }
   seen = survey_under(Kernel { bind_mounts: [mounted.inode], stand_ins })
 
   file_details.chmod(path, 0o700)

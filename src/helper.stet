@@ -1,5 +1,5 @@
 // Finds the birth time of a file or folder that can't be opened, and whether it's mounted. That
-// takes the statx system call on a name, which std doesn't offer, so births.c makes it, in a
+// takes the statx system call on a name, which std doesn't offer, so helper.c makes it, in a
 // sandbox that can't write.
 import grants
 import runtime
@@ -9,10 +9,10 @@ import unix { Metadata }
 
 pub data Birth { device: Int, inode: Int, seconds: Int, subsecond_nanos: u32 }
 
-pub port Births {
+pub port Statx {
   // Follows no link below `top`. It's none if the file has gone, or the disk keeps no birth times.
   // A grant's own path arrives as text, which is no use if it isn't UTF-8.
-  look_up(grant: grants.Readable, top: [u8], below: [u8]) readonly within 5s -> Birth?
+  birth_of(grant: grants.Readable, top: [u8], below: [u8]) readonly within 5s -> Birth?
   is_mounted(grant: grants.Readable, top: [u8], below: [u8]) readonly within 5s -> Bool
 }
 
@@ -30,10 +30,10 @@ data NoAnswer {}
 pub fn Helper.new() -> Helper { Helper {} }
 
 // Returns nanoseconds since 1970, provided that the path still leads to `file`.
-pub fn Helper.time_of(edit self, top: Path, below: [u8], file: Metadata) -> Int? {
+pub fn Helper.birth_of(edit self, top: Path, below: [u8], file: Metadata) -> Int? {
   top_name = system.raw_name_bytes(top.display())
   birth = try @ask(() => {
-    :ok(answer) = Births.look_up(grants.readable(top), top_name, below) else fail NoAnswer {}
+    :ok(answer) = Statx.birth_of(grants.readable(top), top_name, below) else fail NoAnswer {}
     answer
   })
 
@@ -45,7 +45,7 @@ pub fn Helper.time_of(edit self, top: Path, below: [u8], file: Metadata) -> Int?
 pub fn Helper.is_mounted(edit self, top: Path, below: [u8]) -> Bool {
   top_name = system.raw_name_bytes(top.display())
   is_mounted = @ask<Bool>(() => {
-    :ok(answer) = Births.is_mounted(grants.readable(top), top_name, below) else fail NoAnswer {}
+    :ok(answer) = Statx.is_mounted(grants.readable(top), top_name, below) else fail NoAnswer {}
     answer
   })
 

@@ -1,4 +1,4 @@
-// The C side of births.stet.
+// The C side of helper.stet.
 // cc: -D_GNU_SOURCE
 #include "stet.h"
 #include <fcntl.h>
@@ -41,7 +41,7 @@ static bool examine(Bytes top, Bytes below, unsigned wanted, struct statx *found
   return result;
 }
 
-static BirthOrNone births_look_up(Text grant, Bytes top, Bytes below) {
+static BirthOrNone helper_birth_of(Text grant, Bytes top, Bytes below) {
   (void)grant;
   struct statx found;
   if (!examine(top, below, STATX_INO | STATX_BTIME, &found)) return (BirthOrNone){.is_some = false};
@@ -55,7 +55,7 @@ static BirthOrNone births_look_up(Text grant, Bytes top, Bytes below) {
   return (BirthOrNone){.is_some = true, .value = birth};
 }
 
-static bool births_is_mounted(Text grant, Bytes top, Bytes below) {
+static bool helper_is_mounted(Text grant, Bytes top, Bytes below) {
   (void)grant;
   struct statx found;
   return examine(top, below, 0, &found) && (found.stx_attributes & STATX_ATTR_MOUNT_ROOT);
