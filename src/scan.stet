@@ -2,22 +2,15 @@
 import file_details
 import file_trees { WalkAction, WalkEntry }
 import io
-import system { Disk, FileTime, FsError, OpenFile }
-import tasks
-import unix { FileIdentity, FileInfo, Metadata }
-import ./helper { Helper }
+import system { FileTime, FsError, OpenFile }
+import unix { FileInfo, Metadata }
+import ./inspector { Inspector }
 import ./survey { ByteCount, Folder, Heading, Invalid, Item, Obstacle, Survey }
 
 const bytes_per_block = 512
 
-// Opening a file waits for any write lease on it to be given up, which can take 45 s.
-const max_lease_wait = 100ms
-
 type Scan {
-  top: Path,
-  top_device: Int,
-  top_mount: Int?,
-  helper: Helper = Helper(),
+  inspector: Inspector,
   folders: List<Folder> = [Folder { parent: 0, name: "" }],
   sightings: List<Item> = [],
   file_names: Map<Item, Text> = Map(),  // by sighting, for just the large files
@@ -30,11 +23,10 @@ type Scan {
 pub fn take_survey(top: Path) -> Survey {
   top_folder = io.Folder.open_to_read(top)
   metadata = file_details.metadata_of(top_folder)
-  identity = identity_of(top_folder.handle, metadata)
+  var scan = Scan { inspector: Inspector(top, top_folder.handle, metadata) }
   heading = heading_for(top)
 
-  var scan = Scan { top, top_device: metadata.device, top_mount: identity?.mount }
-  scan.add_item(0, metadata, identity?.created)
+  scan.add_item(0, metadata, scan.inspector.top_born)
   file_trees.walk_in(top_folder, entry => scan.visit(entry))
   scan.block_unfinished()
   var seen = Survey.from_sightings(heading, take scan.folders, take scan.sightings)
@@ -73,50 +65,25 @@ fn Scan.visit_file(edit self, entry: WalkEntry) {
   metadata = found else return  // It was deleted after the listing.
   if metadata.kind is :folder { return @block(folder, :changed) }
 
-  identity = if metadata.kind is :file { open_for_identity(entry, metadata) } else { none }
-
-  // The device alone doesn't tell, since a file in an overlay may have its layer's.
-  if metadata.device != @top_device and @is_mounted(entry, identity) { return }
-
-  @add_item(folder, metadata, @birth_of(entry, metadata, identity))
+  :in_tree(born) = @inspector.inspect(entry, metadata) else return
+  @add_item(folder, metadata, born)
 
   // The walk goes in byte order, so the first of a file's names in a folder is the one to keep.
   sighting = @sightings[@sightings.size - 1]
   if sighting.is_large_file() { _ = @file_names.get_or_insert(sighting, name_of(entry)) }
 }
 
-// `identity` is none if the entry couldn't be opened, and the helper is then asked.
-fn Scan.is_mounted(edit self, entry: WalkEntry, identity: FileIdentity?) -> Bool {
-  opened = identity else return @helper.is_mounted(@top, entry.relative_path)
-  @top_mount is not none and opened.mount != @top_mount
-}
-
-// Without a birth time, an item is still counted, and is recognized by weaker evidence.
-fn Scan.birth_of(edit self, entry: WalkEntry, metadata: Metadata, identity: FileIdentity?) -> Int? {
-  if identity is some(opened) { return opened.created }
-
-  // The helper is slow, so it isn't asked about a short link, a pipe or a device.
-  if metadata.kind is not :file | :folder and metadata.blocks == 0 { return none }
-  @helper.birth_of(@top, entry.relative_path, metadata)
-}
-
 fn Scan.visit_folder(edit self, entry: WalkEntry) -> WalkAction {
   metadata = file_trees.metadata_of(entry) else panic("the walk has a found folder's metadata")
   folder = @add_folder(entry)
-
-  // The device is tested first so that another file system isn't even opened. A bind mount has the
-  // same device, and only its mount differs.
-  if metadata.device == @top_device {
-    identity = open_for_identity(entry, metadata) else @identity_of_closed_folder(entry, metadata)
-    if not @is_mounted(entry, identity) {
-      @add_item(folder, metadata, @birth_of(entry, metadata, identity))
-      @unfinished.add(folder)
-      return :enter
-    }
+  :in_tree(born) = @inspector.inspect(entry, metadata) else {
+    @block(folder, :mount_point)
+    return :skip
   }
 
-  @block(folder, :mount_point)
-  :skip
+  @add_item(folder, metadata, born)
+  @unfinished.add(folder)
+  :enter
 }
 
 // The entry is a folder that was found and can't be listed, or a name that can't even be examined.
@@ -162,7 +129,7 @@ fn Scan.block_unfinished(edit self) {
 fn Scan.add_item(edit self, folder: Size, metadata: Metadata, born: Int?) {
   bytes = metadata.blocks.checked_mul(bytes_per_block) else fail Invalid.too_large
   @sightings.push(Item {
-    device: if metadata.device == @top_device { 0 } else { metadata.device },
+    device: if metadata.device == @inspector.top_device { 0 } else { metadata.device },
     inode: metadata.inode,
     kind: if metadata.kind is :folder { :folder } else { :file },
     born,
@@ -187,27 +154,4 @@ fn obstacle_for(reason: FsError) -> Obstacle {
 // A folder that may be listed but not searched refuses to look up any name, even a missing one.
 fn can_search(folder: OpenFile) -> Bool {
   FileInfo.stat(folder.entry("any name"), false) is not :failed(:denied)
-}
-
-fn open_for_identity(entry: WalkEntry, metadata: Metadata) -> FileIdentity? {
-  at = entry.folder.entry(entry.name)
-  :ok(file) =
-    tasks.limit_waits(max_lease_wait, () => Disk.open(at, :read, :default)) else return none
-  identity_of(file, metadata)
-}
-
-// A folder that can't be opened to read can still be opened as the parent of a name, unless its
-// path is too long for the system. That's quicker than the helper, and works if the helper fails.
-fn Scan.identity_of_closed_folder(self, entry: WalkEntry, metadata: Metadata) -> FileIdentity? {
-  below = try @top.inside("{system.decode_file_name(entry.relative_path)}/any name")
-  :ok(folder) = FileInfo.open_parent(below, :read) else return none
-  identity_of(folder, metadata)
-}
-
-// The name may have led to another file by the time that it was opened. That one's birth time is no
-// use, but its mount is, since opening an automount point is what mounts it.
-fn identity_of(file: OpenFile, examined: Metadata) -> FileIdentity? {
-  :ok(identity) = FileInfo.id_of(file) else return none
-  is_same = FileInfo.stat_of(file) is :ok(opened) and opened.is_same_file(examined)
-  if is_same { identity } else { FileIdentity { ..identity, created: none } }
 }

@@ -1,7 +1,7 @@
 import grants
 import sim
-import system { FakeDisk }
-import unix { FileControl }
+import system { Disk, FakeDisk }
+import unix { FileControl, FileIdentity }
 import ./helper { Birth, Statx }
 import ./moves { Move }
 import ./samples { SilentHelper }
