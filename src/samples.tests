@@ -3,7 +3,7 @@ import crc
 import grants
 import ./helper { Statx }
 import ./places { Places, top }
-import ./survey { ByteCount, Folder, Heading, Item, Obstacle, Survey }
+import ./survey { ByteCount, Folder, Heading, Item, Obstacle, Sightings, Survey }
 
 pub const heading = Heading {
   top: "/t",
@@ -19,8 +19,7 @@ pub const heading = Heading {
 // - `a/ denied` gives a folder an obstacle.
 // - `@5` is a birth time, which is otherwise 0, and `@none` leaves it out.
 pub fn tree(entries: Str) -> Survey {
-  var folders: List<Folder> = [Folder { parent: 0, name: "" }], items = List<Item>()
-  var file_names = Map<Item, Text>()
+  var folders: List<Folder> = [Folder { parent: 0, name: "" }], sightings = Sightings {}
   for entry in entries.split(',') {
     words = entry.words().list()
     path = words.first() else continue
@@ -54,13 +53,14 @@ pub fn tree(entries: Str) -> Survey {
       }
     }
 
-    if not is_folder { _ = file_names.get_or_insert(item, names[names.size - 1]) }
-    if not is_folder or entry.contains("#") { items.push(item) }
+    if not is_folder {
+      sightings.add_file(item, () => "{names[names.size - 1]}")
+    } else if entry.contains("#") {
+      sightings.add_folder(item)
+    }
   }
 
-  var seen = Survey.from_sightings(heading, folders, items) catch e { panic("a bad sample: {e}") }
-  seen.name_files(file_names)
-  seen
+  Survey.from_sightings(heading, folders, sightings) catch e { panic("a bad sample: {e}") }
 }
 
 fn number(word: Str) -> Int { word.to_int() else panic("a bad sample: {word}") }

@@ -5,15 +5,14 @@ import io
 import system { FileTime, FsError, OpenFile }
 import unix { FileInfo, Metadata }
 import ./inspector { Inspector }
-import ./survey { ByteCount, Folder, Heading, Invalid, Item, Obstacle, Survey }
+import ./survey { ByteCount, Folder, Heading, Invalid, Item, Obstacle, Sightings, Survey }
 
 const bytes_per_block = 512
 
 type Scan {
   inspector: Inspector,
   folders: List<Folder> = [Folder { parent: 0, name: "" }],
-  sightings: List<Item> = [],
-  file_names: Map<Item, Text> = Map(),  // by sighting, for just the large files
+  sightings: Sightings = Sightings {},
   trail: List<Size> = [0],  // for each depth, the folder that was found last
   unfinished: Set<Size> = Set(),  // the folders that were entered, and not yet left
   listed_subfolders: Map<Size, Set<List<u8>>> = Map(),  // kept only where an entry has failed
@@ -26,12 +25,10 @@ pub fn take_survey(top: Path) -> Survey {
   var scan = Scan { inspector: Inspector(top, top_folder.handle, metadata) }
   heading = heading_for(top)
 
-  scan.add_item(0, metadata, scan.inspector.top_born)
+  scan.sightings.add_folder(scan.item_for(0, metadata, scan.inspector.top_born))
   file_trees.walk_in(top_folder, entry => scan.visit(entry))
   scan.block_unfinished()
-  var seen = Survey.from_sightings(heading, take scan.folders, take scan.sightings)
-  seen.name_files(scan.file_names)
-  seen
+  Survey.from_sightings(heading, take scan.folders, take scan.sightings)
 }
 
 fn heading_for(top: Path) -> Heading {
@@ -66,11 +63,7 @@ fn Scan.visit_file(edit self, entry: WalkEntry) {
   if metadata.kind is :folder { return @block(folder, :changed) }
 
   :in_tree(born) = @inspector.inspect(entry, metadata) else return
-  @add_item(folder, metadata, born)
-
-  // The walk goes in byte order, so the first of a file's names in a folder is the one to keep.
-  sighting = @sightings[@sightings.size - 1]
-  if sighting.is_large_file() { _ = @file_names.get_or_insert(sighting, name_of(entry)) }
+  @sightings.add_file(@item_for(folder, metadata, born), () => name_of(entry))
 }
 
 fn Scan.visit_folder(edit self, entry: WalkEntry) -> WalkAction {
@@ -81,7 +74,7 @@ fn Scan.visit_folder(edit self, entry: WalkEntry) -> WalkAction {
     return :skip
   }
 
-  @add_item(folder, metadata, born)
+  @sightings.add_folder(@item_for(folder, metadata, born))
   @unfinished.add(folder)
   :enter
 }
@@ -126,9 +119,9 @@ fn Scan.block_unfinished(edit self) {
   }
 }
 
-fn Scan.add_item(edit self, folder: Size, metadata: Metadata, born: Int?) {
+fn Scan.item_for(self, folder: Size, metadata: Metadata, born: Int?) -> Item {
   bytes = metadata.blocks.checked_mul(bytes_per_block) else fail Invalid.too_large
-  @sightings.push(Item {
+  Item {
     device: if metadata.device == @inspector.top_device { 0 } else { metadata.device },
     inode: metadata.inode,
     kind: if metadata.kind is :folder { :folder } else { :file },
@@ -136,7 +129,7 @@ fn Scan.add_item(edit self, folder: Size, metadata: Metadata, born: Int?) {
     modified_stamp: fingerprint(metadata.modified),
     bytes: ByteCount.of(bytes) else fail Invalid.too_large,
     folder,
-  })
+  }
 }
 
 fn name_of(entry: WalkEntry) -> Text { system.decode_file_name(entry.name) }

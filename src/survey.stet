@@ -137,29 +137,45 @@ spec fn is_steady(sightings: [Item]) -> Bool {
   }
 }
 
-// Makes a survey from what a walk saw, which is an item for each name, in any order.
+// What a walk saw, which is an item for each name, in any order.
+pub data Sightings {
+  items: List<Item> = [],
+  // The large files' names. An inode wouldn't do as the key, since it may go to another file during
+  // the walk.
+  names: Map<Item, Text> = Map(),
+}
+
+pub fn Sightings.add_folder(edit self, take item: Item) { @items.push(item) }
+
+// Asks for the name only if the file is large. The walk goes in byte order, so the first of a
+// file's names in a folder is the one to keep.
+pub fn Sightings.add_file(edit self, take item: Item, name: fn() -> Text) {
+  if item.is_large_file() { _ = @names.get_or_insert(item, name()) }
+  @items.push(item)
+}
+
 pub fn Survey.from_sightings(
   take heading: Heading,
   take folders: List<Folder>,
-  take sightings: List<Item>,
+  take sightings: Sightings,
 ) -> Survey {
   // Each inode that was seen is counted, at a size that it was seen to have, and nothing else is.
   // Survey's own claim on the order of keys says that none is counted twice.
   claim if succeeds {
-    every sighting in old sightings {
+    every sighting in old sightings.items {
       any item in result.items { item.has_inode_of(sighting) }
     }
   }
 
   claim if succeeds {
     every item in result.items {
-      any sighting in old sightings { item.comes_from(sighting) }
+      any sighting in old sightings.items { item.comes_from(sighting) }
     }
   }
 
   // No link is forgotten.
-  claim if succeeds and is_steady(old sightings) {
-    every sighting in old sightings {
+  claim if succeeds and is_steady(old sightings.items) {
+    every sighting in old sightings.items {
       every item in result.items {
         if item.has_inode_of(sighting) { item.has_link_in(sighting.folder) }
       }
@@ -167,16 +183,16 @@ pub fn Survey.from_sightings(
   }
 
   claim if is_tree(old folders)
-      and (every sighting in old sightings { sighting.fits((old folders).size) })
-      and (old sightings).sum(sighting => sighting.bytes) <= max_total_bytes {
+      and (every sighting in old sightings.items { sighting.fits((old folders).size) })
+      and (old sightings.items).sum(sighting => sighting.bytes) <= max_total_bytes {
     succeeds
   }
 
-  sightings.sort_by(item => item.key())
-  spec sorted = sightings
+  sightings.items.sort_by(item => item.key())
+  spec sorted = sightings.items
 
   var items = List<Item>()
-  for at, sighting in take sightings {
+  for at, sighting in take sightings.items {
     invariant items.is_empty() == (at == 0)
     invariant if at > 0 { items[items.size - 1].has_inode_of(sorted[at - 1]) }
     invariant every j, item in items {
@@ -218,19 +234,22 @@ pub fn Survey.from_sightings(
     }
   }
 
-  Survey(heading, folders, items)
+  file_names = names_for(items, sightings.names)
+  Survey(heading, folders, items, file_names)
 }
 
-// Takes the names of the large files among the sightings that the survey was made from.
-pub fn Survey.name_files(edit self, names: Map<Item, Text>) {
+// Gives each large file the name of the sighting that it came from.
+fn names_for(items: [Item], by_sighting: Map<Item, Text>) -> FileNames {
   var file_names: FileNames = Map()
-  for item in @items {
-    if item.is_large_file() and names.get(Item { ..item, other_folders: [] }) is some(name) {
-      file_names[item.key()] = name
-    }
+  for item in items {
+    if not item.is_large_file() { continue }
+
+    // A sighting is of one link, so the item equals it again once its other links are left out.
+    sighting = Item { ..item, other_folders: [] }
+    if by_sighting.get(sighting) is some(name) { file_names[item.key()] = name }
   }
 
-  @file_names = file_names
+  file_names
 }
 
 pub fn Survey.name_of(self, item: Item) -> read Text? { (try @file_names).get(item.key()) }

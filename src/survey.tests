@@ -4,9 +4,13 @@ fn three_folders() -> List<Folder> {
   [Folder { parent: 0, name: "" }, Folder { parent: 0, name: "a" }, Folder { parent: 1, name: "b" }]
 }
 
+fn survey_from(take items: List<Item>) -> Survey {
+  Survey.from_sightings(heading, three_folders(), Sightings { items })
+}
+
 test "a file with several links is counted once, and remembers their folders" {
   linked = Item { inode: 9, bytes: 100, folder: 0 }
-  survey = Survey.from_sightings(heading, three_folders(), [
+  survey = survey_from([
     linked,
     linked,
     Item { inode: 4, bytes: 20, folder: 1 },
@@ -18,22 +22,23 @@ test "a file with several links is counted once, and remembers their folders" {
 
 test "the same inode number on two devices is two files" {
   item = Item { inode: 9, bytes: 100, folder: 0 }
-  survey = Survey.from_sightings(heading, three_folders(), [Item { ..item, device: 5 }, item])
+  survey = survey_from([Item { ..item, device: 5 }, item])
   expect survey.total_bytes() == 200
 }
 
 test "an inode that's used again during the walk belongs to the later file" {
   later = Item { inode: 9, born: 2, bytes: 7, folder: 2 }
   sightings: List<Item> = [Item { inode: 9, born: 1, bytes: 100, folder: 0 }, later]
-  expect Survey.from_sightings(heading, three_folders(), sightings).items == [later]
+  expect survey_from(sightings).items == [later]
 }
 
 test "an inode that's used again during the walk doesn't keep the earlier file's name" {
   earlier = Item { inode: 9, born: 1, bytes: large_file_bytes, folder: 0 }
   later = Item { ..earlier, born: 2 }
-  var survey = Survey.from_sightings(heading, three_folders(), [earlier, later])
-  survey.name_files(Map.of_pairs([(earlier, "old"), (later, "new")]))
-  expect survey.name_of(later) == "new"
+  var sightings = Sightings {}
+  sightings.add_file(earlier, () => "old")
+  sightings.add_file(later, () => "new")
+  expect Survey.from_sightings(heading, three_folders(), sightings).name_of(later) == "new"
 }
 
 test "a survey has to be a tree, with its items in order and in its folders" {

@@ -1,12 +1,15 @@
 import codec
 import ./samples { heading }
+import ./survey { Sightings }
 
+// Like one from the first version, it has no file names.
 fn survey_of(items: [Item]) -> Survey {
   folders: List<Folder> = [
     Folder { parent: 0, name: "" },
     Folder { parent: 0, name: "a", obstacle: :denied },
   ]
-  Survey.from_sightings(heading, folders, copy items)
+  merged = Survey.from_sightings(heading, folders, Sightings { items: copy items }).items
+  Survey(heading, folders, merged)
 }
 
 fn sample() -> Survey {

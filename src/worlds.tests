@@ -4,7 +4,7 @@ import ./labels { Change }
 import ./moves { Move }
 import ./samples { heading }
 import ./statement { Statement }
-import ./survey { Folder, Item, Kind, Obstacle, Survey }
+import ./survey { Folder, Item, Kind, Obstacle, Sightings, Survey }
 
 // A file or a folder. Its id is its position in the world, and serves as its birth time.
 pub data Node {
@@ -203,29 +203,25 @@ pub fn View.survey(self) -> Survey {
     }
   })
 
-  var sightings = List<Item>(), file_names = Map<Item, Text>()
+  var sightings = Sightings {}
   for id, links in @found_in {
     node = @world.nodes[id]
     for folder in links {
-      sightings.push(Item {
+      item = Item {
         inode: node.inode,
         kind: node.kind,
         born: if @world.shows_birth(id) { id } else { none },
         modified_stamp: u32(node.modified),
         bytes: node.bytes,
         folder: @position(folder),
-      })
+      }
 
-      if @file_name(id) is some(name) { file_names[sightings[sightings.size - 1]] = name }
+      if @file_name(id) is some(name) { sightings.names[item] = name }
+      sightings.items.push(item)
     }
   }
 
-  var seen = Survey.from_sightings(heading, folders, sightings) catch e {
-    panic("a bad world: {e}")
-  }
-
-  seen.name_files(file_names)
-  seen
+  Survey.from_sightings(heading, folders, sightings) catch e { panic("a bad world: {e}") }
 }
 
 // A large file is named by its position in its first folder, so files often take each other's
