@@ -1,6 +1,6 @@
 import crc
 import random
-import ./samples { spread }
+import ./samples { Seed, spread }
 
 fn drawn_growth(edit rng: random.Rng) -> (Places, List<Int>) {
   var tree = Places()
@@ -13,8 +13,6 @@ fn is_below(tree: Places, inner: Size, outer: Size) -> Bool {
   inner != top
     and (tree.all[inner].parent == outer or is_below(tree, tree.all[inner].parent, outer))
 }
-
-type Seed = Int where 0 <= it < 100_000
 
 test "the best lines stay, and as few of the largest changes as it takes join them" (seed: Seed) {
   var rng = random.new(seed)

@@ -1,5 +1,5 @@
 import random
-import ./samples { spread }
+import ./samples { Seed, spread }
 
 // Takes the change in each folder's own files. A `*` in the answer stands for a folder's own files.
 fn chosen(changes: [(Text, Int)], max_lines: Size = 5, aim: Aim = :any_change) -> Text {
@@ -102,8 +102,6 @@ fn best_total(tree: Places, offers: [(Pick, Int)], taken: List<Pick>, room: Size
   if room == 0 or overlaps(tree, taken + [pick]) { return without }
   max(without, value + best_total(tree, offers[1..], taken + [pick], room - 1))
 }
-
-type Seed = Int where 0 <= it < 100_000
 
 test "no set of lines is worth more than the chosen one" (seed: Seed) {
   var rng = random.new(seed), tree = Places()

@@ -1,34 +1,15 @@
 import ./blind_spots { BlindSpot }
 import ./labels { Change }
-import ./samples { tree }
+import ./outputs { look, summary_inside }
+import ./samples { Seed, tree }
 import ./wording
 import ./worlds {
-  Seed, View, expect_growth_first, expect_presence, is_within, line_covers, true_growth, true_moves,
+  View, expect_growth_first, expect_presence, is_within, line_covers, true_growth, true_moves,
   with_drawn_trees,
 }
 
-fn look(
-  before: Survey,
-  after: Survey,
-  written: Str,
-  max_lines: Size = 5,
-  priority: Priority = :largest_first,
-) -> Inside {
-  compare(before, after, written, max_lines, priority) else panic("there's no folder {written}")
-}
-
-fn summary(written: Str, before: Str, after: Str) -> Text {
-  found = look(tree(before), tree(after), written).statement
-  expect found.remainder == 0
-  lines = found.changes.map(change => "{wording.path(change.names)} {change.bytes}")
-    + found.lost.map(spot => "lost {wording.path(spot.names)} {spot.bytes}")
-    + found.revealed.map(spot => "revealed {wording.path(spot.names)} {spot.bytes}")
-    + found.moves.map(move => "{wording.path(move.from)} -> {wording.path(move.to)} {move.bytes}")
-  lines.join(", ")
-}
-
 test "a change that's small for the tree gets a line inside its folder" {
-  expect summary("a", "a/", "a/x/f 7, a/y/f 2, ab/f 90000") == "a/x/ 7, a/y/ 2"
+  expect summary_inside("a", "a/", "a/x/f 7, a/y/f 2, ab/f 90000") == "a/x/ 7, a/y/ 2"
 }
 
 test "only the growth in the folder has to come first" {
@@ -44,49 +25,50 @@ test "the folder is never named as a whole" {
 
 test "a renamed folder's changes are under its new name" {
   (before, after) = ("a/ #1, a/f #2 10, a/x/f 5", "b/ #1, b/f #2 10")
-  expect summary("b", before, after) == "b/x/ -5, a/ -> b/ 10"
-  expect summary("b/x", before, after) == "b/x/ -5"
-  expect summary("a", before, after) == "a/ -> b/ 10"
+  expect summary_inside("b", before, after) == "b/x/ -5, a/ -> b/ 10"
+  expect summary_inside("b/x", before, after) == "b/x/ -5"
+  expect summary_inside("a", before, after) == "a/ -> b/ 10"
 }
 
 test "a move in or out is no growth, and other moves are left out" {
   (before, after) = ("a/f #1 30, b/g #2 20, b/h #3 10", "b/f #1 31, a/g #2 22, c/h #3 10")
-  expect summary("a", before, after) == "a/ 2, a/ -> b/ 30, b/ -> a/ 20"
+  expect summary_inside("a", before, after) == "a/ 2, a/ -> b/ 30, b/ -> a/ 20"
 }
 
 test "just the folder's part of a larger move is counted" {
   before = "a/ #1, a/f #2 10, a/x/f #3 5"
-  expect summary(each("a/x", "b/x"), before, before.replace("a/", "b/")) == "a/x/ -> b/x/ 5"
+  expect summary_inside(each("a/x", "b/x"), before, before.replace("a/", "b/")) == "a/x/ -> b/x/ 5"
 }
 
 test "what left a folder before it was renamed was in it, but not in its new parent" {
   (before, after) = ("a/ #1, a/x/ #2, a/x/f #3 10", "p/b/ #1, c/x/ #2, c/x/f #3 10")
-  expect summary("p/b", before, after) == "a/x/ -> c/x/ 10, a/ -> p/b/ 0"
-  expect summary("p", before, after) == "a/ -> p/b/ 0"
+  expect summary_inside("p/b", before, after) == "a/x/ -> c/x/ 10, a/ -> p/b/ 0"
+  expect summary_inside("p", before, after) == "a/ -> p/b/ 0"
 }
 
 test "an obstacle above the folder counts only what's in the folder" {
   (open, shut) = ("a/f 1, a/x/f 20, a/x/y/f 300, a/e/, b/f 4000", "a/ denied, b/ denied")
-  expect summary("a", open, shut) == "lost a/ -321"
-  expect summary("a/x", open, shut) == "lost a/ -320"
-  expect summary("a/e", open, shut) == "lost a/ 0"
-  expect summary("a/x", shut, open) == "revealed a/ 320"
-  expect summary("a/e", "a/ read_error, a/f 1, a/e/ #1", "a/ read_error, a/e/ #1") == "lost a/ 0"
+  expect summary_inside("a", open, shut) == "lost a/ -321"
+  expect summary_inside("a/x", open, shut) == "lost a/ -320"
+  expect summary_inside("a/e", open, shut) == "lost a/ 0"
+  expect summary_inside("a/x", shut, open) == "revealed a/ 320"
+  expect summary_inside("a/e", "a/ read_error, a/f 1, a/e/ #1", "a/ read_error, a/e/ #1")
+    == "lost a/ 0"
 }
 
 test "what's lost from a renamed folder is on the side of its obstacle" {
   before = "a/ #1, a/x/f 10"
-  expect summary("b/x", before, "b/ #1 denied") == "lost b/ -10"
-  expect summary("a/x", before, "b/ #1 denied") == ""
-  expect summary("a/x", before, "b/ #1, a/ #2 denied") == "lost a/ -10"
-  expect summary("b/x", before, "b/ #1, a/ #2 denied") == ""
+  expect summary_inside("b/x", before, "b/ #1 denied") == "lost b/ -10"
+  expect summary_inside("a/x", before, "b/ #1 denied") == ""
+  expect summary_inside("a/x", before, "b/ #1, a/ #2 denied") == "lost a/ -10"
+  expect summary_inside("b/x", before, "b/ #1, a/ #2 denied") == ""
 }
 
 test "a file with several links is lost where its first hidden one was" {
   (open, shut) = ("a/f #1 10, b/x/f #1 10, b/y/f #1 10", "a/, b/ denied")
-  expect summary("a", open, shut) == "" and summary("b/y", open, shut) == "lost b/ 0"
-  expect summary("b/x", open, shut) == "lost b/ -10"
-  expect summary("b/x", shut, open) == "revealed b/ 10"
+  expect summary_inside("a", open, shut) == "" and summary_inside("b/y", open, shut) == "lost b/ 0"
+  expect summary_inside("b/x", open, shut) == "lost b/ -10"
+  expect summary_inside("b/x", shut, open) == "revealed b/ 10"
 }
 
 // What follows checks each folder of a drawn tree against the model in worlds.tests.

@@ -1,13 +1,13 @@
 import random
 import system
-import ./inside
-import ./samples { tree }
-import ./worlds { Seed, View, is_within }
+import ./outputs { look }
+import ./samples { Seed, tree }
+import ./worlds { View, is_within }
 
 const mib = 1 << 20
 
 fn lists_for(written: Str, before: Survey, after: Survey, max_lines: Size) -> FileLists {
-  found = inside.compare(before, after, written, max_lines) else panic("there's no {written}")
+  found = look(before, after, written, max_lines)
   found.files else panic("both surveys have names")
 }
 

@@ -1,10 +1,7 @@
 import system
-import ./samples { heading, tree }
-import ./worlds { Seed, View, is_within, true_growth, with_drawn_trees }
-
-fn report_for(before: Survey, after: Survey, max_lines: Size = 5) -> Text {
-  render(before, after, statement.compare(before, after, max_lines), max_lines)
-}
+import ./outputs { inside_report, look, note_list, report_for, without_reasons }
+import ./samples { Seed, heading, tree }
+import ./worlds { View, is_within, true_growth, with_drawn_trees }
 
 test "growth, shrinkage and a remainder" {
   before = tree("var/log/f 1000, tmp/build/f 3000000, etc/f 10, var/lib/f 10")
@@ -231,13 +228,9 @@ test "the note names the unreadable folders" {
     """
 }
 
-// Returns the lines that go on from the note on unreadable folders, each up to any colon.
 fn listed(before: Str, after: Str, max_lines: Size = 9) -> Text {
-  note = report_for(tree(before), tree(after), max_lines).cut_text("Note: Unreadable").1 else ""
-  note.cut_text("\n\n").0
-    .lines()[2..]
-    .map(line => line.trim().cut(':').0.replace("(", ""))
-    .join(", ")
+  printed = report_for(tree(before), tree(after), max_lines)
+  without_reasons(note_list(printed, "Unreadable") else panic("there's no such note"))
 }
 
 test "the note leaves out mount points, and what's lost from view even if that's summed up" {
@@ -279,12 +272,6 @@ test "a long list of unreadable folders is cut, if that saves a line" {
   after = "a/ denied, b/ denied, c/ denied, d/ denied"
   expect listed("a/ denied", after, 2) == "b/ now, c/ now, and 2 more"
   expect listed("a/ denied", after, 3) == "b/ now, c/ now, d/ now, a/ still"
-}
-
-// Returns what's below the heading.
-fn inside_report(written: Str, before: Survey, after: Survey, max_lines: Size = 5) -> Text {
-  found = inside.compare(before, after, written, max_lines) else panic("there's no {written}")
-  render_inside(before, after, found, max_lines).cut_text("\n\n").1 else ""
 }
 
 test "inside a folder, the rest of the tree is one line, and the notes stay" {
@@ -332,7 +319,7 @@ test "the count of unreadable folders elsewhere comes after that of the rest ins
     .ends_with("growth.\n  ./ (still: read error)\n  and 2 more\n  and 1 elsewhere\n")
 }
 
-test "the ticket's download is found" {
+test "one large download is found among many folders that grew a little" {
   var before = "var/f 20M", after = "var/, home/u7/dl/ #1 8192, home/u7/dl/iso 300M"
   for i in 0..60 {
     before.add(", home/u{i}/")
@@ -404,7 +391,7 @@ test "the notes come in one order, with or without a folder to look inside" {
     Survey(Heading { ..heading, top: "/u", taken: heading.taken + 1s }, was.folders, was.items)
 
   whole = statement.compare(before, after, 1, :growth_first)
-  found = inside.compare(before, after, ".", 1, :growth_first) else panic("there's a top")
+  found = look(before, after, ".", 1, :growth_first)
   order = "The surveys, The second, Unreadable folders:, Mount points:, 1 file, 42 B"
   expect note_openings(render(before, after, whole, 1)) == order
   expect note_openings(render_inside(before, after, found, 1)) == "The first, {order}"
@@ -470,7 +457,7 @@ test "inside a folder, the printed figures add up to both totals" (seed: Seed) {
     (was, now) = (before.survey(), after.survey())
     for folder in after.folders {
       written = wording.path(after.world.path(folder))
-      found = inside.compare(was, now, written, max_lines) else panic("the later survey has it")
+      found = look(was, now, written, max_lines)
       sums = printed_sums(render_inside(was, now, found, max_lines))
       above = ["Grew", "Shrank", "Lost from view", "Came into view", "Remainder"]
       expect above.sum(title => sums.get(title) else 0) == sums["Total inside"]
@@ -480,19 +467,13 @@ test "inside a folder, the printed figures add up to both totals" (seed: Seed) {
   })
 }
 
-// Returns the lines that go on from the note on mount points.
-fn listed_mounts(report: Str) -> List<Text> {
-  note = report.cut_text("Note: Mount points").1 else return []
-  note.cut_text("\n\n").0.lines()[2..].map(line => "{line.trim()}")
-}
+fn listed_mounts(report: Str) -> List<Text> { note_list(report, "Mount points") else [] }
 
 // Takes the paths of each survey's mount points.
 fn mounts_in(written: Str, before: Str, after: Str, max_lines: Size = 9) -> Text {
   [was, now] = [before, after].map(paths => tree(paths.replace(",", " mount_point,")))
     else panic("there are two")
-  listed_mounts(inside_report(written, was, now, max_lines))
-    .map(line => line.cut(':').0.replace("(", ""))
-    .join(", ")
+  without_reasons(listed_mounts(inside_report(written, was, now, max_lines)))
 }
 
 test "mount points are in byte order whenever they were ones, and a long list is cut" {
@@ -584,8 +565,7 @@ test "growth first has nearly all growth in its lines, or says where the rest is
       written = wording.path(folder)
       expect_growth_note(inside_report(written, was, now, max_lines), [])
 
-      found = inside.compare(was, now, written, max_lines, :growth_first)
-        else panic("the later survey has it")
+      found = look(was, now, written, max_lines, :growth_first)
       var own = copy growth
       own.retain((path, _) => is_within(path, folder))
       due = true_growth_note(found.statement.changes, own)

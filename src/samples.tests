@@ -5,6 +5,8 @@ import ./helper { Statx }
 import ./places { Places, top }
 import ./survey { ByteCount, Folder, Heading, Item, Obstacle, Sightings, Survey }
 
+pub type Seed = Int where 0 <= it < 1_000_000
+
 pub const heading = Heading {
   top: "/t",
   taken: Moment.epoch(),

@@ -1,20 +1,12 @@
 import random
+import ./outputs { summary }
 import ./report
-import ./samples { tree }
+import ./samples { Seed, tree }
 import ./survey { Obstacle }
 import ./wording
 import ./worlds {
-  Seed, View, expect_growth_first, expect_presence, is_within, line_covers, true_growth, true_moves,
+  View, expect_growth_first, expect_presence, is_within, line_covers, true_growth, true_moves,
   with_drawn_trees,
-}
-
-fn summary(before: Str, after: Str) -> Text {
-  found = compare(tree(before), tree(after), 5)
-  expect found.remainder == 0
-  lines = found.changes.map(change => "{wording.path(change.names)} {change.bytes}")
-    + found.lost.map(spot => "lost {wording.path(spot.names)} {spot.bytes}")
-    + found.revealed.map(spot => "revealed {wording.path(spot.names)} {spot.bytes}")
-  lines.join(", ")
 }
 
 test "a folder that became unreadable is lost from view, with all that was below it" {

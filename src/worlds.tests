@@ -2,7 +2,7 @@
 import random { Rng }
 import ./labels { Change }
 import ./moves { Move }
-import ./samples { heading }
+import ./samples { Seed, heading }
 import ./statement { Statement }
 import ./survey { Folder, Item, Kind, Obstacle, Sightings, Survey }
 
@@ -366,8 +366,6 @@ pub fn expect_growth_first(found: Statement, usual: Statement, growth: Map<List<
 }
 
 pub fn is_within(inner: [Text], outer: [Text]) -> Bool { inner.first_items(outer.size) == outer }
-
-pub type Seed = Int where 0 <= it < 1_000_000
 
 const trees_per_seed = 8
 
