@@ -1,12 +1,12 @@
 import ./blind_spots { BlindSpot }
 import ./labels { Change }
+import ./model {
+  View, expect_growth_first, expect_presence, expected_spots, is_within, line_covers, paths_in,
+  true_growth_in, true_moves, with_drawn_trees,
+}
 import ./outputs { look, summary_inside }
 import ./samples { Seed, tree }
 import ./wording
-import ./worlds {
-  View, expect_growth_first, expect_presence, is_within, line_covers, true_growth, true_moves,
-  with_drawn_trees,
-}
 
 test "a change that's small for the tree gets a line inside its folder" {
   expect summary_inside("a", "a/", "a/x/f 7, a/y/f 2, ab/f 90000") == "a/x/ 7, a/y/ 2"
@@ -71,15 +71,7 @@ test "a file with several links is lost where its first hidden one was" {
   expect summary_inside("b/x", shut, open) == "revealed b/ 10"
 }
 
-// What follows checks each folder of a drawn tree against the model in worlds.tests.
-
-fn paths_in(before: View, after: View) -> List<List<Text>> {
-  Set.of(
-    after.folders.map(folder => after.world.path(folder))
-      + before.folders.map(folder => before.world.path(folder))
-      + before.folders.map(folder => before.path_in(folder, after))
-  ).keys()
-}
+// What follows checks each folder of a drawn tree against model.tests.
 
 fn with_drawn_folders(seed: Seed, priority: Priority, check: fn(View, View, Size, Inside)) {
   with_drawn_trees(seed, (before, after, max_lines) => {
@@ -104,8 +96,7 @@ test "inside the top, the statement is the usual one" (seed: Seed) {
 
 test "the lines and the remainder share out the folder's growth, with none to spare" (seed: Seed) {
   with_drawn_folders(seed, each(Priority.all), (before, after, max_lines, found) => {
-    var left = true_growth(before, after)
-    left.retain((path, _) => is_within(path, found.folder))
+    var left = true_growth_in(found.folder, before, after)
     all_change = left.values().sum(bytes => bytes.abs())
     for change in found.statement.changes {
       expect is_within(change.names, found.folder)
@@ -130,38 +121,10 @@ test "growth first changes only which of the folder's parts are named" (seed: Se
     for folder in paths_in(before, after) {
       usual = look(was, now, wording.path(folder), max_lines)
       found = look(was, now, wording.path(folder), max_lines, :growth_first)
-      var growth = true_growth(before, after)
-      growth.retain((path, _) => is_within(path, folder))
+      growth = true_growth_in(folder, before, after)
       expect_growth_first(found.statement, usual.statement, growth)
       expect usual == Inside { ..found, statement: usual.statement }
     }
-  })
-}
-
-// Takes the whole tree's lines. `line_for` gives the path of the line for a folder that hides
-// others. `is_inside` takes a hidden folder, and the path of its line.
-fn expected_spots(
-  spots: [BlindSpot],
-  folder: [Text],
-  seen: View,
-  other: View,
-  line_for: fn(Size) -> List<Text>,
-  is_inside: fn(Size, [Text]) -> Bool,
-) -> List<(List<Text>, Int)> {
-  kept = spots.filter(spot => is_within(spot.names, folder) or is_within(folder, spot.names))
-  kept.map(spot => {
-    if is_within(spot.names, folder) { return (copy spot.names, spot.bytes) }
-    bytes = seen.found_in.keys().sum(id => {
-      link = seen.found_in[id].first_where(at => seen.hidden_by(at, other) is not none)
-      counts = link is some(at)
-        and seen.twin(id, other) is none
-        and seen.hidden_by(at, other) is some(outer)
-        and line_for(outer) == spot.names
-        and is_inside(at, spot.names)
-      if counts { seen.world.nodes[id].bytes } else { 0 }
-    })
-
-    (copy spot.names, bytes * spot.bytes.sign())
   })
 }
 

@@ -1,8 +1,9 @@
 import random
 import system
+import ./model { View, is_within, true_files }
 import ./outputs { look }
 import ./samples { Seed, tree }
-import ./worlds { View, is_within }
+import ./worlds
 
 const mib = 1 << 20
 
@@ -93,45 +94,7 @@ test "the largest are found among many files" {
   expect listed("", after, max_lines: 4) == "f245 2 new, f485 2 new, f5 2 new, f0 1 new"
 }
 
-// What follows works out the lists from the model in worlds.tests, by the ticket's words.
-
-fn true_files(before: View, after: View) -> List<FileChange> {
-  var files = List<FileChange>()
-  gone_ids = before.found_in.keys().filter(id => before.is_surplus_in_view(id, after))
-  for id in gone_ids.sorted_by(id => {
-    folder = before.found_in[id][0]
-    (before.world.path(folder) != before.path_in(folder, after), before.world.nodes[id].inode)
-  }) {
-    name = before.file_name(id) else continue
-    folder = before.path_in(before.found_in[id][0], after)
-    files.push(FileChange { folder, name, fate: :gone, bytes: -before.world.nodes[id].bytes })
-  }
-
-  for id, links in after.found_in {
-    (folder, bytes) = (after.world.path(links[0]), after.world.nodes[id].bytes)
-    if after.twin(id, before) is some(twin) {
-      name = after.file_name(id) else before.file_name(twin) else continue
-      fate: Fate = if bytes < mib { :earlier_name } else { :resized }
-      files.push(FileChange { folder, name, fate, bytes: bytes - before.world.nodes[twin].bytes })
-    } else if after.is_surplus_in_view(id, before) and after.file_name(id) is some(name) {
-      at = files.find_where(
-        file => file.fate is :gone and file.folder == folder and file.name == name
-      )
-      if at is some(earlier) {
-        files[earlier].fate = :replaced
-        files[earlier].bytes += bytes
-      } else {
-        files.push(FileChange { folder, name, fate: :new, bytes })
-      }
-    }
-  }
-
-  files
-}
-
-fn View.is_surplus_in_view(self, id: Size, other: View) -> Bool {
-  @twin(id, other) is none and @found_in[id].all(folder => @hidden_by(folder, other) is none)
-}
+// What follows checks the lists against model.tests.
 
 fn lines(files: [FileChange]) -> List<(Int, Text, Text)> {
   files.map(file => (-file.bytes.abs(), file.path(), "{file.fate.name}"))

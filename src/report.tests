@@ -1,7 +1,7 @@
 import system
+import ./model { true_growth, true_growth_in, true_growth_note, true_mounts, with_drawn_trees }
 import ./outputs { inside_report, look, note_list, report_for, without_reasons }
 import ./samples { Seed, heading, tree }
-import ./worlds { View, is_within, true_growth, with_drawn_trees }
 
 test "growth, shrinkage and a remainder" {
   before = tree("var/log/f 1000, tmp/build/f 3000000, etc/f 10, var/lib/f 10")
@@ -492,25 +492,6 @@ test "a mount point goes by its path, and one above the folder isn't listed" {
   expect listed_mounts(inside_report("m/x", tree("m/x/"), tree("m/ mount_point"))).is_empty()
 }
 
-fn View.mount_paths(self) -> List<List<Text>> {
-  @folders
-    .filter(folder => @world.nodes[folder].obstacle == :mount_point)
-    .map(folder => @world.path(folder))
-}
-
-// Takes the paths that are mount points in each walk. Returns a line for each one in the folder.
-fn true_mounts(folder: [Text], earlier: [List<Text>], later: [List<Text>]) -> List<Text> {
-  var lines = List<Text>()
-  for path in Set.of(earlier + later) {
-    when = if not later.has(path) { "before" } else if earlier.has(path) { "still" } else { "now" }
-    if is_within(path, folder) {
-      lines.push("{wording.path(path)} ({when}: another file system)")
-    }
-  }
-
-  lines.sorted()
-}
-
 test "each mount point in a folder is named once, or counted in a line for the rest" (seed: Seed) {
   with_drawn_trees(seed, (before, after, max_lines) => {
     (was, now) = (before.survey(), after.survey())
@@ -527,24 +508,6 @@ test "each mount point in a folder is named once, or counted in a line for the r
       }
     }
   })
-}
-
-// Takes the change in what's directly at each path that counts. Returns the note that's due, if
-// any.
-fn true_growth_note(lines: [Change], growth: Map<List<Text>, Int>) -> List<Text> {
-  outside = worlds.grown_outside(lines, growth)
-  bytes = outside.sum(path => growth[path])
-  changes = growth.values()
-  if changes.all(own => own >= 0) or 100 * bytes <= changes.sum(own => max(own, 0)) { return [] }
-
-  folders = outside.flat_map(path => List.filled_by(path.size + 1, depth => copy path[..depth]))
-  holders = folders.filter(folder => {
-    2 * outside.filter(path => is_within(path, folder)).sum(path => growth[path]) > bytes
-  })
-
-  deepest = holders.max_by(folder => folder.size) else panic("the top holds it all")
-  (size, path) = (wording.size(bytes), wording.path(deepest))
-  ["Note: {size} of growth is outside the Grew lines, most of it in {path}."]
 }
 
 fn expect_growth_note(report: Str, due: [Text]) {
@@ -566,9 +529,7 @@ test "growth first has nearly all growth in its lines, or says where the rest is
       expect_growth_note(inside_report(written, was, now, max_lines), [])
 
       found = look(was, now, written, max_lines, :growth_first)
-      var own = copy growth
-      own.retain((path, _) => is_within(path, folder))
-      due = true_growth_note(found.statement.changes, own)
+      due = true_growth_note(found.statement.changes, true_growth_in(folder, before, after))
       expect_growth_note(render_inside(was, now, found, max_lines), due)
     }
   })

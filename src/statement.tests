@@ -1,13 +1,14 @@
 import random
+import ./model {
+  View, expect_growth_first, expect_presence, is_within, joined, line_covers, true_growth,
+  true_moves, with_drawn_trees,
+}
 import ./outputs { summary }
 import ./report
 import ./samples { Seed, tree }
 import ./survey { Obstacle }
 import ./wording
-import ./worlds {
-  View, expect_growth_first, expect_presence, is_within, line_covers, true_growth, true_moves,
-  with_drawn_trees,
-}
+import ./worlds
 
 test "a folder that became unreadable is lost from view, with all that was below it" {
   obstacle = each(Obstacle.all).name
@@ -102,7 +103,7 @@ test "a little is still left in the remainder" {
   expect found.changes.size == 1 and found.remainder == 4096
 }
 
-// What follows checks a statement against the model in worlds.tests.
+// What follows checks a statement against model.tests.
 
 test "each line of growth or shrinkage, and the remainder, agree with the model" (seed: Seed) {
   priority = each(Priority.all)
@@ -193,33 +194,6 @@ test "each folder that's lost from view, or came into it, agrees with the model"
   })
 }
 
-// The other walk read that inode at the same path, so the folder isn't hiding anywhere else.
-fn View.is_inode_read(self, folder: Size, other: View) -> Bool {
-  other.folders.any(at => {
-    other.world.nodes[at].inode == @world.nodes[folder].inode
-      and other.world.nodes[at].obstacle is none
-      and other.world.path(at) == @world.path(folder)
-  })
-}
-
-// This goes by which folder is really which, and not by the rules for matching.
-fn View.bytes_locked_away_from(self, other: View) -> Int {
-  locked = other.found_in.keys().filter(id => other.world.nodes[id].obstacle is not none)
-  var bytes = 0
-  for id, links in @found_in {
-    is_locked_in = links.any(folder => {
-      reached = @world.chain(folder).last_where(at => locked.has(at) or @is_inode_read(at, other))
-      reached is some(last) and locked.has(last)
-    })
-
-    if is_locked_in and @world.nodes[id].kind is :file and not other.found_in.has(id) {
-      bytes += @world.nodes[id].bytes
-    }
-  }
-
-  bytes
-}
-
 test "no file in an unreadable folder is freed or new, and none counts twice" (seed: Seed) {
   with_drawn_trees(seed, (before, after, max_lines) => {
     found = compare(before.survey(), after.survey(), max_lines)
@@ -228,25 +202,6 @@ test "no file in an unreadable folder is freed or new, and none counts twice" (s
     expect after.survey().total_bytes()
       == after.found_in.keys().sum(id => after.world.nodes[id].bytes)
   })
-}
-
-// Both walks surely read all of that very folder, at the same path.
-fn View.is_read_in_place(self, folder: Size, other: View) -> Bool {
-  [self, other].all(view => {
-    view.found_in.has(folder)
-      and view.world.nodes[folder].obstacle is none
-      and view.world.shows_birth(folder)
-      and view.world.path(folder) == @world.path(folder)
-  })
-}
-
-fn View.bytes_that_could_hide_from(self, other: View) -> Int {
-  var bytes = 0
-  for id, links in @found_in {
-    if not links.all(folder => @is_read_in_place(folder, other)) { bytes += @world.nodes[id].bytes }
-  }
-
-  bytes
 }
 
 test "what changes in a folder that both walks read is never put down to an obstacle" (seed: Seed) {
@@ -270,14 +225,6 @@ test "an unreadable folder's files are lost at the path that it really has" (see
       }
     }
   })
-}
-
-// Whether the other walk was shut out of this very folder, or of one around it.
-fn View.was_unread_by(self, folder: Size, other: View) -> Bool {
-  if @twin(folder, other) is some(twin) { return other.is_unreadable(twin) }
-  @hidden_by(folder, other) is some(outer)
-    and outer != folder
-    and other.obstacle_at(@blocked_path(outer, other)) != :mount_point
 }
 
 test "each unreadable folder is lost from view or listed, as the model says" (seed: Seed) {
@@ -339,15 +286,6 @@ test "a move that's taken for growth is warned of" (seed: Seed) {
   })
 }
 
-// The bytes that are in both trees, but that only this walk found.
-fn View.bytes_missed_by(self, other: View) -> Int {
-  missed = @found_in.keys().filter(id => {
-    not other.found_in.has(id) and other.world.nodes.get(id) is some(node) and node.parents != []
-  })
-
-  missed.sum(id => @world.nodes[id].bytes)
-}
-
 test "what was there all along is never shown as freed or new without a warning" (seed: Seed) {
   with_drawn_trees(seed, (before, after, max_lines) => {
     found = compare(before.survey(), after.survey(), max_lines)
@@ -359,23 +297,8 @@ test "what was there all along is never shown as freed or new without a warning"
   })
 }
 
-fn innermost_holding(paths: [List<Text>]) -> List<Text> {
-  var outer = copy paths[0]
-  while not paths.all(path => is_within(path, outer)) { _ = outer.pop() }
-  outer
-}
-
 fn Move.carries(self, move: Move) -> Bool {
   is_within(move.from, @from) and is_within(move.to, @to)
-}
-
-fn joined(moved: [Move]) -> Move {
-  Move {
-    from: innermost_holding(moved.map(move => copy move.from)),
-    to: innermost_holding(moved.map(move => copy move.to)),
-    bytes: moved.sum(move => move.bytes),
-    files: moved.sum(move => move.files),
-  }
 }
 
 test "a move's two ends are the innermost folders that hold what it carries" (seed: Seed) {

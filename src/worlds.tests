@@ -1,10 +1,7 @@
-// A plain model of a tree on disk, which takes random steps and knows which file is which.
+// A tree on disk for tests, which takes random steps and knows which file is which.
+// model.tests says what a statement of two such trees should be.
 import random { Rng }
-import ./labels { Change }
-import ./moves { Move }
-import ./samples { Seed, heading }
-import ./statement { Statement }
-import ./survey { Folder, Item, Kind, Obstacle, Sightings, Survey }
+import ./survey { Kind, Obstacle }
 
 // A file or a folder. Its id is its position in the world, and serves as its birth time.
 pub data Node {
@@ -145,7 +142,7 @@ fn World.existing(self, kind: Kind) -> List<Size> {
   ids
 }
 
-fn World.inside(self, folder: Size, kind: Kind) -> List<Size> {
+pub fn World.inside(self, folder: Size, kind: Kind) -> List<Size> {
   @existing(kind).filter(id => @nodes[id].parents.has(folder))
 }
 
@@ -164,247 +161,3 @@ pub fn World.enlarged(self) -> World {
 }
 
 pub fn World.shows_birth(self, id: Size) -> Bool { @keeps_births and @nodes[id].shows_birth }
-
-// What a walk sees, in the order that it sees it.
-pub data View {
-  world: World,
-  folders: List<Size> = [],
-  found_in: Map<Size, List<Size>> = Map(),  // for each node, its folders. A folder is in itself.
-}
-
-pub fn View.new(take world: World) -> View {
-  var view = View { world }
-  view.walk(0)
-  view
-}
-
-fn View.walk(edit self, folder: Size) {
-  @folders.push(folder)
-  obstacle = @world.nodes[folder].obstacle
-  if obstacle != :mount_point { @found_in[folder] = [folder] }
-  if obstacle is none {
-    for file in @world.inside(folder, :file) { @found_in.get_or_insert(file, []).push(folder) }
-  }
-
-  if obstacle is none or obstacle == :read_error {
-    for inner in @world.inside(folder, :folder).sorted_by(id => copy @world.nodes[id].name) {
-      @walk(inner)
-    }
-  }
-}
-
-pub fn View.survey(self) -> Survey {
-  folders = @folders.map(id => {
-    node = @world.nodes[id]
-    Folder {
-      parent: @position(node.parents.first() else 0),
-      name: node.name,
-      obstacle: node.obstacle,
-    }
-  })
-
-  var sightings = Sightings {}
-  for id, links in @found_in {
-    node = @world.nodes[id]
-    for folder in links {
-      item = Item {
-        inode: node.inode,
-        kind: node.kind,
-        born: if @world.shows_birth(id) { id } else { none },
-        modified_stamp: u32(node.modified),
-        bytes: node.bytes,
-        folder: @position(folder),
-      }
-
-      if @file_name(id) is some(name) { sightings.names[item] = name }
-      sightings.items.push(item)
-    }
-  }
-
-  Survey.from_sightings(heading, folders, sightings) catch e { panic("a bad world: {e}") }
-}
-
-// A large file is named by its position in its first folder, so files often take each other's
-// names.
-pub fn View.file_name(self, id: Size) -> Text? {
-  if @world.nodes[id].bytes < 1 << 20 { return none }
-  "f{try @world.inside(@found_in[id][0], :file).find(id)}"
-}
-
-fn View.position(self, folder: Size) -> Size {
-  @folders.find(folder) else panic("the walk passed through that folder")
-}
-
-// What follows works out what changed between two walks, by the rules in NOTES.md.
-
-// Returns the node that the other walk would take for this one.
-pub fn View.twin(self, id: Size, other: View) -> Size? {
-  if not @found_in.has(id) { return none }
-  own = @world.nodes[id]
-  heir = try other.found_in.keys().first_where(at => other.world.nodes[at].inode == own.inode)
-  theirs = other.world.nodes[heir]
-  is_known = if @world.shows_birth(id) and other.world.shows_birth(heir) {
-    heir == id
-  } else if own.obstacle is not none or theirs.obstacle is not none {
-    own.kind == theirs.kind
-  } else {
-    heir == id and own.modified == theirs.modified
-  }
-
-  if is_known { heir } else { none }
-}
-
-// A folder that the other walk didn't find is named as if it had stayed in its parent.
-pub fn View.path_in(self, folder: Size, other: View) -> List<Text> {
-  if @twin(folder, other) is some(twin) { return other.world.path(twin) }
-  node = @world.nodes[folder]
-  if folder == 0 { [] } else { @path_in(node.parents[0], other) + [node.name] }
-}
-
-pub fn View.obstacle_at(self, path: [Text]) -> Obstacle? {
-  @world.nodes[try @folders.first_where(folder => @world.path(folder) == path)].obstacle
-}
-
-// Returns the innermost folder around this one that the other walk couldn't see into, or else the
-// outermost whose path an unreadable folder has there. None counts that's above one found in place.
-pub fn View.hidden_by(self, folder: Size, other: View) -> Size? {
-  from_top = @world.chain(folder)
-  in_place = from_top.find_last_where(at => {
-    @twin(at, other) is some(twin) and other.world.path(twin) == @world.path(at)
-  })
-
-  chain = from_top[(in_place else 0)..]
-  chain.last_where(at => other.obstacle_at(@path_in(at, other)) is not none)
-    else chain.first_where(at => other.obstacle_at(@world.path(at)) is not none)
-}
-
-// What only one of the walks found.
-pub data Surplus {
-  in_view: List<(Size, Int)> = [],  // each node's first folder, and its bytes
-  hidden: Map<Size, Int> = Map(),   // by the folder that hides them
-}
-
-pub fn View.surplus_over(self, other: View) -> Surplus {
-  var surplus = Surplus {}
-  for folder in @folders {
-    if @hidden_by(folder, other) == folder and @world.nodes[folder].obstacle is none {
-      surplus.hidden[folder] = 0
-    }
-  }
-
-  for id, links in @found_in {
-    bytes = @world.nodes[id].bytes
-    if @twin(id, other) is not none or bytes == 0 { continue }
-    if links.filter_map(folder => @hidden_by(folder, other)).first() is some(folder) {
-      surplus.hidden.get_or_insert(folder, 0) += bytes
-    } else {
-      surplus.in_view.push((links[0], bytes))
-    }
-  }
-
-  surplus
-}
-
-// Returns the change in what's directly at each path.
-pub fn true_growth(before: View, after: View) -> Map<List<Text>, Int> {
-  var growth = Map<List<Text>, Int>()
-  for (folder, bytes) in before.surplus_over(after).in_view {
-    growth.get_or_insert(before.path_in(folder, after), 0) -= bytes
-  }
-
-  for (folder, bytes) in after.surplus_over(before).in_view {
-    growth.get_or_insert(after.world.path(folder), 0) += bytes
-  }
-
-  for id, links in after.found_in {
-    twin = after.twin(id, before) else continue
-    growth.get_or_insert(after.world.path(links[0]), 0) += after.world.nodes[id].bytes
-      - before.world.nodes[twin].bytes
-  }
-
-  growth
-}
-
-// A line is new or gone if one walk lacks its folder, and would have seen it if it had been there.
-pub fn expect_presence(line: Change, before: View, after: View) {
-  later = after.folders.filter(folder => after.world.path(folder) == line.names)
-  followed = before.folders.filter(folder => before.path_in(folder, after) == line.names)
-  earlier = followed + before.folders.filter(folder => before.world.path(folder) == line.names)
-  expect (line.presence is :new)
-    == (followed.is_empty() and later.all(folder => after.hidden_by(folder, before) is none))
-  expect (line.presence is :gone)
-    == (later.is_empty() and earlier.all(folder => before.hidden_by(folder, after) is none))
-}
-
-// Whether a line takes the blame for what's directly at a path.
-pub fn line_covers(line: Change, path: [Text]) -> Bool {
-  if line.extent is :whole { is_within(path, line.names) } else { path == line.names }
-}
-
-// Takes the change at each path, and returns the paths that grew and that no Grew line covers.
-pub fn grown_outside(lines: [Change], growth: Map<List<Text>, Int>) -> List<List<Text>> {
-  grew = lines.filter(line => line.bytes >= 0)
-  growth.keys().filter(path => growth[path] > 0 and not grew.any(line => line_covers(line, path)))
-}
-
-// Checks a statement with growth first against the usual one, given the change at each path.
-pub fn expect_growth_first(found: Statement, usual: Statement, growth: Map<List<Text>, Int>) {
-  grown = growth.keys().filter(path => growth[path] > 0)
-  outside = grown_outside(found.changes, growth)
-  if 100 * outside.sum(path => growth[path]) > grown.sum(path => growth[path]) {
-    expect found.changes.all(line => line.bytes > 0)
-  }
-
-  if grown.is_empty() or growth.values().all(bytes => bytes >= 0) { expect found == usual }
-  expect usual == Statement {
-    ..found,
-    changes: usual.changes,
-    remainder: usual.remainder,
-    remainder_folders: usual.remainder_folders,
-    missed_growth: none,
-  }
-}
-
-pub fn is_within(inner: [Text], outer: [Text]) -> Bool { inner.first_items(outer.size) == outer }
-
-const trees_per_seed = 8
-
-pub fn with_drawn_trees(seed: Seed, check: fn(View, View, Size)) {
-  var rng = random.new(seed)
-  for _ in 0..trees_per_seed {
-    (before, after) = draw(edit rng)
-    check(View(before), View(after), 1 + rng.below(5))
-  }
-}
-
-// Returns where the other walk met the obstacle that hides a folder.
-pub fn View.blocked_path(self, folder: Size, other: View) -> List<Text> {
-  followed = @path_in(folder, other)
-  if other.obstacle_at(followed) is none { @world.path(folder) } else { followed }
-}
-
-pub fn View.is_unreadable(self, folder: Size) -> Bool {
-  @world.nodes[folder].obstacle is some(obstacle) and obstacle is not :mount_point
-}
-
-// Returns a move for each node that has no link left where it had one.
-pub fn true_moves(before: View, after: View) -> List<Move> {
-  var moved = List<Move>()
-  for id, links in before.found_in {
-    twin = before.twin(id, after) else continue
-    from = links.map(folder => before.world.path(folder))
-    to = after.found_in[twin].map(folder => after.world.path(folder))
-    if from.any(path => to.has(path)) { continue }
-
-    (was, now) = (before.world.nodes[id], after.world.nodes[twin])
-    files = if was.kind is :file { 1 } else { 0 }
-    ends = match links.first_where(folder => to.has(before.path_in(folder, after))) {
-      some(carrier) => (before.world.path(carrier), before.path_in(carrier, after))
-      none => (from[0], to[0])
-    }
-
-    moved.push(Move { from: ends.0, to: ends.1, bytes: min(was.bytes, now.bytes), files })
-  }
-
-  moved
-}
