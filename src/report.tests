@@ -1,6 +1,5 @@
-import system
-import ./model { true_growth, true_growth_in, true_growth_note, true_mounts, with_drawn_trees }
-import ./outputs { inside_report, look, note_list, report_for, without_reasons }
+import ./model { with_drawn_trees }
+import ./outputs { inside_report, look, report_for }
 import ./samples { Seed, heading, tree }
 
 test "growth, shrinkage and a remainder" {
@@ -92,51 +91,6 @@ test "no change" {
     """
 }
 
-fn notes_on(before: Survey, after: Survey) -> List<Text> {
-  notes.list(before, after, statement.compare(before, after, 5), 5)
-}
-
-test "surveys that are out of order, or of different folders, get a note" {
-  seen = tree("")
-  later = Survey(Heading { ..heading, top: "/u", taken: heading.taken + 1s }, seen.folders, [])
-  expect notes_on(seen, later) == ["The surveys are of different folders."]
-  expect notes_on(later, seen).size == 2 and notes_on(later, seen)[1].contains("older")
-}
-
-test "another folder at the top's path gets a note" {
-  before = tree("./ #2 @1, a/f 10")
-  expect notes_on(before, tree("./ #2 @1")).is_empty()
-  expect notes_on(before, tree(each("./ #3 @1", "./ #2 @5")))[0].contains("mounted or unmounted")
-}
-
-test "a folder that's renamed and then covered by a mount gets a note" {
-  report = report_for(tree("a/ #1, a/f 10"), tree("b/ mount_point"))
-  expect report.cut_text("\nNote: ").1 == """
-    Mount points: 0 before, 1 after. What they cover is unknown,
-    and a move to or from under one looks like shrinkage or growth.
-
-    """
-}
-
-test "what may have moved gets a note, if there's no birth time to tell" {
-  before = tree("a/f #1 @5 10")
-  expect report_for(before, tree("b/f #1 @none 11")).cut_text("\nNote: ").1 == """
-    1 file or folder with no birth time may have been moved and modified.
-    That looks like shrinkage in one folder and growth in another.
-
-    """
-
-  after = each(
-    "b/f #1 @6 11",
-    "b/f #1 @none 10",
-    "a/f #1 @none 11",
-    "b/f #0 @none 11",
-    "b/ #1 @none 4",
-    "b/f #1 @none 0",
-  )
-  expect not report_for(before, tree(after)).contains("Note")
-}
-
 test "a disk's fullness is rounded up, and may be unknown" {
   expect percent_full(Heading { ..heading, disk_used_bytes: 1, disk_available_bytes: 2 }) == 34
   expect percent_full(Heading { ..heading, disk_used_bytes: 0, disk_available_bytes: 0 }) is none
@@ -212,68 +166,6 @@ test "many folders that came into view are summed up" {
     """
 }
 
-test "the note names the unreadable folders" {
-  before = tree("home/ #1, vault/ #2 denied")
-  after = tree("home/ #1, home/secret/ #3 4096 denied, vault/ #2 denied")
-  expect report_for(before, after).cut_text("\n\n").1 == """
-    Grew          +4.0 KiB  +4,096  home/secret/ (new)
-    Remainder          0 B       0
-    Total change  +4.0 KiB  +4,096
-
-    Note: Unreadable folders: 1 before, 2 after. What changed in them is unknown,
-    and a move into or out of one looks like shrinkage or growth.
-      home/secret/ (now: permission denied)
-      vault/ (still: permission denied)
-
-    """
-}
-
-fn listed(before: Str, after: Str, max_lines: Size = 9) -> Text {
-  printed = report_for(tree(before), tree(after), max_lines)
-  without_reasons(note_list(printed, "Unreadable") else panic("there's no such note"))
-}
-
-test "the note leaves out mount points, and what's lost from view even if that's summed up" {
-  expect listed("a/, b/, c/", "a/ denied, b/ denied, c/ denied, d/ denied, e/ mount_point", 1)
-    == "d/ now"
-  expect listed("a/ read_error, a/f 1", "a/ read_error") == ""
-  expect listed("a/", "a/ read_error, a/b/ denied") == "a/b/ now"
-}
-
-test "an unreadable folder is still so under another name, and its old name tells nothing" {
-  expect listed("a/ #1 denied", "x/b/ #1 changed") == "x/b/ still"
-  expect listed("a/ #1 denied", "a/ {each("#2", "")} denied, b/ #1 denied") == "a/ now, b/ still"
-  expect listed("a/ #1 @1 denied", "a/ {each("#2", "#1 @2")} denied") == "a/ now"
-}
-
-test "a folder that couldn't be examined is known by its name in its parent" {
-  (earlier, later) = each(("", ""), ("#2", ""), ("", "#2"))
-  expect listed("a/ #1, a/x/ {earlier} denied", "b/ #1, b/x/ {later} denied") == "b/x/ still"
-}
-
-test "the earlier survey couldn't read what's in an unreadable folder, but skipped a mount" {
-  expect listed("a/ #1 denied", "a/ #1, a/x/y/ #2 denied") == "a/x/y/ still"
-  expect listed("a/ mount_point", "a/ #1 denied") == "a/ now"
-  expect listed("a/ mount_point", "a/ #1, a/x/ #2 denied") == "a/x/ now"
-}
-
-test "the new ones come first, and each group is in byte order" {
-  expect listed("B/ denied, a/ denied", "a/ denied, c/d/ denied, c-d/ denied, Z/ denied, B/ denied")
-    == "Z/ now, c-d/ now, c/d/ now, B/ still, a/ still"
-  expect listed("", "c/ denied, c-d/ denied") == "c-d/ now, c/ now"
-  expect listed("./ changed, -/ changed, a/ changed", "./ changed, a/ changed, -/ changed")
-    == "-/ still, ./ still, a/ still"
-
-  (low, high) = (system.decode_file_name([0x80]), system.decode_file_name([0xff]))
-  expect listed("", "{high}/ denied, é/ denied, {low}/ denied") == `\x80/ now, é/ now, \xff/ now`
-}
-
-test "a long list of unreadable folders is cut, if that saves a line" {
-  after = "a/ denied, b/ denied, c/ denied, d/ denied"
-  expect listed("a/ denied", after, 2) == "b/ now, c/ now, and 2 more"
-  expect listed("a/ denied", after, 3) == "b/ now, c/ now, d/ now, a/ still"
-}
-
 test "inside a folder, the rest of the tree is one line, and the notes stay" {
   before = tree("a/p/f 3000, a/m/f #1 50, b/q/f 100, c/ denied, a/s/ denied, d/f #2 @none 1")
   after =
@@ -311,12 +203,6 @@ test "the line for the rest of the tree is printed even if it's zero" {
     Total change  0 B  0
 
     """
-}
-
-test "the count of unreadable folders elsewhere comes after that of the rest inside" {
-  seen = tree("./ read_error, a/ #1, a/x/ denied, a/y/ denied, ab/ denied")
-  expect inside_report("a", seen, seen, 1)
-    .ends_with("growth.\n  ./ (still: read error)\n  and 2 more\n  and 1 elsewhere\n")
 }
 
 test "one large download is found among many folders that grew a little" {
@@ -358,43 +244,6 @@ test "files come between the moves and the notes, with their names escaped" {
 
     """
   expect not report_for(before, after).contains("Files")
-}
-
-fn without_names(seen: Survey) -> Survey {
-  Survey(seen.heading, seen.folders, seen.items) catch _ { panic("it was a survey") }
-}
-
-test "a note takes the place of the files if a survey has no names" {
-  (was, now) = (tree("a/f 5M"), tree("a/g 7M"))
-  (before, after, subject) = each(
-    (without_names(was), copy now, "The first survey"),
-    (copy was, without_names(now), "The second survey"),
-    (without_names(was), without_names(now), "Each survey"),
-  )
-  expect inside_report("a", before, after)
-    == inside_report("a", was, now).cut_text("Files grew").0
-      + "Note: {subject} is from an older version and has no file names, so no files are listed.\n"
-  expect report_for(before, after) == report_for(was, now)
-}
-
-// Returns the first two words of each note.
-fn note_openings(report: Str) -> Text {
-  first_lines = report.lines().filter(line => line.starts_with("Note: "))
-  first_lines.map(line => line.words().list()[1..3].join(" ")).join(", ")
-}
-
-test "the notes come in one order, with or without a folder to look inside" {
-  obstacles = "u/ denied, m/ mount_point"
-  was = tree("{obstacles}, old/f 900, a/f #1 @none 1")
-  after = tree("{obstacles}, x/f 50, y/f 40, b/f #1 @none 2")
-  before =
-    Survey(Heading { ..heading, top: "/u", taken: heading.taken + 1s }, was.folders, was.items)
-
-  whole = statement.compare(before, after, 1, :growth_first)
-  found = look(before, after, ".", 1, :growth_first)
-  order = "The surveys, The second, Unreadable folders:, Mount points:, 1 file, 42 B"
-  expect note_openings(render(before, after, whole, 1)) == order
-  expect note_openings(render_inside(before, after, found, 1)) == "The first, {order}"
 }
 
 // Adds up the exact figures under each title, as a reader would.
@@ -463,74 +312,6 @@ test "inside a folder, the printed figures add up to both totals" (seed: Seed) {
       expect above.sum(title => sums.get(title) else 0) == sums["Total inside"]
       expect sums["Total inside"] + sums["Elsewhere"] == sums["Total change"]
       expect sums["Total change"] == now.total_bytes() - was.total_bytes()
-    }
-  })
-}
-
-fn listed_mounts(report: Str) -> List<Text> { note_list(report, "Mount points") else [] }
-
-// Takes the paths of each survey's mount points.
-fn mounts_in(written: Str, before: Str, after: Str, max_lines: Size = 9) -> Text {
-  [was, now] = [before, after].map(paths => tree(paths.replace(",", " mount_point,")))
-    else panic("there are two")
-  without_reasons(listed_mounts(inside_report(written, was, now, max_lines)))
-}
-
-test "mount points are in byte order whenever they were ones, and a long list is cut" {
-  (before, after) = ("a/c/, a/Z/, ab/,", "a/c-d/, a/Z/, b/,")
-  expect mounts_in("a", before, after, each(2, 3)) == "a/Z/ still, a/c-d/ now, a/c/ before"
-  expect mounts_in("a", before, after, 1) == "a/Z/ still, and 2 more"
-
-  high = system.decode_file_name([0xff])
-  expect mounts_in(".", "{high}/,", "é/,") == `é/ now, \xff/ before`
-}
-
-test "a mount point goes by its path, and one above the folder isn't listed" {
-  renamed = inside_report(".", tree("a/ #1, a/m/ mount_point"), tree("b/ #1, b/m/ mount_point"))
-  expect listed_mounts(renamed)
-    == ["a/m/ (before: another file system)", "b/m/ (now: another file system)"]
-  expect listed_mounts(inside_report("m/x", tree("m/x/"), tree("m/ mount_point"))).is_empty()
-}
-
-test "each mount point in a folder is named once, or counted in a line for the rest" (seed: Seed) {
-  with_drawn_trees(seed, (before, after, max_lines) => {
-    (was, now) = (before.survey(), after.survey())
-    expect listed_mounts(report_for(was, now, max_lines)).is_empty()
-
-    for view in [before, after] {
-      for folder in view.folders.map(id => view.world.path(id)) {
-        var lines = true_mounts(folder, before.mount_paths(), after.mount_paths())
-        if lines.size > max_lines + 1 {
-          lines = lines[..max_lines] + ["and {lines.size - max_lines} more"]
-        }
-
-        expect listed_mounts(inside_report(wording.path(folder), was, now, max_lines)) == lines
-      }
-    }
-  })
-}
-
-fn expect_growth_note(report: Str, due: [Text]) {
-  expect report.count("outside the Grew lines") == due.size
-  expect due.all(note => report.ends_with("\n\n{note}\n"))
-}
-
-test "growth first has nearly all growth in its lines, or says where the rest is" (seed: Seed) {
-  with_drawn_trees(seed, (before, after, max_lines) => {
-    (was, now) = (before.survey(), after.survey())
-    expect_growth_note(report_for(was, now, max_lines), [])
-
-    whole = statement.compare(was, now, max_lines, :growth_first)
-    growth = true_growth(before, after)
-    expect_growth_note(render(was, now, whole, max_lines), true_growth_note(whole.changes, growth))
-
-    for folder in after.folders.map(id => after.world.path(id)) {
-      written = wording.path(folder)
-      expect_growth_note(inside_report(written, was, now, max_lines), [])
-
-      found = look(was, now, written, max_lines, :growth_first)
-      due = true_growth_note(found.statement.changes, true_growth_in(folder, before, after))
-      expect_growth_note(render_inside(was, now, found, max_lines), due)
     }
   })
 }

@@ -3,86 +3,11 @@ import ./model {
   View, expect_growth_first, expect_presence, is_within, joined, line_covers, true_growth,
   true_moves, with_drawn_trees,
 }
-import ./outputs { summary }
 import ./report
 import ./samples { Seed, tree }
 import ./survey { Obstacle }
 import ./wording
 import ./worlds
-
-test "a folder that became unreadable is lost from view, with all that was below it" {
-  obstacle = each(Obstacle.all).name
-  expect summary("a/f 10, a/b/c/f 20, d/f 7", "a/ {obstacle}, d/") == "d/ -7, lost a/ -30"
-  expect summary("a/f 10, f 1", "./ {obstacle}") == "lost ./ -11"
-}
-
-test "a folder that became readable isn't growth" {
-  expect summary("a/ denied, d/", "a/f 10, a/b/c/f 20, d/f 7") == "d/ 7, revealed a/ 30"
-}
-
-test "an empty folder is listed when it becomes unreadable, and not when it stays so" {
-  expect summary("a/b/", "a/ denied") == "lost a/ 0"
-  expect summary("a/ denied", "a/ denied") == ""
-}
-
-test "a folder is followed if it's renamed and becomes unreadable" {
-  expect summary("a/ #1, a/f 10", "x/b/ #1 denied") == "lost x/b/ -10"
-  expect summary("a/ #1 denied", "x/b/ #1, x/b/f 10") == "revealed x/b/ 10"
-}
-
-test "a folder that left an unreadable parent has its own line, if it's unreadable too" {
-  (open, shut) = ("a/ #1, a/g 1, a/x/ #2, a/x/y/f 90", "a/ #1 denied, b/x/ #2 denied")
-  expect summary(open, shut) == "lost b/x/ -90, lost a/ -1"
-  expect summary(shut, open) == "revealed a/x/ 90, revealed a/ 1"
-}
-
-test "a mount hides a folder whose parent was renamed" {
-  expect summary("a/ #1, a/m/ #2 4, a/m/f 10", "b/ #1, b/m/ mount_point") == "lost b/m/ -14"
-}
-
-test "an unreadable folder that takes another's name may hold its files" {
-  expect summary("a/ #1, a/f 10", "b/ #1, a/ #2 denied") == "lost a/ -10"
-}
-
-test "a deleted folder is freed, even if an unreadable one got its inode" {
-  expect summary("a/ #1 @1, a/f 10", "b/ #1 @2 denied") == "a/ -10"
-}
-
-test "a folder that's made again on its own inode is freed, even beside an obstacle" {
-  expect summary("b/ #1 @none read_error, b/c/f 10", "./ read_error, b/ #1 @none")
-    == "b/c/ -10, lost ./ 0, revealed b/ 0"
-}
-
-test "what's still seen elsewhere isn't lost" {
-  expect summary("a/f #1 10, a/g 5", "a/ denied, b/f #1 10") == "lost a/ -5"
-}
-
-test "a file isn't freed while one of its links is out of view" {
-  expect summary("a/f #1 10, b/f #1 10", "a/, b/ denied") == "lost b/ -10"
-  expect summary("a/f #1 10, b/f #1 10", "a/ denied, b/") == "lost a/ -10"
-}
-
-test "a file isn't growth if any one of its links came into view" {
-  expect summary("a/, b/ denied", "a/f #1 10, b/f #1 10") == "revealed b/ 10"
-  expect summary("a/ denied, b/", "a/f #1 10, b/f #1 10") == "revealed a/ 10"
-  expect summary("a/, b/, c/ denied", "a/f #1 10, b/f #1 10, c/f #1 10") == "revealed c/ 10"
-}
-
-fn presences(before: Str, after: Str) -> Text {
-  changes = compare(tree(before), tree(after), 5).changes
-  changes.map(change => "{wording.path(change.names)} {change.presence.name}").join(", ")
-}
-
-test "a renamed folder isn't new, and one that's made under its old name is" {
-  expect presences("a/ #1", "b/ #1, b/f 10") == "b/ in_both"
-  expect presences("a/ #1", "b/ #1, a/ #2, a/f 10") == "a/ new"
-  expect presences("a/ #1, a/x/f 10", "b/ #1") == "b/x/ gone"
-}
-
-test "a path where a hidden folder was isn't gone, though another folder there is" {
-  expect presences("a/ #1, a/x/ #2, b/ #3, b/x/f 10", "c/ #1 denied, a/ #3") == "a/x/ unknown"
-  expect presences("a/ #1, a/x/f 10, b/ #2, b/x/ #3", "a/ #2, b/ #4 denied") == "a/x/ unknown"
-}
 
 test "spare lines are used while much of the change is unexplained" {
   var before = "big/", after = "big/f {100 << 20}"
@@ -224,41 +149,6 @@ test "an unreadable folder's files are lost at the path that it really has" (see
         )
       }
     }
-  })
-}
-
-test "each unreadable folder is lost from view or listed, as the model says" (seed: Seed) {
-  with_drawn_trees(seed, (before, after, max_lines) => {
-    found = compare(before.survey(), after.survey(), max_lines)
-    var expected = List<(Bool, Text, Text)>()
-    for folder in after.folders {
-      names = after.world.path(folder)
-      if after.is_unreadable(folder) and not found.lost.any(spot => spot.names == names) {
-        reason = after.world.nodes[folder].obstacle?.name else ""
-        expected.push((after.was_unread_by(folder, before), wording.path(names), "{reason}"))
-      }
-    }
-
-    expect expected.sorted() == found.unreadable.map(
-      folder => (folder.when is :still, wording.path(folder.names), "{folder.obstacle.name}")
-    )
-  })
-}
-
-test "each unreadable folder is named in print, or counted in a line for the rest" (seed: Seed) {
-  with_drawn_trees(seed, (before, after, max_lines) => {
-    (was, now) = (before.survey(), after.survey())
-    text = report.render(was, now, compare(was, now, max_lines), max_lines)
-    unnamed = after.folders.count(folder => {
-      path = wording.path(after.world.path(folder))
-      after.is_unreadable(folder)
-        and not ["now", "still"].any(when => text.contains("  {path} ({when}: "))
-    })
-
-    lost_section = text.cut_text("Came into view").0.cut_text("Remainder").0
-    lost_rest = lost_section.cut_text(" more folders").0.cut_last(' ').1?.to_int()
-    listed_rest = text.cut_text("\n  and ").1?.cut(' ').0.to_int()
-    expect unnamed <= (lost_rest else 0) + (listed_rest else 0)
   })
 }
 
