@@ -23,7 +23,7 @@
 
 ### Surveys
 - A folder is unreadable if it can't be listed or searched, if something in it that may be a file can't be examined, or if the walk couldn't finish it.
-- A bind mount or a btrfs subvolume is a mount point too. A single file that's mounted over another isn't one. As in du, it counts in the other's place only if it's from the same file system, and the file under it looks deleted.
+- A bind mount or a btrfs subvolume is a mount point too, and isn't entered. A single file that's mounted over another isn't a mount point. As in du, it counts in the other's place only if it's from the same file system, and the file under it looks deleted.
 - If the top can't be opened, or the sizes add up to more than 1 EiB, no survey is saved.
 
 ### The helper
@@ -35,7 +35,7 @@
 ### Moves and new data
 - Two items are the same if they have the same device, inode and birth time. If either has no birth time, the size and modification time have to match instead, except that an unreadable folder is known by its inode alone.
 - The top's device number isn't compared, since a reboot may change it.
-- With no birth times, rule 5 outranks rule 2 for a file or folder that's moved and modified. The note on those doesn't count empty ones. There, new data does pass for a move if it has a deleted file's inode, size and modification time.
+- With no birth times, rule 5 outranks rule 2 for a file or folder that's moved and modified. A note counts those, apart from empty ones. There, new data does pass for a move if it has a deleted file's inode, size and modification time.
 - A copy is new data, and so is a file that's moved in from outside the tree. Files that share blocks, as reflinks do, each count in full.
 - A file with several hard links is booked to the first folder that the walk finds it in. It has moved only if none of its links is in a folder where it had one before. Its move is that of the first folder that carried a link along, if any did.
 - A folder's own blocks count, so moving many files into one can add a little real growth.
@@ -55,7 +55,7 @@
 - After a rename, two earlier folders may share a line's path. It isn't `(gone)` if either was hidden.
 - A folder that became unreadable is lost from view even if it was empty.
 - Rule 2 can't hold for a move into or out of an unreadable or covered folder. So there's a note on unreadable folders whenever a survey has one, and likewise on mount points. Each note's list is in byte order of its paths, with their last slashes and before any escaping. Past `--lines` it ends with `and N more`, if that saves a line.
-  - Unreadable folders are listed by their path and reason in the later survey, with all of `now` before `still`. One that `Lost from view` only sums up is left out too. It's `still` even if the earlier survey couldn't read it under another name, or couldn't read the folder around it. It's `now` for a new folder that took an unreadable one's name, and for one that a mount covered. A folder that couldn't even be examined is known by its path.
+  - Unreadable folders are listed by their path and reason in the later survey, with all of `now` before `still`. One that `Lost from view` only sums up is left out too. It's `still` too if the earlier survey found it unreadable under another name, or couldn't read the folder around it. It's `now` for a new folder that took an unreadable one's name, and for one that a mount covered. A folder that couldn't even be examined is known by its path.
   - With `--in`, `and N elsewhere` counts each unreadable folder that isn't at, below or above FOLDER, even one that's lost from view, to keep rule 8.
   - Mount points are listed only with `--in`, and then even if they're lost from view. They go by their paths, so one whose parent was renamed is `before` at its old path and `now` at its new one.
 
