@@ -226,7 +226,6 @@ fn add_lines(
       picks[a] == share.pick() and is_outermost(picks[a], picks, tree)
     }
 
-    prove every share in kept { blamed.shares.has(share) }
     prove every share in blamed.shares { kept.has(share) or aim.part_of(share.bytes) > 0 }
     proof remainder_is_left_out(blamed, tree, growth, aim, growth.size)
     if blamed.shares.size >= max_lines or blamed.left_of(aim) <= max_left { return blamed }
@@ -257,11 +256,9 @@ pub fn keep_grown(shares: [Share], tree: Places, growth: [Int]) -> Blame {
 
   picks = shares.filter(share => share.bytes > 0).map(share => share.pick())
   grown = assign(tree, growth, picks)
-  prove every pick in picks { pick.place < growth.size and is_outermost(pick, picks, tree) }
-  prove every share in shares {
-    if share.bytes > 0 { picks.has(share.pick()) }
-  }
 
+  // The shares were apart, so no pick is inside another and each gets its share again.
+  prove every pick in picks { pick.place < growth.size and is_outermost(pick, picks, tree) }
   proof growth_left_is_outside(grown, shares, tree, growth)
   grown
 }

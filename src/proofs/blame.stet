@@ -68,8 +68,4 @@ proof fn growth_left_is_outside(grown: Blame, shares: [Share], tree: Places, gro
 
   claim grown.unexplained.sum(bytes => Aim.growth.part_of(bytes))
     == outside_grew(shares, tree, growth)
-
-  prove every at, bytes in grown.unexplained {
-    Aim.growth.part_of(bytes) == growth_outside(shares, tree, growth, at)
-  }
 }

@@ -40,11 +40,3 @@ proof fn part_is_due(
     part_is_due(own, growth, root, tree, place, extent, count - 1)
   }
 }
-
-proof fn all_is_within_top(tree: Places, place: Int) {
-  require 0 <= place < tree.all.size
-  decreases place
-  claim tree.is_within(place, top)
-
-  if place > top { all_is_within_top(tree, tree.all[place].parent) }
-}

@@ -37,7 +37,7 @@ spec fn describes(file: FileChange, entry: Entry, tree: Places) -> Bool {
     and file.bytes == entry.bytes
 }
 
-pub proof fn kept_files_do_no_harm(files: FileLists, before: Survey, after: Survey) {
+proof fn kept_files_do_no_harm(files: FileLists, before: Survey, after: Survey) {
   require files.are_true(before, after)
   claim if harm.is_all_kept(before, after) { files.shrank.is_empty() }
   claim if harm.is_all_kept(after, before) { files.grew.is_empty() }

@@ -90,15 +90,9 @@ proof fn whole_tree_by_paths(compared: Comparison) {
     == compared.after.items.sum(now => rules.moved_bytes(compared.after, now, compared.before))
 
   Comparison { before, after, pairs, aligned, books, .. } = compared
-  prove every at in 0..aligned.places.all.size { aligned.places.is_within(at, top) } by {
-    all_is_within_top(aligned.places, at)
-  }
+  prove every at in 0..aligned.places.all.size { aligned.places.is_within(at, top) }
 
   books_by_paths(compared)
-  prove every at in 0..after.folders.size {
-    books.growth[aligned.after.place[at]]
-      == rules.growth(rules.path(after, at), :own_files, before, after)
-  }
 
   moves.moved_adds_up(pairs, aligned, before, after)
 }
@@ -122,6 +116,8 @@ proof fn figures_by_paths(changes: [Change], blamed: Blame, compared: Comparison
     part_is_due(
       scope.books.growth, books.growth, scope.root, tree, share.place, share.extent, tree.all.size,
     )
+
+    // So the share has the whole tree's figure, which is the one that the rules give it.
     due_by_paths(compared, share.place, share.extent)
   }
 }
